@@ -1,0 +1,180 @@
+// The pipes and substations, and the check that they form a tree.
+
+// A supply pipe, in which water flows from the place named `from` to the one named `to`. A place is
+// the plant, a substation or, under any other name, a junction.
+pub data Pipe {
+  name: Text,
+  from: Text,
+  to: Text,
+  length_m: F64,
+  diameter_m: F64,  // The inner diameter.
+  // The heat that a meter of pipe loses for each kelvin that it's warmer than the ground.
+  insulation_w_per_m_k: F64,
+  ground_c: F64,
+  friction_factor: F64 = 0.025,  // Darcy's. Raise it to allow for bends, valves and old pipe.
+}
+
+// Each hour, a substation's valve is set so that `rated_head_m` across it drives enough water to
+// meet the demand by cooling `rated_cooling_k`.
+pub data Substation {
+  name: Text,
+  rated_head_m: F64 = 5.0,
+  rated_cooling_k: F64 = 30.0,
+  return_c: F64 = 35.0,        // The coldest that it can make the water.
+  bypass_kg_per_s: F64 = 0.0,  // What else flows at the rated head, even with no demand.
+}
+
+pub type NetworkError =
+  | repeated_pipe(Text)
+  | repeated_substation(Text)
+  | bad_pipe(BadNumber)
+  | bad_substation(BadNumber)
+  | into_plant(Text)
+  | second_path(SecondPath)
+  | loop_of_pipes(Text)
+  | cut_off(Text)
+  | no_pipe_to(Text)
+
+// The pipe or substation called `name` has an impossible value in `field`.
+pub data BadNumber { name: Text, field: Text }
+
+// `pipe` ends at the same place as `earlier_pipe`.
+pub data SecondPath { pipe: Text, earlier_pipe: Text }
+
+NetworkError is Shown {
+  fn text(self) -> Text {
+    match self {
+      :repeated_pipe(name) => "two pipes are named {name}"
+      :repeated_substation(name) => "two substations are named {name}"
+      :bad_pipe(bad) => "pipe {bad.name} has an impossible {bad.field}"
+      :bad_substation(bad) => "substation {bad.name} has an impossible {bad.field}"
+      :into_plant(pipe) => "pipe {pipe} leads into the plant"
+      :second_path(path) => "pipe {path.pipe} ends where pipe {path.earlier_pipe} already does"
+      :loop_of_pipes(pipe) => "pipe {pipe} is part of a loop"
+      :cut_off(pipe) => "pipe {pipe} starts at a place that no pipe leads to"
+      :no_pipe_to(substation) => "no pipe leads to substation {substation}"
+    }
+  }
+}
+
+// A pipe in the tree. Places are numbered as nodes: 0 is the plant, and branch i ends at node
+// i + 1.
+pub data Branch { pipe: Pipe, from_node: Size }
+
+// A substation in the tree.
+pub data Outlet { substation: Substation, node: Size }
+
+// Each branch comes after the one that feeds it, so one pass can follow the water. The outlets are
+// in the order that the caller gave.
+pub type Network {
+  internal readonly branches: List<Branch>,
+  internal readonly outlets: List<Outlet>,
+}
+  claim every i, branch in @branches { branch.from_node <= i }
+  claim every outlet in @outlets { 1 <= outlet.node <= @branches.size }
+
+// Builds the network that starts at the place named `plant`. The pipes can be in any order.
+pub fn Network.new(plant: Str, pipes: [Pipe], substations: [Substation]) -> Network
+    fails NetworkError {
+  check_pipes(pipes)
+  check_substations(substations)
+
+  feeders = feeder_of_each_place(plant, pipes)
+  branches = branches_from(plant, pipes)
+  var nodes = Map<Text, Size>()
+  for i, branch in branches { nodes[branch.pipe.to] = i + 1 }
+  if pipes.find_where(pipe => not nodes.has(pipe.to)) is some(stray) {
+    fail why_unreached(stray, pipes, feeders)
+  }
+
+  var outlets = List<Outlet>()
+  for substation in substations {
+    node = nodes.get(substation.name) else fail :no_pipe_to(substation.name)
+    outlets.push(Outlet { substation, node })
+  }
+
+  Network { branches, outlets }
+}
+
+// Returns the position of the one pipe that ends at each place.
+fn feeder_of_each_place(plant: Str, pipes: [Pipe]) -> Map<Text, Size> fails NetworkError {
+  var feeders = Map<Text, Size>()
+  for i, pipe in pipes {
+    if pipe.to == plant { fail :into_plant(pipe.name) }
+    if pipe.to == pipe.from { fail :loop_of_pipes(pipe.name) }
+    if feeders.get(pipe.to) is some(earlier) {
+      fail :second_path(SecondPath { pipe: pipe.name, earlier_pipe: pipes[earlier].name })
+    }
+
+    feeders[pipe.to] = i
+  }
+
+  feeders
+}
+
+// Returns the pipes that water from the plant reaches, nearest first.
+fn branches_from(plant: Str, pipes: [Pipe]) -> List<Branch> {
+  var leaving = pipes.group_by(pipe => pipe.from), branches = List<Branch>(), node = 0
+  while node <= branches.size {
+    place: Text = if node == 0 { plant } else { branches[node - 1].pipe.to }
+    for pipe in leaving.swap_remove(place) else [] {
+      branches.push(Branch { pipe, from_node: node })
+    }
+
+    node += 1
+  }
+
+  branches
+}
+
+// The pipes downstream of a gap or a loop aren't at fault, so this walks upstream to one that is.
+fn why_unreached(stray: Size, pipes: [Pipe], feeders: Map<Text, Size>) -> NetworkError {
+  var at = stray, seen = Set<Int>()
+  while not seen.has(at) {
+    seen.add(at)
+    at = feeders.get(pipes[at].from) else return :cut_off(pipes[at].name)
+  }
+
+  :loop_of_pipes(pipes[at].name)
+}
+
+fn check_pipes(pipes: [Pipe]) fails NetworkError {
+  var names = Set<Text>()
+  for pipe in pipes {
+    if names.has(pipe.name) { fail :repeated_pipe(pipe.name) }
+    names.add(pipe.name)
+    if pipe.bad_field() is some(field) { fail :bad_pipe(BadNumber { name: pipe.name, field }) }
+  }
+}
+
+fn check_substations(substations: [Substation]) fails NetworkError {
+  var names = Set<Text>()
+  for substation in substations {
+    if names.has(substation.name) { fail :repeated_substation(substation.name) }
+    names.add(substation.name)
+    if substation.bad_field() is some(field) {
+      fail :bad_substation(BadNumber { name: substation.name, field })
+    }
+  }
+}
+
+fn Pipe.bad_field(self) -> Text? {
+  if not is_positive(@length_m) { return "length_m" }
+  if not is_positive(@diameter_m) { return "diameter_m" }
+  if not is_positive(@insulation_w_per_m_k) { return "insulation_w_per_m_k" }
+  if not is_temperature(@ground_c) { return "ground_c" }
+  if not is_positive(@friction_factor) { return "friction_factor" }
+  none
+}
+
+fn Substation.bad_field(self) -> Text? {
+  if not is_positive(@rated_head_m) { return "rated_head_m" }
+  if not is_positive(@rated_cooling_k) { return "rated_cooling_k" }
+  if not is_temperature(@return_c) { return "return_c" }
+  if not (@bypass_kg_per_s.is_finite() and @bypass_kg_per_s >= 0.0) { return "bypass_kg_per_s" }
+  none
+}
+
+fn is_positive(x: F64) -> Bool { x.is_finite() and x > 0.0 }
+
+fn is_temperature(celsius: F64) -> Bool { celsius.is_finite() and celsius >= -273.15 }
