@@ -1,5 +1,6 @@
 // Networks that several modules' tests share.
-import ./network { Pipe }
+import random
+import ./network { Network, Pipe, Substation }
 
 // An ordinary pipe, named for its ends.
 pub fn pipe(from: Str, to: Str, length_m: F64 = 500.0, diameter_m: F64 = 0.08) -> Pipe {
@@ -12,4 +13,47 @@ pub fn pipe(from: Str, to: Str, length_m: F64 = 500.0, diameter_m: F64 = 0.08) -
     insulation_w_per_m_k: 0.3,
     ground_c: 8.0,
   }
+}
+
+// A network as its caller describes it, with each substation's demand in a typical hour.
+pub data Town { pipes: List<Pipe>, substations: List<Substation>, demands_kw: List<F64> }
+
+pub fn Town.network(self) -> Network { Network.new("plant", @pipes, @substations) }
+
+pub fn between(edit rng: random.Rng, low: F64, high: F64) -> F64 {
+  low + (high - low) * rng.float()
+}
+
+// Makes a tree of a few pipes, which may have dead ends, idle substations and some partway along.
+pub fn random_town(edit rng: random.Rng) -> Town {
+  var town = Town { pipes: [], substations: [], demands_kw: [] }, places: List<Text> = ["plant"]
+  for i in 0..1 + rng.below(6) {
+    name = "s{i}"
+    from = places[rng.below(places.size)]
+    town.pipes.push(Pipe {
+      ..pipe(from, name, between(edit rng, 50.0, 900.0), between(edit rng, 0.05, 0.15)),
+      insulation_w_per_m_k: between(edit rng, 0.1, 0.6),
+      ground_c: between(edit rng, -2.0, 15.0),
+      friction_factor: between(edit rng, 0.015, 0.04),
+    })
+
+    places.push(name)
+    if i > 0 and rng.below(4) == 0 { continue }
+    is_idle = rng.below(8) == 0
+    town.demands_kw.push(if is_idle { 0.0 } else { between(edit rng, 20.0, 400.0) })
+    town.substations.push(Substation {
+      name,
+      rated_head_m: between(edit rng, 3.0, 10.0),
+      rated_cooling_k: between(edit rng, 20.0, 40.0),
+      return_c: between(edit rng, 25.0, 50.0),
+      bypass_kg_per_s: if is_idle or rng.below(2) == 0 {
+        between(edit rng, 0.05, 0.3)
+      } else {
+        0.0
+      },
+    })
+  }
+
+  rng.shuffle(edit town.pipes)
+  town
 }

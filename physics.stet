@@ -1,0 +1,138 @@
+// The flow that a pump head drives through the network, and how the water cools on its way.
+//
+// Every pipe and valve loses head with the square of its flow. So all flows grow with the square
+// root of the pump head, and their proportions only have to be worked out once for each hour.
+
+import math { pi }
+import extra/dual { Dual }
+import ./network { Network, Pipe, Substation }
+
+const gravity_m_per_s2 = 9.81
+const density_kg_per_m3 = 978.0  // Water at 70 °C.
+const specific_heat_kj_per_kg_k = 4.19
+
+// A number, with its slopes over the supply temperature and over the pump head.
+pub type Sloped = Dual<F64, 2>
+
+pub fn per_kelvin(x: Sloped) -> F64 { x.d[0] }
+
+pub fn per_meter(x: Sloped) -> F64 { x.d[1] }
+
+// The network under one hour's demands. The flows are those that one meter of pump head drives.
+pub type Load {
+  pub readonly network: read Network,
+  demands_kw: List<F64>,
+  branch_flows: List<F64>,
+  outlet_flows: List<F64>,
+  plant_flow: F64,
+}
+
+// What one substation receives.
+pub data Arrival {
+  temperature_c: Sloped,
+  flow_kg_per_s: Sloped,
+  // How much warmer the water is than its flow needs to carry the demand. None if there's no
+  // demand.
+  surplus_k: Sloped?,
+}
+
+// What a setting leads to. `lift_kw` is the power that the pump puts into the water.
+pub data Outcome { arrivals: List<Arrival>, heat_loss_kw: Sloped, lift_kw: Sloped }
+
+// The demands are in the order of the network's outlets.
+pub fn Load.new(network: read Network, take demands_kw: List<F64>) -> Load {
+  require demands_kw.size == network.outlets.size
+
+  // A conductance is a flow over the square root of the head that drives it. A node's is that of
+  // everything beyond it.
+  valves = List.filled_by(
+    demands_kw.size,
+    i => valve_conductance(network.outlets[i].substation, demands_kw[i]),
+  )
+  var conductances = List.filled(network.branches.size + 1, 0.0)
+  for i, outlet in network.outlets { conductances[outlet.node] += valves[i] }
+
+  // The share of the head's square root that's left at the end of each branch.
+  var shares = List.filled(network.branches.size, 0.0)
+  for i, branch in reverse network.branches {
+    beyond = conductances[i + 1]
+    shares[i] = 1.0 / (1.0 + resistance(branch.pipe) * beyond * beyond).sqrt()
+    conductances[branch.from_node] += beyond * shares[i]
+  }
+
+  var root_heads: List<F64> = [1.0]
+  for i, branch in network.branches { root_heads.push(root_heads[branch.from_node] * shares[i]) }
+
+  Load {
+    network,
+    demands_kw,
+    branch_flows: List.filled_by(
+      network.branches.size,
+      i => conductances[i + 1] * root_heads[i + 1],
+    ),
+    outlet_flows: List.filled_by(valves.size, i => valves[i] * root_heads[network.outlets[i].node]),
+    plant_flow: conductances[0],
+  }
+}
+
+fn valve_conductance(substation: Substation, demand_kw: F64) -> F64 {
+  heating_flow = demand_kw / (specific_heat_kj_per_kg_k * substation.rated_cooling_k)
+  (heating_flow + substation.bypass_kg_per_s) / substation.rated_head_m.sqrt()
+}
+
+// The head that's lost over the square of the flow, by Darcy and Weisbach. It's doubled because the
+// pump also has to drive the water back, through a return pipe of the same size.
+fn resistance(pipe: Pipe) -> F64 {
+  kg_per_m = density_kg_per_m3 * pi * pipe.diameter_m * pipe.diameter_m / 4.0
+  velocity_heads = pipe.friction_factor * pipe.length_m / pipe.diameter_m
+  2.0 * velocity_heads / (2.0 * gravity_m_per_s2 * kg_per_m * kg_per_m)
+}
+
+pub fn Load.outcome(self, supply_c: F64, head_m: F64) -> Outcome {
+  claim result.arrivals.size == @network.outlets.size
+
+  [supply, head] = Dual.variables([supply_c, head_m])
+  root_head = head.sqrt()
+
+  var temperatures: List<Sloped> = [supply], heat_loss_kw: Sloped = 0.0
+  for i, branch in @network.branches {
+    flow = @branch_flows[i] * root_head
+    inlet = temperatures[branch.from_node]
+    drop = temperature_drop(branch.pipe, inlet, flow)
+    temperatures.push(inlet - drop)
+    heat_loss_kw += specific_heat_kj_per_kg_k * flow * drop
+  }
+
+  arrivals = List.filled_by(@network.outlets.size, i => {
+    outlet = @network.outlets[i]
+    arrival(
+      outlet.substation,
+      @demands_kw[i],
+      temperatures[outlet.node],
+      @outlet_flows[i] * root_head,
+    )
+  })
+
+  lift_kw = gravity_m_per_s2 / 1000.0 * @plant_flow * root_head * head
+  Outcome { arrivals, heat_loss_kw, lift_kw }
+}
+
+// Flowing water approaches the ground's temperature exponentially, and standing water has reached
+// it.
+fn temperature_drop(pipe: Pipe, inlet_c: Sloped, flow: Sloped) -> Sloped {
+  above_ground = inlet_c - pipe.ground_c
+  if flow.v == 0.0 { return above_ground }
+
+  leak_kw_per_k = pipe.insulation_w_per_m_k * pipe.length_m / 1000.0
+  -above_ground * (-leak_kw_per_k / (specific_heat_kj_per_kg_k * flow)).expm1()
+}
+
+fn arrival(substation: Substation, demand_kw: F64, temperature_c: Sloped, flow: Sloped) -> Arrival {
+  surplus_k: Sloped? = if demand_kw == 0.0 {
+    none
+  } else {
+    temperature_c - substation.return_c - demand_kw / (specific_heat_kj_per_kg_k * flow)
+  }
+
+  Arrival { temperature_c, flow_kg_per_s: flow, surplus_k }
+}

@@ -1,0 +1,74 @@
+// A plain model to compare the package with. It works from the caller's description, by recursion
+// over names, and shares no code with the package.
+import math { pi }
+import ./network { Pipe }
+import ./samples { Town }
+
+pub data Received { temperature_c: F64, flow_kg_per_s: F64 }
+
+// `received` is in the order of the town's substations.
+pub data Prediction { received: List<Received>, heat_loss_kw: F64, lift_kw: F64 }
+
+pub fn predict(town: Town, supply_c: F64, head_m: F64) -> Prediction {
+  var prediction = Prediction {
+    received: town.substations.map(_ => Received { temperature_c: 0.0, flow_kg_per_s: 0.0 }),
+    heat_loss_kw: 0.0,
+    lift_kw: flow_beyond(town, "plant", head_m) * 9.81 * head_m / 1000.0,
+  }
+
+  follow(town, "plant", supply_c, head_m, edit prediction)
+  prediction
+}
+
+fn follow(town: Town, place: Str, celsius: F64, head_m: F64, edit prediction: Prediction) {
+  for i, substation in town.substations {
+    if substation.name != place { continue }
+    prediction.received[i] = Received {
+      temperature_c: celsius,
+      flow_kg_per_s: drawn(town, i, head_m),
+    }
+  }
+
+  for pipe in town.pipes {
+    if pipe.from != place { continue }
+    head_left = head_after(town, pipe, head_m)
+    watts_per_kelvin = flow_beyond(town, pipe.to, head_left) * 4190.0
+    kept = (-pipe.insulation_w_per_m_k * pipe.length_m / watts_per_kelvin).exp()
+    outlet_c = pipe.ground_c + (celsius - pipe.ground_c) * kept
+    prediction.heat_loss_kw += watts_per_kelvin * (celsius - outlet_c) / 1000.0
+    follow(town, pipe.to, outlet_c, head_left, edit prediction)
+  }
+}
+
+fn drawn(town: Town, i: Int, head_m: F64) -> F64 {
+  substation = town.substations[i]
+  rated = town.demands_kw[i] / 4.19 / substation.rated_cooling_k + substation.bypass_kg_per_s
+  rated * (head_m / substation.rated_head_m).sqrt()
+}
+
+// The flow that's taken at a place and beyond it, given the head there.
+fn flow_beyond(town: Town, place: Str, head_m: F64) -> F64 {
+  var flow = 0.0
+  for i, substation in town.substations {
+    if substation.name == place { flow += drawn(town, i, head_m) }
+  }
+
+  for pipe in town.pipes {
+    if pipe.from == place {
+      flow += flow_beyond(town, pipe.to, head_after(town, pipe, head_m))
+    }
+  }
+
+  flow
+}
+
+// Supposes a meter of head at the pipe's end, adds the friction out and back, and scales to fit.
+fn head_after(town: Town, pipe: Pipe, head_before: F64) -> F64 {
+  speed = flow_beyond(town, pipe.to, 1.0) / 978.0 / (pi * (pipe.diameter_m / 2.0).powi(2))
+  friction = pipe.friction_factor * (pipe.length_m / pipe.diameter_m) * speed * speed / (2.0 * 9.81)
+  head_before / (1.0 + 2.0 * friction)
+}
+
+pub fn is_near(a: F64, b: F64, tolerance: F64 = 1e-9) -> Bool {
+  (a - b).abs() <= tolerance * (1.0 + b.abs())
+}
