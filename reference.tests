@@ -1,6 +1,7 @@
 // A plain model to compare the package with. It works from the caller's description, by recursion
 // over names, and shares no code with the package.
 import math { pi }
+import ./limits { Limits }
 import ./network { Pipe }
 import ./samples { Town }
 
@@ -67,6 +68,41 @@ fn head_after(town: Town, pipe: Pipe, head_before: F64) -> F64 {
   speed = flow_beyond(town, pipe.to, 1.0) / 978.0 / (pi * (pipe.diameter_m / 2.0).powi(2))
   friction = pipe.friction_factor * (pipe.length_m / pipe.diameter_m) * speed * speed / (2.0 * 9.81)
   head_before / (1.0 + 2.0 * friction)
+}
+
+// Whether every substation gets water that's hot enough, and its heat, give or take `tolerance`.
+pub fn serves(
+  town: Town,
+  limits: Limits,
+  supply_c: F64,
+  head_m: F64,
+  tolerance: F64 = 0.0,
+) -> Bool {
+  for i, received in predict(town, supply_c, head_m).received {
+    celsius = received.temperature_c + tolerance
+    heat_kw = received.flow_kg_per_s * 4.19 * max(celsius - town.substations[i].return_c, 0.0)
+    if celsius < F64(limits.hygiene_minimum_c) + F64(limits.margin_k) { return false }
+    if heat_kw < town.demands_kw[i] { return false }
+  }
+
+  true
+}
+
+// The heat loss plus pumping at the least head that serves, which is found by bisection.
+pub fn least_cost_kw(town: Town, limits: Limits, supply_c: F64) -> F64? {
+  var low = limits.min_head_m, high = limits.max_head_m
+  if not serves(town, limits, supply_c, high) { return none }
+  for _ in 0..36 {
+    middle = (low + high) / 2.0
+    if serves(town, limits, supply_c, middle) { high = middle } else { low = middle }
+  }
+
+  cost_kw(town, limits, supply_c, high)
+}
+
+pub fn cost_kw(town: Town, limits: Limits, supply_c: F64, head_m: F64) -> F64 {
+  prediction = predict(town, supply_c, head_m)
+  prediction.heat_loss_kw + prediction.lift_kw / limits.pump_efficiency
 }
 
 pub fn is_near(a: F64, b: F64, tolerance: F64 = 1e-9) -> Bool {

@@ -1,5 +1,6 @@
 // Networks that several modules' tests share.
 import random
+import ./limits { Limits }
 import ./network { Network, Pipe, Substation }
 
 // An ordinary pipe, named for its ends.
@@ -56,4 +57,16 @@ pub fn random_town(edit rng: random.Rng) -> Town {
 
   rng.shuffle(edit town.pipes)
   town
+}
+
+// The water has to arrive at 65 °C.
+pub const usual_limits = Limits {
+  hygiene_minimum_c: 60,
+  margin_k: 5,
+  min_supply_c: 65,
+  max_supply_c: 110,
+  ramp_k_per_hour: 3,
+  previous_supply_c: none,
+  min_head_m: 2.0,
+  max_head_m: 60.0,
 }

@@ -1,0 +1,84 @@
+// The best pump head for one hour, at a given supply temperature.
+//
+// More head costs more pumping, and keeps the water hotter along the pipes, which loses more heat.
+// So the best head is the least one that serves every substation.
+
+import ./limits { Degrees, Limits }
+import ./physics { Arrival, Load, Sloped, per_kelvin, per_meter }
+
+// The search ends once the tightest substation has no more than this to spare.
+const close_enough_k = 1e-7
+
+// It usually takes about five tries. If they run out, the head still serves, but isn't the least.
+const max_tries = 60
+
+// An hour's best head, and its heat loss plus pumping. The slope is how that cost changes with the
+// supply temperature, if the head is kept at its best.
+pub data Tuning { head_m: F64, cost_kw: F64, slope_kw_per_k: F64 }
+
+// A head that has been tried. `slack_k` is what the tightest substation has to spare.
+type Trial { head_m: F64, serves: Bool, cost_kw: Sloped, slack_k: Sloped }
+
+pub fn is_hygienic(arrival: Arrival, limits: Limits) -> Bool {
+  arrival.temperature_c.v >= limits.required_c()
+}
+
+pub fn meets_demand(arrival: Arrival) -> Bool {
+  if arrival.surplus_k is some(surplus) { surplus.v >= 0.0 } else { true }
+}
+
+// Returns none if the plant can't supply this temperature, or if its full head isn't enough.
+pub fn tune(load: Load, limits: Limits, supply_c: Degrees) -> Tuning? {
+  if not limits.allows_supply(supply_c) { return none }
+  var best = try_head(load, limits, supply_c, limits.max_head_m)
+  if not best.serves { return none }
+
+  var latest = best, too_low: F64? = none
+  for _ in 0..max_tries {
+    if best.head_m == limits.min_head_m or best.slack_k.v <= close_enough_k { break }
+    head_m = next_head(latest, too_low, best.head_m, limits.min_head_m) else break
+    latest = try_head(load, limits, supply_c, head_m)
+    if latest.serves { best = latest } else { too_low = head_m }
+  }
+
+  // Above its minimum, the head moves with the temperature so as to leave the slack unchanged.
+  meters_per_kelvin = if best.head_m == limits.min_head_m {
+    0.0
+  } else {
+    -per_kelvin(best.slack_k) / per_meter(best.slack_k)
+  }
+
+  slope_kw_per_k = per_kelvin(best.cost_kw) + per_meter(best.cost_kw) * meters_per_kelvin
+  Tuning { head_m: best.head_m, cost_kw: best.cost_kw.v, slope_kw_per_k }
+}
+
+fn try_head(load: Load, limits: Limits, supply_c: Degrees, head_m: F64) -> Trial {
+  outcome = load.outcome(F64(supply_c), head_m)
+  var slack_k = Sloped { v: F64.infinity(), d: [0.0, 0.0] }
+  for arrival in outcome.arrivals {
+    slack_k = slack_k.min(arrival.temperature_c - limits.required_c())
+    if arrival.surplus_k is some(surplus) { slack_k = slack_k.min(surplus) }
+  }
+
+  Trial {
+    head_m,
+    serves: outcome.arrivals.all(arrival => is_hygienic(arrival, limits) and meets_demand(arrival)),
+    cost_kw: outcome.heat_loss_kw + outcome.lift_kw / limits.pump_efficiency,
+    slack_k,
+  }
+}
+
+// Chooses a head below `enough`, and above any that was too low. Returns none if there's none left.
+fn next_head(latest: Trial, too_low: F64?, enough: F64, min_head_m: F64) -> F64? {
+  // This is Newton's step in 1 / sqrt(head), in which the slack is nearly linear. It aims just
+  // above zero, so that it doesn't approach the limit from the wrong side forever.
+  excess_k = latest.slack_k.v - close_enough_k / 2.0
+  ratio = 1.0 + excess_k / (2.0 * latest.head_m * per_meter(latest.slack_k))
+  guess = latest.head_m / (ratio * ratio)
+
+  low = too_low else min_head_m
+  if low < guess < enough { return guess }
+  if too_low is none { return min_head_m }
+  middle = (low + enough) / 2.0
+  if low < middle < enough { middle } else { none }
+}

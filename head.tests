@@ -1,0 +1,54 @@
+import random
+import ./network { Network, Substation }
+import ./reference { cost_kw, is_near, least_cost_kw, serves }
+import ./samples { between, pipe, random_town, usual_limits }
+
+test "the head serves, and costs what a bisection's does" (seed: u32) {
+  var rng = random.new(seed)
+  town = random_town(edit rng)
+  network = town.network()
+  limits = Limits { ..usual_limits, min_head_m: F64(rng.below(3)) * 3.0 }
+  supply_c = Degrees.units(6500 + rng.below(3000))
+
+  tuned = tune(Load.new(network, town.demands_kw), limits, supply_c)
+  expected = least_cost_kw(town, limits, F64(supply_c))
+  expect (tuned is none) == (expected is none)
+  tuning = tuned else return
+  expect limits.min_head_m <= tuning.head_m <= limits.max_head_m
+  expect serves(town, limits, F64(supply_c), tuning.head_m, tolerance: 1e-9)
+  expect expected is some(least) and is_near(tuning.cost_kw, least, 1e-6)
+}
+
+// The search, and every report that an hour can't be served, rest on this.
+test "a hotter supply or more head still serves, and costs more" (seed: u32) {
+  var rng = random.new(seed)
+  town = random_town(edit rng)
+  (supply_c, head_m) = (between(edit rng, 65.0, 100.0), between(edit rng, 1.0, 60.0))
+  if not serves(town, usual_limits, supply_c, head_m) { return }
+
+  cost = cost_kw(town, usual_limits, supply_c, head_m)
+  extra = between(edit rng, 0.01, 20.0)
+  for (hotter_c, higher_m) in [(supply_c + extra, head_m), (supply_c, head_m + extra)] {
+    expect serves(town, usual_limits, hotter_c, higher_m)
+    expect cost_kw(town, usual_limits, hotter_c, higher_m) > cost
+  }
+}
+
+test "the slope follows the cost, whether hygiene, demand or the pump's minimum sets the head" {
+  (demand_kw, supply_c) = each((40.0, Degrees(70)), (400.0, Degrees(70)), (200.0, Degrees(105)))
+  network = Network.new("plant", [pipe("plant", "a")], [Substation { name: "a" }])
+  load = Load.new(network, [demand_kw])
+  [below, at, above] = [supply_c - 0.01, supply_c, supply_c + 0.01].filter_map(
+    celsius => tune(load, usual_limits, celsius)
+  ) else panic("all three can be served")
+
+  expect is_near(at.slope_kw_per_k, (above.cost_kw - below.cost_kw) / 0.02, 1e-4)
+}
+
+test "a temperature outside the plant's limits has no head" {
+  network = Network.new("plant", [pipe("plant", "a")], [Substation { name: "a" }])
+  load = Load.new(network, [200.0])
+  limits = Limits { ..usual_limits, min_supply_c: 80 }
+  expect tune(load, limits, 79.99) is none and tune(load, limits, 80) is not none
+  expect tune(load, limits, 110.01) is none and tune(load, limits, 110) is not none
+}

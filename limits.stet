@@ -1,0 +1,45 @@
+// What a plan has to respect.
+
+// A temperature, or a difference of two, in hundredths of a degree Celsius. It's exact so that
+// rounding can't take a plan past a limit or a ramp.
+pub type Degrees = Decimal(2)
+
+pub data Limits {
+  hygiene_minimum_c: Degrees,
+  margin_k: Degrees,  // Every substation gets water at least this far above the hygiene minimum.
+  min_supply_c: Degrees,
+  max_supply_c: Degrees,
+  ramp_k_per_hour: Degrees,
+  // The supply temperature in the hour before the plan, which the first hour has to ramp from. With
+  // none, the plan can start anywhere.
+  previous_supply_c: Degrees?,
+  min_head_m: F64,
+  max_head_m: F64,
+  pump_efficiency: F64 = 0.7,  // The share of the pump's energy that reaches the water.
+}
+
+// Returns the name of a field whose value is impossible. A maximum that's below its minimum is.
+internal fn Limits.bad_field(self) -> Text? {
+  if not is_liquid(@hygiene_minimum_c) { return "hygiene_minimum_c" }
+  if @margin_k < 0 or @margin_k > critical_point_c { return "margin_k" }
+  if not is_liquid(@min_supply_c) { return "min_supply_c" }
+  if not is_liquid(@max_supply_c) or @max_supply_c < @min_supply_c { return "max_supply_c" }
+  if @ramp_k_per_hour < 0 { return "ramp_k_per_hour" }
+  if @previous_supply_c is some(previous) and not is_liquid(previous) { return "previous_supply_c" }
+  if not (@min_head_m.is_finite() and @min_head_m >= 0.0) { return "min_head_m" }
+  if not (@max_head_m.is_finite() and @max_head_m >= @min_head_m) { return "max_head_m" }
+  if not (0.0 < @pump_efficiency <= 1.0) { return "pump_efficiency" }
+  none
+}
+
+// The model is of liquid water, and no pressure keeps it liquid above this.
+const critical_point_c: Degrees = 374
+
+fn is_liquid(celsius: Degrees) -> Bool { 0 <= celsius <= critical_point_c }
+
+// The coldest water that a substation may receive.
+internal fn Limits.required_c(self) -> F64 { F64(@hygiene_minimum_c + @margin_k) }
+
+internal fn Limits.allows_supply(self, supply_c: Degrees) -> Bool {
+  @min_supply_c <= supply_c <= @max_supply_c
+}
