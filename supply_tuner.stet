@@ -2,7 +2,12 @@
 
 pub module
 
+import ./head
+import ./limits
 import ./network
+import ./physics { Load }
+import ./ramp
+import ./results
 
 pub type Pipe = network.Pipe
 pub type Substation = network.Substation
@@ -10,3 +15,87 @@ pub type Network = network.Network
 pub type NetworkError = network.NetworkError
 pub type BadNumber = network.BadNumber
 pub type SecondPath = network.SecondPath
+pub type Degrees = limits.Degrees
+pub type Limits = limits.Limits
+pub type Plan = results.Plan
+pub type Hour = results.Hour
+pub type PlannedHour = results.PlannedHour
+pub type Delivery = results.Delivery
+pub type Report = results.Report
+
+pub type PlanError =
+  | bad_limit(Text)  // Holds the name of a field of Limits.
+  | bad_demand(BadDemand)
+  | ground_too_warm(Text)  // Holds the name of a pipe.
+  | overflow(Int)          // Holds an hour.
+
+// The lookup gave a demand that's negative, infinite or NaN.
+pub data BadDemand { substation: Text, hour: Int }
+
+PlanError is Shown {
+  fn text(self) -> Text {
+    match self {
+      :bad_limit(field) => "the limits have an impossible {field}"
+      :bad_demand(bad) => "substation {bad.substation} has an impossible demand in hour {bad.hour}"
+      :ground_too_warm(pipe) => "the ground at pipe {pipe} is as warm as the water has to be"
+      :overflow(hour) => "the numbers for hour {hour} are too extreme to compute with"
+    }
+  }
+}
+
+// Plans the hours from 0 up to `hour_count`. `demand_kw` is asked once for each substation and
+// hour, and if it fails then so does this.
+pub fn plan<E>(
+  network: Network,
+  limits: Limits,
+  hour_count: Size,
+  demand_kw: readonly fn(substation: Str, hour: Int) -> F64 fails E,
+) -> Plan fails PlanError | E {
+  check_limits(network, limits)
+
+  var loads = List<Load>()
+  for hour in 0..hour_count {
+    demands_kw = network.outlets.map(outlet => demand_kw(outlet.substation.name, hour))
+    loads.push(checked_load(network, limits, hour, demands_kw))
+  }
+
+  var hours = List<Hour>()
+  for hour, supply_c in ramp.hottest_schedule(limits, hour_count) {
+    hours.push(
+      if head.tune(loads[hour], limits, supply_c) is some(tuning) {
+        :planned(results.planned_hour(loads[hour], limits, supply_c, tuning.head_m))
+      } else {
+        :reported(results.report(loads[hour], limits))
+      }
+    )
+  }
+
+  results.with_totals(hours)
+}
+
+fn check_limits(network: Network, limits: Limits) fails PlanError {
+  if limits.bad_field() is some(field) { fail :bad_limit(field) }
+
+  // Such ground, which is probably in kelvins, would make stagnant water look hygienic.
+  for branch in network.branches {
+    if branch.pipe.ground_c >= limits.required_c() { fail :ground_too_warm(branch.pipe.name) }
+  }
+}
+
+fn checked_load(
+  network: read Network,
+  limits: Limits,
+  hour: Int,
+  take demands_kw: List<F64>,
+) -> Load fails PlanError {
+  if demands_kw.find_where(kw => not (kw.is_finite() and kw >= 0.0)) is some(i) {
+    fail :bad_demand(BadDemand { substation: network.outlets[i].substation.name, hour })
+  }
+
+  // Any NaN in the model reaches this sum, which is largest at the highest setting.
+  load = Load.new(network, demands_kw)
+  highest = load.outcome(F64(limits.max_supply_c), limits.max_head_m)
+  total_kw = highest.heat_loss_kw.v + highest.lift_kw.v / limits.pump_efficiency
+  if not total_kw.is_finite() { fail :overflow(hour) }
+  load
+}

@@ -1,0 +1,90 @@
+// What a plan says about each hour.
+
+import ./head { is_hygienic, meets_demand }
+import ./limits { Degrees, Limits }
+import ./network { Substation }
+import ./physics { Arrival, Load }
+
+// `hours` has an entry for every hour, in order. The totals are of the planned hours.
+pub data Plan { hours: List<Hour>, heat_loss_kwh: F64, pumping_kwh: F64 }
+
+pub type Hour = planned(PlannedHour) | reported(Report)
+
+// `deliveries` has an entry for every substation, in the order that the network was given them.
+pub data PlannedHour {
+  supply_c: Degrees,
+  head_m: F64,
+  heat_loss_kwh: F64,
+  pumping_kwh: F64,
+  deliveries: List<Delivery>,
+}
+
+// `margin_k` is how far the water is above the hygiene minimum plus the caller's margin.
+pub data Delivery { substation: Text, temperature_c: F64, margin_k: F64, flow_kg_per_s: F64 }
+
+// Why an hour has no plan. The lists have the substations that fall short, with what they'd get at
+// the plant's highest temperature and head.
+pub type Report =
+  | too_cold(List<Delivery>)
+  | demand_unmet(List<Delivery>)  // The water can be hot enough, but can't carry enough heat.
+  | ramp_too_slow                 // A setting would do, but the supply can't get there in time.
+
+Report is Shown {
+  fn text(self) -> Text {
+    match self {
+      :too_cold(short) => "no setting gets hot enough water to {names(short)}"
+      :demand_unmet(short) => "no setting meets the demand of {names(short)}"
+      :ramp_too_slow => "the ramp can't reach a usable supply temperature in time"
+    }
+  }
+}
+
+fn names(deliveries: [Delivery]) -> Text { deliveries.map(each => each.substation).join(", ") }
+
+pub fn planned_hour(load: Load, limits: Limits, supply_c: Degrees, head_m: F64) -> PlannedHour {
+  outcome = load.outcome(F64(supply_c), head_m)
+  PlannedHour {
+    supply_c,
+    head_m,
+    heat_loss_kwh: outcome.heat_loss_kw.v,
+    pumping_kwh: outcome.lift_kw.v / limits.pump_efficiency,
+    deliveries: List.filled_by(
+      outcome.arrivals.size,
+      i => delivery(load.network.outlets[i].substation, outcome.arrivals[i], limits),
+    ),
+  }
+}
+
+// Explains an hour that the hottest schedule couldn't serve.
+pub fn report(load: Load, limits: Limits) -> Report {
+  var cold = List<Delivery>(), starved = List<Delivery>()
+  for i, arrival in load.outcome(F64(limits.max_supply_c), limits.max_head_m).arrivals {
+    substation = load.network.outlets[i].substation
+    if not is_hygienic(arrival, limits) { cold.push(delivery(substation, arrival, limits)) }
+    if not meets_demand(arrival) { starved.push(delivery(substation, arrival, limits)) }
+  }
+
+  if not cold.is_empty() { return :too_cold(cold) }
+  if not starved.is_empty() { return :demand_unmet(starved) }
+  :ramp_too_slow
+}
+
+fn delivery(substation: Substation, arrival: Arrival, limits: Limits) -> Delivery {
+  Delivery {
+    substation: substation.name,
+    temperature_c: arrival.temperature_c.v,
+    margin_k: arrival.temperature_c.v - limits.required_c(),
+    flow_kg_per_s: arrival.flow_kg_per_s.v,
+  }
+}
+
+pub fn with_totals(take hours: List<Hour>) -> Plan {
+  var heat_loss_kwh = 0.0, pumping_kwh = 0.0
+  for hour in hours {
+    :planned(planned) = hour else continue
+    heat_loss_kwh += planned.heat_loss_kwh
+    pumping_kwh += planned.pumping_kwh
+  }
+
+  Plan { hours, heat_loss_kwh, pumping_kwh }
+}

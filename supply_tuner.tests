@@ -1,0 +1,112 @@
+import ./samples { pipe, usual_limits }
+
+fn two_streets() -> Network {
+  Network.new(
+    "plant",
+    [pipe("plant", "near"), pipe("near", "far", length_m: 1500.0, diameter_m: 0.05)],
+    [Substation { name: "near" }, Substation { name: "far" }],
+  )
+}
+
+// Plans with 200 kW at "near", and each hour's demand at "far".
+fn plan_streets(far_kw: [F64], limits: Limits = usual_limits) -> Plan {
+  plan(two_streets(), limits, far_kw.size, (name, hour) => if name == "far" {
+    far_kw[hour]
+  } else {
+    200.0
+  })
+}
+
+fn planned(hour: Hour) -> PlannedHour {
+  :planned(found) = hour else panic("the hour was reported")
+  found
+}
+
+fn verdicts(made: Plan) -> List<Text> {
+  made.hours.map(hour => match hour {
+    :planned(_) => "planned"
+    :reported(report) => "{report}"
+  })
+}
+
+test "an hour with standing water is reported, and the totals leave it out" {
+  made = plan_streets([100.0, 0.0, 80.0])
+  :reported(:too_cold([far])) = made.hours[1] else panic("one substation is too cold")
+  expect far
+    == Delivery { substation: "far", temperature_c: 8.0, margin_k: -57.0, flow_kg_per_s: 0.0 }
+
+  (first, last) = (planned(made.hours[0]), planned(made.hours[2]))
+  expect made.heat_loss_kwh == first.heat_loss_kwh + last.heat_loss_kwh
+  expect made.pumping_kwh == first.pumping_kwh + last.pumping_kwh
+}
+
+test "a report says why, and for whom" {
+  expect verdicts(plan_streets([2.0, 100.0, 2000.0]))
+    == ["no setting gets hot enough water to far", "planned", "no setting meets the demand of far"]
+}
+
+// For water at 62 °C, "far" needs a supply of about 67.5 °C.
+test "hours are reported until the ramp gets the supply to where it can serve" {
+  (previous_supply_c, late_hours) = each((Degrees(59), 3), (Degrees(60), 2), (Degrees(117), 2))
+  limits = Limits { ..usual_limits, previous_supply_c, ramp_k_per_hour: 2.75, margin_k: 2 }
+  for hour, verdict in verdicts(plan_streets([100.0; 4], limits)) {
+    expect verdict == if hour < late_hours { "{Report.ramp_too_slow}" } else { "planned" }
+  }
+}
+
+test "there may be no hours, or no substations" {
+  expect plan_streets([]) == Plan { hours: [], heat_loss_kwh: 0.0, pumping_kwh: 0.0 }
+
+  limits = Limits { ..usual_limits, min_head_m: each(0.0, 2.0) }
+  made = plan(Network.new("plant", [], []), limits, 2, (_, _) => 0.0)
+  expect verdicts(made) == ["planned", "planned"] and made.heat_loss_kwh == 0.0
+}
+
+test "an impossible demand or limit is refused" {
+  expect plan_streets([100.0, each(-1.0, 0.0 / 0.0, F64.infinity())]) fails :bad_demand(BadDemand {
+    substation: "far",
+    hour: 1,
+  })
+
+  expect plan_streets([100.0], Limits { ..usual_limits, margin_k: -1 }) fails :bad_limit("margin_k")
+  expect plan_streets([100.0], Limits { ..usual_limits, max_head_m: 1e300 }) fails :overflow(0)
+}
+
+test "a ground temperature in kelvins is refused" {
+  network = Network.new(
+    "plant",
+    [Pipe { ..pipe("plant", "a"), ground_c: 281.0 }],
+    [Substation { name: "a" }],
+  )
+  expect plan(network, usual_limits, 1, (_, _) => 0.0) fails :ground_too_warm("plant-a")
+}
+
+port Forecasts {
+  demand_kw(substation: Str, hour: Int) readonly -> F64?
+}
+
+type UpToHour { last: Int }
+
+UpToHour is Forecasts {
+  fn demand_kw(self, _substation: Str, hour: Int) -> F64? {
+    if hour <= @last { 100.0 } else { none }
+  }
+}
+
+data NoForecast { hour: Int }
+
+fn plan_from_forecasts(hour_count: Size) -> Plan {
+  plan(
+    two_streets(),
+    usual_limits,
+    hour_count,
+    (name, hour) => Forecasts.demand_kw(name, hour) else fail NoForecast { hour },
+  )
+}
+
+test "the lookup can read a port, is asked each thing once, and can fail"
+    with Forecasts = UpToHour { last: 2 } {
+  expect plan_from_forecasts(3).hours.size == 3
+  expect Forecasts.demand_kw.calls.size == 6
+  expect plan_from_forecasts(4) fails NoForecast { hour: 3 }
+}
