@@ -14,3 +14,53 @@ pub fn hottest_schedule(limits: Limits, hour_count: Size) -> List<Degrees> {
 
   schedule
 }
+
+// Chooses the hours whose supply should move by `step`, so that the schedule keeps to the ramp and
+// the sum of their `changes` in cost is least. An hour may move at a loss, to make way for others.
+pub fn cheapest_moves(
+  schedule: [Degrees],
+  changes: [F64],
+  step: Degrees,
+  ramp: Degrees,
+) -> List<Bool> {
+  require changes.size == schedule.size
+
+  // For each hour, the least sum up to it, if it stays and if it moves.
+  var sums = List<Sums>()
+  for hour, change in changes {
+    if hour == 0 {
+      sums.push(Sums { staying: 0.0, moving: change })
+    } else {
+      rise = schedule[hour] - schedule[hour - 1]
+      before = sums[hour - 1]
+      sums.push(Sums {
+        staying: before.of(before.should_move(false, rise, step, ramp)),
+        moving: before.of(before.should_move(true, rise, step, ramp)) + change,
+      })
+    }
+  }
+
+  var moves = List.filled(schedule.size, false)
+  for hour in reverse 0..schedule.size {
+    moves[hour] = if hour == schedule.size - 1 {
+      sums[hour].moving < sums[hour].staying
+    } else {
+      sums[hour].should_move(moves[hour + 1], schedule[hour + 1] - schedule[hour], step, ramp)
+    }
+  }
+
+  moves
+}
+
+type Sums { staying: F64, moving: F64 }
+
+fn Sums.of(self, moves: Bool) -> F64 {
+  if moves { @moving } else { @staying }
+}
+
+// Whether an hour should move, given whether the next one does and the rise between them. Doing as
+// the next one does always keeps to the ramp.
+fn Sums.should_move(self, next_moves: Bool, rise: Degrees, step: Degrees, ramp: Degrees) -> Bool {
+  rise_if_apart = if next_moves { rise + step } else { rise - step }
+  if rise_if_apart.abs() <= ramp { @moving < @staying } else { next_moves }
+}

@@ -1,3 +1,4 @@
+import random
 import ./samples { usual_limits }
 
 test "the hottest schedule ramps to the maximum from either side" {
@@ -5,4 +6,41 @@ test "the hottest schedule ramps to the maximum from either side" {
   expect hottest_schedule(Limits { ..usual_limits, previous_supply_c: 103 }, 4)
     == [106, 109, 110, 110]
   expect hottest_schedule(Limits { ..usual_limits, previous_supply_c: 114 }, 3) == [111, 110, 110]
+}
+
+test "a peak comes down if the valleys beside it gain enough together" {
+  expect cheapest_moves([70, 73, 70], [-2.0, 3.0, -2.0], -1, 3) == [true, true, true]
+  expect cheapest_moves([70, 73, 70], [-2.0, 5.0, -2.0], -1, 3) == [false, false, false]
+  expect cheapest_moves([70, 72, 70], [-2.0, 5.0, -2.0], -1, 3) == [true, false, true]
+}
+
+// The sum of the chosen changes, or none if moving those hours would break a ramp of 2.
+fn sum_if_allowed(schedule: [Degrees], changes: [F64], step: Degrees, moves: [Bool]) -> F64? {
+  moved = List.filled_by(schedule.size, hour => schedule[hour] + if moves[hour] { step } else { 0 })
+  var sum = 0.0
+  for hour, change in changes {
+    if hour > 0 and (moved[hour] - moved[hour - 1]).abs() > 2 { return none }
+    if moves[hour] { sum += change }
+  }
+
+  sum
+}
+
+test "no other choice of hours is cheaper" (seed: u32) {
+  var rng = random.new(seed), schedule = List<Degrees>(), changes = List<F64>()
+  for _ in 0..rng.below(8) {
+    schedule.push((schedule.last() else 80) + Degrees(rng.below(5) - 2))
+    changes.push(if rng.below(6) == 0 { F64.infinity() } else { F64(rng.below(11) - 6) })
+  }
+
+  step = Degrees(rng.below(7) - 3)
+  choices = List.filled_by(
+    1 << schedule.size,
+    bits => List.filled_by(schedule.size, hour => ((bits >> hour) & 1) == 1),
+  )
+
+  least =
+    choices.filter_map(moves => sum_if_allowed(schedule, changes, step, moves)).min_by(sum => sum)
+  expect sum_if_allowed(schedule, changes, step, cheapest_moves(schedule, changes, step, 2))
+    == least
 }
