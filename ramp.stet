@@ -15,6 +15,11 @@ pub fn hottest_schedule(limits: Limits, hour_count: Size) -> List<Degrees> {
   schedule
 }
 
+pub fn can_start_at(limits: Limits, supply_c: Degrees) -> Bool {
+  previous = limits.previous_supply_c else return true
+  (supply_c - previous).abs() <= limits.ramp_k_per_hour
+}
+
 // Chooses the hours whose supply should move by `step`, so that the schedule keeps to the ramp and
 // the sum of their `changes` in cost is least. An hour may move at a loss, to make way for others.
 pub fn cheapest_moves(

@@ -2,11 +2,10 @@
 
 pub module
 
-import ./head
+import ./descent
 import ./limits
 import ./network
 import ./physics { Load }
-import ./ramp
 import ./results
 
 pub type Pipe = network.Pipe
@@ -59,10 +58,11 @@ pub fn plan<E>(
     loads.push(checked_load(network, limits, hour, demands_kw))
   }
 
+  draft = descent.descend(loads, limits)
   var hours = List<Hour>()
-  for hour, supply_c in ramp.hottest_schedule(limits, hour_count) {
+  for hour, supply_c in draft.schedule {
     hours.push(
-      if head.tune(loads[hour], limits, supply_c) is some(tuning) {
+      if draft.tunings[hour] is some(tuning) {
         :planned(results.planned_hour(loads[hour], limits, supply_c, tuning.head_m))
       } else {
         :reported(results.report(loads[hour], limits))

@@ -45,7 +45,7 @@ test "a report says why, and for whom" {
     == ["no setting gets hot enough water to far", "planned", "no setting meets the demand of far"]
 }
 
-// For water at 62 °C, "far" needs a supply of about 67.5 °C.
+// For water at 62 °C, "far" needs a supply of about 67.6 °C.
 test "hours are reported until the ramp gets the supply to where it can serve" {
   (previous_supply_c, late_hours) = each((Degrees(59), 3), (Degrees(60), 2), (Degrees(117), 2))
   limits = Limits { ..usual_limits, previous_supply_c, ramp_k_per_hour: 2.75, margin_k: 2 }
@@ -109,4 +109,17 @@ test "the lookup can read a port, is asked each thing once, and can fail"
   expect plan_from_forecasts(3).hours.size == 3
   expect Forecasts.demand_kw.calls.size == 6
   expect plan_from_forecasts(4) fails NoForecast { hour: 3 }
+}
+
+test "the supply warms up ahead of a peak, and cools down after it" {
+  made = plan_streets([100.0, 100.0, 100.0, 280.0, 100.0, 100.0])
+  supplies = made.hours.map(hour => planned(hour).supply_c)
+  peak = supplies[3]
+  expect supplies == [peak - 9, peak - 6, peak - 3, peak, peak - 3, peak - 6]
+  expect planned(plan_streets([100.0]).hours[0]).supply_c < peak - 9
+}
+
+test "the ramp runs on through a reported hour, and from the hour before the plan" {
+  made = plan_streets([100.0, 0.0, 100.0], Limits { ..usual_limits, previous_supply_c: 100 })
+  expect planned(made.hours[0]).supply_c == 97 and planned(made.hours[2]).supply_c == 91
 }

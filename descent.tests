@@ -1,0 +1,133 @@
+import random
+import ./reference { is_near, least_cost_kw, predict, serves }
+import ./samples { Town, between, random_town, usual_limits }
+import ./supply_tuner { Plan, plan }
+
+// The same town in each hour, with other demands.
+fn random_hours(edit rng: random.Rng, count: Size) -> List<Town> {
+  town = random_town(edit rng)
+  List.filled_by(count, _ => {
+    level = [0.0, 0.1, 0.3, 0.5, 1.0, 1.0, 2.0, 6.0][rng.below(8)]
+    Town { ..town, demands_kw: town.demands_kw.map(kw => kw * level * between(edit rng, 0.8, 1.2)) }
+  })
+}
+
+// The temperatures are whole degrees.
+fn random_limits(edit rng: random.Rng) -> Limits {
+  Limits {
+    ..usual_limits,
+    margin_k: Degrees(rng.below(6)),
+    min_supply_c: Degrees(60 + rng.below(15)),
+    max_supply_c: Degrees(74 + rng.below(30)),
+    ramp_k_per_hour: Degrees(rng.below(6)),
+    previous_supply_c: if rng.below(2) == 0 { Degrees(55 + rng.below(55)) } else { none },
+    min_head_m: F64(rng.below(4)) * 5.0,
+    max_head_m: between(edit rng, 15.0, 90.0),
+    pump_efficiency: between(edit rng, 0.2, 1.0),
+  }
+}
+
+fn plan_of(hours: [Town], limits: Limits) -> Plan {
+  plan(hours[0].network(), limits, hours.size, (name, hour) => {
+    i = hours[hour].substations.find_where(each => each.name == name) else panic("no such name")
+    hours[hour].demands_kw[i]
+  })
+}
+
+test "by the plain model, every planned hour keeps every limit and is as described" (seed: u32) {
+  var rng = random.new(seed)
+  hours = random_hours(edit rng, 1 + rng.below(24))
+  limits = Limits { ..random_limits(edit rng), ramp_k_per_hour: Degrees.units(rng.below(600)) }
+  made = plan_of(hours, limits)
+  expect made.hours.size == hours.size
+
+  var last_supply_c = limits.previous_supply_c, last_hour = -1
+  for hour, town in hours {
+    :planned(planned) = made.hours[hour] else continue
+    expect limits.min_supply_c <= planned.supply_c <= limits.max_supply_c
+    expect limits.min_head_m <= planned.head_m <= limits.max_head_m
+    expect serves(town, limits, F64(planned.supply_c), planned.head_m, tolerance: 1e-9)
+    if last_supply_c is some(last) {
+      expect (planned.supply_c - last).abs() <= limits.ramp_k_per_hour * (hour - last_hour)
+    }
+
+    (last_supply_c, last_hour) = (planned.supply_c, hour)
+
+    expected = predict(town, F64(planned.supply_c), planned.head_m)
+    expect is_near(planned.heat_loss_kwh, expected.heat_loss_kw)
+    expect is_near(planned.pumping_kwh * limits.pump_efficiency, expected.lift_kw)
+    expect planned.deliveries.map(each => each.substation)
+      == town.substations.map(each => each.name)
+    for i, delivery in planned.deliveries {
+      expect is_near(delivery.temperature_c, expected.received[i].temperature_c)
+      expect is_near(delivery.flow_kg_per_s, expected.received[i].flow_kg_per_s)
+      expect is_near(delivery.margin_k, delivery.temperature_c - 60.0 - F64(limits.margin_k))
+    }
+  }
+}
+
+test "no setting within reach would serve a reported hour" (seed: u32) {
+  var rng = random.new(seed)
+  hours = random_hours(edit rng, 4)
+  limits = random_limits(edit rng)
+  for hour, verdict in plan_of(hours, limits).hours {
+    :reported(report) = verdict else continue
+    var could_serve = false
+    for degrees in limits.min_supply_c.to_int(:down)..=limits.max_supply_c.to_int(:down) {
+      heads = [limits.min_head_m, (limits.min_head_m + limits.max_head_m) / 2.0, limits.max_head_m]
+      if not heads.any(head_m => serves(hours[hour], limits, F64(degrees), head_m)) { continue }
+      could_serve = true
+      expect limits.previous_supply_c is some(previous)
+        and (Degrees(degrees) - previous).abs() > limits.ramp_k_per_hour * (hour + 1)
+    }
+
+    expect could_serve == (report is :ramp_too_slow)
+  }
+}
+
+// Searches every schedule of whole degrees that serves the hours that the plan does.
+fn least_on_grid(hours: [Town], limits: Limits, made: Plan) -> F64 {
+  grid = List.filled_by(56, i => Degrees(55 + i))
+  var totals = grid.map(celsius => if (limits.previous_supply_c else celsius) == celsius {
+    0.0
+  } else {
+    F64.infinity()
+  })
+
+  for hour, town in hours {
+    totals = grid.map(celsius => {
+      var least = F64.infinity()
+      for i, before in grid {
+        if (celsius - before).abs() <= limits.ramp_k_per_hour { least = min(least, totals[i]) }
+      }
+
+      if made.hours[hour] is :reported(_) or not least.is_finite() { return least }
+      if not (limits.min_supply_c <= celsius <= limits.max_supply_c) { return F64.infinity() }
+      least + (least_cost_kw(town, limits, F64(celsius)) else F64.infinity())
+    })
+  }
+
+  totals.min_by(total => total) else panic("the grid isn't empty")
+}
+
+test "no schedule of whole degrees is cheaper" (seed: u32) {
+  set_time_limit(120s)
+  var rng = random.new(seed)
+  hours = random_hours(edit rng, 1 + rng.below(5))
+  limits = random_limits(edit rng)
+  made = plan_of(hours, limits)
+  least = least_on_grid(hours, limits, made)
+  expect least.is_finite()
+  expect made.heat_loss_kwh + made.pumping_kwh <= least * (1.0 + 1e-6)
+}
+
+test "a single hour's supply is best to a hundredth of a degree" (seed: u32) {
+  var rng = random.new(seed)
+  town = random_town(edit rng)
+  :planned(planned) = plan_of([town], usual_limits).hours[0] else return
+  for other_c in [planned.supply_c - 0.01, planned.supply_c + 0.01] {
+    if not (65 <= other_c <= 110) { continue }
+    other_kw = least_cost_kw(town, usual_limits, F64(other_c)) else continue
+    expect planned.heat_loss_kwh + planned.pumping_kwh <= other_kw * (1.0 + 1e-6)
+  }
+}
