@@ -66,6 +66,24 @@ test "by the plain model, every planned hour keeps every limit and is as describ
   }
 }
 
+test "a substation binds just when slightly colder water would fail it" (seed: u32) {
+  var rng = random.new(seed)
+  town = random_town(edit rng)
+  :planned(planned) = plan_of([town], usual_limits).hours[0] else return
+  for i, received in predict(town, F64(planned.supply_c), planned.head_m).received {
+    substation = town.substations[i]
+    colder_c = received.temperature_c - 0.05
+    heat_kw = received.flow_kg_per_s * 4.19 * (colder_c - substation.return_c)
+    needs =
+      planned.binding.filter(each => each.substation == substation.name).map(each => each.need)
+    expect needs.has(:hygiene) == (colder_c < 65.0)
+    expect needs.has(:demand) == (heat_kw < town.demands_kw[i])
+  }
+
+  // With no ramp to hold it up, only a substation can have stopped the descent.
+  expect not planned.binding.is_empty()
+}
+
 test "no setting within reach would serve a reported hour" (seed: u32) {
   var rng = random.new(seed)
   hours = random_hours(edit rng, 4)

@@ -2,7 +2,7 @@
 
 import ./head { is_hygienic, meets_demand }
 import ./limits { Degrees, Limits }
-import ./network { Substation }
+import ./network { Network, Substation }
 import ./physics { Arrival, Load }
 
 // `hours` has an entry for every hour, in order. The totals are of the planned hours.
@@ -17,10 +17,21 @@ pub data PlannedHour {
   heat_loss_kwh: F64,
   pumping_kwh: F64,
   deliveries: List<Delivery>,
+  binding: List<Binding>,
 }
 
 // `margin_k` is how far the water is above the hygiene minimum plus the caller's margin.
 pub data Delivery { substation: Text, temperature_c: F64, margin_k: F64, flow_kg_per_s: F64 }
+
+// A substation that's at a limit, and so stops the hour's setting from going lower. If an hour has
+// none, it's the ramp or the plant's own minimums that hold it up.
+pub data Binding { substation: Text, need: Need }
+
+pub type Need = hygiene | demand
+
+// A substation binds if it has no more than this to spare. It's a few of the supply's smallest
+// steps.
+const binds_within_k = 0.05
 
 // Why an hour has no plan. The lists have the substations that fall short, with what they'd get at
 // the plant's highest temperature and head.
@@ -52,7 +63,24 @@ pub fn planned_hour(load: Load, limits: Limits, supply_c: Degrees, head_m: F64) 
       outcome.arrivals.size,
       i => delivery(load.network.outlets[i].substation, outcome.arrivals[i], limits),
     ),
+    binding: binding(load.network, outcome.arrivals, limits),
   }
+}
+
+fn binding(network: Network, arrivals: [Arrival], limits: Limits) -> List<Binding> {
+  var found = List<Binding>()
+  for i, arrival in arrivals {
+    substation = network.outlets[i].substation.name
+    if arrival.temperature_c.v - limits.required_c() <= binds_within_k {
+      found.push(Binding { substation, need: :hygiene })
+    }
+
+    if arrival.surplus_k is some(surplus) and surplus.v <= binds_within_k {
+      found.push(Binding { substation, need: :demand })
+    }
+  }
+
+  found
 }
 
 // Explains an hour that the hottest schedule couldn't serve.

@@ -20,6 +20,8 @@ pub type Plan = results.Plan
 pub type Hour = results.Hour
 pub type PlannedHour = results.PlannedHour
 pub type Delivery = results.Delivery
+pub type Binding = results.Binding
+pub type Need = results.Need
 pub type Report = results.Report
 
 pub type PlanError =

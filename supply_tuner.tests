@@ -123,3 +123,13 @@ test "the ramp runs on through a reported hour, and from the hour before the pla
   made = plan_streets([100.0, 0.0, 100.0], Limits { ..usual_limits, previous_supply_c: 100 })
   expect planned(made.hours[0]).supply_c == 97 and planned(made.hours[2]).supply_c == 91
 }
+
+test "hygiene binds in a quiet hour, demand in a busy one, and nothing when the ramp does" {
+  expect planned(plan_streets([30.0]).hours[0]).binding
+    == [Binding { substation: "far", need: :hygiene }]
+  expect planned(plan_streets([280.0]).hours[0]).binding
+    == [Binding { substation: "far", need: :demand }]
+
+  still_hot = Limits { ..usual_limits, previous_supply_c: 110, min_head_m: 30.0 }
+  expect planned(plan_streets([100.0], still_hot).hours[0]).binding.is_empty()
+}
