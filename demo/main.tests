@@ -1,0 +1,11 @@
+import system { FakeLog, FakeStdout }
+
+test "the demo plans every hour, and beats a fixed supply" {
+  var stdout = FakeStdout.new()
+  code = with Console = edit stdout, Log = FakeLog.new() { main() }
+  printed = stdout.out.utf8_lossy()
+  expect code == 0 and printed.count("bound by") == 24
+  expect printed.ends_with(
+    "Tuned: 1627 kWh lost, 188 kWh of pumping\nFixed: 1968 kWh lost, 79 kWh of pumping\n"
+  )
+}

@@ -1,0 +1,62 @@
+// Plans a day for a city of 5,000 pipes, a month for a village, and an hour for a very deep tree.
+import random
+import supply_tuner { Limits, Network, Pipe, Substation }
+
+const limits = Limits {
+  hygiene_minimum_c: 60,
+  margin_k: 3,
+  min_supply_c: 65,
+  max_supply_c: 115,
+  ramp_k_per_hour: 2,
+  previous_supply_c: 90,
+  min_head_m: 5.0,
+  max_head_m: 120.0,
+}
+
+// Place i is fed from place i / fan_out, by a pipe that's sized for the substations beyond it.
+fn tree(pipe_count: Int, fan_out: Int, length_m: F64) -> Network {
+  var pipes = List<Pipe>(), substations = List<Substation>(), rng = random.new(1)
+  var beyond = List.filled(pipe_count + 1, 1.0)
+  for i in reverse 1..=pipe_count {
+    feeder = (i - 1) / fan_out
+    beyond[feeder] += beyond[i]
+    substations.push(Substation { name: "{i}", bypass_kg_per_s: 0.02 })
+    pipes.push(Pipe {
+      name: "pipe {i}",
+      from: "{feeder}",
+      to: "{i}",
+      length_m: length_m * (0.5 + rng.float()),
+      diameter_m: 0.035 * beyond[i].pow(0.42),
+      insulation_w_per_m_k: 0.3,
+      ground_c: 6.0,
+    })
+  }
+
+  Network.new("0", pipes, substations)
+}
+
+fn demand_kw(substation: Str, hour: Int) -> F64 {
+  season = 1.0 + 0.6 * (F64(hour) / 1394.0).cos()
+  season * (50.0 + 30.0 * (F64(hour + substation.size) / 3.82).sin())
+}
+
+fn check(title: Str, network: Network, hour_count: Size) {
+  started = Clock.monotonic()
+  made = supply_tuner.plan(network, limits, hour_count, demand_kw)
+  Console.print("{title}: {Clock.monotonic() - started}, {made.heat_loss_kwh.to_fixed(0)} kWh lost")
+
+  for hour in made.hours {
+    :planned(planned) = hour else panic("{title}: an hour was reported")
+    if planned.deliveries.any(each => each.temperature_c < 63.0) { panic("{title}: too cold") }
+  }
+
+  if not made.hours.any(hour => hour is :planned(planned) and planned.supply_c < 90) {
+    panic("{title}: the supply was never lowered")
+  }
+}
+
+fn main() {
+  check("a city's day", tree(5_000, 3, 150.0), 24)
+  check("a village's month", tree(30, 2, 150.0), 744)
+  check("a chain's hour", tree(100_000, 1, 0.001), 1)
+}
