@@ -76,13 +76,34 @@ pub type Network {
 // Builds the network that starts at the place named `plant`. The pipes can be in any order.
 pub fn Network.new(plant: Str, pipes: [Pipe], substations: [Substation]) -> Network
     fails NetworkError {
+  // Nothing has two paths to it, and every pipe and substation has one.
+  claim if succeeds { has_one_feeder_each(plant, pipes) }
+  claim if succeeds { follows_the_water(plant, pipes, result.branches) }
+  claim if succeeds {
+    every pipe in pipes {
+      any branch in result.branches { identical(branch.pipe, pipe) }
+    }
+  }
+
+  claim if succeeds {
+    result.outlets.size == substations.size and every i, outlet in result.outlets {
+      identical(outlet.substation, substations[i])
+        and result.branches[outlet.node - 1].pipe.to == substations[i].name
+    }
+  }
+
   check_pipes(pipes)
   check_substations(substations)
 
   feeders = feeder_of_each_place(plant, pipes)
   branches = branches_from(plant, pipes)
   var nodes = Map<Text, Size>()
-  for i, branch in branches { nodes[branch.pipe.to] = i + 1 }
+  for i, branch in branches {
+    invariant every place, node in nodes { 1 <= node <= i and branches[node - 1].pipe.to == place }
+
+    nodes[branch.pipe.to] = i + 1
+  }
+
   if pipes.find_where(pipe => not nodes.has(pipe.to)) is some(stray) {
     fail why_unreached(stray, pipes, feeders)
   }
@@ -98,8 +119,12 @@ pub fn Network.new(plant: Str, pipes: [Pipe], substations: [Substation]) -> Netw
 
 // Returns the position of the one pipe that ends at each place.
 fn feeder_of_each_place(plant: Str, pipes: [Pipe]) -> Map<Text, Size> fails NetworkError {
+  claim if succeeds { has_one_feeder_each(plant, pipes) }
+
   var feeders = Map<Text, Size>()
   for i, pipe in pipes {
+    invariant every j in 0..i { pipes[j].to != plant and feeders.get(pipes[j].to) == j }
+
     if pipe.to == plant { fail :into_plant(pipe.name) }
     if pipe.to == pipe.from { fail :loop_of_pipes(pipe.name) }
     if feeders.get(pipe.to) is some(earlier) {
@@ -114,10 +139,21 @@ fn feeder_of_each_place(plant: Str, pipes: [Pipe]) -> Map<Text, Size> fails Netw
 
 // Returns the pipes that water from the plant reaches, nearest first.
 fn branches_from(plant: Str, pipes: [Pipe]) -> List<Branch> {
+  claim follows_the_water(plant, pipes, result)
+
   var leaving = pipes.group_by(pipe => pipe.from), branches = List<Branch>(), node = 0
   while node <= branches.size {
+    invariant follows_the_water(plant, pipes, branches)
+    invariant every start, group in leaving {
+      every pipe in group { pipe.from == start and is_listed(pipe, pipes) }
+    }
+
     place: Text = if node == 0 { plant } else { branches[node - 1].pipe.to }
-    for pipe in leaving.swap_remove(place) else [] {
+    onward = leaving.swap_remove(place) else []
+    for pipe in onward {
+      invariant follows_the_water(plant, pipes, branches) and node <= branches.size
+      invariant every other in onward { other.from == place_at(node, plant, branches) }
+
       branches.push(Branch { pipe, from_node: node })
     }
 
@@ -178,3 +214,27 @@ fn Substation.bad_field(self) -> Text? {
 fn is_positive(x: F64) -> Bool { x.is_finite() and x > 0.0 }
 
 fn is_temperature(celsius: F64) -> Bool { celsius.is_finite() and celsius >= -273.15 }
+
+// No pipe ends at the plant, or where another does.
+spec fn has_one_feeder_each(plant: Str, pipes: [Pipe]) -> Bool {
+  every i, pipe in pipes {
+    pipe.to != plant and every j in 0..i { pipes[j].to != pipe.to }
+  }
+}
+
+// Each branch is one of the pipes, and starts at the plant or at the end of an earlier branch.
+spec fn follows_the_water(plant: Str, pipes: [Pipe], branches: [Branch]) -> Bool {
+  every i, branch in branches {
+    is_listed(branch.pipe, pipes)
+      and branch.from_node <= i
+      and branch.pipe.from == place_at(branch.from_node, plant, branches)
+  }
+}
+
+spec fn place_at(node: Int, plant: Str, branches: [Branch]) -> Str {
+  if 1 <= node <= branches.size { branches[node - 1].pipe.to } else { plant }
+}
+
+spec fn is_listed(pipe: Pipe, pipes: [Pipe]) -> Bool {
+  any listed in pipes { identical(listed, pipe) }
+}
