@@ -4,7 +4,7 @@
 // holds a usable plan. A step moves any set of hours at once. Moving them one at a time would get
 // stuck wherever the ramp ties an hour to its neighbors.
 
-import ./head { Tuning, tune }
+import ./head { Tuning, is_usable, tune }
 import ./limits { Degrees, Limits }
 import ./physics { Load }
 import ./ramp
@@ -17,11 +17,25 @@ pub data Draft { schedule: List<Degrees>, tunings: List<Tuning?> }
 const first_step: Degrees = 10.24
 
 pub fn descend(loads: [Load], limits: Limits) -> Draft {
+  proved require limits.bad_field() is none
+
+  claim result.is_sound(loads, limits)
+
+  // No hour that the hottest schedule serves is given up.
+  claim every hour, supply_c in ramp.hottest_schedule(limits, loads.size) {
+    (result.tunings[hour] is not none)
+      == is_usable(loads[hour], limits, supply_c, limits.max_head_m)
+  }
+
   schedule = ramp.hottest_schedule(limits, loads.size)
   tunings = List.filled_by(loads.size, hour => tune(loads[hour], limits, schedule[hour]))
 
+  spec first_tunings = tunings
+
   var draft = Draft { schedule, tunings }, step = first_step
   while step > 0 {
+    invariant draft.is_sound(loads, limits) and serve_the_same_hours(draft.tunings, first_tunings)
+
     // A large step can overshoot, so a smaller one may have to go back up.
     next = stepped(draft, loads, limits, -step) else stepped(draft, loads, limits, step)
     if next is some(cheaper) { draft = cheaper } else { step = step.div(2, :down) }
@@ -35,12 +49,28 @@ pub fn descend(loads: [Load], limits: Limits) -> Draft {
 // The slopes predict what each hour would gain. The hours that look best are then tried, and the
 // choice is made again with what was learned, until it's only of hours that have been tried.
 fn stepped(draft: Draft, loads: [Load], limits: Limits, step: Degrees) -> Draft? {
+  proved require limits.bad_field() is none and draft.is_sound(loads, limits)
+
+  claim if result is some(next) {
+    next.is_sound(loads, limits) and serve_the_same_hours(next.tunings, draft.tunings)
+  }
+
   var changes = draft.tunings.map(tuning => (tuning?.slope_kw_per_k else 0.0) * F64(step))
   var attempts = List.filled(loads.size, Attempt.untried)
   loop {
+    invariant attempts.size == loads.size and changes.size == loads.size
+    invariant every hour, tried in attempts {
+      is_fair(tried, draft, loads[hour], limits, hour, step)
+    }
+
     moves = ramp.cheapest_moves(draft.schedule, changes, step, limits.ramp_k_per_hour)
     var has_learned = false
     for hour in 0..loads.size {
+      invariant attempts.size == loads.size and changes.size == loads.size
+      invariant every other, tried in attempts {
+        is_fair(tried, draft, loads[other], limits, other, step)
+      }
+
       if not moves[hour] or attempts[hour] is not :untried { continue }
       attempts[hour] = attempt(draft, loads[hour], limits, hour, step)
       changes[hour] = match attempts[hour] {
@@ -60,6 +90,10 @@ fn stepped(draft: Draft, loads: [Load], limits: Limits, step: Degrees) -> Draft?
 type Attempt = untried | breaks_limit | allowed(Tuning?)
 
 fn attempt(draft: Draft, load: Load, limits: Limits, hour: Size, step: Degrees) -> Attempt {
+  proved require limits.bad_field() is none
+
+  claim is_fair(result, draft, load, limits, hour, step)
+
   supply_c = draft.schedule[hour] + step
   if hour == 0 and not ramp.can_start_at(limits, supply_c) { return :breaks_limit }
   if draft.tunings[hour] is none { return :allowed(none) }
@@ -68,8 +102,14 @@ fn attempt(draft: Draft, load: Load, limits: Limits, hour: Size, step: Degrees) 
 
 // Returns none if an hour that moves would break a limit.
 fn moved(draft: Draft, moves: [Bool], attempts: [Attempt], step: Degrees) -> Draft? {
+  require moves.size == attempts.size == draft.schedule.size == draft.tunings.size
+
+  claim if result is some(next) { has_moved(next, draft, moves, attempts, step, moves.size) }
+
   var next = copy draft
   for hour, attempt in attempts {
+    invariant has_moved(next, draft, moves, attempts, step, hour)
+
     if not moves[hour] { continue }
     :allowed(tuning) = attempt else return none
     next.schedule[hour] += step
@@ -80,3 +120,65 @@ fn moved(draft: Draft, moves: [Bool], attempts: [Attempt], step: Degrees) -> Dra
 }
 
 fn cost_kw(tuning: Tuning?) -> F64 { tuning?.cost_kw else 0.0 }
+
+// The schedule keeps to the ramp, and each hour that has a tuning has a usable setting.
+pub spec fn Draft.is_sound(self, loads: [Load], limits: Limits) -> Bool {
+  @schedule.size == loads.size
+    and @tunings.size == loads.size
+    and ramp.keeps_ramp(@schedule, limits)
+    and every hour, tuned in @tunings {
+      if tuned is some(tuning) {
+        is_usable(loads[hour], limits, @schedule[hour], tuning.head_m)
+      }
+    }
+}
+
+spec fn serve_the_same_hours(a: [Tuning?], b: [Tuning?]) -> Bool {
+  a.size == b.size and every hour in 0..a.size { (a[hour] is none) == (b[hour] is none) }
+}
+
+// If the attempt was allowed, the hour can take the step, as far as its own limits go.
+spec fn is_fair(
+  tried: Attempt,
+  draft: Draft,
+  load: Load,
+  limits: Limits,
+  hour: Int,
+  step: Degrees,
+) -> Bool {
+  :allowed(tuned) = tried else return true
+  if not (0 <= hour < draft.schedule.size and hour < draft.tunings.size) { return false }
+  supply_c = draft.schedule[hour] + step
+  (tuned is none) == (draft.tunings[hour] is none)
+    and (if tuned is some(tuning) { is_usable(load, limits, supply_c, tuning.head_m) })
+    and if hour == 0 and limits.previous_supply_c is some(previous) {
+      ramp.is_within(supply_c, previous, limits.ramp_k_per_hour)
+    }
+}
+
+// The chosen hours before `end` have taken the step, and the others are as they were.
+spec fn has_moved(
+  next: Draft,
+  draft: Draft,
+  moves: [Bool],
+  attempts: [Attempt],
+  step: Degrees,
+  end: Int,
+) -> Bool {
+  moves.size
+      == attempts.size
+      == draft.schedule.size
+      == draft.tunings.size
+      == next.schedule.size
+      == next.tunings.size
+    and every hour, is_chosen in moves {
+      if is_chosen and hour < end {
+        next.schedule[hour] == draft.schedule[hour] + step
+          and attempts[hour] is :allowed(tuning)
+          and identical(next.tunings[hour], tuning)
+      } else {
+        next.schedule[hour] == draft.schedule[hour]
+          and identical(next.tunings[hour], draft.tunings[hour])
+      }
+    }
+}

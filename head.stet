@@ -29,12 +29,20 @@ pub fn meets_demand(arrival: Arrival) -> Bool {
 
 // Returns none if the plant can't supply this temperature, or if its full head isn't enough.
 pub fn tune(load: Load, limits: Limits, supply_c: Degrees) -> Tuning? {
+  proved require limits.bad_field() is none
+
+  claim (result is not none) == is_usable(load, limits, supply_c, limits.max_head_m)
+  claim if result is some(tuning) { is_usable(load, limits, supply_c, tuning.head_m) }
+
   if not limits.allows_supply(supply_c) { return none }
   var best = try_head(load, limits, supply_c, limits.max_head_m)
   if not best.serves { return none }
 
   var latest = best, too_low: F64? = none
   for _ in 0..max_tries {
+    invariant is_usable(load, limits, supply_c, best.head_m)
+    invariant if too_low is some(low) { low >= limits.min_head_m }
+
     if best.head_m == limits.min_head_m or best.slack_k.v <= close_enough_k { break }
     head_m = next_head(latest, too_low, best.head_m, limits.min_head_m) else break
     latest = try_head(load, limits, supply_c, head_m)
@@ -53,6 +61,9 @@ pub fn tune(load: Load, limits: Limits, supply_c: Degrees) -> Tuning? {
 }
 
 fn try_head(load: Load, limits: Limits, supply_c: Degrees, head_m: F64) -> Trial {
+  claim identical(result.head_m, head_m)
+  claim result.serves == serves_everyone(load, limits, supply_c, head_m)
+
   outcome = load.outcome(F64(supply_c), head_m)
   var slack_k = Sloped { v: F64.infinity(), d: [0.0, 0.0] }
   for arrival in outcome.arrivals {
@@ -81,4 +92,18 @@ fn next_head(latest: Trial, too_low: F64?, enough: F64, min_head_m: F64) -> F64?
   if too_low is none { return min_head_m }
   middle = (low + enough) / 2.0
   if low < middle < enough { middle } else { none }
+}
+
+// The setting is within the plant's limits, and serves every substation.
+pub spec fn is_usable(load: Load, limits: Limits, supply_c: Degrees, head_m: F64) -> Bool {
+  limits.min_supply_c <= supply_c <= limits.max_supply_c
+    and limits.min_head_m <= head_m <= limits.max_head_m
+    and serves_everyone(load, limits, supply_c, head_m)
+}
+
+spec fn serves_everyone(load: Load, limits: Limits, supply_c: Degrees, head_m: F64) -> Bool {
+  every arrival in load.outcome(F64(supply_c), head_m).arrivals {
+    arrival.temperature_c.v >= F64(limits.hygiene_minimum_c + limits.margin_k)
+      and if arrival.surplus_k is some(surplus) { surplus.v >= 0.0 }
+  }
 }

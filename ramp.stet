@@ -5,6 +5,10 @@ import ./limits { Degrees, Limits }
 // Heads for the plant's maximum as fast as the ramp allows, and stays there. Hotter water never
 // serves worse, so this one schedule serves every hour that any schedule could.
 pub fn hottest_schedule(limits: Limits, hour_count: Size) -> List<Degrees> {
+  proved require limits.bad_field() is none
+
+  claim result.size == hour_count and keeps_ramp(result, limits)
+
   ramp = limits.ramp_k_per_hour
   var schedule = List<Degrees>(), supply_c = limits.previous_supply_c else limits.max_supply_c
   for _ in 0..hour_count {
@@ -29,6 +33,16 @@ pub fn cheapest_moves(
   ramp: Degrees,
 ) -> List<Bool> {
   require changes.size == schedule.size
+
+  claim result.size == schedule.size
+  claim every hour in 1..schedule.size {
+    result[hour] == result[hour - 1]
+      or is_within(
+        schedule[hour] + (if result[hour] { step } else { -step }),
+        schedule[hour - 1],
+        ramp,
+      )
+  }
 
   // For each hour, the least sum up to it, if it stays and if it moves.
   var sums = List<Sums>()
@@ -68,4 +82,18 @@ fn Sums.of(self, moves: Bool) -> F64 {
 fn Sums.should_move(self, next_moves: Bool, rise: Degrees, step: Degrees, ramp: Degrees) -> Bool {
   rise_if_apart = if next_moves { rise + step } else { rise - step }
   if rise_if_apart.abs() <= ramp { @moving < @staying } else { next_moves }
+}
+
+// No hour differs from the one before it by more than the ramp.
+pub spec fn keeps_ramp(schedule: [Degrees], limits: Limits) -> Bool {
+  (every hour in 1..schedule.size {
+    is_within(schedule[hour], schedule[hour - 1], limits.ramp_k_per_hour)
+  })
+    and if schedule.size > 0 and limits.previous_supply_c is some(previous) {
+      is_within(schedule[0], previous, limits.ramp_k_per_hour)
+    }
+}
+
+pub spec fn is_within(a: Degrees, b: Degrees, gap: Degrees) -> Bool {
+  a - b <= gap and b - a <= gap
 }
