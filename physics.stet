@@ -43,6 +43,8 @@ pub data Outcome { arrivals: List<Arrival>, heat_loss_kw: Sloped, lift_kw: Slope
 pub fn Load.new(network: read Network, take demands_kw: List<F64>) -> Load {
   require demands_kw.size == network.outlets.size
 
+  claim identical(result.network, network)
+
   // A conductance is a flow over the square root of the head that drives it. A node's is that of
   // everything beyond it.
   valves = List.filled_by(

@@ -97,3 +97,23 @@ pub spec fn keeps_ramp(schedule: [Degrees], limits: Limits) -> Bool {
 pub spec fn is_within(a: Degrees, b: Degrees, gap: Degrees) -> Bool {
   a - b <= gap and b - a <= gap
 }
+
+pub spec fn is_within_ramps(a: Degrees, b: Degrees, count: Int, limits: Limits) -> Bool {
+  (a.units - b.units).abs() <= count * limits.ramp_k_per_hour.units
+}
+
+pub proof fn ramps_add_up(schedule: [Degrees], limits: Limits) {
+  require keeps_ramp(schedule, limits)
+
+  claim every i in 0..schedule.size {
+    every j in 0..i { is_within_ramps(schedule[i], schedule[j], i - j, limits) }
+  }
+
+  claim every i in 0..schedule.size {
+    if limits.previous_supply_c is some(previous) {
+      is_within_ramps(schedule[i], previous, i + 1, limits)
+    }
+  }
+
+  if schedule.size > 0 { ramps_add_up(schedule[..schedule.size - 1], limits) }
+}

@@ -1,9 +1,11 @@
 // What a plan says about each hour.
 
-import ./head { is_hygienic, meets_demand }
+import ./descent { Draft }
+import ./head { is_hygienic, is_usable, meets_demand }
 import ./limits { Degrees, Limits }
 import ./network { Network, Substation }
 import ./physics { Arrival, Load }
+import ./ramp
 
 // `hours` has an entry for every hour, in order. The totals are of the planned hours.
 pub data Plan { hours: List<Hour>, heat_loss_kwh: F64, pumping_kwh: F64 }
@@ -52,7 +54,32 @@ Report is Shown {
 
 fn names(deliveries: [Delivery]) -> Text { deliveries.map(each => each.substation).join(", ") }
 
-pub fn planned_hour(load: Load, limits: Limits, supply_c: Degrees, head_m: F64) -> PlannedHour {
+pub fn write_up(draft: Draft, loads: [Load], limits: Limits) -> Plan {
+  proved require limits.bad_field() is none and draft.is_sound(loads, limits)
+
+  claim result.hours.size == loads.size and keeps_ramp(result.hours, limits)
+  claim every i, hour in result.hours {
+    (hour is :planned(_)) == (draft.tunings[i] is not none)
+      and if hour is :planned(planned) {
+        planned.supply_c == draft.schedule[i]
+          and is_usable(loads[i], limits, planned.supply_c, planned.head_m)
+          and is_as_modeled(planned, loads[i])
+      }
+  }
+
+  proof ramp.ramps_add_up(draft.schedule, limits)
+
+  with_totals(List.filled_by(loads.size, hour => if draft.tunings[hour] is some(tuning) {
+    Hour.planned(planned_hour(loads[hour], limits, draft.schedule[hour], tuning.head_m))
+  } else {
+    Hour.reported(report(loads[hour], limits))
+  }))
+}
+
+fn planned_hour(load: Load, limits: Limits, supply_c: Degrees, head_m: F64) -> PlannedHour {
+  claim result.supply_c == supply_c and identical(result.head_m, head_m)
+  claim is_as_modeled(result, load)
+
   outcome = load.outcome(F64(supply_c), head_m)
   PlannedHour {
     supply_c,
@@ -84,7 +111,7 @@ fn binding(network: Network, arrivals: [Arrival], limits: Limits) -> List<Bindin
 }
 
 // Explains an hour that the hottest schedule couldn't serve.
-pub fn report(load: Load, limits: Limits) -> Report {
+fn report(load: Load, limits: Limits) -> Report {
   var cold = List<Delivery>(), starved = List<Delivery>()
   for i, arrival in load.outcome(F64(limits.max_supply_c), limits.max_head_m).arrivals {
     substation = load.network.outlets[i].substation
@@ -106,7 +133,7 @@ fn delivery(substation: Substation, arrival: Arrival, limits: Limits) -> Deliver
   }
 }
 
-pub fn with_totals(take hours: List<Hour>) -> Plan {
+fn with_totals(take hours: List<Hour>) -> Plan {
   var heat_loss_kwh = 0.0, pumping_kwh = 0.0
   for hour in hours {
     :planned(planned) = hour else continue
@@ -115,4 +142,30 @@ pub fn with_totals(take hours: List<Hour>) -> Plan {
   }
 
   Plan { hours, heat_loss_kwh, pumping_kwh }
+}
+
+// The hour lists every substation, with the temperature that the model gives for its setting.
+pub spec fn is_as_modeled(hour: PlannedHour, load: Load) -> Bool {
+  arrivals = load.outcome(F64(hour.supply_c), hour.head_m).arrivals
+  hour.deliveries.size == arrivals.size == load.network.outlets.size
+    and every i, listed in hour.deliveries {
+      listed.substation == load.network.outlets[i].substation.name
+        and identical(listed.temperature_c, arrivals[i].temperature_c.v)
+    }
+}
+
+// A planned hour is at most n ramps from one that's n hours earlier, even the one before the plan.
+pub spec fn keeps_ramp(hours: [Hour], limits: Limits) -> Bool {
+  every i, hour in hours {
+    if hour is :planned(later) {
+      (if limits.previous_supply_c is some(previous) {
+        ramp.is_within_ramps(later.supply_c, previous, i + 1, limits)
+      })
+        and every j in 0..i {
+          if hours[j] is :planned(earlier) {
+            ramp.is_within_ramps(later.supply_c, earlier.supply_c, i - j, limits)
+          }
+        }
+    }
+  }
 }

@@ -52,27 +52,28 @@ pub fn plan<E>(
   hour_count: Size,
   demand_kw: readonly fn(substation: Str, hour: Int) -> F64 fails E,
 ) -> Plan fails PlanError | E {
+  claim if succeeds { result.hours.size == hour_count }
+  claim if succeeds {
+    every hour in result.hours {
+      if hour is :planned(planned) {
+        is_within_limits(planned, limits) and is_hygienic(planned, network, limits)
+      }
+    }
+  }
+
+  claim if succeeds { results.keeps_ramp(result.hours, limits) }
+
   check_limits(network, limits)
 
   var loads = List<Load>()
   for hour in 0..hour_count {
+    invariant loads.size == hour and every load in loads { identical(load.network, network) }
+
     demands_kw = network.outlets.map(outlet => demand_kw(outlet.substation.name, hour))
     loads.push(checked_load(network, limits, hour, demands_kw))
   }
 
-  draft = descent.descend(loads, limits)
-  var hours = List<Hour>()
-  for hour, supply_c in draft.schedule {
-    hours.push(
-      if draft.tunings[hour] is some(tuning) {
-        :planned(results.planned_hour(loads[hour], limits, supply_c, tuning.head_m))
-      } else {
-        :reported(results.report(loads[hour], limits))
-      }
-    )
-  }
-
-  results.with_totals(hours)
+  results.write_up(descent.descend(loads, limits), loads, limits)
 }
 
 fn check_limits(network: Network, limits: Limits) fails PlanError {
@@ -90,6 +91,8 @@ fn checked_load(
   hour: Int,
   take demands_kw: List<F64>,
 ) -> Load fails PlanError {
+  claim if succeeds { identical(result.network, network) }
+
   if demands_kw.find_where(kw => not (kw.is_finite() and kw >= 0.0)) is some(i) {
     fail :bad_demand(BadDemand { substation: network.outlets[i].substation.name, hour })
   }
@@ -100,4 +103,17 @@ fn checked_load(
   total_kw = highest.heat_loss_kw.v + highest.lift_kw.v / limits.pump_efficiency
   if not total_kw.is_finite() { fail :overflow(hour) }
   load
+}
+
+spec fn is_within_limits(hour: PlannedHour, limits: Limits) -> Bool {
+  limits.min_supply_c <= hour.supply_c <= limits.max_supply_c
+    and limits.min_head_m <= hour.head_m <= limits.max_head_m
+}
+
+// Every substation is listed, with water that's hot enough.
+spec fn is_hygienic(hour: PlannedHour, network: Network, limits: Limits) -> Bool {
+  hour.deliveries.size == network.outlets.size and every i, delivery in hour.deliveries {
+    delivery.substation == network.outlets[i].substation.name
+      and delivery.temperature_c >= F64(limits.hygiene_minimum_c + limits.margin_k)
+  }
 }
