@@ -1,3 +1,4 @@
+import random
 import ./samples { pipe, usual_limits }
 
 fn two_streets() -> Network {
@@ -132,4 +133,57 @@ test "hygiene binds in a quiet hour, demand in a busy one, and nothing when the 
 
   still_hot = Limits { ..usual_limits, previous_supply_c: 110, min_head_m: 30.0 }
   expect planned(plan_streets([100.0], still_hot).hours[0]).binding.is_empty()
+}
+
+fn sometimes_extreme(edit rng: random.Rng, usual: F64) -> F64 {
+  extremes = [5e-324, 1e-200, 1e-30, 1e-6, 1e6, 1e30, 1e200, F64.max_value()]
+  if rng.below(5) == 0 { extremes[rng.below(extremes.size)] } else { usual }
+}
+
+test "extreme numbers overflow or give a plan, but never a NaN" (seed: u32) {
+  var rng = random.new(seed)
+  pipes = [pipe("plant", "a"), pipe("a", "b"), pipe("a", "spare")].map(usual => Pipe {
+    ..usual,
+    length_m: sometimes_extreme(edit rng, 500.0),
+    diameter_m: sometimes_extreme(edit rng, 0.08),
+    insulation_w_per_m_k: sometimes_extreme(edit rng, 0.3),
+  })
+
+  b = Substation {
+    name: "b",
+    rated_head_m: sometimes_extreme(edit rng, 5.0),
+    rated_cooling_k: sometimes_extreme(edit rng, 30.0),
+    bypass_kg_per_s: sometimes_extreme(edit rng, 0.0),
+  }
+
+  limits = Limits {
+    ..usual_limits,
+    ramp_k_per_hour: Degrees.units([0, 1, 300, Int.max_value()][rng.below(4)]),
+    min_head_m: 0.0,
+    max_head_m: sometimes_extreme(edit rng, 60.0),
+  }
+
+  demands_kw = List.filled_by(3, _ => sometimes_extreme(edit rng, 100.0))
+  network = Network.new("plant", pipes, [Substation { name: "a" }, b])
+  made = plan(network, limits, 3, (_, hour) => demands_kw[hour]) catch :overflow(_) { return }
+  expect made.heat_loss_kwh >= 0.0 and made.pumping_kwh >= 0.0
+  for hour in made.hours {
+    deliveries = match hour {
+      :planned(found) => found.deliveries
+      :reported(:too_cold(short) | :demand_unmet(short)) => short
+      :reported(:ramp_too_slow) => panic("there's no earlier hour to ramp from")
+    }
+
+    expect deliveries.all(each => each.temperature_c.is_finite() and each.flow_kg_per_s.is_finite())
+  }
+}
+
+test "a refusal's message names what's at fault" {
+  expect "{NetworkError.repeated_pipe("P1")}" == "two pipes are named P1"
+  expect "{NetworkError.repeated_substation("mill")}" == "two substations are named mill"
+  expect "{NetworkError.cut_off("P1")}" == "pipe P1 starts at a place that no pipe leads to"
+  expect "{NetworkError.no_pipe_to("mill")}" == "no pipe leads to substation mill"
+  expect "{PlanError.bad_limit("margin_k")}" == "the limits have an impossible margin_k"
+  expect "{PlanError.bad_demand(BadDemand { substation: "mill", hour: 7 })}"
+    == "substation mill has an impossible demand in hour 7"
 }
