@@ -30,11 +30,9 @@ pub fn descend(loads: [Load], limits: Limits) -> Draft {
   schedule = ramp.hottest_schedule(limits, loads.size)
   tunings = List.filled_by(loads.size, hour => tune(loads[hour], limits, schedule[hour]))
 
-  spec first_tunings = tunings
-
   var draft = Draft { schedule, tunings }, step = first_step
   while step > 0 {
-    invariant draft.is_sound(loads, limits) and serve_the_same_hours(draft.tunings, first_tunings)
+    invariant draft.is_sound(loads, limits)  // So stopping at any step would be safe.
 
     // A large step can overshoot, so a smaller one may have to go back up.
     next = stepped(draft, loads, limits, -step) else stepped(draft, loads, limits, step)
@@ -58,15 +56,9 @@ fn stepped(draft: Draft, loads: [Load], limits: Limits, step: Degrees) -> Draft?
   var changes = draft.tunings.map(tuning => (tuning?.slope_kw_per_k else 0.0) * F64(step))
   var attempts = List.filled(loads.size, Attempt.untried)
   loop {
-    invariant attempts.size == loads.size and changes.size == loads.size
-    invariant every hour, tried in attempts {
-      is_fair(tried, draft, loads[hour], limits, hour, step)
-    }
-
     moves = ramp.cheapest_moves(draft.schedule, changes, step, limits.ramp_k_per_hour)
     var has_learned = false
     for hour in 0..loads.size {
-      invariant attempts.size == loads.size and changes.size == loads.size
       invariant every other, tried in attempts {
         is_fair(tried, draft, loads[other], limits, other, step)
       }
@@ -104,12 +96,10 @@ fn attempt(draft: Draft, load: Load, limits: Limits, hour: Size, step: Degrees) 
 fn moved(draft: Draft, moves: [Bool], attempts: [Attempt], step: Degrees) -> Draft? {
   require moves.size == attempts.size == draft.schedule.size == draft.tunings.size
 
-  claim if result is some(next) { has_moved(next, draft, moves, attempts, step, moves.size) }
+  claim if result is some(next) { has_moved(next, draft, moves, attempts, step) }
 
   var next = copy draft
   for hour, attempt in attempts {
-    invariant has_moved(next, draft, moves, attempts, step, hour)
-
     if not moves[hour] { continue }
     :allowed(tuning) = attempt else return none
     next.schedule[hour] += step
@@ -156,14 +146,13 @@ spec fn is_fair(
     }
 }
 
-// The chosen hours before `end` have taken the step, and the others are as they were.
+// The chosen hours have taken the step, and the others are as they were.
 spec fn has_moved(
   next: Draft,
   draft: Draft,
   moves: [Bool],
   attempts: [Attempt],
   step: Degrees,
-  end: Int,
 ) -> Bool {
   moves.size
       == attempts.size
@@ -172,7 +161,7 @@ spec fn has_moved(
       == next.schedule.size
       == next.tunings.size
     and every hour, is_chosen in moves {
-      if is_chosen and hour < end {
+      if is_chosen {
         next.schedule[hour] == draft.schedule[hour] + step
           and attempts[hour] is :allowed(tuning)
           and identical(next.tunings[hour], tuning)

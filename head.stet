@@ -40,6 +40,7 @@ pub fn tune(load: Load, limits: Limits, supply_c: Degrees) -> Tuning? {
 
   var latest = best, too_low: F64? = none
   for _ in 0..max_tries {
+    // Only a head that was tried is returned, so a poor guess can't break a limit.
     invariant is_usable(load, limits, supply_c, best.head_m)
     invariant if too_low is some(low) { low >= limits.min_head_m }
 

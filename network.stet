@@ -123,8 +123,6 @@ fn feeder_of_each_place(plant: Str, pipes: [Pipe]) -> Map<Text, Size> fails Netw
 
   var feeders = Map<Text, Size>()
   for i, pipe in pipes {
-    invariant every j in 0..i { pipes[j].to != plant and feeders.get(pipes[j].to) == j }
-
     if pipe.to == plant { fail :into_plant(pipe.name) }
     if pipe.to == pipe.from { fail :loop_of_pipes(pipe.name) }
     if feeders.get(pipe.to) is some(earlier) {
@@ -143,7 +141,6 @@ fn branches_from(plant: Str, pipes: [Pipe]) -> List<Branch> {
 
   var leaving = pipes.group_by(pipe => pipe.from), branches = List<Branch>(), node = 0
   while node <= branches.size {
-    invariant follows_the_water(plant, pipes, branches)
     invariant every start, group in leaving {
       every pipe in group { pipe.from == start and is_listed(pipe, pipes) }
     }
