@@ -1,4 +1,5 @@
-import ./samples { pipe }
+import random
+import ./samples { pipe, random_town }
 
 fn build(pipes: [Pipe], names: [Str] = []) -> Network {
   Network.new("plant", pipes, names.map(name => Substation { name }))
@@ -85,7 +86,34 @@ fn is_tree(pipes: [Pipe]) -> Bool {
   pipes.all(one => [one.from, one.to].all(place => route_count(pipes, place, pipes.size) == 1))
 }
 
-test "of all the ways to join four places by three pipes, exactly the trees are accepted" {
+// Whether water can get from one place to another by at most `steps` pipes.
+fn leads_to(pipes: [Pipe], start: Str, end: Str, steps: Int) -> Bool {
+  if start == end { return true }
+  steps > 0 and pipes.any(next => next.from == start and leads_to(pipes, next.to, end, steps - 1))
+}
+
+// Every message that would be true of these pipes. One that's only downstream of a fault has none.
+fn true_complaints(pipes: [Pipe]) -> List<Text> {
+  var complaints = List<Text>()
+  for i, one in pipes {
+    if one.to == "plant" { complaints.push("pipe {one.name} leads into the plant") }
+    if leads_to(pipes, one.to, one.from, pipes.size) {
+      complaints.push("pipe {one.name} is part of a loop")
+    }
+
+    if one.from != "plant" and not pipes.any(other => other.to == one.from) {
+      complaints.push("pipe {one.name} starts at a place that no pipe leads to")
+    }
+
+    if pipes[..i].first_where(other => other.to == one.to) is some(earlier) {
+      complaints.push("pipe {one.name} ends where pipe {earlier.name} already does")
+    }
+  }
+
+  complaints
+}
+
+test "of all the ways to join four places by three pipes, trees are accepted and faults are named" {
   places = ["plant", "a", "b", "c"]
   var trees = 0
   for code in 0..4096 {
@@ -96,8 +124,25 @@ test "of all the ways to join four places by three pipes, exactly the trees are 
 
     message = refusal(pipes, [])
     expect (message == "accepted") == is_tree(pipes)
-    if message == "accepted" { trees += 1 } else { expect message.starts_with("pipe p") }
+    if message == "accepted" { trees += 1 } else { expect true_complaints(pipes).has(message) }
   }
 
   expect trees == 16 * 6  // Cayley's count of trees, times the orders of three pipes.
+}
+
+test "when one pipe of a tree is given the wrong start, the blame stays off the pipes beyond it" (
+  seed: u32,
+) {
+  var rng = random.new(seed), town = random_town(edit rng)
+  at = rng.below(town.pipes.size)
+  wrong = copy town.pipes[at]
+
+  town.pipes[at].from = "nowhere"
+  expect town.network() fails :cut_off(name) and name == wrong.name
+
+  beyond = town.pipes.filter(one => leads_to(town.pipes, wrong.to, one.to, town.pipes.size))
+  start = beyond[rng.below(beyond.size)].to
+  town.pipes[at].from = start
+  on_loop = beyond.filter(one => leads_to(town.pipes, one.to, start, town.pipes.size))
+  expect town.network() fails :loop_of_pipes(name) and on_loop.any(one => one.name == name)
 }
