@@ -103,6 +103,35 @@ test "no setting within reach would serve a reported hour" (seed: u32) {
   }
 }
 
+test "a report lists those that the plain model leaves short at the highest setting" (seed: u32) {
+  var rng = random.new(seed)
+  hours = random_hours(edit rng, 12)
+  limits = random_limits(edit rng)
+  required_c = 60.0 + F64(limits.margin_k)
+  for hour, verdict in plan_of(hours, limits).hours {
+    :reported(report) = verdict else continue
+    town = hours[hour]
+    received = predict(town, F64(limits.max_supply_c), limits.max_head_m).received
+    everyone = List.filled_by(received.size, i => i)
+    cold = everyone.filter(i => received[i].temperature_c < required_c)
+    starved = everyone.filter(i => {
+      cooling_k = max(received[i].temperature_c - town.substations[i].return_c, 0.0)
+      received[i].flow_kg_per_s * 4.19 * cooling_k < town.demands_kw[i]
+    })
+
+    expect (report is :too_cold(_)) == not cold.is_empty()
+    expect (report is :ramp_too_slow) == (cold.is_empty() and starved.is_empty())
+    (:too_cold(listed) | :demand_unmet(listed)) = report else continue
+    short = if cold.is_empty() { starved } else { cold }
+    expect listed.map(each => each.substation) == short.map(i => town.substations[i].name)
+    for at, i in short {
+      expect is_near(listed[at].temperature_c, received[i].temperature_c)
+      expect is_near(listed[at].flow_kg_per_s, received[i].flow_kg_per_s)
+      expect is_near(listed[at].margin_k, received[i].temperature_c - required_c)
+    }
+  }
+}
+
 // Searches every schedule of whole degrees that serves the hours that the plan does.
 fn least_on_grid(hours: [Town], limits: Limits, made: Plan) -> F64 {
   grid = List.filled_by(56, i => Degrees(55 + i))

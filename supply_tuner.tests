@@ -46,6 +46,34 @@ test "a report says why, and for whom" {
     == ["no setting gets hot enough water to far", "planned", "no setting meets the demand of far"]
 }
 
+// Each substation has a pipe of its own. 2 kW lets the water go cold, and 5 MW is too much for it.
+test "a report lists all who fall short for its reason, in the caller's order, and nobody else" {
+  names: List<Text> = ["d", "a", "c", "b"]
+  network = Network.new(
+    "plant",
+    names.sorted().map(name => pipe("plant", name)),
+    names.map(name => Substation { name }),
+  )
+
+  demands_kw = [
+    [0.0, 100.0, 2.0, 0.0],
+    [5000.0, 5000.0, 100.0, 5000.0],
+    [5000.0, 0.0, 100.0, 2.0],
+    [100.0, 100.0, 100.0, 100.0],
+  ]
+
+  made = plan(network, usual_limits, 4, (name, hour) => {
+    demands_kw[hour][names.find(name) else panic("no such name")]
+  })
+
+  expect verdicts(made) == [
+    "no setting gets hot enough water to d, c, b",
+    "no setting meets the demand of d, a, b",
+    "no setting gets hot enough water to a, b",
+    "planned",
+  ]
+}
+
 // For water at 62 °C, "far" needs a supply of about 67.6 °C.
 test "hours are reported until the ramp gets the supply to where it can serve" {
   (previous_supply_c, late_hours) = each((Degrees(59), 3), (Degrees(60), 2), (Degrees(117), 2))
@@ -186,4 +214,7 @@ test "a refusal's message names what's at fault" {
   expect "{PlanError.bad_limit("margin_k")}" == "the limits have an impossible margin_k"
   expect "{PlanError.bad_demand(BadDemand { substation: "mill", hour: 7 })}"
     == "substation mill has an impossible demand in hour 7"
+  expect "{PlanError.ground_too_warm("P1")}"
+    == "the ground at pipe P1 is as warm as the water has to be"
+  expect "{PlanError.overflow(7)}" == "the numbers for hour 7 are too extreme to compute with"
 }
