@@ -9,9 +9,21 @@ pub fn hottest_schedule(limits: Limits, hour_count: Size) -> List<Degrees> {
 
   claim result.size == hour_count and keeps_ramp(result, limits)
 
+  // If the plant can supply anything in an hour, it can supply this, and nothing hotter.
+  claim every hour, supply_c in result {
+    every other_c: Degrees {
+      if is_in_reach(other_c, hour, limits) {
+        other_c <= supply_c and is_in_reach(supply_c, hour, limits)
+      }
+    }
+  }
+
   ramp = limits.ramp_k_per_hour
   var schedule = List<Degrees>(), supply_c = limits.previous_supply_c else limits.max_supply_c
-  for _ in 0..hour_count {
+  for hour in 0..hour_count {
+    invariant schedule.size == hour and is_nearest_to_maximum(supply_c, hour, limits)
+    invariant every i, earlier_c in schedule { is_nearest_to_maximum(earlier_c, i + 1, limits) }
+
     supply_c += (limits.max_supply_c - supply_c).clamp(-ramp, ramp)
     schedule.push(supply_c)
   }
@@ -100,6 +112,21 @@ pub spec fn is_within(a: Degrees, b: Degrees, gap: Degrees) -> Bool {
 
 pub spec fn is_within_ramps(a: Degrees, b: Degrees, count: Int, limits: Limits) -> Bool {
   (a.units - b.units).abs() <= count * limits.ramp_k_per_hour.units
+}
+
+// The temperature is within the plant's limits, and the ramp can get there by this hour.
+pub spec fn is_in_reach(supply_c: Degrees, hour: Int, limits: Limits) -> Bool {
+  limits.min_supply_c <= supply_c <= limits.max_supply_c
+    and if limits.previous_supply_c is some(previous) {
+      is_within_ramps(supply_c, previous, hour + 1, limits)
+    }
+}
+
+// This is as near to the plant's maximum as `count` ramps can get.
+spec fn is_nearest_to_maximum(supply_c: Degrees, count: Int, limits: Limits) -> Bool {
+  start = (limits.previous_supply_c else limits.max_supply_c).units
+  reach = count * limits.ramp_k_per_hour.units
+  supply_c.units == max(start - reach, min(limits.max_supply_c.units, start + reach))
 }
 
 pub proof fn ramps_add_up(schedule: [Degrees], limits: Limits) {

@@ -8,6 +8,13 @@ test "the hottest schedule ramps to the maximum from either side" {
   expect hottest_schedule(Limits { ..usual_limits, previous_supply_c: 114 }, 3) == [111, 110, 110]
 }
 
+test "the hottest schedule stays put with no ramp, and jumps to the maximum with a huge one" {
+  from_70 = Limits { ..usual_limits, previous_supply_c: 70 }
+  expect hottest_schedule(Limits { ..from_70, ramp_k_per_hour: 0 }, 2) == [70, 70]
+  expect hottest_schedule(Limits { ..from_70, ramp_k_per_hour: Degrees.units(Int.max_value()) }, 2)
+    == [110, 110]
+}
+
 test "a peak comes down if the valleys beside it gain enough together" {
   expect cheapest_moves([70, 73, 70], [-2.0, 3.0, -2.0], -1, 3) == [true, true, true]
   expect cheapest_moves([70, 73, 70], [-2.0, 5.0, -2.0], -1, 3) == [false, false, false]
