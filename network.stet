@@ -70,8 +70,8 @@ pub type Network {
   internal readonly branches: List<Branch>,
   internal readonly outlets: List<Outlet>,
 }
-  claim every i, branch in @branches { branch.from_node <= i }
-  claim every outlet in @outlets { 1 <= outlet.node <= @branches.size }
+  where every i, branch in branches { branch.from_node <= i },
+    every outlet in outlets { 1 <= outlet.node <= branches.size }
 
 // Builds the network that starts at the place named `plant`. The pipes can be in any order.
 pub fn Network.new(plant: Str, pipes: [Pipe], substations: [Substation]) -> Network
@@ -95,77 +95,91 @@ pub fn Network.new(plant: Str, pipes: [Pipe], substations: [Substation]) -> Netw
   check_pipes(pipes)
   check_substations(substations)
 
-  feeders = feeder_of_each_place(plant, pipes)
-  branches = branches_from(plant, pipes)
-  var nodes = Map<Text, Size>()
-  for i, branch in branches {
-    invariant every place, node in nodes { 1 <= node <= i and branches[node - 1].pipe.to == place }
-
-    nodes[branch.pipe.to] = i + 1
-  }
-
-  if pipes.find_where(pipe => not nodes.has(pipe.to)) is some(stray) {
-    fail why_unreached(stray, pipes, feeders)
+  ends = ends_of(plant, pipes)
+  Reached { branches, places } = reach_from(plant, pipes)
+  if pipes.find_where(pipe => not places.has(pipe.to)) is some(stray) {
+    fail why_unreached(stray, pipes, ends)
   }
 
   var outlets = List<Outlet>()
   for substation in substations {
-    node = nodes.get(substation.name) else fail :no_pipe_to(substation.name)
+    invariant every outlet in outlets { 1 <= outlet.node <= branches.size }
+
+    node = places.position(substation.name) else fail :no_pipe_to(substation.name)
+    if node == 0 { fail :no_pipe_to(substation.name) }  // It's named for the plant.
     outlets.push(Outlet { substation, node })
   }
 
   Network { branches, outlets }
 }
 
-// Returns the position of the one pipe that ends at each place.
-fn feeder_of_each_place(plant: Str, pipes: [Pipe]) -> Map<Text, Size> fails NetworkError {
+// Returns where each pipe ends, so a place's position is that of the one pipe that feeds it.
+fn ends_of(plant: Str, pipes: [Pipe]) -> Set<Text> fails NetworkError {
+  claim if succeeds { result.size <= pipes.size }
   claim if succeeds { has_one_feeder_each(plant, pipes) }
 
-  var feeders = Map<Text, Size>()
+  var ends = Set<Text>()
   for i, pipe in pipes {
+    invariant ends.size <= i
+
     if pipe.to == plant { fail :into_plant(pipe.name) }
     if pipe.to == pipe.from { fail :loop_of_pipes(pipe.name) }
-    if feeders.get(pipe.to) is some(earlier) {
+    if ends.position(pipe.to) is some(earlier) {
       fail :second_path(SecondPath { pipe: pipe.name, earlier_pipe: pipes[earlier].name })
     }
 
-    feeders[pipe.to] = i
+    ends.add(pipe.to)
   }
 
-  feeders
+  ends
 }
 
-// Returns the pipes that water from the plant reaches, nearest first.
-fn branches_from(plant: Str, pipes: [Pipe]) -> List<Branch> {
-  claim follows_the_water(plant, pipes, result)
+// The pipes that water from the plant reaches, nearest first. A place's position is its node.
+type Reached { branches: List<Branch>, places: Set<Text> }
+  where places.size == branches.size + 1, every i, branch in branches { branch.from_node <= i }
+
+fn reach_from(plant: Str, pipes: [Pipe]) -> Reached {
+  claim follows_the_water(plant, pipes, result.branches)
+  claim names_the_nodes(result.places, plant, result.branches)
 
   var leaving = pipes.group_by(pipe => pipe.from), branches = List<Branch>(), node = 0
+  var places = Set<Text>()
+  places.add(plant)
   while node <= branches.size {
+    decreases (leaving.size, branches.size - node)
+    invariant places.size == branches.size + 1
+    invariant every i, branch in branches { branch.from_node <= i }
+    invariant follows_the_water(plant, pipes, branches) and names_the_nodes(places, plant, branches)
     invariant every start, group in leaving {
       every pipe in group { pipe.from == start and is_listed(pipe, pipes) }
     }
 
-    place: Text = if node == 0 { plant } else { branches[node - 1].pipe.to }
-    onward = leaving.swap_remove(place) else []
-    for pipe in onward {
-      invariant follows_the_water(plant, pipes, branches) and node <= branches.size
-      invariant every other in onward { other.from == place_at(node, plant, branches) }
-
-      branches.push(Branch { pipe, from_node: node })
-    }
-
+    from_node = node
     node += 1
+    onward = leaving.swap_remove(places.key_at(from_node)) else continue
+    for pipe in onward {
+      invariant places.size == branches.size + 1 and from_node <= branches.size
+      invariant every i, branch in branches { branch.from_node <= i }
+      invariant follows_the_water(plant, pipes, branches)
+        and names_the_nodes(places, plant, branches)
+      invariant every other in onward { other.from == place_at(from_node, plant, branches) }
+
+      if places.add(pipe.to) { branches.push(Branch { pipe, from_node }) }
+    }
   }
 
-  branches
+  Reached { branches, places }
 }
 
 // The pipes downstream of a gap or a loop aren't at fault, so this walks upstream to one that is.
-fn why_unreached(stray: Size, pipes: [Pipe], feeders: Map<Text, Size>) -> NetworkError {
-  var at = stray, seen = Set<Int>()
-  while not seen.has(at) {
-    seen.add(at)
-    at = feeders.get(pipes[at].from) else return :cut_off(pipes[at].name)
+fn why_unreached(stray: Size, pipes: [Pipe], ends: Set<Text>) -> NetworkError {
+  require stray < pipes.size and ends.size <= pipes.size
+
+  var at = stray, unseen = copy ends
+  while unseen.swap_remove(pipes[at].to) {
+    decreases unseen.size
+
+    at = ends.position(pipes[at].from) else return :cut_off(pipes[at].name)
   }
 
   :loop_of_pipes(pipes[at].name)
@@ -226,6 +240,10 @@ spec fn follows_the_water(plant: Str, pipes: [Pipe], branches: [Branch]) -> Bool
       and branch.from_node <= i
       and branch.pipe.from == place_at(branch.from_node, plant, branches)
   }
+}
+
+spec fn names_the_nodes(places: Set<Text>, plant: Str, branches: [Branch]) -> Bool {
+  every node in 0..places.size { places.key_at(node) == place_at(node, plant, branches) }
 }
 
 spec fn place_at(node: Int, plant: Str, branches: [Branch]) -> Str {

@@ -26,6 +26,8 @@ pub type Load {
   outlet_flows: List<F64>,
   plant_flow: F64,
 }
+  where demands_kw.size == outlet_flows.size == network.outlets.size,
+    branch_flows.size == network.branches.size
 
 // What one substation receives.
 pub data Arrival {
