@@ -5,20 +5,18 @@
 // stuck wherever the ramp ties an hour to its neighbors.
 
 import ./head { Tuning, is_usable, tune }
-import ./limits { Degrees, Limits }
+import ./limits { BoundedLimits, Degrees, Limits, Liquid }
 import ./physics { Load }
-import ./ramp
+import ./ramp { Step }
 
 // An hour that can't be served has no tuning. It still has a supply temperature, which costs
 // nothing and carries the ramp from the hour before it to the hour after.
-pub data Draft { schedule: List<Degrees>, tunings: List<Tuning?> }
+pub data Draft { schedule: List<Liquid>, tunings: List<Tuning?> }
 
-// Halving this ends at a hundredth of a kelvin.
-const first_step: Degrees = 10.24
+pub fn descend(loads: [Load], limits: BoundedLimits) -> Draft {
+  proved require limits.has_possible_pump()
 
-pub fn descend(loads: [Load], limits: Limits) -> Draft {
-  proved require limits.bad_field() is none
-
+  claim result.schedule.size == result.tunings.size == loads.size
   claim result.is_sound(loads, limits)
 
   // No hour that the hottest schedule serves is given up.
@@ -30,7 +28,7 @@ pub fn descend(loads: [Load], limits: Limits) -> Draft {
   schedule = ramp.hottest_schedule(limits, loads.size)
   tunings = List.filled_by(loads.size, hour => tune(loads[hour], limits, schedule[hour]))
 
-  var draft = Draft { schedule, tunings }, step = first_step
+  var draft = Draft { schedule, tunings }, step: Step = ramp.largest_step
   while step > 0 {
     invariant draft.is_sound(loads, limits)  // So stopping at any step would be safe.
 
@@ -46,9 +44,11 @@ pub fn descend(loads: [Load], limits: Limits) -> Draft {
 //
 // The slopes predict what each hour would gain. The hours that look best are then tried, and the
 // choice is made again with what was learned, until it's only of hours that have been tried.
-fn stepped(draft: Draft, loads: [Load], limits: Limits, step: Degrees) -> Draft? {
-  proved require limits.bad_field() is none and draft.is_sound(loads, limits)
+fn stepped(draft: Draft, loads: [Load], limits: BoundedLimits, step: Step) -> Draft? {
+  require draft.schedule.size == draft.tunings.size == loads.size
+  proved require limits.has_possible_pump() and draft.is_sound(loads, limits)
 
+  claim if result is some(next) { next.schedule.size == next.tunings.size == loads.size }
   claim if result is some(next) {
     next.is_sound(loads, limits) and serve_the_same_hours(next.tunings, draft.tunings)
   }
@@ -81,28 +81,30 @@ fn stepped(draft: Draft, loads: [Load], limits: Limits, step: Degrees) -> Draft?
 
 type Attempt = untried | breaks_limit | allowed(Tuning?)
 
-fn attempt(draft: Draft, load: Load, limits: Limits, hour: Size, step: Degrees) -> Attempt {
-  proved require limits.bad_field() is none
+fn attempt(draft: Draft, load: Load, limits: BoundedLimits, hour: Size, step: Step) -> Attempt {
+  require hour < draft.schedule.size == draft.tunings.size
+  proved require limits.has_possible_pump()
 
   claim is_fair(result, draft, load, limits, hour, step)
 
-  supply_c = draft.schedule[hour] + step
+  supply_c = Liquid.of(draft.schedule[hour] + step) else return :breaks_limit
   if hour == 0 and not ramp.can_start_at(limits, supply_c) { return :breaks_limit }
   if draft.tunings[hour] is none { return :allowed(none) }
   if tune(load, limits, supply_c) is some(tuning) { :allowed(tuning) } else { :breaks_limit }
 }
 
 // Returns none if an hour that moves would break a limit.
-fn moved(draft: Draft, moves: [Bool], attempts: [Attempt], step: Degrees) -> Draft? {
+fn moved(draft: Draft, moves: [Bool], attempts: [Attempt], step: Step) -> Draft? {
   require moves.size == attempts.size == draft.schedule.size == draft.tunings.size
 
+  claim if result is some(next) { next.schedule.size == next.tunings.size == moves.size }
   claim if result is some(next) { has_moved(next, draft, moves, attempts, step) }
 
   var next = copy draft
   for hour, attempt in attempts {
     if not moves[hour] { continue }
     :allowed(tuning) = attempt else return none
-    next.schedule[hour] += step
+    next.schedule[hour] = try Liquid.of(draft.schedule[hour] + step)
     next.tunings[hour] = tuning
   }
 

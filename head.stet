@@ -3,7 +3,7 @@
 // More head costs more pumping, and keeps the water hotter along the pipes, which loses more heat.
 // So the best head is the least one that serves every substation.
 
-import ./limits { Degrees, Limits }
+import ./limits { BoundedLimits, Degrees, Limits, required_c }
 import ./physics { Arrival, Load, Sloped, per_kelvin, per_meter }
 
 // The search ends once the tightest substation has no more than this to spare.
@@ -19,8 +19,8 @@ pub data Tuning { head_m: F64, cost_kw: F64, slope_kw_per_k: F64 }
 // A head that has been tried. `slack_k` is what the tightest substation has to spare.
 type Trial { head_m: F64, serves: Bool, cost_kw: Sloped, slack_k: Sloped }
 
-pub fn is_hygienic(arrival: Arrival, limits: Limits) -> Bool {
-  arrival.temperature_c.v >= limits.required_c()
+pub fn is_hygienic(arrival: Arrival, limits: BoundedLimits) -> Bool {
+  arrival.temperature_c.v >= required_c(limits)
 }
 
 pub fn meets_demand(arrival: Arrival) -> Bool {
@@ -28,8 +28,8 @@ pub fn meets_demand(arrival: Arrival) -> Bool {
 }
 
 // Returns none if the plant can't supply this temperature, or if its full head isn't enough.
-pub fn tune(load: Load, limits: Limits, supply_c: Degrees) -> Tuning? {
-  proved require limits.bad_field() is none
+pub fn tune(load: Load, limits: BoundedLimits, supply_c: Degrees) -> Tuning? {
+  proved require limits.has_possible_pump()
 
   claim (result is not none) == is_usable(load, limits, supply_c, limits.max_head_m)
   claim if result is some(tuning) { is_usable(load, limits, supply_c, tuning.head_m) }
@@ -61,14 +61,14 @@ pub fn tune(load: Load, limits: Limits, supply_c: Degrees) -> Tuning? {
   Tuning { head_m: best.head_m, cost_kw: best.cost_kw.v, slope_kw_per_k }
 }
 
-fn try_head(load: Load, limits: Limits, supply_c: Degrees, head_m: F64) -> Trial {
+fn try_head(load: Load, limits: BoundedLimits, supply_c: Degrees, head_m: F64) -> Trial {
   claim identical(result.head_m, head_m)
   claim result.serves == serves_everyone(load, limits, supply_c, head_m)
 
   outcome = load.outcome(F64(supply_c), head_m)
   var slack_k = Sloped { v: F64.infinity(), d: [0.0, 0.0] }
   for arrival in outcome.arrivals {
-    slack_k = slack_k.min(arrival.temperature_c - limits.required_c())
+    slack_k = slack_k.min(arrival.temperature_c - required_c(limits))
     if arrival.surplus_k is some(surplus) { slack_k = slack_k.min(surplus) }
   }
 

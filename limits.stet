@@ -18,8 +18,22 @@ pub data Limits {
   pump_efficiency: F64 = 0.7,  // The share of the pump's energy that reaches the water.
 }
 
+// Limits whose temperatures are in range, so that no arithmetic on them can overflow.
+pub type BoundedLimits = Limits where it.is_bounded()
+
+internal fn Limits.is_bounded(self) -> Bool {
+  0 <= @hygiene_minimum_c <= critical_point_c
+    and 0 <= @margin_k <= critical_point_c
+    and 0 <= @min_supply_c <= @max_supply_c <= critical_point_c
+    and @ramp_k_per_hour >= 0
+    and 0 <= (@previous_supply_c else 0) <= critical_point_c
+}
+
 // Returns the name of a field whose value is impossible. A maximum that's below its minimum is.
 internal fn Limits.bad_field(self) -> Text? {
+  claim if result is none { @is_bounded() }
+  claim (result is none) == (@is_bounded() and @has_possible_pump())
+
   if not is_liquid(@hygiene_minimum_c) { return "hygiene_minimum_c" }
   if @margin_k < 0 or @margin_k > critical_point_c { return "margin_k" }
   if not is_liquid(@min_supply_c) { return "min_supply_c" }
@@ -33,13 +47,20 @@ internal fn Limits.bad_field(self) -> Text? {
 }
 
 // The model is of liquid water, and no pressure keeps it liquid above this.
-const critical_point_c: Degrees = 374
+pub const critical_point_c: Degrees = 374
+
+// A temperature at which water can be liquid.
+pub type Liquid = Degrees where 0 <= it <= critical_point_c
 
 fn is_liquid(celsius: Degrees) -> Bool { 0 <= celsius <= critical_point_c }
 
 // The coldest water that a substation may receive.
-internal fn Limits.required_c(self) -> F64 { F64(@hygiene_minimum_c + @margin_k) }
+pub fn required_c(limits: BoundedLimits) -> F64 { F64(limits.hygiene_minimum_c + limits.margin_k) }
 
 internal fn Limits.allows_supply(self, supply_c: Degrees) -> Bool {
   @min_supply_c <= supply_c <= @max_supply_c
+}
+
+internal spec fn Limits.has_possible_pump(self) -> Bool {
+  0.0 <= @min_head_m <= @max_head_m <= F64.max_value() and 0.0 < @pump_efficiency <= 1.0
 }

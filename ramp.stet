@@ -1,12 +1,15 @@
 // Schedules of supply temperatures, one for each hour, that keep to the ramp.
 
-import ./limits { Degrees, Limits }
+import ./limits { BoundedLimits, Degrees, Limits, Liquid, critical_point_c }
+
+// How far a supply temperature moves at once. Halving the largest ends at a hundredth of a kelvin.
+pub type Step = Degrees where -largest_step <= it <= largest_step
+
+pub const largest_step: Degrees = 10.24
 
 // Heads for the plant's maximum as fast as the ramp allows, and stays there. Hotter water never
 // serves worse, so this one schedule serves every hour that any schedule could.
-pub fn hottest_schedule(limits: Limits, hour_count: Size) -> List<Degrees> {
-  proved require limits.bad_field() is none
-
+pub fn hottest_schedule(limits: BoundedLimits, hour_count: Size) -> List<Liquid> {
   claim result.size == hour_count and keeps_ramp(result, limits)
 
   // If the plant can supply anything in an hour, it can supply this, and nothing hotter.
@@ -19,31 +22,28 @@ pub fn hottest_schedule(limits: Limits, hour_count: Size) -> List<Degrees> {
   }
 
   ramp = limits.ramp_k_per_hour
-  var schedule = List<Degrees>(), supply_c = limits.previous_supply_c else limits.max_supply_c
+  var schedule = List<Liquid>()
+  var supply_c: Liquid = limits.previous_supply_c else limits.max_supply_c
   for hour in 0..hour_count {
     invariant schedule.size == hour and is_nearest_to_maximum(supply_c, hour, limits)
     invariant every i, earlier_c in schedule { is_nearest_to_maximum(earlier_c, i + 1, limits) }
 
-    supply_c += (limits.max_supply_c - supply_c).clamp(-ramp, ramp)
+    gap = limits.max_supply_c - supply_c
+    supply_c += if gap >= 0 { min(gap, ramp) } else { -min(-gap, ramp) }
     schedule.push(supply_c)
   }
 
   schedule
 }
 
-pub fn can_start_at(limits: Limits, supply_c: Degrees) -> Bool {
+pub fn can_start_at(limits: BoundedLimits, supply_c: Liquid) -> Bool {
   previous = limits.previous_supply_c else return true
-  (supply_c - previous).abs() <= limits.ramp_k_per_hour
+  max(supply_c - previous, previous - supply_c) <= limits.ramp_k_per_hour
 }
 
 // Chooses the hours whose supply should move by `step`, so that the schedule keeps to the ramp and
 // the sum of their `changes` in cost is least. An hour may move at a loss, to make way for others.
-pub fn cheapest_moves(
-  schedule: [Degrees],
-  changes: [F64],
-  step: Degrees,
-  ramp: Degrees,
-) -> List<Bool> {
+pub fn cheapest_moves(schedule: [Liquid], changes: [F64], step: Step, ramp: Degrees) -> List<Bool> {
   require changes.size == schedule.size
 
   claim result.size == schedule.size
@@ -83,6 +83,8 @@ pub fn cheapest_moves(
   moves
 }
 
+type Rise = Degrees where -critical_point_c <= it <= critical_point_c
+
 type Sums { staying: F64, moving: F64 }
 
 fn Sums.of(self, moves: Bool) -> F64 {
@@ -91,9 +93,9 @@ fn Sums.of(self, moves: Bool) -> F64 {
 
 // Whether an hour should move, given whether the next one does and the rise between them. Doing as
 // the next one does always keeps to the ramp.
-fn Sums.should_move(self, next_moves: Bool, rise: Degrees, step: Degrees, ramp: Degrees) -> Bool {
+fn Sums.should_move(self, next_moves: Bool, rise: Rise, step: Step, ramp: Degrees) -> Bool {
   rise_if_apart = if next_moves { rise + step } else { rise - step }
-  if rise_if_apart.abs() <= ramp { @moving < @staying } else { next_moves }
+  if max(rise_if_apart, -rise_if_apart) <= ramp { @moving < @staying } else { next_moves }
 }
 
 // No hour differs from the one before it by more than the ramp.

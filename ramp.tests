@@ -34,7 +34,7 @@ fn sum_if_allowed(schedule: [Degrees], changes: [F64], step: Degrees, moves: [Bo
 }
 
 test "no other choice of hours is cheaper" (seed: u32) {
-  var rng = random.new(seed), schedule = List<Degrees>(), changes = List<F64>()
+  var rng = random.new(seed), schedule = List<Liquid>(), changes = List<F64>()
   for _ in 0..rng.below(8) {
     schedule.push((schedule.last() else 80) + Degrees(rng.below(5) - 2))
     changes.push(if rng.below(6) == 0 { F64.infinity() } else { F64(rng.below(11) - 6) })

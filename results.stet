@@ -2,7 +2,7 @@
 
 import ./descent { Draft }
 import ./head { is_hygienic, is_usable, meets_demand }
-import ./limits { Degrees, Limits }
+import ./limits { BoundedLimits, Degrees, Limits, required_c }
 import ./network { Network, Substation }
 import ./physics { Arrival, Load }
 import ./ramp
@@ -54,8 +54,9 @@ Report is Shown {
 
 fn names(deliveries: [Delivery]) -> Text { deliveries.map(each => each.substation).join(", ") }
 
-pub fn write_up(draft: Draft, loads: [Load], limits: Limits) -> Plan {
-  proved require limits.bad_field() is none and draft.is_sound(loads, limits)
+pub fn write_up(draft: Draft, loads: [Load], limits: BoundedLimits) -> Plan {
+  require draft.schedule.size == draft.tunings.size == loads.size
+  proved require draft.is_sound(loads, limits)
 
   claim result.hours.size == loads.size and keeps_ramp(result.hours, limits)
   claim every i, hour in result.hours {
@@ -76,7 +77,7 @@ pub fn write_up(draft: Draft, loads: [Load], limits: Limits) -> Plan {
   }))
 }
 
-fn planned_hour(load: Load, limits: Limits, supply_c: Degrees, head_m: F64) -> PlannedHour {
+fn planned_hour(load: Load, limits: BoundedLimits, supply_c: Degrees, head_m: F64) -> PlannedHour {
   claim result.supply_c == supply_c and identical(result.head_m, head_m)
   claim is_as_modeled(result, load)
 
@@ -94,11 +95,13 @@ fn planned_hour(load: Load, limits: Limits, supply_c: Degrees, head_m: F64) -> P
   }
 }
 
-fn binding(network: Network, arrivals: [Arrival], limits: Limits) -> List<Binding> {
+fn binding(network: Network, arrivals: [Arrival], limits: BoundedLimits) -> List<Binding> {
+  require arrivals.size == network.outlets.size
+
   var found = List<Binding>()
   for i, arrival in arrivals {
     substation = network.outlets[i].substation.name
-    if arrival.temperature_c.v - limits.required_c() <= binds_within_k {
+    if arrival.temperature_c.v - required_c(limits) <= binds_within_k {
       found.push(Binding { substation, need: :hygiene })
     }
 
@@ -111,7 +114,7 @@ fn binding(network: Network, arrivals: [Arrival], limits: Limits) -> List<Bindin
 }
 
 // Explains an hour that the hottest schedule couldn't serve.
-fn report(load: Load, limits: Limits) -> Report {
+fn report(load: Load, limits: BoundedLimits) -> Report {
   var cold = List<Delivery>(), starved = List<Delivery>()
   for i, arrival in load.outcome(F64(limits.max_supply_c), limits.max_head_m).arrivals {
     substation = load.network.outlets[i].substation
@@ -124,11 +127,11 @@ fn report(load: Load, limits: Limits) -> Report {
   :ramp_too_slow
 }
 
-fn delivery(substation: Substation, arrival: Arrival, limits: Limits) -> Delivery {
+fn delivery(substation: Substation, arrival: Arrival, limits: BoundedLimits) -> Delivery {
   Delivery {
     substation: substation.name,
     temperature_c: arrival.temperature_c.v,
-    margin_k: arrival.temperature_c.v - limits.required_c(),
+    margin_k: arrival.temperature_c.v - required_c(limits),
     flow_kg_per_s: arrival.flow_kg_per_s.v,
   }
 }

@@ -2,8 +2,10 @@
 
 pub module
 
+must not panic
+
 import ./descent
-import ./limits
+import ./limits { BoundedLimits, required_c }
 import ./network
 import ./physics { Load }
 import ./results
@@ -63,34 +65,38 @@ pub fn plan<E>(
 
   claim if succeeds { results.keeps_ramp(result.hours, limits) }
 
-  check_limits(network, limits)
+  checked = checked_limits(network, limits)
 
   var loads = List<Load>()
   for hour in 0..hour_count {
     invariant loads.size == hour and every load in loads { identical(load.network, network) }
 
     demands_kw = network.outlets.map(outlet => demand_kw(outlet.substation.name, hour))
-    loads.push(checked_load(network, limits, hour, demands_kw))
+    loads.push(checked_load(network, checked, hour, demands_kw))
   }
 
-  results.write_up(descent.descend(loads, limits), loads, limits)
+  results.write_up(descent.descend(loads, checked), loads, checked)
 }
 
-fn check_limits(network: Network, limits: Limits) fails PlanError {
+fn checked_limits(network: Network, limits: Limits) -> BoundedLimits fails PlanError {
   if limits.bad_field() is some(field) { fail :bad_limit(field) }
 
   // Such ground, which is probably in kelvins, would make stagnant water look hygienic.
   for branch in network.branches {
-    if branch.pipe.ground_c >= limits.required_c() { fail :ground_too_warm(branch.pipe.name) }
+    if branch.pipe.ground_c >= required_c(limits) { fail :ground_too_warm(branch.pipe.name) }
   }
+
+  limits
 }
 
 fn checked_load(
   network: read Network,
-  limits: Limits,
+  limits: BoundedLimits,
   hour: Int,
   take demands_kw: List<F64>,
 ) -> Load fails PlanError {
+  require demands_kw.size == network.outlets.size
+
   claim if succeeds { identical(result.network, network) }
 
   if demands_kw.find_where(kw => not (kw.is_finite() and kw >= 0.0)) is some(i) {

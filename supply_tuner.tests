@@ -153,6 +153,22 @@ test "the ramp runs on through a reported hour, and from the hour before the pla
   expect planned(made.hours[0]).supply_c == 97 and planned(made.hours[2]).supply_c == 91
 }
 
+test "a reported hour doesn't hold the supply back from the bottom of the liquid range" {
+  frozen = Pipe { ..pipe("plant", "a", length_m: 1.0), ground_c: -5.0 }
+  network = Network.new("plant", [frozen], [Substation { name: "a", return_c: -40.0 }])
+  limits = Limits {
+    ..usual_limits,
+    hygiene_minimum_c: 0,
+    margin_k: 0,
+    min_supply_c: 0,
+    ramp_k_per_hour: each(Degrees(0), Degrees.units(1), Degrees(3)),
+    min_head_m: 10.0,
+  }
+
+  made = plan(network, limits, 3, (_, hour) => if hour == 1 { 0.0 } else { 100.0 })
+  expect planned(made.hours[0]).supply_c == 0.01 and planned(made.hours[2]).supply_c == 0.01
+}
+
 test "hygiene binds in a quiet hour, demand in a busy one, and nothing when the ramp does" {
   expect planned(plan_streets([30.0]).hours[0]).binding
     == [Binding { substation: "far", need: :hygiene }]

@@ -35,7 +35,7 @@ fn tree(pipe_count: Int, fan_out: Int, length_m: F64) -> Network {
   Network.new("0", pipes, substations)
 }
 
-fn demand_kw(substation: Str, hour: Int) -> F64 {
+fn demand_kw(substation: Str, hour: Size) -> F64 {
   season = 1.0 + 0.6 * (F64(hour) / 1394.0).cos()
   season * (50.0 + 30.0 * (F64(hour + substation.size) / 3.82).sin())
 }
