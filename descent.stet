@@ -11,7 +11,7 @@ import ./ramp { Step }
 
 // An hour that can't be served has no tuning. It still has a supply temperature, which costs
 // nothing and carries the ramp from the hour before it to the hour after.
-pub data Draft { schedule: List<Liquid>, tunings: List<Tuning?> }
+pub data Draft { schedule: List<Liquid>, tunings: List<Tuning?>, cost_rank: u64 }
 
 pub fn descend(loads: [Load], limits: BoundedLimits) -> Draft {
   proved require limits.has_possible_pump()
@@ -28,8 +28,10 @@ pub fn descend(loads: [Load], limits: BoundedLimits) -> Draft {
   schedule = ramp.hottest_schedule(limits, loads.size)
   tunings = List.filled_by(loads.size, hour => tune(loads[hour], limits, schedule[hour]))
 
-  var draft = Draft { schedule, tunings }, step: Step = ramp.largest_step
+  var draft = Draft { schedule, tunings, cost_rank: cost_rank(tunings) }
+  var step: Step = ramp.largest_step
   while step > 0 {
+    decreases (step.units, draft.cost_rank)
     invariant draft.is_sound(loads, limits)  // So stopping at any step would be safe.
 
     // A large step can overshoot, so a smaller one may have to go back up.
@@ -49,15 +51,19 @@ fn stepped(draft: Draft, loads: [Load], limits: BoundedLimits, step: Step) -> Dr
   proved require limits.has_possible_pump() and draft.is_sound(loads, limits)
 
   claim if result is some(next) { next.schedule.size == next.tunings.size == loads.size }
+  claim if result is some(next) { next.cost_rank < draft.cost_rank }
   claim if result is some(next) {
     next.is_sound(loads, limits) and serve_the_same_hours(next.tunings, draft.tunings)
   }
 
   var changes = draft.tunings.map(tuning => (tuning?.slope_kw_per_k else 0.0) * F64(step))
-  var attempts = List.filled(loads.size, Attempt.untried)
-  loop {
-    moves = ramp.cheapest_moves(draft.schedule, changes, step, limits.ramp_k_per_hour)
-    var has_learned = false
+  var attempts = List.filled(loads.size, Attempt.untried), untried_count = Int(loads.size)
+  var moves = ramp.cheapest_moves(draft.schedule, changes, step, limits.ramp_k_per_hour)
+  while untried_count > 0 {
+    decreases untried_count
+    invariant ramp.can_move_together(moves, draft.schedule, step, limits.ramp_k_per_hour)
+
+    count_before = untried_count
     for hour in 0..loads.size {
       invariant every other, tried in attempts {
         is_fair(tried, draft, loads[other], limits, other, step)
@@ -70,13 +76,15 @@ fn stepped(draft: Draft, loads: [Load], limits: BoundedLimits, step: Step) -> Dr
         else => F64.infinity()
       }
 
-      has_learned = true
+      untried_count -= 1
     }
 
-    if has_learned { continue }
-    next = try moved(draft, moves, attempts, step)
-    return if next.tunings.sum(cost_kw) < draft.tunings.sum(cost_kw) { next } else { none }
+    if untried_count == count_before { break }
+    moves = ramp.cheapest_moves(draft.schedule, changes, step, limits.ramp_k_per_hour)
   }
+
+  next = try moved(draft, moves, attempts, step)
+  if next.cost_rank < draft.cost_rank { next } else { none }
 }
 
 type Attempt = untried | breaks_limit | allowed(Tuning?)
@@ -98,6 +106,7 @@ fn moved(draft: Draft, moves: [Bool], attempts: [Attempt], step: Step) -> Draft?
   require moves.size == attempts.size == draft.schedule.size == draft.tunings.size
 
   claim if result is some(next) { next.schedule.size == next.tunings.size == moves.size }
+  claim if result is some(next) { next.cost_rank == cost_rank(next.tunings) }
   claim if result is some(next) { has_moved(next, draft, moves, attempts, step) }
 
   var next = copy draft
@@ -108,8 +117,13 @@ fn moved(draft: Draft, moves: [Bool], attempts: [Attempt], step: Step) -> Draft?
     next.tunings[hour] = tuning
   }
 
+  next.cost_rank = cost_rank(next.tunings)
   next
 }
+
+// A whole number that's in the same order as the total cost. It can't keep falling forever, which
+// is why the descent ends.
+fn cost_rank(tunings: [Tuning?]) -> u64 { tunings.sum(cost_kw).ordered_bits() }
 
 fn cost_kw(tuning: Tuning?) -> F64 { tuning?.cost_kw else 0.0 }
 
@@ -117,6 +131,7 @@ fn cost_kw(tuning: Tuning?) -> F64 { tuning?.cost_kw else 0.0 }
 pub spec fn Draft.is_sound(self, loads: [Load], limits: Limits) -> Bool {
   @schedule.size == loads.size
     and @tunings.size == loads.size
+    and @cost_rank == cost_rank(@tunings)
     and ramp.keeps_ramp(@schedule, limits)
     and every hour, tuned in @tunings {
       if tuned is some(tuning) {

@@ -47,14 +47,7 @@ pub fn cheapest_moves(schedule: [Liquid], changes: [F64], step: Step, ramp: Degr
   require changes.size == schedule.size
 
   claim result.size == schedule.size
-  claim every hour in 1..schedule.size {
-    result[hour] == result[hour - 1]
-      or is_within(
-        schedule[hour] + (if result[hour] { step } else { -step }),
-        schedule[hour - 1],
-        ramp,
-      )
-  }
+  claim can_move_together(result, schedule, step, ramp)
 
   // For each hour, the least sum up to it, if it stays and if it moves.
   var sums = List<Sums>()
@@ -106,6 +99,23 @@ pub spec fn keeps_ramp(schedule: [Degrees], limits: Limits) -> Bool {
     and if schedule.size > 0 and limits.previous_supply_c is some(previous) {
       is_within(schedule[0], previous, limits.ramp_k_per_hour)
     }
+}
+
+// Wherever an hour moves and its neighbor doesn't, the two stay within the ramp.
+pub spec fn can_move_together(
+  moves: [Bool],
+  schedule: [Degrees],
+  step: Degrees,
+  ramp: Degrees,
+) -> Bool {
+  moves.size == schedule.size and every hour in 1..schedule.size {
+    moves[hour] == moves[hour - 1]
+      or is_within(
+        schedule[hour] + (if moves[hour] { step } else { -step }),
+        schedule[hour - 1],
+        ramp,
+      )
+  }
 }
 
 pub spec fn is_within(a: Degrees, b: Degrees, gap: Degrees) -> Bool {

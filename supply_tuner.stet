@@ -3,6 +3,7 @@
 pub module
 
 must not panic
+must terminate
 
 import ./descent
 import ./limits { BoundedLimits, required_c }
