@@ -21,7 +21,7 @@ pub fn per_meter(x: Sloped) -> F64 { x.d[1] }
 // The network under one hour's demands. The flows are those that one meter of pump head drives.
 pub type Load {
   pub readonly network: read Network,
-  demands_kw: List<F64>,
+  pub readonly demands_kw: List<F64>,
   branch_flows: List<F64>,
   outlet_flows: List<F64>,
   plant_flow: F64,
@@ -45,7 +45,7 @@ pub data Outcome { arrivals: List<Arrival>, heat_loss_kw: Sloped, lift_kw: Slope
 pub fn Load.new(network: read Network, take demands_kw: List<F64>) -> Load {
   require demands_kw.size == network.outlets.size
 
-  claim identical(result.network, network)
+  claim identical(result.network, network) and identical(result.demands_kw, old demands_kw)
 
   // A conductance is a flow over the square root of the head that drives it. A node's is that of
   // everything beyond it.
@@ -95,6 +95,16 @@ fn resistance(pipe: Pipe) -> F64 {
 pub fn Load.outcome(self, supply_c: F64, head_m: F64) -> Outcome {
   claim result.arrivals.size == @network.outlets.size
 
+  // A substation only has a surplus if the water that it gets can carry its own demand.
+  claim every i, arrival in result.arrivals {
+    (if arrival.surplus_k is some(surplus) { surplus.v >= 0.0 } else { true }) == carries(
+      arrival.temperature_c.v,
+      arrival.flow_kg_per_s.v,
+      @demands_kw[i],
+      @network.outlets[i].substation,
+    )
+  }
+
   [supply, head] = Dual.variables([supply_c, head_m])
   root_head = head.sqrt()
 
@@ -139,4 +149,16 @@ fn arrival(substation: Substation, demand_kw: F64, temperature_c: Sloped, flow: 
   }
 
   Arrival { temperature_c, flow_kg_per_s: flow, surplus_k }
+}
+
+// This water gives up the demand, at 4.19 kJ for each kg and kelvin, without getting colder than
+// the substation can make it.
+pub spec fn carries(
+  temperature_c: F64,
+  flow_kg_per_s: F64,
+  demand_kw: F64,
+  substation: Substation,
+) -> Bool {
+  demand_kw == 0.0
+    or temperature_c - substation.return_c - demand_kw / (4.19 * flow_kg_per_s) >= 0.0
 }

@@ -4,7 +4,7 @@ import ./descent { Draft }
 import ./head { is_hygienic, is_usable, meets_demand }
 import ./limits { BoundedLimits, Degrees, Limits, required_c }
 import ./network { Network, Substation }
-import ./physics { Arrival, Load }
+import ./physics { Arrival, Load, carries }
 import ./ramp
 
 // `hours` has an entry for every hour, in order. The totals are of the planned hours.
@@ -65,6 +65,7 @@ pub fn write_up(draft: Draft, loads: [Load], limits: BoundedLimits) -> Plan {
         planned.supply_c == draft.schedule[i]
           and is_usable(loads[i], limits, planned.supply_c, planned.head_m)
           and is_as_modeled(planned, loads[i])
+          and carries_demands(planned, loads[i].network, loads[i].demands_kw)
       }
   }
 
@@ -80,6 +81,9 @@ pub fn write_up(draft: Draft, loads: [Load], limits: BoundedLimits) -> Plan {
 fn planned_hour(load: Load, limits: BoundedLimits, supply_c: Degrees, head_m: F64) -> PlannedHour {
   claim result.supply_c == supply_c and identical(result.head_m, head_m)
   claim is_as_modeled(result, load)
+  claim if is_usable(load, limits, supply_c, head_m) {
+    carries_demands(result, load.network, load.demands_kw)
+  }
 
   outcome = load.outcome(F64(supply_c), head_m)
   PlannedHour {
@@ -154,6 +158,22 @@ pub spec fn is_as_modeled(hour: PlannedHour, load: Load) -> Bool {
     and every i, listed in hour.deliveries {
       listed.substation == load.network.outlets[i].substation.name
         and identical(listed.temperature_c, arrivals[i].temperature_c.v)
+        and identical(listed.flow_kg_per_s, arrivals[i].flow_kg_per_s.v)
+    }
+}
+
+// Nobody is short of heat, going by the temperatures and flows that the hour lists.
+pub spec fn carries_demands(hour: PlannedHour, network: Network, demands_kw: [F64]) -> Bool {
+  opaque
+
+  hour.deliveries.size == demands_kw.size == network.outlets.size
+    and every i, listed in hour.deliveries {
+      carries(
+        listed.temperature_c,
+        listed.flow_kg_per_s,
+        demands_kw[i],
+        network.outlets[i].substation,
+      )
     }
 }
 

@@ -66,17 +66,78 @@ pub fn plan<E>(
 
   claim if succeeds { results.keeps_ramp(result.hours, limits) }
 
+  // A planned hour lists what the model gives for that hour's demands.
+  claim if succeeds {
+    every hour, verdict in result.hours {
+      if verdict is :planned(planned) {
+        results.is_as_modeled(planned, Load.new(network, demands_in(hour, network, demand_kw)))
+      }
+    }
+  }
+
+  // The water that it lists for each substation can carry the heat that the lookup asked for.
+  claim if succeeds {
+    every hour, verdict in result.hours {
+      if verdict is :planned(planned) {
+        results.carries_demands(planned, network, demands_in(hour, network, demand_kw))
+      }
+    }
+  }
+
   checked = checked_limits(network, limits)
+  loads = checked_loads(network, checked, hour_count, demand_kw)
+  made = results.write_up(descent.descend(loads, checked), loads, checked)
+  prove every hour, verdict in made.hours {
+    if verdict is :planned(planned) {
+      results.carries_demands(planned, network, loads[hour].demands_kw)
+    }
+  }
+
+  made
+}
+
+fn checked_loads<E>(
+  network: read Network,
+  limits: BoundedLimits,
+  hour_count: Size,
+  demand_kw: readonly fn(substation: Str, hour: Int) -> F64 fails E,
+) -> List<Load> fails PlanError | E {
+  claim if succeeds {
+    result.size == hour_count and every load in result { identical(load.network, network) }
+  }
+
+  claim if succeeds {
+    every hour, load in result {
+      is_load_of(load, network, demands_in(hour, network, demand_kw))
+    }
+  }
 
   var loads = List<Load>()
   for hour in 0..hour_count {
     invariant loads.size == hour and every load in loads { identical(load.network, network) }
+    invariant every earlier, load in loads {
+      is_load_of(load, network, demands_in(earlier, network, demand_kw))
+    }
 
-    demands_kw = network.outlets.map(outlet => demand_kw(outlet.substation.name, hour))
-    loads.push(checked_load(network, checked, hour, demands_kw))
+    loads.push(checked_load(network, limits, hour, demands_in(hour, network, demand_kw)))
   }
 
-  results.write_up(descent.descend(loads, checked), loads, checked)
+  loads
+}
+
+fn demands_in<E>(
+  hour: Size,
+  network: Network,
+  demand_kw: readonly fn(substation: Str, hour: Int) -> F64 fails E,
+) -> List<F64> fails E {
+  claim if succeeds { result.size == network.outlets.size }
+  claim if succeeds {
+    every i, outlet in network.outlets {
+      identical(result[i], demand_kw(outlet.substation.name, hour))
+    }
+  }
+
+  network.outlets.map(outlet => demand_kw(outlet.substation.name, hour))
 }
 
 fn checked_limits(network: Network, limits: Limits) -> BoundedLimits fails PlanError {
@@ -99,6 +160,7 @@ fn checked_load(
   require demands_kw.size == network.outlets.size
 
   claim if succeeds { identical(result.network, network) }
+  claim if succeeds { is_load_of(result, network, old demands_kw) }
 
   if demands_kw.find_where(kw => not (kw.is_finite() and kw >= 0.0)) is some(i) {
     fail :bad_demand(BadDemand { substation: network.outlets[i].substation.name, hour })
@@ -110,6 +172,10 @@ fn checked_load(
   total_kw = highest.heat_loss_kw.v + highest.lift_kw.v / limits.pump_efficiency
   if not total_kw.is_finite() { fail :overflow(hour) }
   load
+}
+
+spec fn is_load_of(load: Load, network: Network, demands_kw: List<F64>) -> Bool {
+  identical(load.demands_kw, demands_kw) and identical(load, Load.new(network, demands_kw))
 }
 
 spec fn is_within_limits(hour: PlannedHour, limits: Limits) -> Bool {
