@@ -25,8 +25,19 @@ pub fn descend(loads: [Load], limits: BoundedLimits) -> Draft {
       == is_usable(loads[hour], limits, supply_c, limits.max_head_m)
   }
 
+  claim every hour, tuned in result.tunings {
+    (tuned is not none) == can_be_served(loads[hour], hour, limits)
+  }
+
   schedule = ramp.hottest_schedule(limits, loads.size)
+  proof ramp.ramps_add_up(schedule, limits)
   tunings = List.filled_by(loads.size, hour => tune(loads[hour], limits, schedule[hour]))
+  prove every hour, supply_c in schedule {
+    is_usable(loads[hour], limits, supply_c, limits.max_head_m)
+      == can_be_served(loads[hour], hour, limits)
+  } by {
+    hottest_decides(loads[hour], hour, limits, supply_c)
+  }
 
   var draft = Draft { schedule, tunings, cost_rank: cost_rank(tunings) }
   var step: Step = ramp.largest_step
@@ -138,6 +149,34 @@ pub spec fn Draft.is_sound(self, loads: [Load], limits: Limits) -> Bool {
         is_usable(loads[hour], limits, @schedule[hour], tuning.head_m)
       }
     }
+}
+
+// The plant's full head serves everyone, at the hottest supply that it can reach by this hour.
+pub spec fn can_be_served(load: Load, hour: Int, limits: Limits) -> Bool {
+  opaque
+
+  any supply_c: Degrees {
+    ramp.is_hottest_in_reach(supply_c, hour, limits)
+      and is_usable(load, limits, supply_c, limits.max_head_m)
+  }
+}
+
+proof fn hottest_decides(load: Load, hour: Int, limits: BoundedLimits, hottest_c: Degrees) {
+  require every other_c: Degrees {
+    if ramp.is_in_reach(other_c, hour, limits) {
+      other_c <= hottest_c and ramp.is_in_reach(hottest_c, hour, limits)
+    }
+  }
+
+  require if limits.previous_supply_c is some(previous) {
+    ramp.is_within_ramps(hottest_c, previous, hour + 1, limits)
+  }
+
+  claim is_usable(load, limits, hottest_c, limits.max_head_m) == can_be_served(load, hour, limits)
+
+  prove if is_usable(load, limits, hottest_c, limits.max_head_m) {
+    ramp.is_hottest_in_reach(hottest_c, hour, limits)
+  }
 }
 
 spec fn serve_the_same_hours(a: [Tuning?], b: [Tuning?]) -> Bool {

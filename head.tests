@@ -34,6 +34,24 @@ test "a hotter supply or more head still serves, and costs more" (seed: u32) {
   }
 }
 
+// It's proved that a reported hour fails at the highest setting in reach. This covers the others.
+test "in the package's own model, whoever is served stays served at a higher setting" (seed: u32) {
+  var rng = random.new(seed), town = random_town(edit rng)
+  for edit one in town.pipes { one.ground_c = between(edit rng, -30.0, 64.0) }
+  network = town.network()
+  load = Load.new(network, town.demands_kw.map(kw => kw * between(edit rng, 0.0, 2.0).powi(3)))
+
+  (supply_c, head_m) = (between(edit rng, 60.0, 110.0), between(edit rng, 0.0, 8.0).powi(2))
+  extra = each(0.01, 1.0, 200.0)
+  (hotter_c, higher_m) = each((supply_c + extra, head_m), (supply_c, head_m + extra))
+  higher = load.outcome(hotter_c, higher_m).arrivals
+  for i, arrival in load.outcome(supply_c, head_m).arrivals {
+    if not is_hygienic(arrival, usual_limits) { continue }
+    expect is_hygienic(higher[i], usual_limits)
+    if meets_demand(arrival) { expect meets_demand(higher[i]) }
+  }
+}
+
 test "the slope follows the cost, whether hygiene, demand or the pump's minimum sets the head" {
   (demand_kw, supply_c) = each((40.0, Degrees(70)), (400.0, Degrees(70)), (200.0, Degrees(105)))
   network = Network.new("plant", [pipe("plant", "a")], [Substation { name: "a" }])

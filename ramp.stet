@@ -134,6 +134,12 @@ pub spec fn is_in_reach(supply_c: Degrees, hour: Int, limits: Limits) -> Bool {
     }
 }
 
+pub spec fn is_hottest_in_reach(supply_c: Degrees, hour: Int, limits: Limits) -> Bool {
+  is_in_reach(supply_c, hour, limits) and every other_c: Degrees {
+    if is_in_reach(other_c, hour, limits) { other_c <= supply_c }
+  }
+}
+
 // This is as near to the plant's maximum as `count` ramps can get.
 spec fn is_nearest_to_maximum(supply_c: Degrees, count: Int, limits: Limits) -> Bool {
   start = (limits.previous_supply_c else limits.max_supply_c).units

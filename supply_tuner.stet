@@ -84,6 +84,17 @@ pub fn plan<E>(
     }
   }
 
+  // An hour is only given up if the plant's best effort fails.
+  claim if succeeds {
+    every hour, verdict in result.hours {
+      (verdict is :planned(_)) == descent.can_be_served(
+        Load.new(network, demands_in(hour, network, demand_kw)),
+        hour,
+        limits,
+      )
+    }
+  }
+
   checked = checked_limits(network, limits)
   loads = checked_loads(network, checked, hour_count, demand_kw)
   made = results.write_up(descent.descend(loads, checked), loads, checked)
