@@ -69,6 +69,10 @@ pub fn write_up(draft: Draft, loads: [Load], limits: BoundedLimits) -> Plan {
       }
   }
 
+  claim every i, hour in result.hours {
+    if hour is :reported(why) { is_explained(why, loads[i], limits) }
+  }
+
   proof ramp.ramps_add_up(draft.schedule, limits)
 
   with_totals(List.filled_by(loads.size, hour => if draft.tunings[hour] is some(tuning) {
@@ -119,8 +123,14 @@ fn binding(network: Network, arrivals: [Arrival], limits: BoundedLimits) -> List
 
 // Explains an hour that the hottest schedule couldn't serve.
 fn report(load: Load, limits: BoundedLimits) -> Report {
+  claim is_explained(result, load, limits)
+
+  arrivals = load.outcome(F64(limits.max_supply_c), limits.max_head_m).arrivals
   var cold = List<Delivery>(), starved = List<Delivery>()
-  for i, arrival in load.outcome(F64(limits.max_supply_c), limits.max_head_m).arrivals {
+  for i, arrival in arrivals {
+    invariant lists_those_short_of(:hygiene, cold, arrivals[..i], load.network, limits)
+    invariant lists_those_short_of(:demand, starved, arrivals[..i], load.network, limits)
+
     substation = load.network.outlets[i].substation
     if not is_hygienic(arrival, limits) { cold.push(delivery(substation, arrival, limits)) }
     if not meets_demand(arrival) { starved.push(delivery(substation, arrival, limits)) }
@@ -175,6 +185,41 @@ pub spec fn carries_demands(hour: PlannedHour, network: Network, demands_kw: [F6
         network.outlets[i].substation,
       )
     }
+}
+
+// The report gives the first need that the plant's highest setting leaves unmet, and for whom.
+pub spec fn is_explained(why: Report, load: Load, limits: BoundedLimits) -> Bool {
+  opaque
+
+  arrivals = load.outcome(F64(limits.max_supply_c), limits.max_head_m).arrivals
+  nobody_is_cold = every arrival in arrivals { not is_short_of(:hygiene, arrival, limits) }
+  match why {
+    :too_cold(short) => short.size > 0 and lists_those_short_of(:hygiene, short, arrivals, load.network, limits)
+    :demand_unmet(short) => nobody_is_cold and short.size > 0 and lists_those_short_of(:demand, short, arrivals, load.network, limits)
+    :ramp_too_slow => nobody_is_cold and every arrival in arrivals { not is_short_of(:demand, arrival, limits) }
+  }
+}
+
+// The list has just the substations that fall short, in order, with what each would get.
+spec fn lists_those_short_of(need: Need, listed: [Delivery], arrivals: [Arrival], network: Network, limits: BoundedLimits) -> Bool {
+  claim if result { (listed.size == 0) == every arrival in arrivals { not is_short_of(need, arrival, limits) } }
+
+  if arrivals.size == 0 { return listed.size == 0 }
+  i = arrivals.size - 1
+  if not is_short_of(need, arrivals[i], limits) { return lists_those_short_of(need, listed, arrivals[..i], network, limits) }
+  last = listed.last() else return false
+  i < network.outlets.size
+    and last.substation == network.outlets[i].substation.name
+    and identical(last.temperature_c, arrivals[i].temperature_c.v)
+    and identical(last.flow_kg_per_s, arrivals[i].flow_kg_per_s.v)
+    and lists_those_short_of(need, listed[..listed.size - 1], arrivals[..i], network, limits)
+}
+
+spec fn is_short_of(need: Need, arrival: Arrival, limits: BoundedLimits) -> Bool {
+  match need {
+    :hygiene => not (arrival.temperature_c.v >= F64(limits.hygiene_minimum_c + limits.margin_k))
+    :demand => arrival.surplus_k is some(surplus) and not (surplus.v >= 0.0)
+  }
 }
 
 // A planned hour is at most n ramps from one that's n hours earlier, even the one before the plan.

@@ -95,6 +95,15 @@ pub fn plan<E>(
     }
   }
 
+  // A report has the right reason, and lists the right substations.
+  claim if succeeds {
+    limits.is_bounded() and every hour, verdict in result.hours {
+      if verdict is :reported(why) {
+        results.is_explained(why, Load.new(network, demands_in(hour, network, demand_kw)), limits)
+      }
+    }
+  }
+
   checked = checked_limits(network, limits)
   loads = checked_loads(network, checked, hour_count, demand_kw)
   made = results.write_up(descent.descend(loads, checked), loads, checked)
