@@ -80,6 +80,12 @@ pub fn Network.new(plant: Str, pipes: [Pipe], substations: [Substation]) -> Netw
   claim if succeeds { has_one_feeder_each(plant, pipes) }
   claim if succeeds { follows_the_water(plant, pipes, result.branches) }
   claim if succeeds {
+    every i, branch in result.branches {
+      every j in 0..i { result.branches[j].pipe.to != branch.pipe.to }
+    }
+  }
+
+  claim if succeeds {
     every pipe in pipes {
       any branch in result.branches { identical(branch.pipe, pipe) }
     }
@@ -92,13 +98,16 @@ pub fn Network.new(plant: Str, pipes: [Pipe], substations: [Substation]) -> Netw
     }
   }
 
+  // A refusal of the shape names a fault that's really there, so a tree never gets one.
+  claim if fails NetworkError(error) { is_true_of(error, plant, pipes) }
+
   check_pipes(pipes)
   check_substations(substations)
 
   ends = ends_of(plant, pipes)
   Reached { branches, places } = reach_from(plant, pipes)
   if pipes.find_where(pipe => not places.has(pipe.to)) is some(stray) {
-    fail why_unreached(stray, pipes, ends)
+    fail why_unreached(stray, plant, pipes, ends, places)
   }
 
   var outlets = List<Outlet>()
@@ -117,13 +126,20 @@ pub fn Network.new(plant: Str, pipes: [Pipe], substations: [Substation]) -> Netw
 fn ends_of(plant: Str, pipes: [Pipe]) -> Set<Text> fails NetworkError {
   claim if succeeds { result.size <= pipes.size }
   claim if succeeds { has_one_feeder_each(plant, pipes) }
+  claim if succeeds { are_the_ends(result, pipes) }
+  claim if fails NetworkError(error) { is_true_of(error, plant, pipes) }
 
   var ends = Set<Text>()
   for i, pipe in pipes {
     invariant ends.size <= i
+    invariant are_the_ends(ends, pipes[..i])
 
     if pipe.to == plant { fail :into_plant(pipe.name) }
-    if pipe.to == pipe.from { fail :loop_of_pipes(pipe.name) }
+    if pipe.to == pipe.from {
+      prove is_loop_from(i, Trail { positions: [i] }, pipes)
+      fail :loop_of_pipes(pipe.name)
+    }
+
     if ends.position(pipe.to) is some(earlier) {
       fail :second_path(SecondPath { pipe: pipe.name, earlier_pipe: pipes[earlier].name })
     }
@@ -141,6 +157,7 @@ type Reached { branches: List<Branch>, places: Set<Text> }
 fn reach_from(plant: Str, pipes: [Pipe]) -> Reached {
   claim follows_the_water(plant, pipes, result.branches)
   claim names_the_nodes(result.places, plant, result.branches)
+  claim is_closed(result.places, plant, pipes)
 
   var leaving = pipes.group_by(pipe => pipe.from), branches = List<Branch>(), node = 0
   var places = Set<Text>()
@@ -154,10 +171,21 @@ fn reach_from(plant: Str, pipes: [Pipe]) -> Reached {
       every pipe in group { pipe.from == start and is_listed(pipe, pipes) }
     }
 
+    invariant every done in 0..node { done < places.size and not leaving.has(places.key_at(done)) }
+    invariant every pipe in pipes { places.has(pipe.to) or is_waiting(pipe, leaving) }
+
     from_node = node
     node += 1
     onward = leaving.swap_remove(places.key_at(from_node)) else continue
-    for pipe in onward {
+    for at, pipe in onward {
+      invariant every done in 0..node {
+        done < places.size and not leaving.has(places.key_at(done))
+      }
+
+      invariant every other in pipes {
+        places.has(other.to) or is_waiting(other, leaving) or is_listed(other, onward[at..])
+      }
+
       invariant places.size == branches.size + 1 and from_node <= branches.size
       invariant every i, branch in branches { branch.from_node <= i }
       invariant follows_the_water(plant, pipes, branches)
@@ -172,14 +200,38 @@ fn reach_from(plant: Str, pipes: [Pipe]) -> Reached {
 }
 
 // The pipes downstream of a gap or a loop aren't at fault, so this walks upstream to one that is.
-fn why_unreached(stray: Size, pipes: [Pipe], ends: Set<Text>) -> NetworkError {
+// `plant` and `reached` are only for the proof.
+fn why_unreached(
+  stray: Size,
+  plant: Str,
+  pipes: [Pipe],
+  ends: Set<Text>,
+  reached: Set<Text>,
+) -> NetworkError {
   require stray < pipes.size and ends.size <= pipes.size
+  proved require are_the_ends(ends, pipes) and not reached.has(pipes[stray].to)
+  proved require is_closed(reached, plant, pipes)
+
+  claim is_true_of(result, plant, pipes)
 
   var at = stray, unseen = copy ends
+  spec var walk: [Int] = [at]
   while unseen.swap_remove(pipes[at].to) {
     decreases unseen.size
+    invariant not reached.has(pipes[at].to)
+    invariant walk.size > 0 and walk[walk.size - 1] == at and goes_upstream(walk, pipes)
+    invariant every i in 0..pipes.size {
+      unseen.has(pipes[i].to) or any k in 0..walk.size - 1 { pipes[walk[k]].to == pipes[i].to }
+    }
 
     at = ends.position(pipes[at].from) else return :cut_off(pipes[at].name)
+    spec walk = walk + [at]
+  }
+
+  prove every k in 0..walk.size - 1 {
+    if pipes[walk[k]].to == pipes[at].to { is_on_loop(at, pipes) }
+  } by {
+    prove is_loop_from(at, Trail { positions: walk[k + 1..] }, pipes)
   }
 
   :loop_of_pipes(pipes[at].name)
@@ -252,4 +304,62 @@ spec fn place_at(node: Int, plant: Str, branches: [Branch]) -> Str {
 
 spec fn is_listed(pipe: Pipe, pipes: [Pipe]) -> Bool {
   any listed in pipes { identical(listed, pipe) }
+}
+
+// What the refusal says about the shape of these pipes is so.
+spec fn is_true_of(error: NetworkError, plant: Str, pipes: [Pipe]) -> Bool {
+  match error {
+    :into_plant(name) => any pipe in pipes { pipe.name == name and pipe.to == plant }
+    :second_path(path) => any i, pipe in pipes {
+      pipe.name == path.pipe and any j in 0..i {
+        pipes[j].name == path.earlier_pipe and pipes[j].to == pipe.to
+      }
+    }
+    :loop_of_pipes(name) => any i, pipe in pipes { pipe.name == name and is_on_loop(i, pipes) }
+    :cut_off(name) => any pipe in pipes {
+      pipe.name == name and pipe.from != plant and not is_fed(pipe.from, pipes)
+    }
+    :no_pipe_to(name) => not is_fed(name, pipes)
+    :repeated_pipe(_) | :repeated_substation(_) | :bad_pipe(_) | :bad_substation(_) => true
+  }
+}
+
+spec fn is_fed(place: Str, pipes: [Pipe]) -> Bool {
+  any pipe in pipes { pipe.to == place }
+}
+
+spec data Trail { positions: [Int] }
+
+spec fn is_on_loop(at: Int, pipes: [Pipe]) -> Bool {
+  any trail: Trail { is_loop_from(at, trail, pipes) }
+}
+
+// The trail starts at a pipe that feeds the one at `at`, and goes upstream until it's back there.
+spec fn is_loop_from(at: Int, trail: Trail, pipes: [Pipe]) -> Bool {
+  walk = trail.positions
+  walk.size > 0
+    and goes_upstream(walk, pipes)
+    and walk[walk.size - 1] == at
+    and pipes[at].from == pipes[walk[0]].to
+}
+
+// Each pipe is fed by the next.
+spec fn goes_upstream(walk: [Int], pipes: [Pipe]) -> Bool {
+  (every at in walk { 0 <= at < pipes.size })
+    and every k in 1..walk.size { pipes[walk[k]].to == pipes[walk[k - 1]].from }
+}
+
+spec fn are_the_ends(ends: Set<Text>, pipes: [Pipe]) -> Bool {
+  ends.size == pipes.size and every i, pipe in pipes { ends.key_at(i) == pipe.to }
+}
+
+// The places include the plant, and no pipe leads out of them.
+spec fn is_closed(places: Set<Text>, plant: Str, pipes: [Pipe]) -> Bool {
+  places.has(plant) and every pipe in pipes {
+    if places.has(pipe.from) { places.has(pipe.to) }
+  }
+}
+
+spec fn is_waiting(pipe: Pipe, leaving: Map<Text, List<Pipe>>) -> Bool {
+  leaving.get(pipe.from) is some(group) and is_listed(pipe, group)
 }

@@ -194,19 +194,34 @@ pub spec fn is_explained(why: Report, load: Load, limits: BoundedLimits) -> Bool
   arrivals = load.outcome(F64(limits.max_supply_c), limits.max_head_m).arrivals
   nobody_is_cold = every arrival in arrivals { not is_short_of(:hygiene, arrival, limits) }
   match why {
-    :too_cold(short) => short.size > 0 and lists_those_short_of(:hygiene, short, arrivals, load.network, limits)
-    :demand_unmet(short) => nobody_is_cold and short.size > 0 and lists_those_short_of(:demand, short, arrivals, load.network, limits)
-    :ramp_too_slow => nobody_is_cold and every arrival in arrivals { not is_short_of(:demand, arrival, limits) }
+    :too_cold(short) =>
+      short.size > 0 and lists_those_short_of(:hygiene, short, arrivals, load.network, limits)
+    :demand_unmet(short) => nobody_is_cold
+      and short.size > 0
+      and lists_those_short_of(:demand, short, arrivals, load.network, limits)
+    :ramp_too_slow => nobody_is_cold
+      and every arrival in arrivals { not is_short_of(:demand, arrival, limits) }
   }
 }
 
 // The list has just the substations that fall short, in order, with what each would get.
-spec fn lists_those_short_of(need: Need, listed: [Delivery], arrivals: [Arrival], network: Network, limits: BoundedLimits) -> Bool {
-  claim if result { (listed.size == 0) == every arrival in arrivals { not is_short_of(need, arrival, limits) } }
+spec fn lists_those_short_of(
+  need: Need,
+  listed: [Delivery],
+  arrivals: [Arrival],
+  network: Network,
+  limits: BoundedLimits,
+) -> Bool {
+  claim if result {
+    (listed.size == 0) == every arrival in arrivals { not is_short_of(need, arrival, limits) }
+  }
 
   if arrivals.size == 0 { return listed.size == 0 }
   i = arrivals.size - 1
-  if not is_short_of(need, arrivals[i], limits) { return lists_those_short_of(need, listed, arrivals[..i], network, limits) }
+  if not is_short_of(need, arrivals[i], limits) {
+    return lists_those_short_of(need, listed, arrivals[..i], network, limits)
+  }
+
   last = listed.last() else return false
   i < network.outlets.size
     and last.substation == network.outlets[i].substation.name
