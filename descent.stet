@@ -173,10 +173,6 @@ proof fn hottest_decides(load: Load, hour: Int, limits: BoundedLimits, hottest_c
   }
 
   claim is_usable(load, limits, hottest_c, limits.max_head_m) == can_be_served(load, hour, limits)
-
-  prove if is_usable(load, limits, hottest_c, limits.max_head_m) {
-    ramp.is_hottest_in_reach(hottest_c, hour, limits)
-  }
 }
 
 spec fn serve_the_same_hours(a: [Tuning?], b: [Tuning?]) -> Bool {

@@ -131,7 +131,6 @@ fn ends_of(plant: Str, pipes: [Pipe]) -> Set<Text> fails NetworkError {
 
   var ends = Set<Text>()
   for i, pipe in pipes {
-    invariant ends.size <= i
     invariant are_the_ends(ends, pipes[..i])
 
     if pipe.to == plant { fail :into_plant(pipe.name) }

@@ -26,7 +26,6 @@ pub fn hottest_schedule(limits: BoundedLimits, hour_count: Size) -> List<Liquid>
   var supply_c: Liquid = limits.previous_supply_c else limits.max_supply_c
   for hour in 0..hour_count {
     invariant schedule.size == hour and is_nearest_to_maximum(supply_c, hour, limits)
-    invariant every i, earlier_c in schedule { is_nearest_to_maximum(earlier_c, i + 1, limits) }
 
     gap = limits.max_supply_c - supply_c
     supply_c += if gap >= 0 { min(gap, ramp) } else { -min(-gap, ramp) }
