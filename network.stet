@@ -100,6 +100,9 @@ pub fn Network.new(plant: Str, pipes: [Pipe], substations: [Substation]) -> Netw
 
   // A refusal of the shape names a fault that's really there, so a tree never gets one.
   claim if fails NetworkError(error) { is_true_of(error, plant, pipes) }
+  claim if fails :no_pipe_to(name) {
+    any substation in substations { substation.name == name }
+  }
 
   check_pipes(pipes)
   check_substations(substations)
