@@ -72,16 +72,32 @@ Each hour is a steady state. Pipes and valves lose head with the square of their
 The search starts from the hottest schedule that the ramp allows. It follows the gradient down in ever smaller steps, to 0.01 K, with each hour at the least head that serves it. It steps back from any move that would break a limit. A day for 20,000 pipes takes about five seconds.
 
 ## What's proved
-All of this is about the model's predictions, and calls that return.
-- A plan has an entry for every hour. A planned hour lists every substation, at the temperature that the model gives for that setting, and none is below the hygiene minimum plus the margin.
-- In a planned hour, the model leaves no substation short of heat. Passing the lookup's demands to the model is only tested.
+All of this is about the model's predictions. The proofs take the model's flows and temperatures as given.
+
+Of a plan:
+- It has an entry for every hour. A planned hour lists every substation, and none is below the hygiene minimum plus the margin.
 - A planned hour's supply temperature and head are within the plant's limits.
 - Planned hours that are n hours apart differ by at most n ramps, and so does each from `previous_supply_c`.
-- An accepted network is a tree, with exactly one path from the plant to each pipe and substation.
+
+Of a plan whose lookup depends only on its arguments and the values that it captures. For a lookup that reads a port, such as a file of forecasts, the same code runs, but these are only tested:
+- A planned hour's temperatures and flows are the model's, for its setting and that hour's demands.
+- Each substation's listed water can carry its demand without being cooled below its `return_c`.
+- An hour is planned exactly when the full head serves every substation, at the hottest supply that the limits and the ramp allow by then. That no lower setting could do better is only tested.
+- A report has the right reason for the plant's highest setting. It lists just the substations that fall short for that reason, in order, with the model's temperatures and flows.
+
+Of a network:
+- One that's accepted is a tree, with exactly one path from the plant to each pipe and substation.
+- A refusal of its shape is true. The pipe that's named really leads into the plant, ends where the other one does, is on a loop, or starts where no pipe leads. The substation that's named really has no pipe. So a tree is never refused for its shape.
+
+Of every call:
+- It ends, and doesn't panic, unless your lookup does otherwise or memory runs out. The package has no run-time guards. Nothing is proved about how long a call takes.
 
 ## What's only tested
 - The physics, against a calculation by hand and a separately written plain model. It hasn't been compared with a real network.
-- That an hour is only reported if no setting within reach would serve it, and for the right reason.
+- That a hotter supply or more head never fails a substation that was served. "No setting would do" rests on this, and so does the search.
 - That the plan is cheap. On small random networks, no schedule of whole degrees beats it.
-- The losses, flows, margins and binding substations that a plan lists.
-- That every tree is accepted, and that a refusal names the right pipe.
+- The losses, pumping, margins and binding substations that a plan lists.
+- When `plan` fails with a `PlanError`, and that it accepts ordinary input. The proofs are of the plans that it returns.
+- When a network is refused for a repeated name or an impossible number.
+- That the lookup is asked each thing once, and that its failure is passed on.
+- That `stet add` warns of no guard or loop, and that the example above prints what it shows.
