@@ -18,6 +18,13 @@ test "a second path to a place is refused, naming both pipes" {
   )
 }
 
+test "a pipe that's entered backward or closes a loop is blamed, wherever it's listed" {
+  var pipes: List<Pipe> = [pipe("plant", "a")]
+  if each(false, true) { pipes.push(pipe("a", "b")) }
+  pipes.insert(each(0, pipes.size), pipe("b", "a"))
+  expect build(pipes) fails :second_path(SecondPath { pipe: "b-a", earlier_pipe: "plant-a" })
+}
+
 test "a pipe back to the plant, or to its own start, is refused" {
   expect build([pipe("plant", "a"), pipe("a", "plant")]) fails :into_plant("a-plant")
   expect build([pipe("a", "a"), pipe("plant", "a")]) fails :loop_of_pipes("a-a")
