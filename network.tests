@@ -153,3 +153,32 @@ test "when one pipe of a tree is given the wrong start, the blame stays off the 
   on_loop = beyond.filter(one => leads_to(town.pipes, one.to, start, town.pipes.size))
   expect town.network() fails :loop_of_pipes(name) and on_loop.any(one => one.name == name)
 }
+
+// The pipe that a refusal of the shape blames, or none for a tree.
+fn blamed(pipes: [Pipe]) -> Text? {
+  _ = build(pipes) catch e {
+    return match e {
+      :into_plant(name) | :loop_of_pipes(name) | :cut_off(name) => name
+      :second_path(path) => path.pipe
+      else => panic("the names and numbers are fine")
+    }
+  }
+
+  none
+}
+
+test "whatever is wrong, taking out the blamed pipe leaves no place without its water" (seed: u32) {
+  var rng = random.new(seed), pipes = random_town(edit rng).pipes
+  places = pipes.map(one => one.to) + ["plant", "nowhere"]
+  for i in 0..1 + rng.below(3) {
+    (from, to) = (places[rng.below(places.size)], places[rng.below(places.size)])
+    pipes.insert(rng.below(pipes.size + 1), Pipe { ..pipe(from, to), name: "extra {i}" })
+  }
+
+  name = blamed(pipes) else return
+  others = pipes.filter(one => one.name != name)
+  for place in places {
+    expect leads_to(others, "plant", place, pipes.size)
+      == leads_to(pipes, "plant", place, pipes.size)
+  }
+}
