@@ -16,7 +16,7 @@
 
 ## Other rules
 - A pipe that leads to no substation is accepted. It carries no water and loses no heat.
-- Of two pipes that end at the same place, the one that's listed later is blamed, and the other is named too.
+- Of two pipes that end at the same place, both are named. The one that's listed later is blamed, unless it's the water's only way there.
 - A substation that no pipe leads to is refused by its own name, since there's no pipe to name.
 - The cheapest plan may be hotter than an hour needs on its own, to warm up for a peak or because the pumping that it saves is worth more.
 - If an hour is both too cold and short of heat at the plant's highest setting, it's reported as too cold.

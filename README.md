@@ -98,6 +98,7 @@ Of every call:
 - That the plan is cheap. On small random networks, no schedule of whole degrees beats it.
 - The losses, pumping, margins and binding substations that a plan lists.
 - When `plan` fails with a `PlanError`, and that it accepts ordinary input. The proofs are of the plans that it returns.
+- That the pipe that a refusal blames can be taken out without cutting anything off from the plant.
 - When a network is refused for a repeated name or an impossible number.
 - That the lookup is asked each thing once, and that its failure is passed on.
 - That `stet add` warns of no guard or loop, and that the example above prints what it shows.

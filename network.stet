@@ -38,7 +38,8 @@ pub type NetworkError =
 // The pipe or substation called `name` has an impossible value in `field`.
 pub data BadNumber { name: Text, field: Text }
 
-// `pipe` ends at the same place as `earlier_pipe`.
+// `pipe` ends at the same place as `earlier_pipe`, and the water can do without it. If it could do
+// without either, `earlier_pipe` is the one that's listed first.
 pub data SecondPath { pipe: Text, earlier_pipe: Text }
 
 NetworkError is Shown {
@@ -143,13 +144,23 @@ fn ends_of(plant: Str, pipes: [Pipe]) -> Set<Text> fails NetworkError {
     }
 
     if ends.position(pipe.to) is some(earlier) {
-      fail :second_path(SecondPath { pipe: pipe.name, earlier_pipe: pipes[earlier].name })
+      (spare, kept) = if is_the_only_way(plant, pipes, i) { (earlier, i) } else { (i, earlier) }
+      fail :second_path(SecondPath { pipe: pipes[spare].name, earlier_pipe: pipes[kept].name })
     }
 
     ends.add(pipe.to)
   }
 
   ends
+}
+
+// Whether water from the plant gets to the end of this pipe, and wouldn't without it.
+fn is_the_only_way(plant: Str, pipes: [Pipe], at: Size) -> Bool {
+  require at < pipes.size
+
+  var others = copy pipes
+  end = others.remove(at).to
+  reach_from(plant, pipes).places.has(end) and not reach_from(plant, others).places.has(end)
 }
 
 // The pipes that water from the plant reaches, nearest first. A place's position is its node.
@@ -313,8 +324,8 @@ spec fn is_true_of(error: NetworkError, plant: Str, pipes: [Pipe]) -> Bool {
   match error {
     :into_plant(name) => any pipe in pipes { pipe.name == name and pipe.to == plant }
     :second_path(path) => any i, pipe in pipes {
-      pipe.name == path.pipe and any j in 0..i {
-        pipes[j].name == path.earlier_pipe and pipes[j].to == pipe.to
+      pipe.name == path.pipe and any j, other in pipes {
+        j != i and other.name == path.earlier_pipe and other.to == pipe.to
       }
     }
     :loop_of_pipes(name) => any i, pipe in pipes { pipe.name == name and is_on_loop(i, pipes) }

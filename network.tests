@@ -113,7 +113,11 @@ fn true_complaints(pipes: [Pipe]) -> List<Text> {
     }
 
     if pipes[..i].first_where(other => other.to == one.to) is some(earlier) {
-      complaints.push("pipe {one.name} ends where pipe {earlier.name} already does")
+      others = pipes.filter(other => other.name != one.name)
+      is_needed = leads_to(pipes, "plant", one.to, pipes.size)
+        and not leads_to(others, "plant", one.to, pipes.size)
+      (spare, kept) = if is_needed { (earlier.name, one.name) } else { (one.name, earlier.name) }
+      complaints.push("pipe {spare} ends where pipe {kept} already does")
     }
   }
 
