@@ -101,6 +101,16 @@ test "an impossible demand or limit is refused" {
   expect plan_streets([100.0], Limits { ..usual_limits, max_head_m: 1e300 }) fails :overflow(0)
 }
 
+test "a demand that overflows in a pipe is refused, and not taken for standing water" {
+  expect plan_streets([100.0, F64.max_value()]) fails :overflow(1)
+}
+
+test "hours whose pumping only overflows when it's added up are refused" {
+  limits = Limits { ..usual_limits, min_head_m: 1e206, max_head_m: 1e206 }
+  expect plan_streets([100.0], limits).pumping_kwh.is_finite()
+  expect plan_streets([100.0; 24], limits) fails :overflow(_)
+}
+
 test "a ground temperature in kelvins is refused" {
   network = Network.new(
     "plant",
