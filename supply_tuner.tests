@@ -232,6 +232,32 @@ test "extreme numbers overflow or give a plan, but never a NaN" (seed: u32) {
   }
 }
 
+// None of these can leave "far" with less water, so it has no reason to go cold.
+test "however far a number is turned up, the plan is refused or makes sense" {
+  knob = each(0..5)
+  var factor = 1.0
+  while factor.is_finite() {
+    var factors = [1.0; 5]
+    factors[knob] = factor
+    [demand, bypass, valve, head, waste] = factors
+    far = Substation { name: "far", bypass_kg_per_s: 0.1 * bypass, rated_cooling_k: 30.0 / valve }
+    limits = Limits {
+      ..usual_limits,
+      min_head_m: 30.0 * head,
+      max_head_m: 30.0 * head,
+      pump_efficiency: 1.0 / waste,
+    }
+
+    network = Network.new("plant", [pipe("plant", "far", diameter_m: 0.3)], [far])
+    made = plan(network, limits, 24, (_, _) => 1000.0 * demand) catch :overflow(_) { break }
+    expect made.heat_loss_kwh.is_finite() and made.pumping_kwh.is_finite()
+    expect not made.hours.any(hour => hour is :reported(:too_cold(_)))
+    factor *= 4.0
+  }
+
+  expect factor > 1e100  // Nothing near an ordinary number is refused.
+}
+
 test "a refusal's message names what's at fault" {
   expect "{NetworkError.repeated_pipe("P1")}" == "two pipes are named P1"
   expect "{NetworkError.repeated_substation("mill")}" == "two substations are named mill"
