@@ -60,7 +60,7 @@ pub fn Load.new(network: read Network, take demands_kw: List<F64>) -> Load {
   var shares = List.filled(network.branches.size, 0.0)
   for i, branch in reverse network.branches {
     beyond = conductances[i + 1]
-    shares[i] = 1.0 / (1.0 + resistance(branch.pipe) * beyond * beyond).sqrt()
+    shares[i] = share_left(branch.pipe, beyond)
     conductances[branch.from_node] += beyond * shares[i]
   }
 
@@ -82,6 +82,12 @@ pub fn Load.new(network: read Network, take demands_kw: List<F64>) -> Load {
 fn valve_conductance(substation: Substation, demand_kw: F64) -> F64 {
   heating_flow = demand_kw / (specific_heat_kj_per_kg_k * substation.rated_cooling_k)
   (heating_flow + substation.bypass_kg_per_s) / substation.rated_head_m.sqrt()
+}
+
+// An overflow gives NaN, which reaches every total. A share of 0 would pass for a shut pipe.
+fn share_left(pipe: Pipe, conductance_beyond: F64) -> F64 {
+  head_ratio = 1.0 + resistance(pipe) * conductance_beyond * conductance_beyond
+  if head_ratio.is_finite() { 1.0 / head_ratio.sqrt() } else { F64.nan() }
 }
 
 // The head that's lost over the square of the flow, by Darcy and Weisbach. It's doubled because the

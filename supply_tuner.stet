@@ -31,7 +31,7 @@ pub type PlanError =
   | bad_limit(Text)  // Holds the name of a field of Limits.
   | bad_demand(BadDemand)
   | ground_too_warm(Text)  // Holds the name of a pipe.
-  | overflow(Int)          // Holds an hour.
+  | overflow(Int)          // Holds the first hour whose numbers, or the totals so far, overflow.
 
 // The lookup gave a demand that's negative, infinite or NaN.
 pub data BadDemand { substation: Text, hour: Int }
@@ -132,17 +132,26 @@ fn checked_loads<E>(
     }
   }
 
-  var loads = List<Load>()
+  var loads = List<Load>(), most_kwh = 0.0
   for hour in 0..hour_count {
     invariant loads.size == hour and every load in loads { identical(load.network, network) }
     invariant every earlier, load in loads {
       is_load_of(load, network, demands_in(earlier, network, demand_kw))
     }
 
-    loads.push(checked_load(network, limits, hour, demands_in(hour, network, demand_kw)))
+    load = checked_load(network, hour, demands_in(hour, network, demand_kw))
+    most_kwh += highest_cost_kw(load, limits)
+    if not most_kwh.is_finite() { fail :overflow(hour) }
+    loads.push(load)
   }
 
   loads
+}
+
+// Any NaN in the model reaches this sum, which is largest at the highest setting.
+fn highest_cost_kw(load: Load, limits: BoundedLimits) -> F64 {
+  highest = load.outcome(F64(limits.max_supply_c), limits.max_head_m)
+  highest.heat_loss_kw.v + highest.lift_kw.v / limits.pump_efficiency
 }
 
 fn demands_in<E>(
@@ -171,12 +180,8 @@ fn checked_limits(network: Network, limits: Limits) -> BoundedLimits fails PlanE
   limits
 }
 
-fn checked_load(
-  network: read Network,
-  limits: BoundedLimits,
-  hour: Int,
-  take demands_kw: List<F64>,
-) -> Load fails PlanError {
+fn checked_load(network: read Network, hour: Int, take demands_kw: List<F64>) -> Load
+    fails PlanError {
   require demands_kw.size == network.outlets.size
 
   claim if succeeds { identical(result.network, network) }
@@ -186,12 +191,7 @@ fn checked_load(
     fail :bad_demand(BadDemand { substation: network.outlets[i].substation.name, hour })
   }
 
-  // Any NaN in the model reaches this sum, which is largest at the highest setting.
-  load = Load.new(network, demands_kw)
-  highest = load.outcome(F64(limits.max_supply_c), limits.max_head_m)
-  total_kw = highest.heat_loss_kw.v + highest.lift_kw.v / limits.pump_efficiency
-  if not total_kw.is_finite() { fail :overflow(hour) }
-  load
+  Load.new(network, demands_kw)
 }
 
 spec fn is_load_of(load: Load, network: Network, demands_kw: List<F64>) -> Bool {
