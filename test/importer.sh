@@ -18,3 +18,7 @@ if grep -E 'unproved guard|may not terminate' add.log; then exit 1; fi
 readme_block stet > src/main.stet
 stet run src/main.stet > printed.txt
 readme_block text | diff - printed.txt
+
+# A release can keep a guard that `stet add` doesn't mention.
+stet release -v > release.log 2>&1 || { cat release.log; exit 1; }
+if grep 'can panic: deps/' release.log; then exit 1; fi
