@@ -10,7 +10,8 @@ pub const largest_step: Degrees = 10.24
 // Heads for the plant's maximum as fast as the ramp allows, and stays there. Hotter water never
 // serves worse, so this one schedule serves every hour that any schedule could.
 pub fn hottest_schedule(limits: BoundedLimits, hour_count: Size) -> List<Liquid> {
-  claim result.size == hour_count and keeps_ramp(result, limits)
+  claim result.size == hour_count  // By itself, so that it removes the callers' guards.
+  claim keeps_ramp(result, limits)
 
   // If the plant can supply anything in an hour, it can supply this, and nothing hotter.
   claim every hour, supply_c in result {
