@@ -170,11 +170,24 @@ fn demands_in<E>(
 }
 
 fn checked_limits(network: Network, limits: Limits) -> BoundedLimits fails PlanError {
+  // Water that has stood in a pipe is as warm as the ground, and mustn't pass for hygienic.
+  claim succeeds
+    == (limits.is_bounded() and limits.has_possible_pump() and every branch in network.branches {
+      is_too_cold_for_hygiene(branch.pipe.ground_c, limits)
+    })
+
+  claim if fails :bad_limit(_) { not (limits.is_bounded() and limits.has_possible_pump()) }
+  claim if fails :ground_too_warm(name) {
+    any branch in network.branches {
+      branch.pipe.name == name and not is_too_cold_for_hygiene(branch.pipe.ground_c, limits)
+    }
+  }
+
   if limits.bad_field() is some(field) { fail :bad_limit(field) }
 
   // Such ground, which is probably in kelvins, would make stagnant water look hygienic.
   for branch in network.branches {
-    if branch.pipe.ground_c >= required_c(limits) { fail :ground_too_warm(branch.pipe.name) }
+    if not (branch.pipe.ground_c < required_c(limits)) { fail :ground_too_warm(branch.pipe.name) }
   }
 
   limits
@@ -186,6 +199,12 @@ fn checked_load(network: read Network, hour: Int, take demands_kw: List<F64>) ->
 
   claim if succeeds { identical(result.network, network) }
   claim if succeeds { is_load_of(result, network, old demands_kw) }
+  claim succeeds == every kw in old demands_kw { is_possible_demand(kw) }
+  claim if fails :bad_demand(bad) {
+    bad.hour == hour and any i, kw in old demands_kw {
+      network.outlets[i].substation.name == bad.substation and not is_possible_demand(kw)
+    }
+  }
 
   if demands_kw.find_where(kw => not (kw.is_finite() and kw >= 0.0)) is some(i) {
     fail :bad_demand(BadDemand { substation: network.outlets[i].substation.name, hour })
@@ -197,6 +216,12 @@ fn checked_load(network: read Network, hour: Int, take demands_kw: List<F64>) ->
 spec fn is_load_of(load: Load, network: Network, demands_kw: List<F64>) -> Bool {
   identical(load.demands_kw, demands_kw) and identical(load, Load.new(network, demands_kw))
 }
+
+spec fn is_too_cold_for_hygiene(celsius: F64, limits: Limits) -> Bool {
+  limits.is_bounded() and celsius < F64(limits.hygiene_minimum_c + limits.margin_k)
+}
+
+spec fn is_possible_demand(kw: F64) -> Bool { 0.0 <= kw <= F64.max_value() }
 
 spec fn is_within_limits(hour: PlannedHour, limits: Limits) -> Bool {
   limits.min_supply_c <= hour.supply_c <= limits.max_supply_c

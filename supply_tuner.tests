@@ -120,6 +120,20 @@ test "a ground temperature in kelvins is refused" {
   expect plan(network, usual_limits, 1, (_, _) => 0.0) fails :ground_too_warm("plant-a")
 }
 
+test "any pipe's ground may be just colder than the water has to be, and no warmer" {
+  at = each(0, 1)
+  var pipes: List<Pipe> = [pipe("plant", "a"), pipe("a", "b")]
+  pipes[at].ground_c = 64.99
+  made =
+    plan(Network.new("plant", pipes, [Substation { name: "b" }]), usual_limits, 1, (_, _) => 0.0)
+  expect verdicts(made) == ["no setting gets hot enough water to b"]
+
+  pipes[at].ground_c = 65.0
+  network = Network.new("plant", pipes, [Substation { name: "b" }])
+  expect plan(network, usual_limits, 1, (_, _) => 0.0) fails :ground_too_warm(name)
+    and name == pipes[at].name
+}
+
 port Forecasts {
   demand_kw(substation: Str, hour: Int) readonly -> F64?
 }
