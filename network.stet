@@ -105,6 +105,16 @@ pub fn Network.new(plant: Str, pipes: [Pipe], substations: [Substation]) -> Netw
     any substation in substations { substation.name == name }
   }
 
+  // No pipe heats its water or pushes it along, and no name stands for two things.
+  claim if succeeds {
+    are_sound_pipes(pipes) and are_sound_substations(substations)
+  }
+
+  claim if fails :repeated_pipe(_) | :bad_pipe(_) { not are_sound_pipes(pipes) }
+  claim if fails :repeated_substation(_) | :bad_substation(_) {
+    not are_sound_substations(substations)
+  }
+
   check_pipes(pipes)
   check_substations(substations)
 
@@ -251,8 +261,14 @@ fn why_unreached(
 }
 
 fn check_pipes(pipes: [Pipe]) fails NetworkError {
+  claim succeeds == are_sound_pipes(pipes)
+  claim if fails NetworkError(error) { error is :repeated_pipe(_) | :bad_pipe(_) }
+
   var names = Set<Text>()
-  for pipe in pipes {
+  for i, pipe in pipes {
+    invariant are_sound_pipes(pipes[..i])
+    invariant names.size == i and every j in 0..i { names.key_at(j) == pipes[j].name }
+
     if names.has(pipe.name) { fail :repeated_pipe(pipe.name) }
     names.add(pipe.name)
     if pipe.bad_field() is some(field) { fail :bad_pipe(BadNumber { name: pipe.name, field }) }
@@ -260,8 +276,14 @@ fn check_pipes(pipes: [Pipe]) fails NetworkError {
 }
 
 fn check_substations(substations: [Substation]) fails NetworkError {
+  claim succeeds == are_sound_substations(substations)
+  claim if fails NetworkError(error) { error is :repeated_substation(_) | :bad_substation(_) }
+
   var names = Set<Text>()
-  for substation in substations {
+  for i, substation in substations {
+    invariant are_sound_substations(substations[..i])
+    invariant names.size == i and every j in 0..i { names.key_at(j) == substations[j].name }
+
     if names.has(substation.name) { fail :repeated_substation(substation.name) }
     names.add(substation.name)
     if substation.bad_field() is some(field) {
@@ -290,6 +312,28 @@ fn Substation.bad_field(self) -> Text? {
 fn is_positive(x: F64) -> Bool { x.is_finite() and x > 0.0 }
 
 fn is_temperature(celsius: F64) -> Bool { celsius.is_finite() and celsius >= -273.15 }
+
+// Each has a name of its own, and numbers that a real pipe could have.
+spec fn are_sound_pipes(pipes: [Pipe]) -> Bool {
+  every i, pipe in pipes {
+    0.0 < pipe.length_m <= F64.max_value()
+      and 0.0 < pipe.diameter_m <= F64.max_value()
+      and 0.0 < pipe.insulation_w_per_m_k <= F64.max_value()
+      and -273.15 <= pipe.ground_c <= F64.max_value()
+      and 0.0 < pipe.friction_factor <= F64.max_value()
+      and every j in 0..i { pipes[j].name != pipe.name }
+  }
+}
+
+spec fn are_sound_substations(substations: [Substation]) -> Bool {
+  every i, substation in substations {
+    0.0 < substation.rated_head_m <= F64.max_value()
+      and 0.0 < substation.rated_cooling_k <= F64.max_value()
+      and -273.15 <= substation.return_c <= F64.max_value()
+      and 0.0 <= substation.bypass_kg_per_s <= F64.max_value()
+      and every j in 0..i { substations[j].name != substation.name }
+  }
+}
 
 // No pipe ends at the plant, or where another does.
 spec fn has_one_feeder_each(plant: Str, pipes: [Pipe]) -> Bool {
