@@ -64,10 +64,10 @@ demo/main.stet plans a whole day for a small town.
 ## What you get
 A `Plan` has the planned hours' total `heat_loss_kwh` and `pumping_kwh`, and one of these for each hour:
 - **`:planned`** has `supply_c`, `head_m` and the hour's loss and pumping. `deliveries` has each substation's temperature, flow and `margin_k`, which is what it has to spare beyond the hygiene minimum *plus* your margin. `binding` has those within 0.05 K of a limit, and whether it's `:hygiene` or `:demand`.
-- **`:reported`** has no setting. It's `:too_cold` or `:demand_unmet`, with what the substations that fall short would get at the plant's highest setting, or else `:ramp_too_slow`.
+- **`:reported`** has no setting. It's `:too_cold` or `:demand_unmet`, with what the substations that fall short would get at the plant's highest setting, or else `:ramp_too_slow`. The plan counts on the supply ramping through such an hour toward the next planned one, so don't just hold it.
 
 ## The model
-Each hour is a steady state. Pipes and valves lose head with the square of their flow, and each pipe's friction is doubled for its return pipe. Water cools exponentially toward the ground's temperature. Only the supply pipes' heat loss is counted, and a kWh of pumping counts the same as a kWh of heat. Before you run a plant on this, read the open questions in NOTES.md.
+Each hour is a steady state. Pipes and valves lose head with the square of their flow, and each pipe's friction is doubled for its return pipe. Water cools exponentially toward the ground's temperature. Only the supply pipes' heat loss is counted, and a kWh of pumping counts the same as a kWh of heat. Real water can be several kelvins colder than this predicts, if it's hours on its way or the valves throttle. So before you run a plant on this, read the open questions in NOTES.md.
 
 The search starts from the hottest schedule that the ramp allows. It follows the gradient down in ever smaller steps, to 0.01 K, with each hour at the least head that serves it. It steps back from any move that would break a limit. A day for 20,000 pipes takes about five seconds.
 
@@ -85,9 +85,13 @@ Of a plan whose lookup depends only on its arguments and the values that it capt
 - An hour is planned exactly when the full head serves every substation, at the hottest supply that the limits and the ramp allow by then. That no lower setting could do better is only tested.
 - A report has the right reason for the plant's highest setting. It lists just the substations that fall short for that reason, in order, with the model's temperatures and flows.
 
+Of the checks that `plan` makes:
+- They pass exactly when the limits are possible, every pipe's ground is colder than the water has to be, and every demand is finite and not negative. The pipe or substation that a refusal names is really at fault.
+
 Of a network:
 - One that's accepted is a tree, with exactly one path from the plant to each pipe and substation.
 - A refusal of its shape is true. The pipe that's named really leads into the plant, ends where the other one does, is on a loop, or starts where no pipe leads. The substation that's named really has no pipe. So a tree is never refused for its shape.
+- One with a repeated name or an impossible number is refused, and no other is refused for those reasons.
 
 Of every call:
 - It ends, and doesn't panic, unless your lookup does otherwise or memory runs out. The package has no run-time guards. Nothing is proved about how long a call takes.
@@ -97,8 +101,9 @@ Of every call:
 - That a hotter supply or more head never fails a substation that was served. "No setting would do" rests on this, and so does the search.
 - That the plan is cheap. On small random networks, no schedule of whole degrees beats it.
 - The losses, pumping, margins and binding substations that a plan lists.
-- When `plan` fails with a `PlanError`, and that it accepts ordinary input. The proofs are of the plans that it returns.
+- That `plan` fails when one of its checks does, and which limit it names.
+- That numbers that overflow are refused, and ordinary ones aren't.
 - That the pipe that a refusal blames can be taken out without cutting anything off from the plant.
-- When a network is refused for a repeated name or an impossible number.
+- Which name and field a refusal gives, for a repeated name or an impossible number.
 - That the lookup is asked each thing once, and that its failure is passed on.
-- That `stet add` warns of no guard or loop, and that the example above prints what it shows.
+- That `stet add` warns of no guard or loop, that a program's release keeps none of the package's guards, and that the example above prints what it shows.
