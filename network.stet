@@ -105,7 +105,7 @@ pub fn Network.new(plant: Str, pipes: [Pipe], substations: [Substation]) -> Netw
     any substation in substations { substation.name == name }
   }
 
-  // No pipe heats its water or pushes it along, and no name stands for two things.
+  // Just the networks with a repeated name or an impossible number are refused for one.
   claim if succeeds {
     are_sound_pipes(pipes) and are_sound_substations(substations)
   }

@@ -185,7 +185,7 @@ fn checked_limits(network: Network, limits: Limits) -> BoundedLimits fails PlanE
 
   if limits.bad_field() is some(field) { fail :bad_limit(field) }
 
-  // Such ground, which is probably in kelvins, would make stagnant water look hygienic.
+  // Such ground is probably in kelvins.
   for branch in network.branches {
     if not (branch.pipe.ground_c < required_c(limits)) { fail :ground_too_warm(branch.pipe.name) }
   }
