@@ -107,6 +107,12 @@ pub fn plan<E>(
   checked = checked_limits(network, limits)
   loads = checked_loads(network, checked, hour_count, demand_kw)
   made = results.write_up(descent.descend(loads, checked), loads, checked)
+
+  // Each hour was planned for its own demands. Without this step the proof takes a long search.
+  prove every hour, _ in made.hours {
+    is_load_of(loads[hour], network, demands_in(hour, network, demand_kw))
+  }
+
   prove every hour, verdict in made.hours {
     if verdict is :planned(planned) {
       results.carries_demands(planned, network, loads[hour].demands_kw)
