@@ -38,9 +38,9 @@ pub type NetworkError =
 // The pipe or substation called `name` has an impossible value in `field`.
 pub data BadNumber { name: Text, field: Text }
 
-// `pipe` ends at the same place as `earlier_pipe`, and the water can do without it. If it could do
-// without either, `earlier_pipe` is the one that's listed first.
-pub data SecondPath { pipe: Text, earlier_pipe: Text }
+// `pipe` ends at the same place as `other_pipe`, and the water can do without it. If it could do
+// without either, `other_pipe` is the one that's listed first.
+pub data SecondPath { pipe: Text, other_pipe: Text }
 
 NetworkError is Shown {
   fn text(self) -> Text {
@@ -50,7 +50,7 @@ NetworkError is Shown {
       :bad_pipe(bad) => "pipe {bad.name} has an impossible {bad.field}"
       :bad_substation(bad) => "substation {bad.name} has an impossible {bad.field}"
       :into_plant(pipe) => "pipe {pipe} leads into the plant"
-      :second_path(path) => "pipe {path.pipe} ends where pipe {path.earlier_pipe} already does"
+      :second_path(path) => "pipe {path.pipe} ends where pipe {path.other_pipe} already does"
       :loop_of_pipes(pipe) => "pipe {pipe} is part of a loop"
       :cut_off(pipe) => "pipe {pipe} starts at a place that no pipe leads to"
       :no_pipe_to(substation) => "no pipe leads to substation {substation}"
@@ -155,7 +155,7 @@ fn ends_of(plant: Str, pipes: [Pipe]) -> Set<Text> fails NetworkError {
 
     if ends.position(pipe.to) is some(earlier) {
       (spare, kept) = if is_the_only_way(plant, pipes, i) { (earlier, i) } else { (i, earlier) }
-      fail :second_path(SecondPath { pipe: pipes[spare].name, earlier_pipe: pipes[kept].name })
+      fail :second_path(SecondPath { pipe: pipes[spare].name, other_pipe: pipes[kept].name })
     }
 
     ends.add(pipe.to)
@@ -369,7 +369,7 @@ spec fn is_true_of(error: NetworkError, plant: Str, pipes: [Pipe]) -> Bool {
     :into_plant(name) => any pipe in pipes { pipe.name == name and pipe.to == plant }
     :second_path(path) => any i, pipe in pipes {
       pipe.name == path.pipe and any j, other in pipes {
-        j != i and other.name == path.earlier_pipe and other.to == pipe.to
+        j != i and other.name == path.other_pipe and other.to == pipe.to
       }
     }
     :loop_of_pipes(name) => any i, pipe in pipes { pipe.name == name and is_on_loop(i, pipes) }

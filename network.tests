@@ -14,7 +14,7 @@ test "pipes can be listed in any order, and a substation can be partway along" {
 
 test "a second path to a place is refused, naming both pipes" {
   expect build([pipe("plant", "a"), pipe("a", "b"), pipe("plant", "b")]) fails :second_path(
-    SecondPath { pipe: "plant-b", earlier_pipe: "a-b" }
+    SecondPath { pipe: "plant-b", other_pipe: "a-b" }
   )
 }
 
@@ -22,7 +22,7 @@ test "a pipe that's entered backward or closes a loop is blamed, wherever it's l
   var pipes: List<Pipe> = [pipe("plant", "a")]
   if each(false, true) { pipes.push(pipe("a", "b")) }
   pipes.insert(each(0, pipes.size), pipe("b", "a"))
-  expect build(pipes) fails :second_path(SecondPath { pipe: "b-a", earlier_pipe: "plant-a" })
+  expect build(pipes) fails :second_path(SecondPath { pipe: "b-a", other_pipe: "plant-a" })
 }
 
 test "a pipe back to the plant, or to its own start, is refused" {
