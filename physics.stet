@@ -98,6 +98,26 @@ fn resistance(pipe: Pipe) -> F64 {
   2.0 * velocity_heads / (2.0 * gravity_m_per_s2 * kg_per_m * kg_per_m)
 }
 
+// Whether each substation is standing: no setting moves its water, because it has no demand and no
+// bypass, and neither has any beyond it. The flows can't tell, since a tiny one rounds to zero.
+pub fn Load.standing(self) -> List<Bool> {
+  claim result.size == @network.outlets.size
+
+  // Whether water is drawn at each node or beyond it.
+  var draws = List.filled(@network.branches.size + 1, false)
+  for i, outlet in @network.outlets {
+    if @demands_kw[i] != 0.0 or outlet.substation.bypass_kg_per_s != 0.0 {
+      draws[outlet.node] = true
+    }
+  }
+
+  for i, branch in reverse @network.branches {
+    if draws[i + 1] { draws[branch.from_node] = true }
+  }
+
+  @network.outlets.map(outlet => not draws[outlet.node])
+}
+
 pub fn Load.outcome(self, supply_c: F64, head_m: F64) -> Outcome {
   claim result.arrivals.size == @network.outlets.size
 

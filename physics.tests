@@ -1,5 +1,5 @@
 import random
-import ./reference { is_near, predict }
+import ./reference { is_near, is_standing, predict }
 import ./samples { between, pipe, random_town }
 
 // 251.4 kW takes 2 kg/s at the valve's rated 5 m. That runs at 0.4068 m/s, and loses 2.636 m of
@@ -20,6 +20,30 @@ test "standing water is as cold as the ground, and loses nothing" {
   outcome = Load.new(network, [0.0]).outcome(80.0, 10.0)
   expect outcome.arrivals[0].temperature_c.v == 8.0 and outcome.arrivals[0].surplus_k is none
   expect outcome.heat_loss_kw.v == 0.0
+}
+
+test "a substation stands unless it, or one beyond it, has a demand or a bypass" {
+  (demand_kw, bypass_kg_per_s) = each((100.0, 0.0), (5e-324, 0.0), (0.0, 0.1))
+  network = Network.new(
+    "plant",
+    [pipe("plant", "a"), pipe("a", "fork"), pipe("fork", "b"), pipe("b", "c"), pipe("fork", "d")],
+    [
+      Substation { name: "a" },
+      Substation { name: "b", bypass_kg_per_s },
+      Substation { name: "c" },
+      Substation { name: "d" },
+    ],
+  )
+
+  expect Load.new(network, [0.0, demand_kw, 0.0, -0.0]).standing() == [false, false, true, true]
+}
+
+test "the same substations stand as in the plain model" (seed: u32) {
+  var rng = random.new(seed)
+  town = random_town(edit rng).partly_shut(edit rng)
+  network = town.network()
+  expect Load.new(network, town.demands_kw).standing()
+    == town.substations.map(each => is_standing(town, each.name))
 }
 
 test "any tree agrees with the plain model" (seed: u32) {

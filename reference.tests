@@ -70,6 +70,16 @@ fn head_after(town: Town, pipe: Pipe, head_before: F64) -> F64 {
   head_before / (1.0 + 2.0 * friction)
 }
 
+// Whether nothing at this place or beyond it has a demand or a bypass.
+pub fn is_standing(town: Town, place: Str) -> Bool {
+  for i, substation in town.substations {
+    is_idle = town.demands_kw[i] == 0.0 and substation.bypass_kg_per_s == 0.0
+    if substation.name == place and not is_idle { return false }
+  }
+
+  town.pipes.all(pipe => pipe.from != place or is_standing(town, pipe.to))
+}
+
 // Whether every substation gets water that's hot enough, and its heat, give or take `tolerance`.
 pub fn serves(
   town: Town,

@@ -59,6 +59,11 @@ pub fn random_town(edit rng: random.Rng) -> Town {
   town
 }
 
+// The same town with about a third of its substations needing nothing.
+pub fn Town.partly_shut(self, edit rng: random.Rng) -> Town {
+  Town { ..self, demands_kw: @demands_kw.map(kw => if rng.below(3) == 0 { 0.0 } else { kw }) }
+}
+
 // The water has to arrive at 65 °C.
 pub const usual_limits = Limits {
   hygiene_minimum_c: 60,
