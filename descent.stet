@@ -31,7 +31,7 @@ pub fn descend(loads: [Load], limits: BoundedLimits) -> Draft {
 
   schedule = ramp.hottest_schedule(limits, loads.size)
   proof ramp.ramps_add_up(schedule, limits)
-  tunings = List.filled_by(loads.size, hour => tune(loads[hour], limits, schedule[hour]))
+  tunings = List.filled_by(loads.size, hour => tune(loads[hour], limits, schedule[hour], Set()))
   prove every hour, supply_c in schedule {
     is_usable(loads[hour], limits, supply_c, limits.max_head_m)
       == can_be_served(loads[hour], hour, limits)
@@ -109,7 +109,7 @@ fn attempt(draft: Draft, load: Load, limits: BoundedLimits, hour: Size, step: St
   supply_c = Liquid.of(draft.schedule[hour] + step) else return :breaks_limit
   if hour == 0 and not ramp.can_start_at(limits, supply_c) { return :breaks_limit }
   if draft.tunings[hour] is none { return :allowed(none) }
-  if tune(load, limits, supply_c) is some(tuning) { :allowed(tuning) } else { :breaks_limit }
+  if tune(load, limits, supply_c, Set()) is some(tuning) { :allowed(tuning) } else { :breaks_limit }
 }
 
 // Returns none if an hour that moves would break a limit.

@@ -16,6 +16,9 @@ const max_tries = 60
 // supply temperature, if the head is kept at its best.
 pub data Tuning { head_m: F64, cost_kw: F64, slope_kw_per_k: F64 }
 
+// The substations that a setting doesn't have to serve, by their positions in the network.
+pub type Excused = Set<Int>
+
 // A head that has been tried. `slack_k` is what the tightest substation has to spare.
 type Trial { head_m: F64, serves: Bool, cost_kw: Sloped, slack_k: Sloped }
 
@@ -27,27 +30,39 @@ pub fn meets_demand(arrival: Arrival) -> Bool {
   if arrival.surplus_k is some(surplus) { surplus.v >= 0.0 } else { true }
 }
 
+pub fn is_served(arrival: Arrival, limits: BoundedLimits) -> Bool {
+  is_hygienic(arrival, limits) and meets_demand(arrival)
+}
+
 // Returns none if the plant can't supply this temperature, or if its full head isn't enough.
-pub fn tune(load: Load, limits: BoundedLimits, supply_c: Degrees) -> Tuning? {
+pub fn tune(load: Load, limits: BoundedLimits, supply_c: Degrees, excused: Excused) -> Tuning? {
   proved require limits.has_possible_pump()
 
-  claim (result is not none) == is_usable(load, limits, supply_c, limits.max_head_m)
-  claim if result is some(tuning) { is_usable(load, limits, supply_c, tuning.head_m) }
+  claim (result is not none)
+    == is_usable_without(excused, load, limits, supply_c, limits.max_head_m)
+  claim if result is some(tuning) {
+    is_usable_without(excused, load, limits, supply_c, tuning.head_m)
+  }
 
   if not limits.allows_supply(supply_c) { return none }
-  var best = try_head(load, limits, supply_c, limits.max_head_m)
+  var best = try_head(load, limits, supply_c, limits.max_head_m, excused)
   if not best.serves { return none }
 
   var latest = best, too_low: F64? = none
   for _ in 0..max_tries {
     // Only a head that was tried is returned, so a poor guess can't break a limit.
-    invariant is_usable(load, limits, supply_c, best.head_m)
+    invariant is_usable_without(excused, load, limits, supply_c, best.head_m)
     invariant if too_low is some(low) { low >= limits.min_head_m }
 
     if best.head_m == limits.min_head_m or best.slack_k.v <= close_enough_k { break }
     head_m = next_head(latest, too_low, best.head_m, limits.min_head_m) else break
-    latest = try_head(load, limits, supply_c, head_m)
+    latest = try_head(load, limits, supply_c, head_m, excused)
     if latest.serves { best = latest } else { too_low = head_m }
+  }
+
+  // With no head nothing flows, whatever the supply. The slopes of its square root aren't numbers.
+  if best.head_m == 0.0 {
+    return Tuning { head_m: best.head_m, cost_kw: best.cost_kw.v, slope_kw_per_k: 0.0 }
   }
 
   // Above its minimum, the head moves with the temperature so as to leave the slack unchanged.
@@ -61,23 +76,27 @@ pub fn tune(load: Load, limits: BoundedLimits, supply_c: Degrees) -> Tuning? {
   Tuning { head_m: best.head_m, cost_kw: best.cost_kw.v, slope_kw_per_k }
 }
 
-fn try_head(load: Load, limits: BoundedLimits, supply_c: Degrees, head_m: F64) -> Trial {
+fn try_head(
+  load: Load,
+  limits: BoundedLimits,
+  supply_c: Degrees,
+  head_m: F64,
+  excused: Excused,
+) -> Trial {
   claim identical(result.head_m, head_m)
-  claim result.serves == serves_everyone(load, limits, supply_c, head_m)
+  claim result.serves == serves_all_but(excused, load, limits, supply_c, head_m)
 
   outcome = load.outcome(F64(supply_c), head_m)
-  var slack_k = Sloped { v: F64.infinity(), d: [0.0, 0.0] }
-  for arrival in outcome.arrivals {
+  var serves = true, slack_k = Sloped { v: F64.infinity(), d: [0.0, 0.0] }
+  for i, arrival in outcome.arrivals {
+    if excused.has(i) { continue }
+    if not is_served(arrival, limits) { serves = false }
     slack_k = slack_k.min(arrival.temperature_c - required_c(limits))
     if arrival.surplus_k is some(surplus) { slack_k = slack_k.min(surplus) }
   }
 
-  Trial {
-    head_m,
-    serves: outcome.arrivals.all(arrival => is_hygienic(arrival, limits) and meets_demand(arrival)),
-    cost_kw: outcome.heat_loss_kw + outcome.lift_kw / limits.pump_efficiency,
-    slack_k,
-  }
+  cost_kw = outcome.heat_loss_kw + outcome.lift_kw / limits.pump_efficiency
+  Trial { head_m, serves, cost_kw, slack_k }
 }
 
 // Chooses a head below `enough`, and above any that was too low. Returns none if there's none left.
@@ -97,14 +116,40 @@ fn next_head(latest: Trial, too_low: F64?, enough: F64, min_head_m: F64) -> F64?
 
 // The setting is within the plant's limits, and serves every substation.
 pub spec fn is_usable(load: Load, limits: Limits, supply_c: Degrees, head_m: F64) -> Bool {
-  limits.min_supply_c <= supply_c <= limits.max_supply_c
-    and limits.min_head_m <= head_m <= limits.max_head_m
-    and serves_everyone(load, limits, supply_c, head_m)
+  is_allowed(limits, supply_c, head_m)
+    and every arrival in load.outcome(F64(supply_c), head_m).arrivals { is_enough(arrival, limits) }
 }
 
-spec fn serves_everyone(load: Load, limits: Limits, supply_c: Degrees, head_m: F64) -> Bool {
-  every arrival in load.outcome(F64(supply_c), head_m).arrivals {
-    arrival.temperature_c.v >= F64(limits.hygiene_minimum_c + limits.margin_k)
-      and if arrival.surplus_k is some(surplus) { surplus.v >= 0.0 }
+// The setting is within the plant's limits, and serves every substation that isn't excused.
+pub spec fn is_usable_without(
+  excused: Excused,
+  load: Load,
+  limits: Limits,
+  supply_c: Degrees,
+  head_m: F64,
+) -> Bool {
+  is_allowed(limits, supply_c, head_m) and serves_all_but(excused, load, limits, supply_c, head_m)
+}
+
+pub spec fn is_allowed(limits: Limits, supply_c: Degrees, head_m: F64) -> Bool {
+  limits.min_supply_c <= supply_c <= limits.max_supply_c
+    and limits.min_head_m <= head_m <= limits.max_head_m
+}
+
+spec fn serves_all_but(
+  excused: Excused,
+  load: Load,
+  limits: Limits,
+  supply_c: Degrees,
+  head_m: F64,
+) -> Bool {
+  every i, arrival in load.outcome(F64(supply_c), head_m).arrivals {
+    excused.has(i) or is_enough(arrival, limits)
   }
+}
+
+// The water is hot enough, and can carry the demand.
+pub spec fn is_enough(arrival: Arrival, limits: Limits) -> Bool {
+  arrival.temperature_c.v >= F64(limits.hygiene_minimum_c + limits.margin_k)
+    and if arrival.surplus_k is some(surplus) { surplus.v >= 0.0 }
 }

@@ -10,7 +10,7 @@ test "the head serves, and costs what a bisection's does" (seed: u32) {
   limits = Limits { ..usual_limits, min_head_m: F64(rng.below(3)) * 3.0 }
   supply_c = Degrees.units(6500 + rng.below(3000))
 
-  tuned = tune(Load.new(network, town.demands_kw), limits, supply_c)
+  tuned = tune(Load.new(network, town.demands_kw), limits, supply_c, Set())
   expected = least_cost_kw(town, limits, F64(supply_c))
   expect (tuned is none) == (expected is none)
   tuning = tuned else return
@@ -57,7 +57,7 @@ test "the slope follows the cost, whether hygiene, demand or the pump's minimum 
   network = Network.new("plant", [pipe("plant", "a")], [Substation { name: "a" }])
   load = Load.new(network, [demand_kw])
   [below, at, above] = [supply_c - 0.01, supply_c, supply_c + 0.01].filter_map(
-    celsius => tune(load, usual_limits, celsius)
+    celsius => tune(load, usual_limits, celsius, Set())
   ) else panic("all three can be served")
 
   expect is_near(at.slope_kw_per_k, (above.cost_kw - below.cost_kw) / 0.02, 1e-4)
@@ -67,6 +67,26 @@ test "a temperature outside the plant's limits has no head" {
   network = Network.new("plant", [pipe("plant", "a")], [Substation { name: "a" }])
   load = Load.new(network, [200.0])
   limits = Limits { ..usual_limits, min_supply_c: 80 }
-  expect tune(load, limits, 79.99) is none and tune(load, limits, 80) is not none
-  expect tune(load, limits, 110.01) is none and tune(load, limits, 110) is not none
+  expect tune(load, limits, 79.99, Set()) is none and tune(load, limits, 80, Set()) is not none
+  expect tune(load, limits, 110.01, Set()) is none and tune(load, limits, 110, Set()) is not none
+}
+
+test "an excused substation has no say in the head" {
+  pipes = [pipe("plant", "a"), pipe("a", "shut")]
+  alone = Network.new("plant", pipes, [Substation { name: "a" }])
+  both = Network.new("plant", pipes, [Substation { name: "shut" }, Substation { name: "a" }])
+  load = Load.new(both, [0.0, 200.0])
+  expect tune(load, usual_limits, 70, each(Set<Int>(), Set.of([1]))) is none
+
+  expected = tune(Load.new(alone, [200.0]), usual_limits, 70, Set())
+  expect expected is not none and tune(load, usual_limits, 70, Set.of([0])) == expected
+}
+
+// A slope that's NaN would spoil the search's choice of every later hour.
+test "if no water moves, the head is the minimum, and the cost and its slope are zero" {
+  network = Network.new("plant", [pipe("plant", "a")], [Substation { name: "a" }])
+  (min_head_m, max_head_m) = each((2.0, 60.0), (0.0, 60.0), (0.0, 0.0))
+  limits = Limits { ..usual_limits, min_head_m, max_head_m }
+  expect tune(Load.new(network, [0.0]), limits, 70, Set.of([0]))
+    == Tuning { head_m: min_head_m, cost_kw: 0.0, slope_kw_per_k: 0.0 }
 }
