@@ -34,7 +34,7 @@ fn main() {
   for hour in plan.hours {
     match hour {
       :planned(planned) => Console.print("{planned.supply_c} °C at {planned.head_m.to_fixed(1)} m")
-      :reported(report) => Console.print("not planned: {report}")
+      :reported(report, _) => Console.print("not planned: {report}")
     }
   }
 }

@@ -4,14 +4,27 @@
 // holds a usable plan. A step moves any set of hours at once. Moving them one at a time would get
 // stuck wherever the ramp ties an hour to its neighbors.
 
-import ./head { Tuning, is_usable, tune }
+import ./head { Excused, Tuning, is_served, is_usable, is_usable_without, tune }
 import ./limits { BoundedLimits, Degrees, Limits, Liquid }
 import ./physics { Load }
 import ./ramp { Step }
 
-// An hour that can't be served has no tuning. It still has a supply temperature, which costs
-// nothing and carries the ramp from the hour before it to the hour after.
-pub data Draft { schedule: List<Liquid>, tunings: List<Tuning?>, cost_rank: u64 }
+// An hour with substations that are excused is tuned for the others, which gives its fallback.
+//
+// An hour that can't be served even so has no tuning. It still has a supply temperature, which
+// costs nothing and carries the ramp from the hour before it to the hour after.
+pub data Draft {
+  schedule: List<Liquid>,
+  tunings: List<Tuning?>,
+  excused: Frozen<List<Excused>>,  // No step changes it, so the drafts share it.
+  cost_rank: u64,
+} where schedule.size == tunings.size == excused.value.size
+
+pub fn Draft.is_planned(self, hour: Size) -> Bool {
+  require hour < @schedule.size
+
+  @tunings[hour] is not none and @excused.value[hour].is_empty()
+}
 
 pub fn descend(loads: [Load], limits: BoundedLimits) -> Draft {
   proved require limits.has_possible_pump()
@@ -21,17 +34,18 @@ pub fn descend(loads: [Load], limits: BoundedLimits) -> Draft {
 
   // No hour that the hottest schedule serves is given up.
   claim every hour, supply_c in ramp.hottest_schedule(limits, loads.size) {
-    (result.tunings[hour] is not none)
-      == is_usable(loads[hour], limits, supply_c, limits.max_head_m)
+    result.is_planned(hour) == is_usable(loads[hour], limits, supply_c, limits.max_head_m)
   }
 
-  claim every hour, tuned in result.tunings {
-    (tuned is not none) == can_be_served(loads[hour], hour, limits)
+  claim every hour, _ in result.tunings {
+    result.is_planned(hour) == can_be_served(loads[hour], hour, limits)
   }
 
   schedule = ramp.hottest_schedule(limits, loads.size)
   proof ramp.ramps_add_up(schedule, limits)
-  tunings = List.filled_by(loads.size, hour => tune(loads[hour], limits, schedule[hour], Set()))
+  excused = List.filled_by(loads.size, hour => excused_from(loads[hour], limits, schedule[hour]))
+  tunings =
+    List.filled_by(loads.size, hour => tune(loads[hour], limits, schedule[hour], excused[hour]))
   prove every hour, supply_c in schedule {
     is_usable(loads[hour], limits, supply_c, limits.max_head_m)
       == can_be_served(loads[hour], hour, limits)
@@ -39,7 +53,13 @@ pub fn descend(loads: [Load], limits: BoundedLimits) -> Draft {
     hottest_decides(loads[hour], hour, limits, supply_c)
   }
 
-  var draft = Draft { schedule, tunings, cost_rank: cost_rank(tunings) }
+  var draft = Draft {
+    schedule,
+    tunings,
+    excused: Frozen.of(excused),
+    cost_rank: cost_rank(tunings),
+  }
+
   var step: Step = ramp.largest_step
   while step > 0 {
     decreases (step.units, draft.cost_rank)
@@ -53,6 +73,19 @@ pub fn descend(loads: [Load], limits: BoundedLimits) -> Draft {
   draft
 }
 
+// The standing substations that the full head doesn't serve at this supply. That's all of them,
+// unless rounding lets one pass whose ground is within a hair of hot enough.
+fn excused_from(load: Load, limits: BoundedLimits, hottest_c: Degrees) -> Excused {
+  standing = load.standing()
+  var excused = Excused()
+  if not standing.has(true) { return excused }
+  for i, arrival in load.outcome(F64(hottest_c), limits.max_head_m).arrivals {
+    if standing[i] and not is_served(arrival, limits) { excused.add(i) }
+  }
+
+  excused
+}
+
 // Moves the hours that gain most by `step`, or returns none if nothing is gained.
 //
 // The slopes predict what each hour would gain. The hours that look best are then tried, and the
@@ -63,6 +96,7 @@ fn stepped(draft: Draft, loads: [Load], limits: BoundedLimits, step: Step) -> Dr
 
   claim if result is some(next) { next.schedule.size == next.tunings.size == loads.size }
   claim if result is some(next) { next.cost_rank < draft.cost_rank }
+  claim if result is some(next) { identical(next.excused, draft.excused) }
   claim if result is some(next) {
     next.is_sound(loads, limits) and serve_the_same_hours(next.tunings, draft.tunings)
   }
@@ -109,7 +143,11 @@ fn attempt(draft: Draft, load: Load, limits: BoundedLimits, hour: Size, step: St
   supply_c = Liquid.of(draft.schedule[hour] + step) else return :breaks_limit
   if hour == 0 and not ramp.can_start_at(limits, supply_c) { return :breaks_limit }
   if draft.tunings[hour] is none { return :allowed(none) }
-  if tune(load, limits, supply_c, Set()) is some(tuning) { :allowed(tuning) } else { :breaks_limit }
+  if tune(load, limits, supply_c, draft.excused.value[hour]) is some(tuning) {
+    :allowed(tuning)
+  } else {
+    :breaks_limit
+  }
 }
 
 // Returns none if an hour that moves would break a limit.
@@ -118,6 +156,7 @@ fn moved(draft: Draft, moves: [Bool], attempts: [Attempt], step: Step) -> Draft?
 
   claim if result is some(next) { next.schedule.size == next.tunings.size == moves.size }
   claim if result is some(next) { next.cost_rank == cost_rank(next.tunings) }
+  claim if result is some(next) { identical(next.excused, draft.excused) }
   claim if result is some(next) { has_moved(next, draft, moves, attempts, step) }
 
   var next = copy draft
@@ -146,7 +185,7 @@ pub spec fn Draft.is_sound(self, loads: [Load], limits: Limits) -> Bool {
     and ramp.keeps_ramp(@schedule, limits)
     and every hour, tuned in @tunings {
       if tuned is some(tuning) {
-        is_usable(loads[hour], limits, @schedule[hour], tuning.head_m)
+        is_usable_without(@excused.value[hour], loads[hour], limits, @schedule[hour], tuning.head_m)
       }
     }
 }
@@ -192,7 +231,9 @@ spec fn is_fair(
   if not (0 <= hour < draft.schedule.size and hour < draft.tunings.size) { return false }
   supply_c = draft.schedule[hour] + step
   (tuned is none) == (draft.tunings[hour] is none)
-    and (if tuned is some(tuning) { is_usable(load, limits, supply_c, tuning.head_m) })
+    and (if tuned is some(tuning) {
+      is_usable_without(draft.excused.value[hour], load, limits, supply_c, tuning.head_m)
+    })
     and if hour == 0 and limits.previous_supply_c is some(previous) {
       ramp.is_within(supply_c, previous, limits.ramp_k_per_hour)
     }

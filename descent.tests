@@ -1,5 +1,5 @@
 import random
-import ./reference { is_near, least_cost_kw, predict, serves }
+import ./reference { is_near, least_cost_kw, predict, serves, without_the_standing }
 import ./samples { Town, between, random_town, usual_limits }
 import ./supply_tuner { Plan, plan }
 
@@ -8,7 +8,9 @@ fn random_hours(edit rng: random.Rng, count: Size) -> List<Town> {
   town = random_town(edit rng)
   List.filled_by(count, _ => {
     level = [0.0, 0.1, 0.3, 0.5, 1.0, 1.0, 2.0, 6.0][rng.below(8)]
-    Town { ..town, demands_kw: town.demands_kw.map(kw => kw * level * between(edit rng, 0.8, 1.2)) }
+    demands_kw = town.demands_kw.map(kw => kw * level * between(edit rng, 0.8, 1.2))
+    busy = Town { ..town, demands_kw }
+    if rng.below(3) == 0 { busy.partly_shut(edit rng) } else { busy }
   })
 }
 
@@ -89,7 +91,7 @@ test "no setting within reach would serve a reported hour" (seed: u32) {
   hours = random_hours(edit rng, 4)
   limits = random_limits(edit rng)
   for hour, verdict in plan_of(hours, limits).hours {
-    :reported(report) = verdict else continue
+    :reported(report, _) = verdict else continue
     var could_serve = false
     for degrees in limits.min_supply_c.to_int(:down)..=limits.max_supply_c.to_int(:down) {
       heads = [limits.min_head_m, (limits.min_head_m + limits.max_head_m) / 2.0, limits.max_head_m]
@@ -109,7 +111,7 @@ test "a report lists those that the plain model leaves short at the highest sett
   limits = random_limits(edit rng)
   required_c = 60.0 + F64(limits.margin_k)
   for hour, verdict in plan_of(hours, limits).hours {
-    :reported(report) = verdict else continue
+    :reported(report, _) = verdict else continue
     town = hours[hour]
     received = predict(town, F64(limits.max_supply_c), limits.max_head_m).received
     everyone = List.filled_by(received.size, i => i)
@@ -132,7 +134,7 @@ test "a report lists those that the plain model leaves short at the highest sett
   }
 }
 
-// Searches every schedule of whole degrees that serves the hours that the plan does.
+// Searches every schedule of whole degrees that serves whoever the plan and its fallbacks do.
 fn least_on_grid(hours: [Town], limits: Limits, made: Plan) -> F64 {
   grid = List.filled_by(56, i => Degrees(55 + i))
   var totals = grid.map(celsius => if (limits.previous_supply_c else celsius) == celsius {
@@ -141,14 +143,14 @@ fn least_on_grid(hours: [Town], limits: Limits, made: Plan) -> F64 {
     F64.infinity()
   })
 
-  for hour, town in hours {
+  for hour, town in hours.map(without_the_standing) {
     totals = grid.map(celsius => {
       var least = F64.infinity()
       for i, before in grid {
         if (celsius - before).abs() <= limits.ramp_k_per_hour { least = min(least, totals[i]) }
       }
 
-      if made.hours[hour] is :reported(_) or not least.is_finite() { return least }
+      if made.hours[hour] is :reported(_, none) or not least.is_finite() { return least }
       if not (limits.min_supply_c <= celsius <= limits.max_supply_c) { return F64.infinity() }
       least + (least_cost_kw(town, limits, F64(celsius)) else F64.infinity())
     })
@@ -165,7 +167,14 @@ test "no schedule of whole degrees is cheaper" (seed: u32) {
   made = plan_of(hours, limits)
   least = least_on_grid(hours, limits, made)
   expect least.is_finite()
-  expect made.heat_loss_kwh + made.pumping_kwh <= least * (1.0 + 1e-6)
+  var total_kwh = made.heat_loss_kwh + made.pumping_kwh
+  for hour in made.hours {
+    if hour is :reported(_, some(fallback)) {
+      total_kwh += fallback.heat_loss_kwh + fallback.pumping_kwh
+    }
+  }
+
+  expect total_kwh <= least * (1.0 + 1e-6)
 }
 
 test "a single hour's supply is best to a hundredth of a degree" (seed: u32) {

@@ -80,7 +80,23 @@ pub fn is_standing(town: Town, place: Str) -> Bool {
   town.pipes.all(pipe => pipe.from != place or is_standing(town, pipe.to))
 }
 
-// Whether every substation gets water that's hot enough, and its heat, give or take `tolerance`.
+// Whether each substation gets water that's hot enough, and its heat, give or take `tolerance`.
+pub fn served(
+  town: Town,
+  limits: Limits,
+  supply_c: F64,
+  head_m: F64,
+  tolerance: F64 = 0.0,
+) -> List<Bool> {
+  received = predict(town, supply_c, head_m).received
+  List.filled_by(received.size, i => {
+    celsius = received[i].temperature_c + tolerance
+    heat_kw = received[i].flow_kg_per_s * 4.19 * max(celsius - town.substations[i].return_c, 0.0)
+    celsius >= F64(limits.hygiene_minimum_c) + F64(limits.margin_k)
+      and heat_kw >= town.demands_kw[i]
+  })
+}
+
 pub fn serves(
   town: Town,
   limits: Limits,
@@ -88,14 +104,19 @@ pub fn serves(
   head_m: F64,
   tolerance: F64 = 0.0,
 ) -> Bool {
-  for i, received in predict(town, supply_c, head_m).received {
-    celsius = received.temperature_c + tolerance
-    heat_kw = received.flow_kg_per_s * 4.19 * max(celsius - town.substations[i].return_c, 0.0)
-    if celsius < F64(limits.hygiene_minimum_c) + F64(limits.margin_k) { return false }
-    if heat_kw < town.demands_kw[i] { return false }
+  not served(town, limits, supply_c, head_m, tolerance).has(false)
+}
+
+// They take no water, so the others get the same without them.
+pub fn without_the_standing(town: Town) -> Town {
+  var rest = Town { pipes: town.pipes, substations: [], demands_kw: [] }
+  for i, substation in town.substations {
+    if is_standing(town, substation.name) { continue }
+    rest.substations.push(substation)
+    rest.demands_kw.push(town.demands_kw[i])
   }
 
-  true
+  rest
 }
 
 // The heat loss plus pumping at the least head that serves, which is found by bisection.

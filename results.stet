@@ -10,7 +10,7 @@ import ./ramp
 // `hours` has an entry for every hour, in order. The totals are of the planned hours.
 pub data Plan { hours: List<Hour>, heat_loss_kwh: F64, pumping_kwh: F64 }
 
-pub type Hour = planned(PlannedHour) | reported(Report)
+pub type Hour = planned(PlannedHour) | reported(Report, Fallback?)
 
 // `deliveries` has an entry for every substation, in the order that the network was given them.
 pub data PlannedHour {
@@ -20,6 +20,16 @@ pub data PlannedHour {
   pumping_kwh: F64,
   deliveries: List<Delivery>,
   binding: List<Binding>,
+}
+
+// What the plant can run in a reported hour. It leaves somebody short, so it has a type of its own.
+// `deliveries` has an entry for every substation, as a planned hour's does.
+pub data Fallback {
+  supply_c: Degrees,
+  head_m: F64,
+  heat_loss_kwh: F64,
+  pumping_kwh: F64,
+  deliveries: List<Delivery>,
 }
 
 // `margin_k` is how far the water is above the hygiene minimum plus the caller's margin.
@@ -52,7 +62,7 @@ Report is Shown {
   }
 }
 
-fn names(deliveries: [Delivery]) -> Text { deliveries.map(each => each.substation).join(", ") }
+fn names(short: [Delivery]) -> Text { short.map(each => each.substation).join(", ") }
 
 pub fn write_up(draft: Draft, loads: [Load], limits: BoundedLimits) -> Plan {
   require draft.schedule.size == draft.tunings.size == loads.size
@@ -60,7 +70,7 @@ pub fn write_up(draft: Draft, loads: [Load], limits: BoundedLimits) -> Plan {
 
   claim result.hours.size == loads.size and keeps_ramp(result.hours, limits)
   claim every i, hour in result.hours {
-    (hour is :planned(_)) == (draft.tunings[i] is not none)
+    (hour is :planned(_)) == draft.is_planned(i)
       and if hour is :planned(planned) {
         planned.supply_c == draft.schedule[i]
           and is_usable(loads[i], limits, planned.supply_c, planned.head_m)
@@ -70,16 +80,24 @@ pub fn write_up(draft: Draft, loads: [Load], limits: BoundedLimits) -> Plan {
   }
 
   claim every i, hour in result.hours {
-    if hour is :reported(why) { is_explained(why, loads[i], limits) }
+    if hour is :reported(why, _) { is_explained(why, loads[i], limits) }
   }
 
   proof ramp.ramps_add_up(draft.schedule, limits)
 
-  with_totals(List.filled_by(loads.size, hour => if draft.tunings[hour] is some(tuning) {
-    Hour.planned(planned_hour(loads[hour], limits, draft.schedule[hour], tuning.head_m))
-  } else {
-    Hour.reported(report(loads[hour], limits))
-  }))
+  with_totals(List.filled_by(loads.size, hour => verdict(draft, hour, loads[hour], limits)))
+}
+
+fn verdict(draft: Draft, hour: Size, load: Load, limits: BoundedLimits) -> Hour {
+  require hour < draft.schedule.size
+
+  supply_c = draft.schedule[hour]
+  tuning = draft.tunings[hour] else return :reported(report(load, limits), none)
+  if draft.is_planned(hour) {
+    return :planned(planned_hour(load, limits, supply_c, tuning.head_m))
+  }
+
+  :reported(report(load, limits), fallback(load, limits, supply_c, tuning.head_m))
 }
 
 fn planned_hour(load: Load, limits: BoundedLimits, supply_c: Degrees, head_m: F64) -> PlannedHour {
@@ -95,12 +113,26 @@ fn planned_hour(load: Load, limits: BoundedLimits, supply_c: Degrees, head_m: F6
     head_m,
     heat_loss_kwh: outcome.heat_loss_kw.v,
     pumping_kwh: outcome.lift_kw.v / limits.pump_efficiency,
-    deliveries: List.filled_by(
-      outcome.arrivals.size,
-      i => delivery(load.network.outlets[i].substation, outcome.arrivals[i], limits),
-    ),
+    deliveries: deliveries(load.network, outcome.arrivals, limits),
     binding: binding(load.network, outcome.arrivals, limits),
   }
+}
+
+fn fallback(load: Load, limits: BoundedLimits, supply_c: Degrees, head_m: F64) -> Fallback {
+  outcome = load.outcome(F64(supply_c), head_m)
+  Fallback {
+    supply_c,
+    head_m,
+    heat_loss_kwh: outcome.heat_loss_kw.v,
+    pumping_kwh: outcome.lift_kw.v / limits.pump_efficiency,
+    deliveries: deliveries(load.network, outcome.arrivals, limits),
+  }
+}
+
+fn deliveries(network: Network, arrivals: [Arrival], limits: BoundedLimits) -> List<Delivery> {
+  require arrivals.size == network.outlets.size
+
+  List.filled_by(arrivals.size, i => delivery(network.outlets[i].substation, arrivals[i], limits))
 }
 
 fn binding(network: Network, arrivals: [Arrival], limits: BoundedLimits) -> List<Binding> {

@@ -22,6 +22,7 @@ pub type Limits = limits.Limits
 pub type Plan = results.Plan
 pub type Hour = results.Hour
 pub type PlannedHour = results.PlannedHour
+pub type Fallback = results.Fallback
 pub type Delivery = results.Delivery
 pub type Binding = results.Binding
 pub type Need = results.Need
@@ -98,7 +99,7 @@ pub fn plan<E>(
   // A report has the right reason, and lists the right substations.
   claim if succeeds {
     limits.is_bounded() and every hour, verdict in result.hours {
-      if verdict is :reported(why) {
+      if verdict is :reported(why, _) {
         results.is_explained(why, Load.new(network, demands_in(hour, network, demand_kw)), limits)
       }
     }

@@ -26,13 +26,13 @@ fn planned(hour: Hour) -> PlannedHour {
 fn verdicts(made: Plan) -> List<Text> {
   made.hours.map(hour => match hour {
     :planned(_) => "planned"
-    :reported(report) => "{report}"
+    :reported(report, _) => "{report}"
   })
 }
 
 test "an hour with standing water is reported, and the totals leave it out" {
   made = plan_streets([100.0, 0.0, 80.0])
-  :reported(:too_cold([far])) = made.hours[1] else panic("one substation is too cold")
+  :reported(:too_cold([far]), _) = made.hours[1] else panic("one substation is too cold")
   expect far
     == Delivery { substation: "far", temperature_c: 8.0, margin_k: -57.0, flow_kg_per_s: 0.0 }
 
@@ -238,8 +238,8 @@ test "extreme numbers overflow or give a plan, but never a NaN" (seed: u32) {
   for hour in made.hours {
     deliveries = match hour {
       :planned(found) => found.deliveries
-      :reported(:too_cold(short) | :demand_unmet(short)) => short
-      :reported(:ramp_too_slow) => panic("there's no earlier hour to ramp from")
+      :reported(:too_cold(short) | :demand_unmet(short), _) => short
+      :reported(:ramp_too_slow, _) => panic("there's no earlier hour to ramp from")
     }
 
     expect deliveries.all(each => each.temperature_c.is_finite() and each.flow_kg_per_s.is_finite())
@@ -265,7 +265,7 @@ test "however far a number is turned up, the plan is refused or makes sense" {
     network = Network.new("plant", [pipe("plant", "far", diameter_m: 0.3)], [far])
     made = plan(network, limits, 24, (_, _) => 1000.0 * demand) catch :overflow(_) { break }
     expect made.heat_loss_kwh.is_finite() and made.pumping_kwh.is_finite()
-    expect not made.hours.any(hour => hour is :reported(:too_cold(_)))
+    expect not made.hours.any(hour => hour is :reported(:too_cold(_), _))
     factor *= 4.0
   }
 

@@ -68,7 +68,7 @@ fn main() {
   for hour, verdict in tuned.hours {
     match verdict {
       :planned(planned) => Console.print("{hour.zero_pad(2)}:00  {describe(planned)}")
-      :reported(report) => Console.print("{hour.zero_pad(2)}:00  not planned: {report}")
+      :reported(report, _) => Console.print("{hour.zero_pad(2)}:00  not planned: {report}")
     }
   }
 
