@@ -11,8 +11,9 @@ import ./ramp { Step }
 
 // An hour with substations that are excused is tuned for the others, which gives its fallback.
 //
-// An hour that can't be served even so has no tuning. It still has a supply temperature, which
-// costs nothing and carries the ramp from the hour before it to the hour after.
+// An hour that can't be served even so has no tuning, and stays on the hottest schedule. That's its
+// best effort, or a full ramp toward the plant's limits. No step changes its cost, so it isn't
+// counted.
 pub data Draft {
   schedule: List<Liquid>,
   tunings: List<Tuning?>,
@@ -101,7 +102,12 @@ fn stepped(draft: Draft, loads: [Load], limits: BoundedLimits, step: Step) -> Dr
     next.is_sound(loads, limits) and serve_the_same_hours(next.tunings, draft.tunings)
   }
 
-  var changes = draft.tunings.map(tuning => (tuning?.slope_kw_per_k else 0.0) * F64(step))
+  var changes = draft.tunings.map(tuned => if tuned is some(tuning) {
+    tuning.slope_kw_per_k * F64(step)
+  } else {
+    F64.infinity()
+  })
+
   var attempts = List.filled(loads.size, Attempt.untried), untried_count = Int(loads.size)
   var moves = ramp.cheapest_moves(draft.schedule, changes, step, limits.ramp_k_per_hour)
   while untried_count > 0 {
@@ -132,7 +138,7 @@ fn stepped(draft: Draft, loads: [Load], limits: BoundedLimits, step: Step) -> Dr
   if next.cost_rank < draft.cost_rank { next } else { none }
 }
 
-type Attempt = untried | breaks_limit | allowed(Tuning?)
+type Attempt = untried | breaks_limit | allowed(Tuning)
 
 fn attempt(draft: Draft, load: Load, limits: BoundedLimits, hour: Size, step: Step) -> Attempt {
   require hour < draft.schedule.size == draft.tunings.size
@@ -142,7 +148,7 @@ fn attempt(draft: Draft, load: Load, limits: BoundedLimits, hour: Size, step: St
 
   supply_c = Liquid.of(draft.schedule[hour] + step) else return :breaks_limit
   if hour == 0 and not ramp.can_start_at(limits, supply_c) { return :breaks_limit }
-  if draft.tunings[hour] is none { return :allowed(none) }
+  if draft.tunings[hour] is none { return :breaks_limit }
   if tune(load, limits, supply_c, draft.excused.value[hour]) is some(tuning) {
     :allowed(tuning)
   } else {
@@ -227,13 +233,11 @@ spec fn is_fair(
   hour: Int,
   step: Degrees,
 ) -> Bool {
-  :allowed(tuned) = tried else return true
-  if not (0 <= hour < draft.schedule.size and hour < draft.tunings.size) { return false }
+  :allowed(tuning) = tried else return true
+  if not (0 <= hour < draft.schedule.size) { return false }
   supply_c = draft.schedule[hour] + step
-  (tuned is none) == (draft.tunings[hour] is none)
-    and (if tuned is some(tuning) {
-      is_usable_without(draft.excused.value[hour], load, limits, supply_c, tuning.head_m)
-    })
+  draft.tunings[hour] is not none
+    and is_usable_without(draft.excused.value[hour], load, limits, supply_c, tuning.head_m)
     and if hour == 0 and limits.previous_supply_c is some(previous) {
       ramp.is_within(supply_c, previous, limits.ramp_k_per_hour)
     }
@@ -257,7 +261,8 @@ spec fn has_moved(
       if is_chosen {
         next.schedule[hour] == draft.schedule[hour] + step
           and attempts[hour] is :allowed(tuning)
-          and identical(next.tunings[hour], tuning)
+          and next.tunings[hour] is some(kept)
+          and identical(kept, tuning)
       } else {
         next.schedule[hour] == draft.schedule[hour]
           and identical(next.tunings[hour], draft.tunings[hour])

@@ -1,5 +1,5 @@
 import random
-import ./reference { is_near, least_cost_kw, predict, serves, without_the_standing }
+import ./reference { best_effort_c, is_near, least_cost_kw, predict, serves, without_the_standing }
 import ./samples { Town, between, random_town, usual_limits }
 import ./supply_tuner { Plan, plan }
 
@@ -134,8 +134,9 @@ test "a report lists those that the plain model leaves short at the highest sett
   }
 }
 
-// Searches every schedule of whole degrees that serves whoever the plan and its fallbacks do.
-fn least_on_grid(hours: [Town], limits: Limits, made: Plan) -> F64 {
+// Searches every schedule of whole degrees. Each hour serves all who aren't standing, or else makes
+// the best effort.
+fn least_on_grid(hours: [Town], limits: Limits) -> F64 {
   grid = List.filled_by(56, i => Degrees(55 + i))
   var totals = grid.map(celsius => if (limits.previous_supply_c else celsius) == celsius {
     0.0
@@ -150,7 +151,13 @@ fn least_on_grid(hours: [Town], limits: Limits, made: Plan) -> F64 {
         if (celsius - before).abs() <= limits.ramp_k_per_hour { least = min(least, totals[i]) }
       }
 
-      if made.hours[hour] is :reported(_, none) or not least.is_finite() { return least }
+      if not least.is_finite() { return least }
+      best_c = best_effort_c(limits, hour) else return least
+      if not serves(town, limits, F64(best_c), limits.max_head_m) {
+        if celsius != best_c { return F64.infinity() }
+        return least + reference.cost_kw(town, limits, F64(best_c), limits.max_head_m)
+      }
+
       if not (limits.min_supply_c <= celsius <= limits.max_supply_c) { return F64.infinity() }
       least + (least_cost_kw(town, limits, F64(celsius)) else F64.infinity())
     })
@@ -165,7 +172,7 @@ test "no schedule of whole degrees is cheaper" (seed: u32) {
   hours = random_hours(edit rng, 1 + rng.below(5))
   limits = random_limits(edit rng)
   made = plan_of(hours, limits)
-  least = least_on_grid(hours, limits, made)
+  least = least_on_grid(hours, limits)
   expect least.is_finite()
   var total_kwh = made.heat_loss_kwh + made.pumping_kwh
   for hour in made.hours {

@@ -1,7 +1,7 @@
 // A plain model to compare the package with. It works from the caller's description, by recursion
 // over names, and shares no code with the package.
 import math { pi }
-import ./limits { Limits }
+import ./limits { Degrees, Limits }
 import ./network { Pipe }
 import ./samples { Town }
 
@@ -105,6 +105,14 @@ pub fn serves(
   tolerance: F64 = 0.0,
 ) -> Bool {
   not served(town, limits, supply_c, head_m, tolerance).has(false)
+}
+
+// The hottest supply that the limits and the ramp allow by this hour, if they allow any.
+pub fn best_effort_c(limits: Limits, hour: Int) -> Degrees? {
+  previous = limits.previous_supply_c else return limits.max_supply_c
+  reach = limits.ramp_k_per_hour * (hour + 1)
+  hottest = min(limits.max_supply_c, previous + reach)
+  if hottest >= max(limits.min_supply_c, previous - reach) { hottest } else { none }
 }
 
 // They take no water, so the others get the same without them.

@@ -10,6 +10,8 @@ import ./ramp
 // `hours` has an entry for every hour, in order. The totals are of the planned hours.
 pub data Plan { hours: List<Hour>, heat_loss_kwh: F64, pumping_kwh: F64 }
 
+// A reported hour has a fallback, unless the ramp can't yet bring the supply inside the plant's
+// limits.
 pub type Hour = planned(PlannedHour) | reported(Report, Fallback?)
 
 // `deliveries` has an entry for every substation, in the order that the network was given them.
@@ -92,12 +94,13 @@ fn verdict(draft: Draft, hour: Size, load: Load, limits: BoundedLimits) -> Hour 
   require hour < draft.schedule.size
 
   supply_c = draft.schedule[hour]
-  tuning = draft.tunings[hour] else return :reported(report(load, limits), none)
+  head_m = draft.tunings[hour]?.head_m else limits.max_head_m
   if draft.is_planned(hour) {
-    return :planned(planned_hour(load, limits, supply_c, tuning.head_m))
+    return :planned(planned_hour(load, limits, supply_c, head_m))
   }
 
-  :reported(report(load, limits), fallback(load, limits, supply_c, tuning.head_m))
+  if not limits.allows_supply(supply_c) { return :reported(report(load, limits), none) }
+  :reported(report(load, limits), fallback(load, limits, supply_c, head_m))
 }
 
 fn planned_hour(load: Load, limits: BoundedLimits, supply_c: Degrees, head_m: F64) -> PlannedHour {

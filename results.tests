@@ -105,3 +105,61 @@ test "the fallbacks of idle hours carry the ramp to the peak after them" {
   expect supplies[0] == 69.5 and supplies[4] == 73.72
   for hour in 1..5 { expect (supplies[hour] - supplies[hour - 1]).abs() <= 2.5 }
 }
+
+test "an hour that can't be served falls back to the best effort, and its neighbors ramp to it" {
+  made = plan_school([120.0, 2000.0, 120.0])
+  expect settings(made) == [
+    "planned at 74.50 °C, 6.1 m",
+    "falls back to 77.00 °C, 60.0 m",
+    "planned at 74.50 °C, 6.1 m",
+  ]
+  expect made.heat_loss_kwh.to_fixed(1) == "35.6"
+
+  :reported(:demand_unmet([short]), some(best)) = made.hours[1] else panic("the school is short")
+  expect short.substation == "school" and short.temperature_c.to_fixed(2) == "93.65"
+  expect best.heat_loss_kwh.to_fixed(2) == "19.02" and best.pumping_kwh.to_fixed(2) == "3.55"
+  [school] = best.deliveries else panic("there's one substation")
+  expect school.temperature_c.to_fixed(2) == "75.92" and school.flow_kg_per_s.to_fixed(3) == "4.219"
+}
+
+test "with no hour to ramp from, the best effort is the plant's highest setting" {
+  made = plan_school([120.0, 2000.0, 120.0], Limits { ..school_limits, previous_supply_c: none })
+  expect settings(made) == [
+    "planned at 92.50 °C, 5.0 m",
+    "falls back to 95.00 °C, 60.0 m",
+    "planned at 92.50 °C, 5.0 m",
+  ]
+}
+
+test "a standing shop doesn't spare the plant its best effort for the school" {
+  made = plan_with_shop([2000.0], [0.0])
+  expect made.hours[0] is :reported(why, _) and why == :too_cold([standing_shop])
+  expect settings(made) == ["falls back to 74.50 °C, 60.0 m"]
+}
+
+test "a cold plant has no fallback until it's inside its limits, and then warms at full ramp" {
+  made = plan_school([600.0; 5], Limits { ..school_limits, previous_supply_c: 60 })
+  expect made.hours[..4].all(hour => hour is :reported(:ramp_too_slow, _))
+  expect settings(made) == [
+    "no fallback",
+    "falls back to 65.00 °C, 60.0 m",
+    "falls back to 67.50 °C, 60.0 m",
+    "falls back to 70.00 °C, 60.0 m",
+    "planned at 71.58 °C, 58.0 m",
+  ]
+}
+
+test "a plant that's too hot has no fallback until it's inside its limits" {
+  made = plan_school([120.0, 120.0], Limits { ..school_limits, previous_supply_c: 100 })
+  expect settings(made) == ["no fallback", "planned at 95.00 °C, 5.0 m"]
+}
+
+test "a plant that's outside its limits and can't ramp never has a fallback" {
+  limits = Limits {
+    ..school_limits,
+    previous_supply_c: each(Degrees(64.99), Degrees(95.01)),
+    ramp_k_per_hour: 0,
+  }
+
+  expect settings(plan_school([120.0, 0.0, 2000.0], limits)).all(each => each == "no fallback")
+}
