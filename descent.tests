@@ -1,5 +1,7 @@
 import random
-import ./reference { best_effort_c, is_near, least_cost_kw, predict, serves, without_the_standing }
+import ./reference {
+  best_effort_c, is_near, least_cost_kw, predict, served, serves, without_the_standing,
+}
 import ./samples { Town, between, random_town, usual_limits }
 import ./supply_tuner { Plan, plan }
 
@@ -65,6 +67,73 @@ test "by the plain model, every planned hour keeps every limit and is as describ
       expect is_near(delivery.flow_kg_per_s, expected.received[i].flow_kg_per_s)
       expect is_near(delivery.margin_k, delivery.temperature_c - 60.0 - F64(limits.margin_k))
     }
+  }
+}
+
+test "by the plain model, a fallback is the best effort or serves all that it would" (seed: u32) {
+  var rng = random.new(seed)
+  hours = random_hours(edit rng, 1 + rng.below(24))
+  limits = Limits { ..random_limits(edit rng), ramp_k_per_hour: Degrees.units(rng.below(600)) }
+  for hour, verdict in plan_of(hours, limits).hours {
+    :reported(_, found) = verdict else continue
+    expect (found is none) == (best_effort_c(limits, hour) is none)
+    (fallback, best_c) = (found else continue, best_effort_c(limits, hour) else continue)
+    town = hours[hour]
+    supply_c = F64(fallback.supply_c)
+
+    now_served = served(town, limits, supply_c, fallback.head_m, tolerance: 1e-9)
+    for i, could_be in served(town, limits, F64(best_c), limits.max_head_m) {
+      if could_be { expect now_served[i] }
+    }
+
+    rest = without_the_standing(town)
+    cost = fallback.heat_loss_kwh + fallback.pumping_kwh
+    if not serves(rest, limits, F64(best_c), limits.max_head_m) {
+      expect fallback.supply_c == best_c and fallback.head_m == limits.max_head_m
+    } else if rest.substations.is_empty() {
+      expect fallback.head_m == limits.min_head_m and cost == 0.0
+    } else {
+      expect least_cost_kw(rest, limits, supply_c) is some(least) and is_near(cost, least, 1e-6)
+    }
+
+    expected = predict(town, supply_c, fallback.head_m)
+    expect is_near(fallback.heat_loss_kwh, expected.heat_loss_kw)
+    expect is_near(fallback.pumping_kwh * limits.pump_efficiency, expected.lift_kw)
+    expect fallback.deliveries.map(each => each.substation)
+      == town.substations.map(each => each.name)
+    for i, delivery in fallback.deliveries {
+      expect is_near(delivery.temperature_c, expected.received[i].temperature_c)
+      expect is_near(delivery.flow_kg_per_s, expected.received[i].flow_kg_per_s)
+      expect is_near(delivery.margin_k, delivery.temperature_c - 60.0 - F64(limits.margin_k))
+    }
+  }
+}
+
+test "an operator who does as README.md says never breaks the ramp, or a limit once inside" (
+  seed: u32,
+) {
+  var rng = random.new(seed)
+  hours = random_hours(edit rng, 1 + rng.below(24))
+  ramp_k = Degrees.units(rng.below(600))
+  limits = Limits { ..random_limits(edit rng), ramp_k_per_hour: ramp_k }
+  var last_c = limits.previous_supply_c
+  for verdict in plan_of(hours, limits).hours {
+    (supply_c, head_m) = match verdict {
+      :planned(planned) => (planned.supply_c, planned.head_m)
+      :reported(_, some(fallback)) => (fallback.supply_c, fallback.head_m)
+      :reported(_, none) => {
+        last = last_c else panic("a plan that can start anywhere has every setting")
+        next_c = if last < limits.min_supply_c { last + ramp_k } else { last - ramp_k }
+        expect max(last, next_c) < limits.min_supply_c or min(last, next_c) > limits.max_supply_c
+        last_c = next_c
+        continue
+      }
+    }
+
+    expect limits.min_supply_c <= supply_c <= limits.max_supply_c
+    expect limits.min_head_m <= head_m <= limits.max_head_m
+    if last_c is some(last) { expect (supply_c - last).abs() <= ramp_k }
+    last_c = supply_c
   }
 }
 

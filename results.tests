@@ -163,3 +163,18 @@ test "a plant that's outside its limits and can't ramp never has a fallback" {
 
   expect settings(plan_school([120.0, 0.0, 2000.0], limits)).all(each => each == "no fallback")
 }
+
+// Rounding lifts this ground to 63 °C at the hottest supply, and leaves it below at a cooler one.
+test "a fallback still serves a standing substation that the best effort happens to serve" {
+  warm = Pipe { ..pipe("plant", "warm"), ground_c: 63.0 - 1e-14 }
+  network = Network.new(
+    "plant",
+    [to_school(), warm, pipe("plant", "cold")],
+    [Substation { name: "school" }, Substation { name: "warm" }, Substation { name: "cold" }],
+  )
+
+  limits = Limits { ..school_limits, max_supply_c: 200, previous_supply_c: none }
+  made = plan(network, limits, 1, (name, _) => if name == "school" { 120.0 } else { 0.0 })
+  :reported(:too_cold([cold]), some(found)) = made.hours[0] else panic("just one is too cold")
+  expect cold.substation == "cold" and found.deliveries[..2].all(each => each.margin_k >= 0.0)
+}

@@ -236,9 +236,14 @@ test "extreme numbers overflow or give a plan, but never a NaN" (seed: u32) {
   made = plan(network, limits, 3, (_, hour) => demands_kw[hour]) catch :overflow(_) { return }
   expect made.heat_loss_kwh >= 0.0 and made.pumping_kwh >= 0.0
   for hour in made.hours {
+    if hour is :reported(_, some(found)) {
+      expect (found.heat_loss_kwh + found.pumping_kwh).is_finite()
+    }
+
     deliveries = match hour {
       :planned(found) => found.deliveries
-      :reported(:too_cold(short) | :demand_unmet(short), _) => short
+      :reported(:too_cold(short) | :demand_unmet(short), found) =>
+        short + (found?.deliveries else panic("the plant can start anywhere"))
       :reported(:ramp_too_slow, _) => panic("there's no earlier hour to ramp from")
     }
 
