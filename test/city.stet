@@ -1,4 +1,5 @@
 // Plans a day for a city of 5,000 pipes, a month for a village, and an hour for a very deep tree.
+// Then it plans the city and the village again, with hours that need a fallback.
 import random
 import supply_tuner { Limits, Network, Pipe, Substation }
 
@@ -14,13 +15,13 @@ const limits = Limits {
 }
 
 // Place i is fed from place i / fan_out, by a pipe that's sized for the substations beyond it.
-fn tree(pipe_count: Int, fan_out: Int, length_m: F64) -> Network {
+fn tree(pipe_count: Int, fan_out: Int, length_m: F64, bypass_kg_per_s: F64 = 0.02) -> Network {
   var pipes = List<Pipe>(), substations = List<Substation>(), rng = random.new(1)
   var beyond = List.filled(pipe_count + 1, 1.0)
   for i in reverse 1..=pipe_count {
     feeder = (i - 1) / fan_out
     beyond[feeder] += beyond[i]
-    substations.push(Substation { name: "{i}", bypass_kg_per_s: 0.02 })
+    substations.push(Substation { name: "{i}", bypass_kg_per_s })
     pipes.push(Pipe {
       name: "pipe {i}",
       from: "{feeder}",
@@ -55,8 +56,45 @@ fn check(title: Str, network: Network, hour_count: Size) {
   }
 }
 
+// The shops, whose names end in 7, shut at night. At 20:00 each day, one place needs far too much.
+fn troubled_demand_kw(substation: Str, hour: Size) -> F64 {
+  if hour % 24 < 14 and substation.ends_with("7") { return 0.0 }
+  if hour % 24 == 20 and substation == "30" { return 5e6 }
+  demand_kw(substation, hour)
+}
+
+fn check_fallbacks(title: Str, network: Network, hour_count: Size) {
+  started = Clock.monotonic()
+  made = supply_tuner.plan(network, limits, hour_count, troubled_demand_kw)
+  Console.print("{title}, with fallbacks: {Clock.monotonic() - started}")
+
+  for hour, verdict in made.hours {
+    if hour % 24 >= 14 and hour % 24 != 20 {
+      if verdict is not :planned(_) { panic("{title}: hour {hour} was reported") }
+      continue
+    }
+
+    :reported(_, some(fallback)) = verdict else panic("{title}: hour {hour} has no fallback")
+    if hour % 24 == 20 {
+      if fallback.supply_c != 115 or fallback.head_m != 120.0 {
+        panic("{title}: not the best effort")
+      }
+    } else {
+      if fallback.deliveries.any(
+        each => each.margin_k < 0.0 and not each.substation.ends_with("7")
+      ) {
+        panic("{title}: a fallback is too cold")
+      }
+
+      if fallback.supply_c == 115 { panic("{title}: a fallback wasn't tuned") }
+    }
+  }
+}
+
 fn main() {
   check("a city's day", tree(5_000, 3, 150.0), 24)
   check("a village's month", tree(30, 2, 150.0), 744)
   check("a chain's hour", tree(100_000, 1, 0.001), 1)
+  check_fallbacks("a city's day", tree(5_000, 3, 150.0, bypass_kg_per_s: 0.0), 24)
+  check_fallbacks("a village's month", tree(30, 2, 150.0, bypass_kg_per_s: 0.0), 744)
 }
