@@ -89,8 +89,12 @@ fn try_head(
   outcome = load.outcome(F64(supply_c), head_m)
   var serves = true, slack_k = Sloped { v: F64.infinity(), d: [0.0, 0.0] }
   for i, arrival in outcome.arrivals {
-    if excused.has(i) { continue }
-    if not is_served(arrival, limits) { serves = false }
+    // This loop is hot, so only those who fall short are looked up.
+    if not is_served(arrival, limits) {
+      if excused.has(i) { continue }
+      serves = false
+    }
+
     slack_k = slack_k.min(arrival.temperature_c - required_c(limits))
     if arrival.surplus_k is some(surplus) { slack_k = slack_k.min(surplus) }
   }
