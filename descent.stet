@@ -4,7 +4,7 @@
 // holds a usable plan. A step moves any set of hours at once. Moving them one at a time would get
 // stuck wherever the ramp ties an hour to its neighbors.
 
-import ./head { Excused, Tuning, is_served, is_usable, is_usable_without, tune }
+import ./head { Excused, Tuning, is_enough, is_served, is_usable, is_usable_without, tune }
 import ./limits { BoundedLimits, Degrees, Limits, Liquid }
 import ./physics { Load }
 import ./ramp { Step }
@@ -77,13 +77,23 @@ pub fn descend(loads: [Load], limits: BoundedLimits) -> Draft {
 // The standing substations that the full head doesn't serve at this supply. That's all of them,
 // unless rounding lets one pass whose ground is within a hair of hot enough.
 fn excused_from(load: Load, limits: BoundedLimits, hottest_c: Degrees) -> Excused {
+  claim are_excused(result, load, limits, hottest_c)
+  claim is_usable(load, limits, hottest_c, limits.max_head_m)
+    == (result.is_empty() and is_usable_without(result, load, limits, hottest_c, limits.max_head_m))
+
   standing = load.standing()
   var excused = Excused()
   if not standing.has(true) { return excused }
-  for i, arrival in load.outcome(F64(hottest_c), limits.max_head_m).arrivals {
+  arrivals = load.outcome(F64(hottest_c), limits.max_head_m).arrivals
+  for i, arrival in arrivals {
+    invariant every j: Int {
+      excused.has(j) == (0 <= j < i and standing[j] and not is_enough(arrivals[j], limits))
+    }
+
     if standing[i] and not is_served(arrival, limits) { excused.add(i) }
   }
 
+  prove if not excused.is_empty() { excused.has(excused.key_at(0)) }
   excused
 }
 
@@ -218,6 +228,14 @@ proof fn hottest_decides(load: Load, hour: Int, limits: BoundedLimits, hottest_c
   }
 
   claim is_usable(load, limits, hottest_c, limits.max_head_m) == can_be_served(load, hour, limits)
+}
+
+// These are just the standing substations that the full head doesn't serve at this supply.
+spec fn are_excused(excused: Excused, load: Load, limits: Limits, hottest_c: Degrees) -> Bool {
+  arrivals = load.outcome(F64(hottest_c), limits.max_head_m).arrivals
+  every i: Int {
+    excused.has(i) == (load.is_standing(i) and not is_enough(arrivals[i], limits))
+  }
 }
 
 spec fn serve_the_same_hours(a: [Tuning?], b: [Tuning?]) -> Bool {

@@ -102,16 +102,26 @@ fn resistance(pipe: Pipe) -> F64 {
 // bypass, and neither has any beyond it. The flows can't tell, since a tiny one rounds to zero.
 pub fn Load.standing(self) -> List<Bool> {
   claim result.size == @network.outlets.size
+  claim every i, stands in result { stands == @is_standing(i) }
 
   // Whether water is drawn at each node or beyond it.
   var draws = List.filled(@network.branches.size + 1, false)
   for i, outlet in @network.outlets {
+    invariant every node, is_drawn in draws { is_drawn == @draws_at(node, i) }
+
     if @demands_kw[i] != 0.0 or outlet.substation.bypass_kg_per_s != 0.0 {
       draws[outlet.node] = true
     }
   }
 
   for i, branch in reverse @network.branches {
+    invariant every node, is_drawn in draws {
+      is_drawn
+        == (@draws_at(node, @network.outlets.size) or any j in i..@network.branches.size {
+          @network.branches[j].from_node == node and @draws_from(j + 1)
+        })
+    }
+
     if draws[i + 1] { draws[branch.from_node] = true }
   }
 
@@ -187,4 +197,27 @@ pub spec fn carries(
 ) -> Bool {
   demand_kw == 0.0
     or temperature_c - substation.return_c - demand_kw / (4.19 * flow_kg_per_s) >= 0.0
+}
+
+// No water is drawn at this substation or beyond it.
+pub spec fn Load.is_standing(self, i: Int) -> Bool {
+  0 <= i < @network.outlets.size and not @draws_from(@network.outlets[i].node)
+}
+
+// Water is drawn at this node, or from the end of a branch that leaves it.
+spec fn Load.draws_from(self, node: Int) -> Bool {
+  decreases @network.branches.size - node
+
+  @draws_at(node, @network.outlets.size) or any j in max(node, 0)..@network.branches.size {
+    @network.branches[j].from_node == node and @draws_from(j + 1)
+  }
+}
+
+// One of the first `count` substations is at this node, and has a demand or a bypass.
+spec fn Load.draws_at(self, node: Int, count: Int) -> Bool {
+  any i, outlet in @network.outlets {
+    i < count
+      and outlet.node == node
+      and not (@demands_kw[i] == 0.0 and outlet.substation.bypass_kg_per_s == 0.0)
+  }
 }
