@@ -27,6 +27,12 @@ pub fn Draft.is_planned(self, hour: Size) -> Bool {
   @tunings[hour] is not none and @excused.value[hour].is_empty()
 }
 
+pub fn Draft.head_m(self, hour: Size, limits: Limits) -> F64 {
+  require hour < @schedule.size
+
+  @tunings[hour]?.head_m else limits.max_head_m
+}
+
 pub fn descend(loads: [Load], limits: BoundedLimits) -> Draft {
   proved require limits.has_possible_pump()
 
@@ -42,6 +48,8 @@ pub fn descend(loads: [Load], limits: BoundedLimits) -> Draft {
     result.is_planned(hour) == can_be_served(loads[hour], hour, limits)
   }
 
+  claim result.is_never_worse_than_best_effort(loads, limits)
+
   schedule = ramp.hottest_schedule(limits, loads.size)
   proof ramp.ramps_add_up(schedule, limits)
   excused = List.filled_by(loads.size, hour => excused_from(loads[hour], limits, schedule[hour]))
@@ -54,6 +62,7 @@ pub fn descend(loads: [Load], limits: BoundedLimits) -> Draft {
     hottest_decides(loads[hour], hour, limits, supply_c)
   }
 
+  spec hottest = schedule
   var draft = Draft {
     schedule,
     tunings,
@@ -65,10 +74,44 @@ pub fn descend(loads: [Load], limits: BoundedLimits) -> Draft {
   while step > 0 {
     decreases (step.units, draft.cost_rank)
     invariant draft.is_sound(loads, limits)  // So stopping at any step would be safe.
+    invariant every hour, tuned in draft.tunings {
+      are_excused(draft.excused.value[hour], loads[hour], limits, hottest[hour])
+        and if tuned is none {
+          draft.schedule[hour] == hottest[hour]
+        } else {
+          is_usable_without(
+            draft.excused.value[hour],
+            loads[hour],
+            limits,
+            hottest[hour],
+            limits.max_head_m,
+          )
+        }
+    }
 
     // A large step can overshoot, so a smaller one may have to go back up.
     next = stepped(draft, loads, limits, -step) else stepped(draft, loads, limits, step)
     if next is some(cheaper) { draft = cheaper } else { step = step.div(2, :down) }
+  }
+
+  prove every hour, supply_c in draft.schedule {
+    limits.allows_supply(supply_c) == ramp.can_reach_limits(hour, limits)
+  } by {
+    prove ramp.is_in_reach(hottest[hour], hour, limits) == limits.allows_supply(hottest[hour])
+  }
+
+  prove every hour, supply_c in draft.schedule {
+    matches_best_effort(loads[hour], hour, limits, supply_c, draft.head_m(hour, limits))
+  } by {
+    excusing_costs_nobody(
+      draft.excused.value[hour],
+      loads[hour],
+      hour,
+      limits,
+      hottest[hour],
+      supply_c,
+      draft.head_m(hour, limits),
+    )
   }
 
   draft
@@ -110,6 +153,12 @@ fn stepped(draft: Draft, loads: [Load], limits: BoundedLimits, step: Step) -> Dr
   claim if result is some(next) { identical(next.excused, draft.excused) }
   claim if result is some(next) {
     next.is_sound(loads, limits) and serve_the_same_hours(next.tunings, draft.tunings)
+  }
+
+  claim if result is some(next) {
+    every hour, tuned in draft.tunings {
+      if tuned is none { next.schedule[hour] == draft.schedule[hour] }
+    }
   }
 
   var changes = draft.tunings.map(tuned => if tuned is some(tuning) {
@@ -216,6 +265,60 @@ pub spec fn can_be_served(load: Load, hour: Int, limits: Limits) -> Bool {
   }
 }
 
+// Each hour is inside the plant's limits if it can be, and does what the best effort would.
+pub spec fn Draft.is_never_worse_than_best_effort(self, loads: [Load], limits: Limits) -> Bool {
+  @schedule.size == loads.size and every hour, supply_c in @schedule {
+    limits.allows_supply(supply_c) == ramp.can_reach_limits(hour, limits)
+      and matches_best_effort(loads[hour], hour, limits, supply_c, @head_m(hour, limits))
+  }
+}
+
+// The setting serves whoever the best effort would. If that would fail a substation that isn't
+// standing, the setting is the best effort itself.
+pub spec fn matches_best_effort(
+  load: Load,
+  hour: Int,
+  limits: Limits,
+  supply_c: Degrees,
+  head_m: F64,
+) -> Bool {
+  opaque
+
+  arrivals = load.outcome(F64(supply_c), head_m).arrivals
+  every best_c: Degrees {
+    if ramp.is_hottest_in_reach(best_c, hour, limits) {
+      every i, best in load.outcome(F64(best_c), limits.max_head_m).arrivals {
+        if is_enough(best, limits) {
+          is_enough(arrivals[i], limits)
+        } else {
+          load.is_standing(i) or (supply_c == best_c and identical(head_m, limits.max_head_m))
+        }
+      }
+    }
+  }
+}
+
+proof fn excusing_costs_nobody(
+  excused: Excused,
+  load: Load,
+  hour: Int,
+  limits: BoundedLimits,
+  hottest_c: Degrees,
+  supply_c: Degrees,
+  head_m: F64,
+) {
+  require every best_c: Degrees {
+    if ramp.is_hottest_in_reach(best_c, hour, limits) { best_c == hottest_c }
+  }
+
+  require are_excused(excused, load, limits, hottest_c)
+  require (supply_c == hottest_c and identical(head_m, limits.max_head_m))
+    or (is_usable_without(excused, load, limits, hottest_c, limits.max_head_m)
+      and is_usable_without(excused, load, limits, supply_c, head_m))
+
+  claim matches_best_effort(load, hour, limits, supply_c, head_m)
+}
+
 proof fn hottest_decides(load: Load, hour: Int, limits: BoundedLimits, hottest_c: Degrees) {
   require every other_c: Degrees {
     if ramp.is_in_reach(other_c, hour, limits) {
@@ -232,6 +335,8 @@ proof fn hottest_decides(load: Load, hour: Int, limits: BoundedLimits, hottest_c
 
 // These are just the standing substations that the full head doesn't serve at this supply.
 spec fn are_excused(excused: Excused, load: Load, limits: Limits, hottest_c: Degrees) -> Bool {
+  opaque
+
   arrivals = load.outcome(F64(hottest_c), limits.max_head_m).arrivals
   every i: Int {
     excused.has(i) == (load.is_standing(i) and not is_enough(arrivals[i], limits))

@@ -28,6 +28,8 @@ pub type Load {
 }
   where demands_kw.size == outlet_flows.size == network.outlets.size,
     branch_flows.size == network.branches.size
+  // A list has room for an item for each node, so proofs know that `outcome` returns.
+  claim @network.branches.size < 1 << 48
 
 // What one substation receives.
 pub data Arrival {

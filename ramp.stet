@@ -134,6 +134,13 @@ pub spec fn is_in_reach(supply_c: Degrees, hour: Int, limits: Limits) -> Bool {
     }
 }
 
+// The ramp can bring the supply inside the plant's limits by this hour.
+pub spec fn can_reach_limits(hour: Int, limits: Limits) -> Bool {
+  opaque
+
+  any supply_c: Degrees { is_in_reach(supply_c, hour, limits) }
+}
+
 pub spec fn is_hottest_in_reach(supply_c: Degrees, hour: Int, limits: Limits) -> Bool {
   is_in_reach(supply_c, hour, limits) and every other_c: Degrees {
     if is_in_reach(other_c, hour, limits) { other_c <= supply_c }

@@ -1,7 +1,7 @@
 // What a plan says about each hour.
 
 import ./descent { Draft }
-import ./head { is_hygienic, is_usable, meets_demand }
+import ./head { is_allowed, is_hygienic, is_usable, meets_demand }
 import ./limits { BoundedLimits, Degrees, Limits, required_c }
 import ./network { Network, Substation }
 import ./physics { Arrival, Load, carries }
@@ -68,7 +68,8 @@ fn names(short: [Delivery]) -> Text { short.map(each => each.substation).join(",
 
 pub fn write_up(draft: Draft, loads: [Load], limits: BoundedLimits) -> Plan {
   require draft.schedule.size == draft.tunings.size == loads.size
-  proved require draft.is_sound(loads, limits)
+  proved require limits.has_possible_pump() and draft.is_sound(loads, limits)
+  proved require draft.is_never_worse_than_best_effort(loads, limits)
 
   claim result.hours.size == loads.size and keeps_ramp(result.hours, limits)
   claim every i, hour in result.hours {
@@ -85,6 +86,17 @@ pub fn write_up(draft: Draft, loads: [Load], limits: BoundedLimits) -> Plan {
     if hour is :reported(why, _) { is_explained(why, loads[i], limits) }
   }
 
+  claim every i, hour in result.hours {
+    if hour is :reported(_, found) {
+      (found is not none) == ramp.can_reach_limits(i, limits)
+        and if found is some(setting) {
+          setting.supply_c == draft.schedule[i]
+            and is_allowed(limits, setting.supply_c, setting.head_m)
+            and is_sound_fallback(setting, loads[i], i, limits)
+        }
+    }
+  }
+
   proof ramp.ramps_add_up(draft.schedule, limits)
 
   with_totals(List.filled_by(loads.size, hour => verdict(draft, hour, loads[hour], limits)))
@@ -94,7 +106,7 @@ fn verdict(draft: Draft, hour: Size, load: Load, limits: BoundedLimits) -> Hour 
   require hour < draft.schedule.size
 
   supply_c = draft.schedule[hour]
-  head_m = draft.tunings[hour]?.head_m else limits.max_head_m
+  head_m = draft.head_m(hour, limits)
   if draft.is_planned(hour) {
     return :planned(planned_hour(load, limits, supply_c, head_m))
   }
@@ -122,6 +134,9 @@ fn planned_hour(load: Load, limits: BoundedLimits, supply_c: Degrees, head_m: F6
 }
 
 fn fallback(load: Load, limits: BoundedLimits, supply_c: Degrees, head_m: F64) -> Fallback {
+  claim result.supply_c == supply_c and identical(result.head_m, head_m)
+  claim lists_everyone(result.deliveries, load, supply_c, head_m)
+
   outcome = load.outcome(F64(supply_c), head_m)
   Fallback {
     supply_c,
@@ -196,15 +211,27 @@ fn with_totals(take hours: List<Hour>) -> Plan {
   Plan { hours, heat_loss_kwh, pumping_kwh }
 }
 
-// The hour lists every substation, with the temperature that the model gives for its setting.
 pub spec fn is_as_modeled(hour: PlannedHour, load: Load) -> Bool {
-  arrivals = load.outcome(F64(hour.supply_c), hour.head_m).arrivals
-  hour.deliveries.size == arrivals.size == load.network.outlets.size
-    and every i, listed in hour.deliveries {
-      listed.substation == load.network.outlets[i].substation.name
-        and identical(listed.temperature_c, arrivals[i].temperature_c.v)
-        and identical(listed.flow_kg_per_s, arrivals[i].flow_kg_per_s.v)
-    }
+  lists_everyone(hour.deliveries, load, hour.supply_c, hour.head_m)
+}
+
+// The fallback lists what the model gives, and does what the best effort would.
+pub spec fn is_sound_fallback(found: Fallback, load: Load, hour: Int, limits: Limits) -> Bool {
+  opaque
+
+  lists_everyone(found.deliveries, load, found.supply_c, found.head_m)
+    and descent.matches_best_effort(load, hour, limits, found.supply_c, found.head_m)
+}
+
+// The list has every substation, with the temperature and flow that the model gives for the
+// setting.
+spec fn lists_everyone(all: [Delivery], load: Load, supply_c: Degrees, head_m: F64) -> Bool {
+  arrivals = load.outcome(F64(supply_c), head_m).arrivals
+  all.size == arrivals.size == load.network.outlets.size and every i, listed in all {
+    listed.substation == load.network.outlets[i].substation.name
+      and identical(listed.temperature_c, arrivals[i].temperature_c.v)
+      and identical(listed.flow_kg_per_s, arrivals[i].flow_kg_per_s.v)
+  }
 }
 
 // Nobody is short of heat, going by the temperatures and flows that the hour lists.
@@ -272,18 +299,26 @@ spec fn is_short_of(need: Need, arrival: Arrival, limits: BoundedLimits) -> Bool
   }
 }
 
-// A planned hour is at most n ramps from one that's n hours earlier, even the one before the plan.
+// A setting, planned or fallback, is at most n ramps from one that's n hours earlier, even the one
+// before the plan.
 pub spec fn keeps_ramp(hours: [Hour], limits: Limits) -> Bool {
   every i, hour in hours {
-    if hour is :planned(later) {
+    if supply_of(hour) is some(later_c) {
       (if limits.previous_supply_c is some(previous) {
-        ramp.is_within_ramps(later.supply_c, previous, i + 1, limits)
+        ramp.is_within_ramps(later_c, previous, i + 1, limits)
       })
         and every j in 0..i {
-          if hours[j] is :planned(earlier) {
-            ramp.is_within_ramps(later.supply_c, earlier.supply_c, i - j, limits)
+          if supply_of(hours[j]) is some(earlier_c) {
+            ramp.is_within_ramps(later_c, earlier_c, i - j, limits)
           }
         }
     }
+  }
+}
+
+spec fn supply_of(hour: Hour) -> Degrees? {
+  match hour {
+    :planned(planned) => planned.supply_c
+    :reported(_, found) => found?.supply_c
   }
 }

@@ -9,6 +9,7 @@ import ./descent
 import ./limits { BoundedLimits, required_c }
 import ./network
 import ./physics { Load }
+import ./ramp
 import ./results
 
 pub type Pipe = network.Pipe
@@ -60,7 +61,8 @@ pub fn plan<E>(
   claim if succeeds {
     every hour in result.hours {
       if hour is :planned(planned) {
-        is_within_limits(planned, limits) and is_hygienic(planned, network, limits)
+        is_within_limits(planned.supply_c, planned.head_m, limits)
+          and is_hygienic(planned, network, limits)
       }
     }
   }
@@ -101,6 +103,34 @@ pub fn plan<E>(
     limits.is_bounded() and every hour, verdict in result.hours {
       if verdict is :reported(why, _) {
         results.is_explained(why, Load.new(network, demands_in(hour, network, demand_kw)), limits)
+      }
+    }
+  }
+
+  // The plant has something to run in a reported hour, whenever any setting keeps its limits and
+  // the ramp.
+  claim if succeeds {
+    every hour, verdict in result.hours {
+      if verdict is :reported(_, found) {
+        (found is not none) == ramp.can_reach_limits(hour, limits)
+          and if found is some(fallback) {
+            is_within_limits(fallback.supply_c, fallback.head_m, limits)
+          }
+      }
+    }
+  }
+
+  // A fallback lists what the model gives, and leaves nobody short whom the plant could have
+  // served.
+  claim if succeeds {
+    every hour, verdict in result.hours {
+      if verdict is :reported(_, some(fallback)) {
+        results.is_sound_fallback(
+          fallback,
+          Load.new(network, demands_in(hour, network, demand_kw)),
+          hour,
+          limits,
+        )
       }
     }
   }
@@ -230,9 +260,9 @@ spec fn is_too_cold_for_hygiene(celsius: F64, limits: Limits) -> Bool {
 
 spec fn is_possible_demand(kw: F64) -> Bool { 0.0 <= kw <= F64.max_value() }
 
-spec fn is_within_limits(hour: PlannedHour, limits: Limits) -> Bool {
-  limits.min_supply_c <= hour.supply_c <= limits.max_supply_c
-    and limits.min_head_m <= hour.head_m <= limits.max_head_m
+spec fn is_within_limits(supply_c: Degrees, head_m: F64, limits: Limits) -> Bool {
+  limits.min_supply_c <= supply_c <= limits.max_supply_c
+    and limits.min_head_m <= head_m <= limits.max_head_m
 }
 
 // Every substation is listed, with water that's hot enough.
