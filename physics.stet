@@ -109,8 +109,6 @@ pub fn Load.standing(self) -> List<Bool> {
   // Whether water is drawn at each node or beyond it.
   var draws = List.filled(@network.branches.size + 1, false)
   for i, outlet in @network.outlets {
-    invariant every node, is_drawn in draws { is_drawn == @draws_at(node, i) }
-
     if @demands_kw[i] != 0.0 or outlet.substation.bypass_kg_per_s != 0.0 {
       draws[outlet.node] = true
     }

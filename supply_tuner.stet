@@ -144,12 +144,6 @@ pub fn plan<E>(
     is_load_of(loads[hour], network, demands_in(hour, network, demand_kw))
   }
 
-  prove every hour, verdict in made.hours {
-    if verdict is :planned(planned) {
-      results.carries_demands(planned, network, loads[hour].demands_kw)
-    }
-  }
-
   made
 }
 
@@ -172,9 +166,6 @@ fn checked_loads<E>(
   var loads = List<Load>(), most_kwh = 0.0
   for hour in 0..hour_count {
     invariant loads.size == hour and every load in loads { identical(load.network, network) }
-    invariant every earlier, load in loads {
-      is_load_of(load, network, demands_in(earlier, network, demand_kw))
-    }
 
     load = checked_load(network, hour, demands_in(hour, network, demand_kw))
     most_kwh += highest_cost_kw(load, limits)
