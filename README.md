@@ -34,7 +34,14 @@ fn main() {
   for hour in plan.hours {
     match hour {
       :planned(planned) => Console.print("{planned.supply_c} °C at {planned.head_m.to_fixed(1)} m")
-      :reported(report, _) => Console.print("not planned: {report}")
+      :reported(report, some(fallback)) => {
+        Console.print("not planned: {report}")
+        Console.print("  fall back to {fallback.supply_c} °C at {fallback.head_m.to_fixed(1)} m")
+      }
+      :reported(report, none) => {
+        Console.print("not planned: {report}")
+        Console.print("  move the supply a full ramp toward the plant's limits")
+      }
     }
   }
 }
@@ -43,6 +50,7 @@ fn main() {
 69.50 °C at 7.9 m
 67.00 °C at 37.1 m
 not planned: no setting gets hot enough water to school
+  fall back to 69.50 °C at 5.0 m
 ```
 demo/main.stet plans a whole day for a small town.
 
@@ -64,26 +72,39 @@ demo/main.stet plans a whole day for a small town.
 ## What you get
 A `Plan` has the planned hours' total `heat_loss_kwh` and `pumping_kwh`, and one of these for each hour:
 - **`:planned`** has `supply_c`, `head_m` and the hour's loss and pumping. `deliveries` has each substation's temperature, flow and `margin_k`, which is what it has to spare beyond the hygiene minimum *plus* your margin. `binding` has those within 0.05 K of a limit, and whether it's `:hygiene` or `:demand`.
-- **`:reported`** has no setting. It's `:too_cold` or `:demand_unmet`, with what the substations that fall short would get at the plant's highest setting, or else `:ramp_too_slow`. The plan counts on the supply ramping through such an hour toward the next planned one, so don't just hold it.
+- **`:reported`** has a report and a fallback. The report is `:too_cold` or `:demand_unmet`, with what the substations that fall short would get at the plant's highest setting, or else `:ramp_too_slow`.
+
+### What to run in a reported hour
+Run its `Fallback`, and don't just hold the last setting. The hours around it ramp to it and from it, which can make them hotter than they'd need to be on their own. It has `supply_c`, `head_m`, the hour's loss and pumping, and `deliveries` for every substation. It isn't a planned hour: somebody is left short, and the plan's totals leave it out.
+
+A substation is *standing* in an hour if it has no demand and no bypass, and neither has any beyond it, so that no setting moves its water. The *best effort* is the full head, at the hottest supply that the limits and the ramp allow by then, counting from `previous_supply_c`.
+- If the best effort serves every substation that isn't standing, the fallback serves them too, and is tuned like a planned hour. If they're all standing, it has the minimum head.
+- Otherwise the fallback is the best effort itself. It may leave more substations short than the report names, since the report gives one reason, at the plant's highest setting.
+- If the ramp can't yet bring `previous_supply_c` inside the plant's limits, the fallback is `none`. **Move the supply a full ramp toward the limits in such an hour.**
 
 ## The model
-Each hour is a steady state. Pipes and valves lose head with the square of their flow, and each pipe's friction is doubled for its return pipe. Water cools exponentially toward the ground's temperature. Only the supply pipes' heat loss is counted, and a kWh of pumping counts the same as a kWh of heat. Real water can be several kelvins colder than this predicts, if it's hours on its way or the valves throttle. So before you run a plant on this, read the open questions in NOTES.md.
+Each hour is a steady state. Pipes and valves lose head with the square of their flow, and each pipe's friction is doubled for its return pipe. Water cools exponentially toward the ground's temperature. Only the supply pipes' heat loss is counted, and a kWh of pumping counts the same as a kWh of heat.
 
-The search starts from the hottest schedule that the ramp allows. It follows the gradient down in ever smaller steps, to 0.01 K, with each hour at the least head that serves it. It steps back from any move that would break a limit. A day for 20,000 pipes takes about five seconds.
+Real water can be several kelvins colder than this predicts, if it's hours on its way or the valves throttle. **Your margin has to cover the travel time.** If the demo's water is followed along its pipes, the cottages get about 59 °C in hours 5 and 6, where its plan says 63 °C or more, so its margin of 3 K is too small for that. Before you run a plant on this, also read the open question on valves in NOTES.md.
+
+The search starts from the hottest schedule that the ramp allows. It follows the gradient down in ever smaller steps, to 0.01 K, with each hour at the least head that serves it. Tuned fallbacks count in what it lowers. It steps back from any move that would break a limit. A day for 20,000 pipes takes about five seconds.
 
 ## What's proved
 All of this is about the model's predictions. The proofs take the model's flows and temperatures as given.
 
 Of a plan:
 - It has an entry for every hour. A planned hour lists every substation, and none is below the hygiene minimum plus the margin.
-- A planned hour's supply temperature and head are within the plant's limits.
-- Planned hours that are n hours apart differ by at most n ramps, and so does each from `previous_supply_c`.
+- A reported hour has a fallback exactly when the ramp can bring the supply inside the plant's limits by then.
+- Every setting, planned or fallback, has its supply temperature and head within the plant's limits.
+- Settings that are n hours apart, planned or fallback, differ by at most n ramps, and so does each from `previous_supply_c`.
 
 Of a plan whose lookup depends only on its arguments and the values that it captures. For a lookup that reads a port, such as a file of forecasts, the same code runs, but these are only tested:
 - A planned hour's temperatures and flows are the model's, for its setting and that hour's demands.
-- Each substation's listed water can carry its demand without being cooled below its `return_c`.
+- In a planned hour, each substation's listed water can carry its demand without being cooled below its `return_c`.
 - An hour is planned exactly when the full head serves every substation, at the hottest supply that the limits and the ramp allow by then. That no lower setting could do better is only tested.
 - A report has the right reason for the plant's highest setting. It lists just the substations that fall short for that reason, in order, with the model's temperatures and flows.
+- A fallback lists every substation, with the model's temperature and flow for its setting and that hour's demands.
+- A fallback gives hot enough water and its demand to every substation that the best effort would. If the best effort fails one that isn't standing, the fallback is the best effort itself. That it's tuned otherwise is only tested.
 
 Of the checks that `plan` makes:
 - They pass exactly when the limits are possible, every pipe's ground is colder than the water has to be, and every demand is finite and not negative. The pipe or substation that a refusal names is really at fault.
@@ -99,8 +120,10 @@ Of every call:
 ## What's only tested
 - The physics, against a calculation by hand and a separately written plain model. It hasn't been compared with a real network.
 - That a hotter supply or more head never fails a substation that was served. "No setting would do" rests on this, and so does the search.
-- That the plan is cheap. On small random networks, no schedule of whole degrees beats it.
-- The losses, pumping, margins and binding substations that a plan lists.
+- That the plan is cheap, with its tuned fallbacks counted. On small random networks, no schedule of whole degrees beats it.
+- That a tuned fallback has the least head that serves, which is the minimum if every substation is standing.
+- That a full ramp toward the limits, in each hour with no fallback, ends within one ramp of the first setting.
+- The losses, pumping and margins that a planned hour or a fallback lists, the binding substations, and that the totals leave fallbacks out.
 - That `plan` fails when one of its checks does, and which limit it names.
 - That numbers that overflow are refused, and ordinary ones aren't.
 - That the pipe that a refusal blames can be taken out without cutting anything off from the plant.

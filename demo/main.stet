@@ -1,5 +1,5 @@
 // Plans a winter's day for a small town, and compares the plan with a fixed supply of 95 °C.
-import supply_tuner { Limits, Network, Pipe, PlannedHour, Substation }
+import supply_tuner { Fallback, Limits, Network, Pipe, PlannedHour, Substation }
 
 fn pipe(from: Str, to: Str, length_m: F64, diameter_m: F64) -> Pipe {
   Pipe {
@@ -51,6 +51,11 @@ fn describe(hour: PlannedHour) -> Text {
   "{hour.supply_c} °C, {hour.head_m.to_fixed(1)} m, {loss} kWh lost, bound by: {binding}"
 }
 
+fn advice(fallback: Fallback?) -> Text {
+  setting = fallback else return "move a full ramp toward the plant's limits"
+  "fall back to {setting.supply_c} °C, {setting.head_m.to_fixed(1)} m"
+}
+
 fn main() {
   network = town()
   limits = Limits {
@@ -68,7 +73,8 @@ fn main() {
   for hour, verdict in tuned.hours {
     match verdict {
       :planned(planned) => Console.print("{hour.zero_pad(2)}:00  {describe(planned)}")
-      :reported(report, _) => Console.print("{hour.zero_pad(2)}:00  not planned: {report}")
+      :reported(report, fallback) =>
+        Console.print("{hour.zero_pad(2)}:00  not planned: {report}, so {advice(fallback)}")
     }
   }
 
