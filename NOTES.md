@@ -1,20 +1,27 @@
 # Notes
 
 ## Open questions
-1. **How does a substation take water?** The spec says that the head drives the flow. So each hour a substation's valve is set in proportion to its demand, beside an optional fixed bypass, and more head pushes more water through both. A valve that throttles to hold its flow gets less water than this when the head is above its rating, and so colder water. If the demo's valves all held their rated flow, its plan would deliver as little as 57 °C where it says 63 °C, and less than the hygiene minimum of 60 °C in four hours. Such a network needs a larger margin, or another model.
+None.
 
 ## Rules that must always hold
 1. In a planned hour, no substation gets water colder than the hygiene minimum plus the margin.
-2. Meeting demand is a limit too. In a planned hour, no substation gets less heat than it's expected to need.
+2. Meeting demand is a limit too. In a planned hour, every substation, of either kind, is listed with water that carries its demand. Neither this rule nor the first has any allowance for rounding.
 3. Every hour is either planned or reported, and it's only reported if no setting that the plant can reach would do. A fallback doesn't make an hour planned, and a caller can't take it for one.
 4. Every setting, planned or fallback, has its supply temperature and head within the plant's limits.
 5. Every setting's supply temperature is at most one ramp per hour from every earlier setting's, and from `previous_supply_c`. So the ramp runs through a reported hour, by way of its fallback.
 6. A reported hour has a fallback, unless the ramp can't yet bring the supply inside the plant's limits.
 7. A fallback serves every substation that the best effort would serve in that hour. The *best effort* is the full head, at the hottest supply that the limits and the ramp allow by then, counting from `previous_supply_c`.
 8. A network that isn't a tree from the plant to every substation is refused, and the refusal names the pipe at fault.
+9. A throttling substation is never listed with more water than its needed flow plus its bypass's, beyond one part in a million. The *needed flow* carries the hour's demand by cooling from the temperature that arrives down to the substation's return temperature.
+10. Every temperature, flow, head, loss and pumping figure that's listed for a setting comes from one state of the whole network, in which the valves' rules and the pipes' physics hold together, to one part in a million.
+11. Throttling costs a network that has none of it nothing, in its answers or in its speed.
 
 ## Other rules
 - Each hour is a steady state. The caller's margin has to cover the water's travel time.
+- A substation only throttles if it's marked to. Its valve then passes the lesser of the needed flow and what it passes *wide open*, which is what a valve that doesn't throttle would at the same head. It's shut with no demand, and wide open if the water is no warmer than the return temperature. Its bypass never throttles.
+- A valve that passes just its needed flow meets its demand. It binds on demand only if it would have at most 0.05 K to spare wide open, at the temperature and head that it has.
+- Every delivery lists the head across its substation: the plant's, less the friction of the supply and return pipes on its way.
+- If the numbers are too extreme to find the network's state, planning fails as it does for an overflow. Small demands, too little head and long chains of pipes aren't extreme.
 - A substation is *standing* in an hour if it has no demand and no bypass, and neither has any substation beyond it. It still gets its hour reported, and the fallback looks after the others.
 - If the best effort serves every substation that isn't standing, the fallback is tuned like a planned hour, and its loss and pumping count in what the search lowers. Otherwise the fallback is the best effort itself.
 - If every substation is standing, the fallback has the minimum head, and any supply within the limits and the ramp.
