@@ -18,15 +18,17 @@ pub fn per_kelvin(x: Sloped) -> F64 { x.d[0] }
 
 pub fn per_meter(x: Sloped) -> F64 { x.d[1] }
 
-// The network under one hour's demands. The flows are those that one meter of pump head drives.
+// The network under one hour's demands. The flows and heads are those that one meter of pump head
+// gives.
 pub type Load {
   pub readonly network: read Network,
   pub readonly demands_kw: List<F64>,
   branch_flows: List<F64>,
   outlet_flows: List<F64>,
+  outlet_heads: List<F64>,
   plant_flow: F64,
 }
-  where demands_kw.size == outlet_flows.size == network.outlets.size,
+  where demands_kw.size == outlet_flows.size == outlet_heads.size == network.outlets.size,
     branch_flows.size == network.branches.size
   // A list has room for an item for each node, so proofs know that `outcome` returns.
   claim @network.branches.size < 1 << 48
@@ -35,6 +37,7 @@ pub type Load {
 pub data Arrival {
   temperature_c: Sloped,
   flow_kg_per_s: Sloped,
+  head_m: F64,  // The head across it.
   // How much warmer the water is than its flow needs to carry the demand. None if there's no
   // demand.
   surplus_k: Sloped?,
@@ -77,6 +80,7 @@ pub fn Load.new(network: read Network, take demands_kw: List<F64>) -> Load {
       i => conductances[i + 1] * root_heads[i + 1],
     ),
     outlet_flows: List.filled_by(valves.size, i => valves[i] * root_heads[network.outlets[i].node]),
+    outlet_heads: network.outlets.map(outlet => root_heads[outlet.node] * root_heads[outlet.node]),
     plant_flow: conductances[0],
   }
 }
@@ -145,6 +149,7 @@ pub fn Load.outcome(self, supply_c: F64, head_m: F64) -> Outcome {
   root_head = head.sqrt()
 
   var temperatures: List<Sloped> = [supply], heat_loss_kw: Sloped = 0.0
+  temperatures.reserve(@network.branches.size)
   for i, branch in @network.branches {
     flow = @branch_flows[i] * root_head
     inlet = temperatures[branch.from_node]
@@ -160,6 +165,7 @@ pub fn Load.outcome(self, supply_c: F64, head_m: F64) -> Outcome {
       @demands_kw[i],
       temperatures[outlet.node],
       @outlet_flows[i] * root_head,
+      @outlet_heads[i] * head_m,
     )
   })
 
@@ -177,14 +183,20 @@ fn temperature_drop(pipe: Pipe, inlet_c: Sloped, flow: Sloped) -> Sloped {
   -above_ground * (-leak_kw_per_k / (specific_heat_kj_per_kg_k * flow)).expm1()
 }
 
-fn arrival(substation: Substation, demand_kw: F64, temperature_c: Sloped, flow: Sloped) -> Arrival {
+fn arrival(
+  substation: Substation,
+  demand_kw: F64,
+  temperature_c: Sloped,
+  flow: Sloped,
+  head_m: F64,
+) -> Arrival {
   surplus_k: Sloped? = if demand_kw == 0.0 {
     none
   } else {
     temperature_c - substation.return_c - demand_kw / (specific_heat_kj_per_kg_k * flow)
   }
 
-  Arrival { temperature_c, flow_kg_per_s: flow, surplus_k }
+  Arrival { temperature_c, flow_kg_per_s: flow, head_m, surplus_k }
 }
 
 // This water gives up the demand, at 4.19 kJ for each kg and kelvin, without getting colder than

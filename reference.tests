@@ -5,14 +5,18 @@ import ./limits { Degrees, Limits }
 import ./network { Pipe }
 import ./samples { Town }
 
-pub data Received { temperature_c: F64, flow_kg_per_s: F64 }
+pub data Received { temperature_c: F64, flow_kg_per_s: F64, head_m: F64 }
 
 // `received` is in the order of the town's substations.
 pub data Prediction { received: List<Received>, heat_loss_kw: F64, lift_kw: F64 }
 
 pub fn predict(town: Town, supply_c: F64, head_m: F64) -> Prediction {
   var prediction = Prediction {
-    received: town.substations.map(_ => Received { temperature_c: 0.0, flow_kg_per_s: 0.0 }),
+    received: town.substations.map(_ => Received {
+      temperature_c: 0.0,
+      flow_kg_per_s: 0.0,
+      head_m: 0.0,
+    }),
     heat_loss_kw: 0.0,
     lift_kw: flow_beyond(town, "plant", head_m) * 9.81 * head_m / 1000.0,
   }
@@ -27,6 +31,7 @@ fn follow(town: Town, place: Str, celsius: F64, head_m: F64, edit prediction: Pr
     prediction.received[i] = Received {
       temperature_c: celsius,
       flow_kg_per_s: drawn(town, i, head_m),
+      head_m,
     }
   }
 

@@ -34,8 +34,15 @@ pub data Fallback {
   deliveries: List<Delivery>,
 }
 
-// `margin_k` is how far the water is above the hygiene minimum plus the caller's margin.
-pub data Delivery { substation: Text, temperature_c: F64, margin_k: F64, flow_kg_per_s: F64 }
+// `margin_k` is how far the water is above the hygiene minimum plus the caller's margin. `head_m`
+// is the head across the substation, which is what the pipes' friction leaves of the plant's.
+pub data Delivery {
+  substation: Text,
+  temperature_c: F64,
+  margin_k: F64,
+  flow_kg_per_s: F64,
+  head_m: F64,
+}
 
 // A substation that's at a limit, and so stops the hour's setting from going lower. If an hour has
 // none, it's the ramp or the plant's own minimums that hold it up.
@@ -197,6 +204,7 @@ fn delivery(substation: Substation, arrival: Arrival, limits: BoundedLimits) -> 
     temperature_c: arrival.temperature_c.v,
     margin_k: arrival.temperature_c.v - required_c(limits),
     flow_kg_per_s: arrival.flow_kg_per_s.v,
+    head_m: arrival.head_m,
   }
 }
 
@@ -223,7 +231,7 @@ pub spec fn is_sound_fallback(found: Fallback, load: Load, hour: Int, limits: Li
     and descent.matches_best_effort(load, hour, limits, found.supply_c, found.head_m)
 }
 
-// The list has every substation, with the temperature and flow that the model gives for the
+// The list has every substation, with the temperature, flow and head that the model gives for the
 // setting.
 spec fn lists_everyone(all: [Delivery], load: Load, supply_c: Degrees, head_m: F64) -> Bool {
   arrivals = load.outcome(F64(supply_c), head_m).arrivals
@@ -231,6 +239,7 @@ spec fn lists_everyone(all: [Delivery], load: Load, supply_c: Degrees, head_m: F
     listed.substation == load.network.outlets[i].substation.name
       and identical(listed.temperature_c, arrivals[i].temperature_c.v)
       and identical(listed.flow_kg_per_s, arrivals[i].flow_kg_per_s.v)
+      and identical(listed.head_m, arrivals[i].head_m)
   }
 }
 
@@ -289,6 +298,7 @@ spec fn lists_those_short_of(
     and last.substation == network.outlets[i].substation.name
     and identical(last.temperature_c, arrivals[i].temperature_c.v)
     and identical(last.flow_kg_per_s, arrivals[i].flow_kg_per_s.v)
+    and identical(last.head_m, arrivals[i].head_m)
     and lists_those_short_of(need, listed[..listed.size - 1], arrivals[..i], network, limits)
 }
 

@@ -45,15 +45,28 @@ fn settings(made: Plan) -> List<Text> {
   })
 }
 
-const standing_shop = Delivery {
-  substation: "shop",
-  temperature_c: 6.0,
-  margin_k: -57.0,
-  flow_kg_per_s: 0.0,
+// Its pipe carries nothing, so it has the head that the school has.
+fn standing_shop(school: Delivery) -> Delivery {
+  Delivery {
+    substation: "shop",
+    temperature_c: 6.0,
+    margin_k: -57.0,
+    flow_kg_per_s: 0.0,
+    head_m: school.head_m,
+  }
+}
+
+fn school_at_highest_setting(demand_kw: F64) -> Delivery {
+  limits = Limits { ..school_limits, min_supply_c: 95, previous_supply_c: none, min_head_m: 60.0 }
+  match plan_school([demand_kw], limits).hours[0] {
+    :planned(planned) => planned.deliveries[0]
+    :reported(_, found) => (found else panic("the plant can start anywhere")).deliveries[0]
+  }
 }
 
 test "with a standing shop, the school's fallbacks are what's planned without the shop" {
-  made = plan_with_shop([120.0, 400.0, 650.0], [0.0, 0.0, 0.0])
+  school_kw = [120.0, 400.0, 650.0]
+  made = plan_with_shop(school_kw, [0.0, 0.0, 0.0])
   expect settings(made) == [
     "falls back to 69.50 °C, 7.9 m",
     "falls back to 71.22 °C, 29.1 m",
@@ -61,14 +74,15 @@ test "with a standing shop, the school's fallbacks are what's planned without th
   ]
 
   expect made.heat_loss_kwh == 0.0 and made.pumping_kwh == 0.0
-  for hour, alone in plan_school([120.0, 400.0, 650.0]).hours {
+  for hour, alone in plan_school(school_kw).hours {
     :planned(planned) = alone else panic("the school alone can be served")
-    expect made.hours[hour] == :reported(:too_cold([standing_shop]), Fallback {
+    shop = standing_shop(school_at_highest_setting(school_kw[hour]))
+    expect made.hours[hour] == :reported(:too_cold([shop]), Fallback {
       supply_c: planned.supply_c,
       head_m: planned.head_m,
       heat_loss_kwh: planned.heat_loss_kwh,
       pumping_kwh: planned.pumping_kwh,
-      deliveries: planned.deliveries + [standing_shop],
+      deliveries: planned.deliveries + [standing_shop(planned.deliveries[0])],
     })
   }
 }
@@ -120,6 +134,7 @@ test "an hour that can't be served falls back to the best effort, and its neighb
   expect best.heat_loss_kwh.to_fixed(2) == "19.02" and best.pumping_kwh.to_fixed(2) == "3.55"
   [school] = best.deliveries else panic("there's one substation")
   expect school.temperature_c.to_fixed(2) == "75.92" and school.flow_kg_per_s.to_fixed(3) == "4.219"
+  expect school.head_m.to_fixed(2) == "0.35"
 }
 
 test "with no hour to ramp from, the best effort is the plant's highest setting" {
@@ -133,7 +148,8 @@ test "with no hour to ramp from, the best effort is the plant's highest setting"
 
 test "a standing shop doesn't spare the plant its best effort for the school" {
   made = plan_with_shop([2000.0], [0.0])
-  expect made.hours[0] is :reported(why, _) and why == :too_cold([standing_shop])
+  shop = standing_shop(school_at_highest_setting(2000.0))
+  expect made.hours[0] is :reported(why, _) and why == :too_cold([shop])
   expect settings(made) == ["falls back to 74.50 °C, 60.0 m"]
 }
 

@@ -33,8 +33,15 @@ fn verdicts(made: Plan) -> List<Text> {
 test "an hour with standing water is reported, and the totals leave it out" {
   made = plan_streets([100.0, 0.0, 80.0])
   :reported(:too_cold([far]), _) = made.hours[1] else panic("one substation is too cold")
-  expect far
-    == Delivery { substation: "far", temperature_c: 8.0, margin_k: -57.0, flow_kg_per_s: 0.0 }
+  expect far == Delivery {
+    substation: "far",
+    temperature_c: 8.0,
+    margin_k: -57.0,
+    flow_kg_per_s: 0.0,
+    head_m: far.head_m,
+  }
+
+  expect far.head_m.to_fixed(2) == "44.99"  // Of 60 m, as at "near".
 
   (first, last) = (planned(made.hours[0]), planned(made.hours[2]))
   expect made.heat_loss_kwh == first.heat_loss_kwh + last.heat_loss_kwh
@@ -247,7 +254,11 @@ test "extreme numbers overflow or give a plan, but never a NaN" (seed: u32) {
       :reported(:ramp_too_slow, _) => panic("there's no earlier hour to ramp from")
     }
 
-    expect deliveries.all(each => each.temperature_c.is_finite() and each.flow_kg_per_s.is_finite())
+    expect deliveries.all(
+      each => each.temperature_c.is_finite()
+        and each.flow_kg_per_s.is_finite()
+        and each.head_m.is_finite()
+    )
   }
 }
 
