@@ -52,26 +52,12 @@ pub fn Load.new(network: read Network, take demands_kw: List<F64>) -> Load {
 
   claim identical(result.network, network) and identical(result.demands_kw, old demands_kw)
 
-  // A conductance is a flow over the square root of the head that drives it. A node's is that of
-  // everything beyond it.
   valves = List.filled_by(
     demands_kw.size,
     i => valve_conductance(network.outlets[i].substation, demands_kw[i]),
   )
-  var conductances = List.filled(network.branches.size + 1, 0.0)
-  for i, outlet in network.outlets { conductances[outlet.node] += valves[i] }
 
-  // The share of the head's square root that's left at the end of each branch.
-  var shares = List.filled(network.branches.size, 0.0)
-  for i, branch in reverse network.branches {
-    beyond = conductances[i + 1]
-    shares[i] = share_left(branch.pipe, beyond)
-    conductances[branch.from_node] += beyond * shares[i]
-  }
-
-  var root_heads: List<F64> = [1.0]
-  for i, branch in network.branches { root_heads.push(root_heads[branch.from_node] * shares[i]) }
-
+  Split { conductances, root_heads, .. } = split(network, valves)
   Load {
     network,
     demands_kw,
@@ -83,6 +69,37 @@ pub fn Load.new(network: read Network, take demands_kw: List<F64>) -> Load {
     outlet_heads: network.outlets.map(outlet => root_heads[outlet.node] * root_heads[outlet.node]),
     plant_flow: conductances[0],
   }
+}
+
+// How one meter of pump head is used up. A conductance is a flow over the square root of the head
+// that drives it.
+type Split {
+  conductances: List<F64>,  // At each node, that of everything there and beyond it.
+  shares: List<F64>,  // The share of the head's square root that's left at the end of each branch.
+  root_heads: List<F64>,  // The square root of the head at each node.
+} where conductances.size == root_heads.size == shares.size + 1
+
+// `valves` has each substation's conductance.
+fn split(network: Network, valves: [F64]) -> Split {
+  require valves.size == network.outlets.size
+
+  claim result.shares.size == network.branches.size
+
+  var conductances = List.filled(network.branches.size + 1, 0.0)
+  for i, outlet in network.outlets { conductances[outlet.node] += valves[i] }
+
+  var shares = List.filled(network.branches.size, 0.0)
+  for i, branch in reverse network.branches {
+    beyond = conductances[i + 1]
+    shares[i] = share_left(branch.pipe, beyond)
+    conductances[branch.from_node] += beyond * shares[i]
+  }
+
+  var root_heads: List<F64> = [1.0]
+  root_heads.reserve(network.branches.size)
+  for i, branch in network.branches { root_heads.push(root_heads[branch.from_node] * shares[i]) }
+
+  Split { conductances, shares, root_heads }
 }
 
 fn valve_conductance(substation: Substation, demand_kw: F64) -> F64 {
@@ -148,16 +165,7 @@ pub fn Load.outcome(self, supply_c: F64, head_m: F64) -> Outcome {
   [supply, head] = Dual.variables([supply_c, head_m])
   root_head = head.sqrt()
 
-  var temperatures: List<Sloped> = [supply], heat_loss_kw: Sloped = 0.0
-  temperatures.reserve(@network.branches.size)
-  for i, branch in @network.branches {
-    flow = @branch_flows[i] * root_head
-    inlet = temperatures[branch.from_node]
-    drop = temperature_drop(branch.pipe, inlet, flow)
-    temperatures.push(inlet - drop)
-    heat_loss_kw += specific_heat_kj_per_kg_k * flow * drop
-  }
-
+  Cooling { temperatures, heat_loss_kw } = cool(@network, supply, i => @branch_flows[i] * root_head)
   arrivals = List.filled_by(@network.outlets.size, i => {
     outlet = @network.outlets[i]
     arrival(
@@ -173,15 +181,33 @@ pub fn Load.outcome(self, supply_c: F64, head_m: F64) -> Outcome {
   Outcome { arrivals, heat_loss_kw, lift_kw }
 }
 
+// The temperature at each node, and what all the pipes lose.
+type Cooling { temperatures: List<Sloped>, heat_loss_kw: Sloped }
+
+inline fn cool(network: Network, supply: Sloped, flow_in_branch: fn(Size) -> Sloped) -> Cooling {
+  var temperatures: List<Sloped> = [supply], heat_loss_kw: Sloped = 0.0
+  temperatures.reserve(network.branches.size)
+  for i, branch in network.branches {
+    flow = flow_in_branch(i)
+    inlet = temperatures[branch.from_node]
+    drop = temperature_drop(branch.pipe, inlet, flow)
+    temperatures.push(inlet - drop)
+    heat_loss_kw += specific_heat_kj_per_kg_k * flow * drop
+  }
+
+  Cooling { temperatures, heat_loss_kw }
+}
+
 // Flowing water approaches the ground's temperature exponentially, and standing water has reached
 // it.
 fn temperature_drop(pipe: Pipe, inlet_c: Sloped, flow: Sloped) -> Sloped {
   above_ground = inlet_c - pipe.ground_c
   if flow.v == 0.0 { return above_ground }
 
-  leak_kw_per_k = pipe.insulation_w_per_m_k * pipe.length_m / 1000.0
-  -above_ground * (-leak_kw_per_k / (specific_heat_kj_per_kg_k * flow)).expm1()
+  -above_ground * (-leak_kw_per_k(pipe) / (specific_heat_kj_per_kg_k * flow)).expm1()
 }
+
+fn leak_kw_per_k(pipe: Pipe) -> F64 { pipe.insulation_w_per_m_k * pipe.length_m / 1000.0 }
 
 fn arrival(
   substation: Substation,
