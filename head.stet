@@ -26,12 +26,8 @@ pub fn is_hygienic(arrival: Arrival, limits: BoundedLimits) -> Bool {
   arrival.temperature_c.v >= required_c(limits)
 }
 
-pub fn meets_demand(arrival: Arrival) -> Bool {
-  if arrival.surplus_k is some(surplus) { surplus.v >= 0.0 } else { true }
-}
-
 pub fn is_served(arrival: Arrival, limits: BoundedLimits) -> Bool {
-  is_hygienic(arrival, limits) and meets_demand(arrival)
+  is_hygienic(arrival, limits) and arrival.meets_demand()
 }
 
 // Returns none if the plant can't supply this temperature, or if its full head isn't enough.

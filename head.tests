@@ -48,7 +48,7 @@ test "in the package's own model, whoever is served stays served at a higher set
   for i, arrival in load.outcome(supply_c, head_m).arrivals {
     if not is_hygienic(arrival, usual_limits) { continue }
     expect is_hygienic(higher[i], usual_limits)
-    if meets_demand(arrival) { expect meets_demand(higher[i]) }
+    if arrival.meets_demand() { expect higher[i].meets_demand() }
   }
 }
 

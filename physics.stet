@@ -2,6 +2,9 @@
 //
 // Every pipe and valve loses head with the square of its flow. So all flows grow with the square
 // root of the pump head, and their proportions only have to be worked out once for each hour.
+// That isn't so if a valve throttles, which throttling.stet deals with.
+
+part throttling
 
 import math { pi }
 import extra/dual { Dual }
@@ -19,10 +22,11 @@ pub fn per_kelvin(x: Sloped) -> F64 { x.d[0] }
 pub fn per_meter(x: Sloped) -> F64 { x.d[1] }
 
 // The network under one hour's demands. The flows and heads are those that one meter of pump head
-// gives.
+// gives, if no valve throttles.
 pub type Load {
   pub readonly network: read Network,
   pub readonly demands_kw: List<F64>,
+  pub readonly throttles: Bool,  // Whether any substation does.
   branch_flows: List<F64>,
   outlet_flows: List<F64>,
   outlet_heads: List<F64>,
@@ -38,9 +42,13 @@ pub data Arrival {
   temperature_c: Sloped,
   flow_kg_per_s: Sloped,
   head_m: F64,  // The head across it.
-  // How much warmer the water is than its flow needs to carry the demand. None if there's no
-  // demand.
+  // How much warmer the water is than its flow needs to carry the demand, with its valve wide
+  // open. None if there's no demand.
   surplus_k: Sloped?,
+}
+
+pub fn Arrival.meets_demand(self) -> Bool {
+  if @surplus_k is some(surplus) { surplus.v >= 0.0 } else { true }
 }
 
 // What a setting leads to. `lift_kw` is the power that the pump puts into the water.
@@ -61,6 +69,7 @@ pub fn Load.new(network: read Network, take demands_kw: List<F64>) -> Load {
   Load {
     network,
     demands_kw,
+    throttles: network.outlets.any(outlet => outlet.substation.throttles),
     branch_flows: List.filled_by(
       network.branches.size,
       i => conductances[i + 1] * root_heads[i + 1],
@@ -161,6 +170,8 @@ pub fn Load.outcome(self, supply_c: F64, head_m: F64) -> Outcome {
       @network.outlets[i].substation,
     )
   }
+
+  if @throttles { return @throttled_outcome(supply_c, head_m) }
 
   [supply, head] = Dual.variables([supply_c, head_m])
   root_head = head.sqrt()

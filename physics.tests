@@ -48,8 +48,8 @@ test "the same substations stand as in the plain model" (seed: u32) {
 }
 
 test "any tree agrees with the plain model" (seed: u32) {
-  var rng = random.new(seed)
-  town = random_town(edit rng)
+  var rng = random.new(seed), town = random_town(edit rng)
+  if each(false, true) { town = town.throttled(edit rng) }
   (supply_c, head_m) = (between(edit rng, 60.0, 120.0), between(edit rng, 1.0, 80.0))
   network = town.network()
   outcome = Load.new(network, town.demands_kw).outcome(supply_c, head_m)

@@ -2,7 +2,7 @@
 // over names, and shares no code with the package.
 import math { pi }
 import ./limits { Degrees, Limits }
-import ./network { Pipe }
+import ./network { Pipe, Substation }
 import ./samples { Town }
 
 pub data Received { temperature_c: F64, flow_kg_per_s: F64, head_m: F64 }
@@ -10,7 +10,53 @@ pub data Received { temperature_c: F64, flow_kg_per_s: F64, head_m: F64 }
 // `received` is in the order of the town's substations.
 pub data Prediction { received: List<Received>, heat_loss_kw: F64, lift_kw: F64 }
 
+// A valve that's partly closed passes what a wide open one would for a smaller demand. Each is
+// moved part of the way toward what its rule asks for, and by less each time that it overshoots.
 pub fn predict(town: Town, supply_c: F64, head_m: F64) -> Prediction {
+  var as_set = copy town
+  var paces = town.demands_kw.map(_ => 0.5)
+  var gaps = town.demands_kw.map(_ => 0.0)
+  for _ in 0..100_000 {
+    prediction = predict_wide_open(as_set, supply_c, head_m)
+    var is_settled = true
+    for i, received in prediction.received {
+      if not town.substations[i].throttles or town.demands_kw[i] == 0.0 { continue }
+      wide_open = wide_open_flow(town, i, received.head_m)
+      needed = needed_flow(town, i, received.temperature_c)
+      opening = if needed < wide_open { needed / wide_open } else { 1.0 }
+      gap = town.demands_kw[i] * opening - as_set.demands_kw[i]
+      if gap.abs() > 1e-13 * as_set.demands_kw[i] { is_settled = false }
+      paces[i] = if gap * gaps[i] < 0.0 { paces[i] / 2.0 } else { min(paces[i] * 1.1, 1.0) }
+      gaps[i] = gap
+      as_set.demands_kw[i] += paces[i] * gap
+    }
+
+    if is_settled { return prediction }
+  }
+
+  panic("the valves never settled")
+}
+
+// It's infinite if no flow would do.
+pub fn needed_flow(town: Town, i: Int, celsius: F64) -> F64 {
+  if town.demands_kw[i] == 0.0 { return 0.0 }
+  town.demands_kw[i] / 4.19 / max(celsius - town.substations[i].return_c, 0.0)
+}
+
+pub fn wide_open_flow(town: Town, i: Int, head_m: F64) -> F64 {
+  substation = town.substations[i]
+  at_head(town.demands_kw[i] / 4.19 / substation.rated_cooling_k, substation, head_m)
+}
+
+pub fn bypass_flow(substation: Substation, head_m: F64) -> F64 {
+  at_head(substation.bypass_kg_per_s, substation, head_m)
+}
+
+fn at_head(rated_flow: F64, substation: Substation, head_m: F64) -> F64 {
+  rated_flow * (head_m / substation.rated_head_m).sqrt()
+}
+
+fn predict_wide_open(town: Town, supply_c: F64, head_m: F64) -> Prediction {
   var prediction = Prediction {
     received: town.substations.map(_ => Received {
       temperature_c: 0.0,
@@ -47,9 +93,7 @@ fn follow(town: Town, place: Str, celsius: F64, head_m: F64, edit prediction: Pr
 }
 
 fn drawn(town: Town, i: Int, head_m: F64) -> F64 {
-  substation = town.substations[i]
-  rated = town.demands_kw[i] / 4.19 / substation.rated_cooling_k + substation.bypass_kg_per_s
-  rated * (head_m / substation.rated_head_m).sqrt()
+  wide_open_flow(town, i, head_m) + bypass_flow(town.substations[i], head_m)
 }
 
 // The flow that's taken at a place and beyond it, given the head there.
@@ -70,9 +114,13 @@ fn flow_beyond(town: Town, place: Str, head_m: F64) -> F64 {
 
 // Supposes a meter of head at the pipe's end, adds the friction out and back, and scales to fit.
 fn head_after(town: Town, pipe: Pipe, head_before: F64) -> F64 {
-  speed = flow_beyond(town, pipe.to, 1.0) / 978.0 / (pi * (pipe.diameter_m / 2.0).powi(2))
-  friction = pipe.friction_factor * (pipe.length_m / pipe.diameter_m) * speed * speed / (2.0 * 9.81)
-  head_before / (1.0 + 2.0 * friction)
+  head_before / (1.0 + 2.0 * friction_m(pipe, flow_beyond(town, pipe.to, 1.0)))
+}
+
+// The head that's lost one way.
+pub fn friction_m(pipe: Pipe, flow_kg_per_s: F64) -> F64 {
+  speed = flow_kg_per_s / 978.0 / (pi * (pipe.diameter_m / 2.0).powi(2))
+  pipe.friction_factor * (pipe.length_m / pipe.diameter_m) * speed * speed / (2.0 * 9.81)
 }
 
 // Whether nothing at this place or beyond it has a demand or a bypass.

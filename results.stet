@@ -1,7 +1,7 @@
 // What a plan says about each hour.
 
 import ./descent { Draft }
-import ./head { is_allowed, is_hygienic, is_usable, meets_demand }
+import ./head { is_allowed, is_hygienic, is_usable }
 import ./limits { BoundedLimits, Degrees, Limits, required_c }
 import ./network { Network, Substation }
 import ./physics { Arrival, Load, carries }
@@ -190,7 +190,7 @@ fn report(load: Load, limits: BoundedLimits) -> Report {
 
     substation = load.network.outlets[i].substation
     if not is_hygienic(arrival, limits) { cold.push(delivery(substation, arrival, limits)) }
-    if not meets_demand(arrival) { starved.push(delivery(substation, arrival, limits)) }
+    if not arrival.meets_demand() { starved.push(delivery(substation, arrival, limits)) }
   }
 
   if not cold.is_empty() { return :too_cold(cold) }

@@ -1,22 +1,7 @@
 // Fallbacks, for the school and the limits in README.md's example.
 import ./network { Pipe }
-import ./samples { pipe }
+import ./samples { pipe, school_limits, settings, to_school, to_shop }
 import ./supply_tuner { plan }
-
-const school_limits = Limits {
-  hygiene_minimum_c: 60,
-  margin_k: 3,
-  min_supply_c: 65,
-  max_supply_c: 95,
-  ramp_k_per_hour: 2.5,
-  previous_supply_c: 72,
-  min_head_m: 5.0,
-  max_head_m: 60.0,
-}
-
-fn to_school() -> Pipe {
-  Pipe { ..pipe("plant", "school", 900.0, 0.065), ground_c: 6.0 }
-}
 
 fn plan_school(school_kw: [F64], limits: Limits = school_limits) -> Plan {
   network = Network.new("plant", [to_school()], [Substation { name: "school" }])
@@ -26,7 +11,7 @@ fn plan_school(school_kw: [F64], limits: Limits = school_limits) -> Plan {
 fn plan_with_shop(school_kw: [F64], shop_kw: [F64]) -> Plan {
   network = Network.new(
     "plant",
-    [to_school(), Pipe { ..pipe("school", "shop", 100.0, 0.04), ground_c: 6.0 }],
+    [to_school(), to_shop()],
     [Substation { name: "school" }, Substation { name: "shop" }],
   )
 
@@ -34,14 +19,6 @@ fn plan_with_shop(school_kw: [F64], shop_kw: [F64]) -> Plan {
     shop_kw[hour]
   } else {
     school_kw[hour]
-  })
-}
-
-fn settings(made: Plan) -> List<Text> {
-  made.hours.map(hour => match hour {
-    :planned(planned) => "planned at {planned.supply_c} °C, {planned.head_m.to_fixed(1)} m"
-    :reported(_, some(found)) => "falls back to {found.supply_c} °C, {found.head_m.to_fixed(1)} m"
-    :reported(_, none) => "no fallback"
   })
 }
 

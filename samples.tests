@@ -2,6 +2,7 @@
 import random
 import ./limits { Limits }
 import ./network { Network, Pipe, Substation }
+import ./results { Plan }
 
 // An ordinary pipe, named for its ends.
 pub fn pipe(from: Str, to: Str, length_m: F64 = 500.0, diameter_m: F64 = 0.08) -> Pipe {
@@ -64,6 +65,13 @@ pub fn Town.partly_shut(self, edit rng: random.Rng) -> Town {
   Town { ..self, demands_kw: @demands_kw.map(kw => if rng.below(3) == 0 { 0.0 } else { kw }) }
 }
 
+// The same town with most of its valves throttling, and always the first.
+pub fn Town.throttled(self, edit rng: random.Rng) -> Town {
+  var town = copy self
+  for i, edit substation in town.substations { substation.throttles = i == 0 or rng.below(4) > 0 }
+  town
+}
+
 // The water has to arrive at 65 °C.
 pub const usual_limits = Limits {
   hygiene_minimum_c: 60,
@@ -74,4 +82,32 @@ pub const usual_limits = Limits {
   previous_supply_c: none,
   min_head_m: 2.0,
   max_head_m: 60.0,
+}
+
+// The limits and the pipe in README.md's example.
+pub const school_limits = Limits {
+  hygiene_minimum_c: 60,
+  margin_k: 3,
+  min_supply_c: 65,
+  max_supply_c: 95,
+  ramp_k_per_hour: 2.5,
+  previous_supply_c: 72,
+  min_head_m: 5.0,
+  max_head_m: 60.0,
+}
+
+pub fn to_school() -> Pipe {
+  Pipe { ..pipe("plant", "school", 900.0, 0.065), ground_c: 6.0 }
+}
+
+pub fn to_shop() -> Pipe {
+  Pipe { ..pipe("school", "shop", 100.0, 0.04), ground_c: 6.0 }
+}
+
+pub fn settings(made: Plan) -> List<Text> {
+  made.hours.map(hour => match hour {
+    :planned(planned) => "planned at {planned.supply_c} °C, {planned.head_m.to_fixed(1)} m"
+    :reported(_, some(found)) => "falls back to {found.supply_c} °C, {found.head_m.to_fixed(1)} m"
+    :reported(_, none) => "no fallback"
+  })
 }
