@@ -1,9 +1,9 @@
 // Valves that throttle, mostly at the school in README.md's example.
 import random
 import ./limits { Limits }
-import ./reference { is_near, predict }
+import ./reference { bypass_flow, friction_m, is_near, needed_flow, predict, wide_open_flow }
 import ./results { Delivery, PlannedHour, Plan }
-import ./samples { random_town, school_limits, to_school, to_shop }
+import ./samples { Town, between, pipe, random_town, school_limits, to_school, to_shop }
 import ./supply_tuner { plan }
 
 const school = Substation { name: "school", throttles: true }
@@ -104,4 +104,109 @@ test "the slopes allow for how the valves answer the setting" (seed: u32) {
       rise => is_near(per_meter(figure), rise / 1e-4, 1e-4)
     )
   }
+}
+
+// Works the pipes' physics out again from the substations' flows, so it needs no search of its own.
+// Each pipe has to be listed after the one that feeds it.
+fn expect_one_state(town: Town, supply_c: F64, head_m: F64) {
+  network = town.network()
+  outcome = Load.new(network, town.demands_kw).outcome(supply_c, head_m)
+  var flows = Map<Text, F64>()
+  for i, substation in town.substations {
+    flows[substation.name] = outcome.arrivals[i].flow_kg_per_s.v
+  }
+
+  for pipe in town.pipes.reversed() {
+    beyond = flows.get_or_insert(pipe.to, 0.0)
+    flows.get_or_insert(pipe.from, 0.0) += beyond
+  }
+
+  var temperatures = Map.of_pairs([(Text("plant"), supply_c)])
+  var heads = Map.of_pairs([(Text("plant"), head_m)])
+  var heat_loss_kw = 0.0
+  for pipe in town.pipes {
+    watts_per_kelvin = 4190.0 * flows[pipe.to]
+    kept = (-pipe.insulation_w_per_m_k * pipe.length_m / watts_per_kelvin).exp()
+    temperatures[pipe.to] = pipe.ground_c + (temperatures[pipe.from] - pipe.ground_c) * kept
+    heads[pipe.to] = heads[pipe.from] - 2.0 * friction_m(pipe, flows[pipe.to])
+    heat_loss_kw += watts_per_kelvin * (temperatures[pipe.from] - temperatures[pipe.to]) / 1000.0
+  }
+
+  expect is_near(outcome.heat_loss_kw.v, heat_loss_kw, 1e-6)
+  expect is_near(outcome.lift_kw.v, flows["plant"] * 9.81 * head_m / 1000.0, 1e-6)
+  for i, substation in town.substations {
+    got = outcome.arrivals[i]
+    expect is_near(got.temperature_c.v, temperatures[substation.name], 1e-6)
+    expect (got.head_m - heads[substation.name]).abs() <= 1e-7 * head_m
+
+    wide_open = wide_open_flow(town, i, got.head_m)
+    needed = needed_flow(town, i, got.temperature_c.v)
+    valve = if substation.throttles { min(needed, wide_open) } else { wide_open }
+    flow = valve + bypass_flow(substation, got.head_m)
+
+    // A head that's too small for a float can still drive a flow that isn't.
+    expect (got.flow_kg_per_s.v - flow).abs() <= 1e-9 * flow + 1e-150
+    if substation.throttles and needed < wide_open * (1.0 - 1e-9) { expect got.meets_demand() }
+  }
+}
+
+// Any power of ten in the range is as likely as another.
+fn spread(edit rng: random.Rng, low: F64, high: F64) -> F64 { low * (high / low).pow(rng.float()) }
+
+// A chain or a tree whose pipes may be far too thin or too leaky. Its ground may be warmer than its
+// water, and its water colder than its return temperatures.
+fn awkward_town(edit rng: random.Rng, most_pipes: Int) -> Town {
+  count = 1 + rng.below(most_pipes)
+  reach = [1, 3, count][rng.below(3)]
+  (length_m, diameter_m) = (spread(edit rng, 2.0, 500.0), spread(edit rng, 0.02, 0.5))
+  (peak_kw, bypass_share) = (spread(edit rng, 1e-3, 3000.0), max(between(edit rng, -1.0, 1.0), 0.0))
+  (warmest_ground_c, oddness) = ([15.0, 64.0][rng.below(2)], spread(edit rng, 1.0, 30.0))
+  var town = Town { pipes: [], substations: [], demands_kw: [] }
+  for i in 1..=count {
+    feeder = i - 1 - rng.below(min(reach, i))
+    town.pipes.push(Pipe {
+      ..pipe(
+        if feeder == 0 { "plant" } else { "{feeder}" },
+        "{i}",
+        length_m * between(edit rng, 0.5, 1.5),
+        diameter_m,
+      ),
+      ground_c: between(edit rng, -30.0, warmest_ground_c),
+    })
+
+    town.demands_kw.push(
+      if rng.below(10) == 0 { 0.0 } else { peak_kw * spread(edit rng, 0.01, 1.0) }
+    )
+    town.substations.push(Substation {
+      name: "{i}",
+      rated_head_m: 5.0 * spread(edit rng, 1.0 / oddness, oddness),
+      rated_cooling_k: 30.0 / spread(edit rng, 1.0, oddness),
+      return_c: between(edit rng, 0.0, 90.0),
+      bypass_kg_per_s: if rng.float() < bypass_share { spread(edit rng, 0.001, 0.1) } else { 0.0 },
+      throttles: i == 1 or rng.below(10) > 0,
+    })
+  }
+
+  town
+}
+
+test "the figures are of one state, however awkward the network and the setting" (seed: u32) {
+  set_time_limit(120s)
+  var rng = random.new(seed)
+  town = awkward_town(edit rng, each(4, 12, 200))
+  expect_one_state(town, between(edit rng, 0.0, 130.0), spread(edit rng, 1e-4, 1e4))
+}
+
+test "small demands, too little head and a long chain aren't extreme" {
+  set_time_limit(120s)
+  (demand_kw, head_m) =
+    (each(1e-300, 1e-9, 0.1, 2.0, 50.0, 5000.0), each(0.0, 1e-200, 0.01, 5.0, 60.0))
+  names = List.filled_by(2001, i => if i == 0 { "plant" } else { "{i}" })
+  town = Town {
+    pipes: List.filled_by(2000, i => pipe(names[i], names[i + 1], 20.0, 0.1)),
+    substations: names[1..].map(name => Substation { name, throttles: true }),
+    demands_kw: List.filled(2000, demand_kw),
+  }
+
+  expect_one_state(town, 80.0, head_m)
 }
