@@ -1,13 +1,13 @@
 import random
 import ./reference {
-  best_effort_c, is_near, least_cost_kw, predict, served, serves, without_the_standing,
+  best_effort_c, is_near, least_cost_kw, most_flow, predict, served, serves, without_the_standing,
 }
 import ./samples { Town, between, random_town, usual_limits }
 import ./supply_tuner { Plan, plan }
 
 // The same town in each hour, with other demands.
-fn random_hours(edit rng: random.Rng, count: Size) -> List<Town> {
-  town = random_town(edit rng)
+fn random_hours(edit rng: random.Rng, count: Size, throttles: Bool) -> List<Town> {
+  town = random_town(edit rng, throttles)
   List.filled_by(count, _ => {
     level = [0.0, 0.1, 0.3, 0.5, 1.0, 1.0, 2.0, 6.0][rng.below(8)]
     demands_kw = town.demands_kw.map(kw => kw * level * between(edit rng, 0.8, 1.2))
@@ -40,7 +40,7 @@ fn plan_of(hours: [Town], limits: Limits) -> Plan {
 
 test "by the plain model, every planned hour keeps every limit and is as described" (seed: u32) {
   var rng = random.new(seed)
-  hours = random_hours(edit rng, 1 + rng.below(24))
+  hours = random_hours(edit rng, 1 + rng.below(24), throttles: each(false, true))
   limits = Limits { ..random_limits(edit rng), ramp_k_per_hour: Degrees.units(rng.below(600)) }
   made = plan_of(hours, limits)
   expect made.hours.size == hours.size
@@ -73,7 +73,7 @@ test "by the plain model, every planned hour keeps every limit and is as describ
 
 test "by the plain model, a fallback is the best effort or serves all that it would" (seed: u32) {
   var rng = random.new(seed)
-  hours = random_hours(edit rng, 1 + rng.below(24))
+  hours = random_hours(edit rng, 1 + rng.below(24), throttles: each(false, true))
   limits = Limits { ..random_limits(edit rng), ramp_k_per_hour: Degrees.units(rng.below(600)) }
   for hour, verdict in plan_of(hours, limits).hours {
     :reported(_, found) = verdict else continue
@@ -115,7 +115,7 @@ test "an operator who does as README.md says never breaks the ramp, or a limit o
   seed: u32,
 ) {
   var rng = random.new(seed)
-  hours = random_hours(edit rng, 1 + rng.below(24))
+  hours = random_hours(edit rng, 1 + rng.below(24), throttles: each(false, true))
   ramp_k = Degrees.units(rng.below(600))
   limits = Limits { ..random_limits(edit rng), ramp_k_per_hour: ramp_k }
   var last_c = limits.previous_supply_c
@@ -141,12 +141,12 @@ test "an operator who does as README.md says never breaks the ramp, or a limit o
 
 test "a substation binds just when slightly colder water would fail it" (seed: u32) {
   var rng = random.new(seed)
-  town = random_town(edit rng)
+  town = random_town(edit rng, throttles: each(false, true))
   :planned(planned) = plan_of([town], usual_limits).hours[0] else return
   for i, received in predict(town, F64(planned.supply_c), planned.head_m).received {
     substation = town.substations[i]
     colder_c = received.temperature_c - 0.05
-    heat_kw = received.flow_kg_per_s * 4.19 * (colder_c - substation.return_c)
+    heat_kw = most_flow(town, i, received.head_m) * 4.19 * (colder_c - substation.return_c)
     needs =
       planned.binding.filter(each => each.substation == substation.name).map(each => each.need)
     expect needs.has(:hygiene) == (colder_c < 65.0)
@@ -159,7 +159,7 @@ test "a substation binds just when slightly colder water would fail it" (seed: u
 
 test "no setting within reach would serve a reported hour" (seed: u32) {
   var rng = random.new(seed)
-  hours = random_hours(edit rng, 4)
+  hours = random_hours(edit rng, 4, throttles: each(false, true))
   limits = random_limits(edit rng)
   for hour, verdict in plan_of(hours, limits).hours {
     :reported(report, _) = verdict else continue
@@ -178,7 +178,7 @@ test "no setting within reach would serve a reported hour" (seed: u32) {
 
 test "a report lists those that the plain model leaves short at the highest setting" (seed: u32) {
   var rng = random.new(seed)
-  hours = random_hours(edit rng, 12)
+  hours = random_hours(edit rng, 12, throttles: each(false, true))
   limits = random_limits(edit rng)
   required_c = 60.0 + F64(limits.margin_k)
   for hour, verdict in plan_of(hours, limits).hours {
@@ -189,7 +189,7 @@ test "a report lists those that the plain model leaves short at the highest sett
     cold = everyone.filter(i => received[i].temperature_c < required_c)
     starved = everyone.filter(i => {
       cooling_k = max(received[i].temperature_c - town.substations[i].return_c, 0.0)
-      received[i].flow_kg_per_s * 4.19 * cooling_k < town.demands_kw[i]
+      most_flow(town, i, received[i].head_m) * 4.19 * cooling_k < town.demands_kw[i]
     })
 
     expect (report is :too_cold(_)) == not cold.is_empty()
@@ -241,7 +241,7 @@ fn least_on_grid(hours: [Town], limits: Limits) -> F64 {
 test "no schedule of whole degrees is cheaper" (seed: u32) {
   set_time_limit(120s)
   var rng = random.new(seed)
-  hours = random_hours(edit rng, 1 + rng.below(5))
+  hours = random_hours(edit rng, 1 + rng.below(5), throttles: each(false, true))
   limits = random_limits(edit rng)
   made = plan_of(hours, limits)
   least = least_on_grid(hours, limits)
@@ -258,7 +258,7 @@ test "no schedule of whole degrees is cheaper" (seed: u32) {
 
 test "a single hour's supply is best to a hundredth of a degree" (seed: u32) {
   var rng = random.new(seed)
-  town = random_town(edit rng)
+  town = random_town(edit rng, throttles: each(false, true))
   :planned(planned) = plan_of([town], usual_limits).hours[0] else return
   for other_c in [planned.supply_c - 0.01, planned.supply_c + 0.01] {
     if not (65 <= other_c <= 110) { continue }

@@ -19,8 +19,9 @@ pub data Tuning { head_m: F64, cost_kw: F64, slope_kw_per_k: F64 }
 // The substations that a setting doesn't have to serve, by their positions in the network.
 pub type Excused = Set<Int>
 
-// A head that has been tried. `slack_k` is what the tightest substation has to spare.
-type Trial { head_m: F64, serves: Bool, cost_kw: Sloped, slack_k: Sloped }
+// A head that has been tried. `slack_k` is what the tightest substation has to spare, and `guess_m`
+// is the head that would use that up.
+type Trial { head_m: F64, serves: Bool, cost_kw: Sloped, slack_k: Sloped, guess_m: F64 }
 
 pub fn is_hygienic(arrival: Arrival, limits: BoundedLimits) -> Bool {
   arrival.temperature_c.v >= required_c(limits)
@@ -51,7 +52,7 @@ pub fn tune(load: Load, limits: BoundedLimits, supply_c: Degrees, excused: Excus
     invariant if too_low is some(low) { low >= limits.min_head_m }
 
     if best.head_m == limits.min_head_m or best.slack_k.v <= close_enough_k { break }
-    head_m = next_head(latest, too_low, best.head_m, limits.min_head_m) else break
+    head_m = next_head(latest.guess_m, too_low, best.head_m, limits.min_head_m) else break
     latest = try_head(load, limits, supply_c, head_m, excused)
     if latest.serves { best = latest } else { too_low = head_m }
   }
@@ -96,17 +97,53 @@ fn try_head(
   }
 
   cost_kw = outcome.heat_loss_kw + outcome.lift_kw / limits.pump_efficiency
-  Trial { head_m, serves, cost_kw, slack_k }
+  if not load.throttles {
+    guess_m = head_without_slack(head_m, slack_k.v, per_meter(slack_k))
+    return Trial { head_m, serves, cost_kw, slack_k, guess_m }
+  }
+
+  (tightest_k, guess_m) = tightest_by_head(outcome.arrivals, limits, head_m, excused)
+  Trial { head_m, serves, cost_kw, slack_k: tightest_k, guess_m }
+}
+
+// Where valves throttle, the least slack may not depend on the head at all. So the tightest
+// substation is the one that needs the largest share of the head that's across it. This returns its
+// slack, and the plant's head that would use that up.
+fn tightest_by_head(
+  arrivals: [Arrival],
+  limits: BoundedLimits,
+  head_m: F64,
+  excused: Excused,
+) -> (Sloped, F64) {
+  var tightest = (Sloped { v: F64.infinity(), d: [0.0, 0.0] }, 0.0), largest_share = 0.0
+  for i, arrival in arrivals {
+    if not is_served(arrival, limits) and excused.has(i) { continue }
+    (across_m, gain) = (arrival.head_m.v, per_meter(arrival.head_m))
+    hygiene_k = arrival.temperature_c - required_c(limits)
+    for slack_k in [hygiene_k, arrival.surplus_k else hygiene_k] {
+      needed_m = head_without_slack(across_m, slack_k.v, per_meter(slack_k) / gain)
+      if needed_m > largest_share * across_m {
+        largest_share = needed_m / across_m
+
+        // The friction hardly changes, so the head across it is nearly linear in the plant's.
+        tightest = (slack_k, head_m + (needed_m - across_m) / gain)
+      }
+    }
+  }
+
+  tightest
+}
+
+// This is Newton's step in 1 / sqrt(head), in which the slack is nearly linear. It aims just above
+// zero, so that it doesn't approach the limit from the wrong side forever.
+fn head_without_slack(head_m: F64, slack_k: F64, slope_k_per_m: F64) -> F64 {
+  excess_k = slack_k - close_enough_k / 2.0
+  ratio = 1.0 + excess_k / (2.0 * head_m * slope_k_per_m)
+  head_m / (ratio * ratio)
 }
 
 // Chooses a head below `enough`, and above any that was too low. Returns none if there's none left.
-fn next_head(latest: Trial, too_low: F64?, enough: F64, min_head_m: F64) -> F64? {
-  // This is Newton's step in 1 / sqrt(head), in which the slack is nearly linear. It aims just
-  // above zero, so that it doesn't approach the limit from the wrong side forever.
-  excess_k = latest.slack_k.v - close_enough_k / 2.0
-  ratio = 1.0 + excess_k / (2.0 * latest.head_m * per_meter(latest.slack_k))
-  guess = latest.head_m / (ratio * ratio)
-
+fn next_head(guess: F64, too_low: F64?, enough: F64, min_head_m: F64) -> F64? {
   low = too_low else min_head_m
   if low < guess < enough { return guess }
   if too_low is none { return min_head_m }

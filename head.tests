@@ -5,7 +5,7 @@ import ./samples { between, pipe, random_town, usual_limits }
 
 test "the head serves, and costs what a bisection's does" (seed: u32) {
   var rng = random.new(seed)
-  town = random_town(edit rng)
+  town = random_town(edit rng, throttles: each(false, true))
   network = town.network()
   limits = Limits { ..usual_limits, min_head_m: F64(rng.below(3)) * 3.0 }
   supply_c = Degrees.units(6500 + rng.below(3000))
@@ -22,7 +22,7 @@ test "the head serves, and costs what a bisection's does" (seed: u32) {
 // The search, and every report that an hour can't be served, rest on this.
 test "a hotter supply or more head still serves, and costs more" (seed: u32) {
   var rng = random.new(seed)
-  town = random_town(edit rng)
+  town = random_town(edit rng, throttles: each(false, true))
   (supply_c, head_m) = (between(edit rng, 65.0, 100.0), between(edit rng, 1.0, 60.0))
   if not serves(town, usual_limits, supply_c, head_m) { return }
 
@@ -36,7 +36,7 @@ test "a hotter supply or more head still serves, and costs more" (seed: u32) {
 
 // It's proved that a reported hour fails at the highest setting in reach. This covers the others.
 test "in the package's own model, whoever is served stays served at a higher setting" (seed: u32) {
-  var rng = random.new(seed), town = random_town(edit rng)
+  var rng = random.new(seed), town = random_town(edit rng, throttles: each(false, true))
   for edit one in town.pipes { one.ground_c = between(edit rng, -30.0, 64.0) }
   network = town.network()
   load = Load.new(network, town.demands_kw.map(kw => kw * between(edit rng, 0.0, 2.0).powi(3)))

@@ -41,7 +41,7 @@ pub type Load {
 pub data Arrival {
   temperature_c: Sloped,
   flow_kg_per_s: Sloped,
-  head_m: F64,  // The head across it.
+  head_m: Sloped,  // The head across it.
   // How much warmer the water is than its flow needs to carry the demand, with its valve wide
   // open. None if there's no demand.
   surplus_k: Sloped?,
@@ -184,7 +184,7 @@ pub fn Load.outcome(self, supply_c: F64, head_m: F64) -> Outcome {
       @demands_kw[i],
       temperatures[outlet.node],
       @outlet_flows[i] * root_head,
-      @outlet_heads[i] * head_m,
+      @outlet_heads[i] * head,
     )
   })
 
@@ -225,7 +225,7 @@ fn arrival(
   demand_kw: F64,
   temperature_c: Sloped,
   flow: Sloped,
-  head_m: F64,
+  head_m: Sloped,
 ) -> Arrival {
   surplus_k: Sloped? = if demand_kw == 0.0 {
     none

@@ -9,7 +9,7 @@ test "one pipe agrees with a calculation by hand" {
   outcome = Load.new(network, [251.4]).outcome(80.0, 7.6363)
   [received] = outcome.arrivals else panic("there's one substation")
   expect is_near(received.flow_kg_per_s.v, 2.0, 1e-5)
-  expect is_near(received.head_m, 5.0, 1e-5)
+  expect is_near(received.head_m.v, 5.0, 1e-5)
   expect is_near(received.temperature_c.v, 78.7227, 1e-5)
   expect received.surplus_k is some(surplus) and is_near(surplus.v, 13.7227, 1e-4)
   expect is_near(outcome.heat_loss_kw.v, 10.7039, 1e-5)
@@ -48,8 +48,8 @@ test "the same substations stand as in the plain model" (seed: u32) {
 }
 
 test "any tree agrees with the plain model" (seed: u32) {
-  var rng = random.new(seed), town = random_town(edit rng)
-  if each(false, true) { town = town.throttled(edit rng) }
+  var rng = random.new(seed)
+  town = random_town(edit rng, throttles: each(false, true))
   (supply_c, head_m) = (between(edit rng, 60.0, 120.0), between(edit rng, 1.0, 80.0))
   network = town.network()
   outcome = Load.new(network, town.demands_kw).outcome(supply_c, head_m)
@@ -60,7 +60,7 @@ test "any tree agrees with the plain model" (seed: u32) {
   for i, received in expected.received {
     expect is_near(outcome.arrivals[i].temperature_c.v, received.temperature_c)
     expect is_near(outcome.arrivals[i].flow_kg_per_s.v, received.flow_kg_per_s)
-    expect is_near(outcome.arrivals[i].head_m, received.head_m)
+    expect is_near(outcome.arrivals[i].head_m.v, received.head_m)
   }
 }
 

@@ -76,7 +76,7 @@ fn follow(town: Town, place: Str, celsius: F64, head_m: F64, edit prediction: Pr
     if substation.name != place { continue }
     prediction.received[i] = Received {
       temperature_c: celsius,
-      flow_kg_per_s: drawn(town, i, head_m),
+      flow_kg_per_s: most_flow(town, i, head_m),
       head_m,
     }
   }
@@ -92,7 +92,8 @@ fn follow(town: Town, place: Str, celsius: F64, head_m: F64, edit prediction: Pr
   }
 }
 
-fn drawn(town: Town, i: Int, head_m: F64) -> F64 {
+// What a substation takes with its valve wide open. It gets its heat just if this would carry it.
+pub fn most_flow(town: Town, i: Int, head_m: F64) -> F64 {
   wide_open_flow(town, i, head_m) + bypass_flow(town.substations[i], head_m)
 }
 
@@ -100,7 +101,7 @@ fn drawn(town: Town, i: Int, head_m: F64) -> F64 {
 fn flow_beyond(town: Town, place: Str, head_m: F64) -> F64 {
   var flow = 0.0
   for i, substation in town.substations {
-    if substation.name == place { flow += drawn(town, i, head_m) }
+    if substation.name == place { flow += most_flow(town, i, head_m) }
   }
 
   for pipe in town.pipes {
@@ -144,7 +145,8 @@ pub fn served(
   received = predict(town, supply_c, head_m).received
   List.filled_by(received.size, i => {
     celsius = received[i].temperature_c + tolerance
-    heat_kw = received[i].flow_kg_per_s * 4.19 * max(celsius - town.substations[i].return_c, 0.0)
+    cooling_k = max(celsius - town.substations[i].return_c, 0.0)
+    heat_kw = most_flow(town, i, received[i].head_m) * 4.19 * cooling_k
     celsius >= F64(limits.hygiene_minimum_c) + F64(limits.margin_k)
       and heat_kw >= town.demands_kw[i]
   })

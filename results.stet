@@ -204,7 +204,7 @@ fn delivery(substation: Substation, arrival: Arrival, limits: BoundedLimits) -> 
     temperature_c: arrival.temperature_c.v,
     margin_k: arrival.temperature_c.v - required_c(limits),
     flow_kg_per_s: arrival.flow_kg_per_s.v,
-    head_m: arrival.head_m,
+    head_m: arrival.head_m.v,
   }
 }
 
@@ -239,7 +239,7 @@ spec fn lists_everyone(all: [Delivery], load: Load, supply_c: Degrees, head_m: F
     listed.substation == load.network.outlets[i].substation.name
       and identical(listed.temperature_c, arrivals[i].temperature_c.v)
       and identical(listed.flow_kg_per_s, arrivals[i].flow_kg_per_s.v)
-      and identical(listed.head_m, arrivals[i].head_m)
+      and identical(listed.head_m, arrivals[i].head_m.v)
   }
 }
 
@@ -298,7 +298,7 @@ spec fn lists_those_short_of(
     and last.substation == network.outlets[i].substation.name
     and identical(last.temperature_c, arrivals[i].temperature_c.v)
     and identical(last.flow_kg_per_s, arrivals[i].flow_kg_per_s.v)
-    and identical(last.head_m, arrivals[i].head_m)
+    and identical(last.head_m, arrivals[i].head_m.v)
     and lists_those_short_of(need, listed[..listed.size - 1], arrivals[..i], network, limits)
 }
 

@@ -27,7 +27,8 @@ pub fn between(edit rng: random.Rng, low: F64, high: F64) -> F64 {
 }
 
 // Makes a tree of a few pipes, which may have dead ends, idle substations and some partway along.
-pub fn random_town(edit rng: random.Rng) -> Town {
+// If it `throttles`, its first valve and most of the others do.
+pub fn random_town(edit rng: random.Rng, throttles: Bool = false) -> Town {
   var town = Town { pipes: [], substations: [], demands_kw: [] }, places: List<Text> = ["plant"]
   for i in 0..1 + rng.below(6) {
     name = "s{i}"
@@ -53,6 +54,7 @@ pub fn random_town(edit rng: random.Rng) -> Town {
       } else {
         0.0
       },
+      throttles: throttles and (i == 0 or rng.below(4) > 0),
     })
   }
 
@@ -63,13 +65,6 @@ pub fn random_town(edit rng: random.Rng) -> Town {
 // The same town with about a third of its substations needing nothing.
 pub fn Town.partly_shut(self, edit rng: random.Rng) -> Town {
   Town { ..self, demands_kw: @demands_kw.map(kw => if rng.below(3) == 0 { 0.0 } else { kw }) }
-}
-
-// The same town with most of its valves throttling, and always the first.
-pub fn Town.throttled(self, edit rng: random.Rng) -> Town {
-  var town = copy self
-  for i, edit substation in town.substations { substation.throttles = i == 0 or rng.below(4) > 0 }
-  town
 }
 
 // The water has to arrive at 65 °C.

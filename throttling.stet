@@ -86,7 +86,7 @@ fn throttled_arrival(
 ) -> Arrival {
   head = root_head * root_head
   open_flow = valve_conductance(substation, demand_kw) * root_head
-  wide_open = arrival(substation, demand_kw, temperature_c, open_flow, head.v)
+  wide_open = arrival(substation, demand_kw, temperature_c, open_flow, head)
   if not substation.throttles { return wide_open }
 
   var flow = substation.bypass_kg_per_s * (head / substation.rated_head_m).sqrt()
@@ -97,7 +97,7 @@ fn throttled_arrival(
   }
 
   if not (open_flow.v > flow.v) { return wide_open }
-  throttled = arrival(substation, demand_kw, temperature_c, flow, head.v)
+  throttled = arrival(substation, demand_kw, temperature_c, flow, head)
   if not (throttled.meets_demand() and wide_open.meets_demand()) { return throttled }
   Arrival { ..throttled, surplus_k: wide_open.surplus_k }
 }

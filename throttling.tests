@@ -3,10 +3,11 @@ import random
 import ./limits { Limits }
 import ./reference { bypass_flow, friction_m, is_near, needed_flow, predict, wide_open_flow }
 import ./results { Delivery, PlannedHour, Plan }
-import ./samples { Town, between, pipe, random_town, school_limits, to_school, to_shop }
+import ./samples { Town, between, pipe, random_town, school_limits, settings, to_school, to_shop }
 import ./supply_tuner { plan }
 
 const school = Substation { name: "school", throttles: true }
+const throttling_shop = Substation { name: "shop", throttles: true }
 const free_limits = Limits { ..school_limits, previous_supply_c: none }
 
 fn held_at(head_m: F64) -> Limits {
@@ -41,6 +42,10 @@ fn figures(deliveries: [Delivery]) -> Text {
       "{each.substation}: {each.temperature_c.to_fixed(2)} °C, {flow} kg/s, {each.head_m.to_fixed(2)} m"
     })
     .join("; ")
+}
+
+fn bindings(hour: PlannedHour) -> List<Text> {
+  hour.binding.map(each => "{each.substation}: {each.need.name}")
 }
 
 fn costs(hour: PlannedHour) -> Text {
@@ -78,10 +83,85 @@ test "one network can have both kinds" {
   expect costs(hour) == "21.88 + 1.09 kWh" and hour.binding.is_empty()
 }
 
+test "a supply that only just keeps the water hot has the head that only just meets the demand" {
+  made = plan_alone(school, [30.0, 30.0, 30.0], school_limits)
+  expect settings(made) == [
+    "falls back to 74.50 °C, 60.0 m",
+    "falls back to 77.00 °C, 60.0 m",
+    "planned at 79.34 °C, 6.0 m",
+  ]
+
+  for hour, celsius in ["60.47", "61.79"] {
+    :reported(:ramp_too_slow, some(fallback)) = made.hours[hour] else panic("the ramp is too slow")
+    expect fallback.deliveries[0].temperature_c.to_fixed(2) == celsius
+  }
+
+  expect figures(planned(made, 2).deliveries) == "school: 63.00 °C, 0.256 kg/s, 5.74 m"
+  expect bindings(planned(made, 2)) == ["school: hygiene", "school: demand"]
+}
+
+test "a demand that's too small to keep its water hot gets the best effort, and a bypass cures it" {
+  made = plan_alone(school, [10.0], free_limits)
+  :reported(:too_cold([cold]), _) = made.hours[0] else panic("the school is too cold")
+  expect cold.temperature_c.to_fixed(1) == "56.2" and cold.flow_kg_per_s.to_fixed(3) == "0.113"
+  expect settings(made) == ["falls back to 95.00 °C, 60.0 m"]
+
+  cured = plan_alone(Substation { ..school, bypass_kg_per_s: 0.1 }, [10.0], free_limits)
+  expect settings(cured) == ["planned at 72.22 °C, 60.0 m"]
+  expect planned(cured).deliveries[0].flow_kg_per_s.to_fixed(2) == "0.43"
+  expect bindings(planned(cured)) == ["school: hygiene"]
+}
+
+test "a valve that can't get enough is the same as one that doesn't throttle" {
+  made = plan_alone(
+    Substation { ..school, throttles: each(true, false) },
+    [120.0, 2000.0, 120.0],
+    school_limits,
+  )
+  expect settings(made) == [
+    "planned at 74.50 °C, 6.1 m",
+    "falls back to 77.00 °C, 60.0 m",
+    "planned at 74.50 °C, 6.1 m",
+  ]
+
+  :reported(:demand_unmet(_), some(best)) = made.hours[1] else panic("the school is short")
+  expect figures(best.deliveries) == "school: 75.92 °C, 4.219 kg/s, 0.35 m"
+}
+
+test "a valve that could open further doesn't bind on demand" {
+  made = plan_with(throttling_shop, 400.0, 10.0, free_limits)
+  expect settings(made) == ["planned at 69.36 °C, 35.5 m"]
+  [at_school, at_shop] = planned(made).deliveries else panic("there are two substations")
+  expect at_school.temperature_c.to_fixed(1) == "68.0"
+    and at_school.flow_kg_per_s.to_fixed(2) == "2.89"
+  expect at_shop.temperature_c.to_fixed(1) == "63.0"
+    and at_shop.flow_kg_per_s.to_fixed(3) == "0.085"
+  expect at_shop.head_m.to_fixed(2) == "5.74"
+  expect bindings(planned(made)) == ["shop: hygiene", "shop: demand"]
+}
+
+test "a valve with no demand is shut, and its water stands" {
+  made = plan_with(throttling_shop, 30.0, 0.0, free_limits)
+  :reported(:too_cold([cold]), some(fallback)) = made.hours[0] else panic("just one is too cold")
+  expect cold.substation == "shop" and settings(made) == ["falls back to 79.34 °C, 6.0 m"]
+  expect figures(fallback.deliveries[1..]) == "shop: 6.00 °C, 0.000 kg/s, 5.74 m"
+  expect fallback.deliveries[1].flow_kg_per_s == 0.0
+}
+
+// The water is within 1e-7 K of too cold at any head that lets the valve throttle.
+test "water that's only just hot enough doesn't stop the head from being lowered" {
+  kept = (-0.27 * 28.0 / 30.0).exp()  // The pipe leaks 0.27 kW/K, and 30 kW cool the water by 28 K.
+  ground_c = (63.0 + each(1e-8, 9e-8) - 80.0 * kept) / (1.0 - kept)
+  network = Network.new("plant", [Pipe { ..to_school(), ground_c }], [school])
+  limits = Limits { ..held_at(60.0), min_head_m: 5.0 }
+  hour = planned(plan(network, limits, 1, (_, _) => 30.0))
+  expect hour.deliveries[0].margin_k < 1e-7 and hour.head_m.to_fixed(1) == "6.0"
+}
+
 // A valve that's on the point of opening wide has another slope on each side, so either will do.
 test "the slopes allow for how the valves answer the setting" (seed: u32) {
   var rng = random.new(seed)
-  town = random_town(edit rng).throttled(edit rng)
+  town = random_town(edit rng, throttles: true)
   network = town.network()
   outcome = Load.new(network, town.demands_kw).outcome(80.0, 20.0)
   [at, hotter, colder, higher, lower] = [
@@ -137,12 +217,12 @@ fn expect_one_state(town: Town, supply_c: F64, head_m: F64) {
   for i, substation in town.substations {
     got = outcome.arrivals[i]
     expect is_near(got.temperature_c.v, temperatures[substation.name], 1e-6)
-    expect (got.head_m - heads[substation.name]).abs() <= 1e-7 * head_m
+    expect (got.head_m.v - heads[substation.name]).abs() <= 1e-7 * head_m
 
-    wide_open = wide_open_flow(town, i, got.head_m)
+    wide_open = wide_open_flow(town, i, got.head_m.v)
     needed = needed_flow(town, i, got.temperature_c.v)
     valve = if substation.throttles { min(needed, wide_open) } else { wide_open }
-    flow = valve + bypass_flow(substation, got.head_m)
+    flow = valve + bypass_flow(substation, got.head_m.v)
 
     // A head that's too small for a float can still drive a flow that isn't.
     expect (got.flow_kg_per_s.v - flow).abs() <= 1e-9 * flow + 1e-150
