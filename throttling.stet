@@ -19,18 +19,23 @@ const max_rounds = 1000
 // A valve passes this much of its needed flow, so that rounding can't leave its demand unmet.
 const rounding_allowance = 1.000000000001
 
+// Water that's this far below a return temperature, or further, only tells its valve to open. Any
+// value leads to the same state, but one that's near a real cooling gets there soonest.
+const far_too_cold_k = 60.0
+
 // A substation under one hour's demand.
 type Valve {
   fixed: F64,       // The conductance that never throttles.
   adjustable: F64,  // What else it has when it's wide open.
   return_c: F64,
-  // Wide open, it meets its demand if the cooling times the head's square root is this much.
-  rating: F64,
+  // The share of its demand that it meets wide open, for each kelvin of cooling at one meter of
+  // head.
+  capacity: F64,
 }
 
-// A number that's zero when a valve obeys its rule. Its slopes are over a relative change in the
-// opening, a relative change in the head's square root, and the temperature.
-type Imbalance = Dual<F64, 3>
+// `value` is zero when a valve obeys its rule, and above zero if it should open. The slopes are
+// over relative changes in the opening and in the head's square root, and over the temperature.
+type Imbalance { value: F64, per_opening: F64, per_root_head: F64, per_kelvin: F64 }
 
 // What some openings lead to.
 type State {
@@ -46,23 +51,27 @@ type State {
 // its flow.
 type Warming { per_kelvin: F64, per_flow: F64 }
 
-// A small change at a node: a relative one in the head's square root, and one in the temperature.
-// The values come from the valves' next step, and the slopes from the plant's setting.
-type Shift { root_head: Sloped, temperature_k: Sloped }
+// A small change at a node. Those in the head's square root and in the flow into it are relative.
+type Shift { root_head: F64 = 0.0, temperature_k: F64 = 0.0, inflow: F64 = 0.0 }
 
-// How something at a node changes with a shift there, once the valves have taken their next step.
+// How something changes when the valves take their next step, and with a shift at its node.
 type Response { step: F64 = 0.0, per_root_head: F64 = 0.0, per_kelvin: F64 = 0.0 }
 
-// The square root of the head at each node, and the flow into it.
-type Flows { root_heads: List<Sloped>, inflows: List<Sloped> } where root_heads.size == inflows.size
+// The relative changes that a step is expected to make in a valve's opening, and in the square root
+// of its head.
+type Step { opening: F64, root_head: F64 }
+
+// The square root of the head at each node, and the flow in each branch.
+type Flows { root_heads: List<Sloped>, in_branches: List<Sloped> }
+  where root_heads.size == in_branches.size + 1
 
 // If the numbers are too extreme to find the state, every figure is NaN.
 fn Load.throttled_outcome(self, supply_c: F64, head_m: F64) -> Outcome {
   claim result.arrivals.size == @network.outlets.size
 
   [supply, head] = Dual.variables([supply_c, head_m])
-  Flows { root_heads, inflows } = @throttled_flows(supply, head)
-  Cooling { temperatures, heat_loss_kw } = cool(@network, supply, i => inflows[i + 1])
+  Flows { root_heads, in_branches } = @throttled_flows(supply_c, head_m)
+  Cooling { temperatures, heat_loss_kw } = cool(@network, supply, i => in_branches[i])
   arrivals = List.filled_by(@network.outlets.size, i => {
     outlet = @network.outlets[i]
     throttled_arrival(
@@ -73,7 +82,12 @@ fn Load.throttled_outcome(self, supply_c: F64, head_m: F64) -> Outcome {
     )
   })
 
-  Outcome { arrivals, heat_loss_kw, lift_kw: gravity_m_per_s2 / 1000.0 * inflows[0] * head }
+  var plant_flow: Sloped = 0.0
+  for i, branch in @network.branches {
+    if branch.from_node == 0 { plant_flow += in_branches[i] }
+  }
+
+  Outcome { arrivals, heat_loss_kw, lift_kw: gravity_m_per_s2 / 1000.0 * plant_flow * head }
 }
 
 // The flow is worked out from the temperature and head that are listed with it, so what the search
@@ -102,32 +116,34 @@ fn throttled_arrival(
   Arrival { ..throttled, surplus_k: wide_open.surplus_k }
 }
 
-fn Load.throttled_flows(self, supply: Sloped, head: Sloped) -> Flows {
-  claim result.inflows.size == @network.branches.size + 1
+fn Load.throttled_flows(self, supply_c: F64, head_m: F64) -> Flows {
+  claim result.in_branches.size == @network.branches.size
 
-  node_count = @network.branches.size + 1
+  count = @network.branches.size
   valves =
     List.filled_by(@demands_kw.size, i => Valve.new(@network.outlets[i].substation, @demands_kw[i]))
-  root_head = head.sqrt()
-  state = settle(@network, valves, supply.v, root_head.v) else {
-    unknown = List.filled(node_count, Sloped { v: F64.nan(), d: [F64.nan(); 2] })
-    return Flows { root_heads: unknown, inflows: unknown }
+  root_head = head_m.sqrt()
+  state = settle(@network, valves, supply_c, root_head) else {
+    unknown = Sloped { v: F64.nan(), d: [F64.nan(); 2] }
+    return Flows {
+      root_heads: List.filled(count + 1, unknown),
+      in_branches: List.filled(count, unknown),
+    }
   }
 
-  // The values are the state's. The slopes allow for how the valves would answer another setting.
-  responses = state.responses(@network, valves, 0.0)
-  shifts = state.shifts(@network, responses, Shift {
-    root_head: Sloped { v: 0.0, d: root_head.d } / root_head.v,
-    temperature_k: Sloped { v: 0.0, d: supply.d },
-  })
-
+  // The slopes allow for how the valves would answer another setting.
+  var responses = state.responses(@network, valves, 0.0)
+  for edit response in responses { response.step = 0.0 }
+  hotter = state.shifts(@network, responses, Shift { temperature_k: 1.0 })
+  higher = state.shifts(@network, responses, Shift { root_head: 0.5 / head_m })
   Flows {
-    root_heads: List.filled_by(node_count, node => {
-      Sloped { v: 1.0, d: shifts[node].root_head.d } * (state.split.root_heads[node] * root_head.v)
+    root_heads: List.filled_by(count + 1, node => {
+      left = state.split.root_heads[node] * root_head
+      left * Sloped { v: 1.0, d: [hotter[node].root_head, higher[node].root_head] }
     }),
-    inflows: List.filled_by(node_count, node => {
-      Sloped { v: state.split.conductances[node], d: responses[node].to(shifts[node]).d }
-        * (state.split.root_heads[node] * root_head.v)
+    in_branches: List.filled_by(count, i => {
+      flow = state.split.conductances[i + 1] * state.split.root_heads[i + 1] * root_head
+      flow * Sloped { v: 1.0, d: [hotter[i + 1].inflow, higher[i + 1].inflow] }
     }),
   }
 }
@@ -143,7 +159,7 @@ fn settle(network: Network, valves: [Valve], supply_c: F64, root_head: F64) -> S
 
   claim if result is some(state) { state.fits(network) }
 
-  openings = valves.map(valve => valve.opening_for(supply_c, root_head))
+  openings = valves.map(valve => 1.0 / max(valve.share_met(supply_c, root_head), 1.0))
   var state = State.new(network, valves, openings, supply_c, root_head), caution = 0.0
   for _ in 0..max_rounds {
     invariant state.fits(network)
@@ -167,44 +183,55 @@ fn settle(network: Network, valves: [Valve], supply_c: F64, root_head: F64) -> S
   none
 }
 
-// However large the relative step is, the valve stays between shut and wide open.
-fn opened_by(step: F64, opening: F64) -> F64 {
-  if step > 0.0 { min(opening * (1.0 + step), 1.0) } else { opening / (1.0 - step) }
+// The flow and the head change nearly linearly, and the opening doesn't, so it's worked out from
+// them. However large the step is, the valve stays between shut and wide open.
+fn opened_by(step: Step, opening: F64) -> F64 {
+  more_flow = step.opening + step.root_head
+  head_factor = max(1.0 + 2.0 * step.root_head, 0.01)
+  min(
+    opening * (1.0 + max(more_flow, 0.0)) / ((1.0 - min(more_flow, 0.0)) * head_factor.sqrt()),
+    1.0,
+  )
 }
 
 fn Valve.new(substation: Substation, demand_kw: F64) -> Valve {
   adjustable_kw = if substation.throttles { demand_kw } else { 0.0 }
-  root_head = substation.rated_head_m.sqrt()
-  rating = substation.rated_cooling_k * root_head
+  capacity = 1.0 / (substation.rated_cooling_k * substation.rated_head_m.sqrt())
   Valve {
     fixed: valve_conductance(substation, demand_kw - adjustable_kw),
-    adjustable: adjustable_kw / (specific_heat_kj_per_kg_k * rating),
+    adjustable: adjustable_kw / specific_heat_kj_per_kg_k * capacity,
     return_c: substation.return_c,
-    rating,
+    capacity,
   }
 }
 
-// The opening that the valve's rule asks for.
-fn Valve.opening_for(self, temperature_c: F64, root_head: F64) -> F64 {
-  available = (temperature_c - @return_c) * root_head
-  if available > @rating { @rating / available } else { 1.0 }
+// The share of its demand that the valve would meet wide open.
+fn Valve.share_met(self, temperature_c: F64, root_head: F64) -> F64 {
+  @capacity * root_head * (temperature_c - @return_c)
 }
 
-// The valve is wide open or has just the heat that it needs, and never has more of either. Fischer
-// and Burmeister's function says that without the corner that a `min` has. It's above zero if the
-// valve should open.
+// By its rule, a valve has no room left to open or no shortfall, and neither is negative. Fischer
+// and Burmeister's function says that without the corner that a `min` has.
 fn Valve.imbalance(self, opening: F64, temperature_c: F64, root_head: F64) -> Imbalance {
-  [more_open, more_root_head, celsius] = Dual.variables([1.0, 1.0, temperature_c])
-  room = 1.0 - opening * more_open
+  room = 1.0 - opening
 
-  // The share by which the water is too cold for this flow to carry the demand. It's counted from
-  // absolute zero, so that more flow lowers it even if the water is below the return temperature.
-  per_cooling_k = opening * root_head / @rating * more_open * more_root_head
-  shortfall =
-    (1.0 - (celsius - @return_c) * per_cooling_k) / (1.0 + (@return_c + 273.15) * per_cooling_k)
+  // The shortfall is scaled so that more flow lowers it, even if the water is somewhat too cold.
+  cooling_k = max(temperature_c - @return_c, -far_too_cold_k)
+  met_per_k = @capacity * root_head * opening
+  scale = 1.0 / (1.0 + far_too_cold_k * met_per_k)
+  shortfall = (1.0 - met_per_k * cooling_k) * scale
 
-  // The root has no slope at zero.
-  room + shortfall - (room * room + shortfall * shortfall + F64.smallest_normal()).sqrt()
+  // The length is kept from zero, where it has no slope.
+  length = (room * room + shortfall * shortfall + F64.smallest_normal()).sqrt()
+  (per_room, per_shortfall) = (1.0 - room / length, 1.0 - shortfall / length)
+  per_cooling = -per_shortfall * met_per_k * scale
+  per_flow = per_cooling * (cooling_k + far_too_cold_k) * scale
+  Imbalance {
+    value: room + shortfall - length,
+    per_opening: per_flow - per_room * opening,
+    per_root_head: per_flow,
+    per_kelvin: if cooling_k > -far_too_cold_k { per_cooling } else { 0.0 },
+  }
 }
 
 fn State.new(
@@ -236,17 +263,20 @@ fn State.new(
     }
   }
 
-  var imbalances = List.filled(valves.size, Imbalance { v: 0.0, d: [-1.0, 0.0, 0.0] })
   var squared_imbalance = 0.0, worst_error = 0.0
-  for i, outlet in network.outlets {
-    if valves[i].adjustable == 0.0 { continue }
-    temperature_c = temperatures[outlet.node]
-    root_head_left = shared.root_heads[outlet.node] * root_head
-    imbalances[i] = valves[i].imbalance(openings[i], temperature_c, root_head_left)
-    squared_imbalance += imbalances[i].v * imbalances[i].v
-    error = openings[i] / valves[i].opening_for(temperature_c, root_head_left) - 1.0
+  imbalances = List.filled_by(valves.size, i => {
+    (valve, opening, node) = (valves[i], openings[i], network.outlets[i].node)
+    if valve.adjustable == 0.0 {
+      return Imbalance { value: 0.0, per_opening: -1.0, per_root_head: 0.0, per_kelvin: 0.0 }
+    }
+
+    root_head_left = shared.root_heads[node] * root_head
+    error = opening * max(valve.share_met(temperatures[node], root_head_left), 1.0) - 1.0
     worst_error = max(worst_error, error.abs())
-  }
+    imbalance = valve.imbalance(opening, temperatures[node], root_head_left)
+    squared_imbalance += imbalance.value * imbalance.value
+    imbalance
+  })
 
   State { openings, imbalances, split: shared, warmings, squared_imbalance, worst_error }
 }
@@ -255,46 +285,67 @@ fn State.fits(self, network: Network) -> Bool {
   @openings.size == network.outlets.size and @warmings.size == network.branches.size
 }
 
-// The relative change in each opening that would leave its imbalance at `damping` times that
-// change, if everything were linear.
-fn State.steps(self, network: Network, valves: [Valve], damping: F64) -> List<F64> {
+// The steps that would leave each imbalance at `damping` times its change of opening, if everything
+// were linear.
+fn State.steps(self, network: Network, valves: [Valve], damping: F64) -> List<Step> {
   require @fits(network) and valves.size == network.outlets.size
 
   claim result.size == valves.size
 
-  responses = @responses(network, valves, damping)
-  shifts = @shifts(network, responses, Shift { root_head: 0.0, temperature_k: 0.0 })
+  shifts = @shifts(network, @responses(network, valves, damping), Shift {})
   List.filled_by(valves.size, i => {
-    opening_response(@imbalances[i], damping).to(shifts[network.outlets[i].node]).v
+    shift = shifts[network.outlets[i].node]
+    Step {
+      opening: opening_response(@imbalances[i], damping).to(shift),
+      root_head: shift.root_head,
+    }
   })
 }
 
 // How far the imbalances are from what the steps that led here predicted.
-fn State.squared_surprise(self, steps: [F64], damping: F64) -> F64 {
+fn State.squared_surprise(self, steps: [Step], damping: F64) -> F64 {
   require steps.size == @imbalances.size
 
   var total = 0.0
-  for i, step in steps { total += (@imbalances[i].v - damping * step).powi(2) }
+  for i, step in steps {
+    total += (@imbalances[i].value - damping * step.opening).powi(2)
+  }
+
   total
 }
 
-// The response of the flow into each node, over the square root of the head there. It's worked out
-// from the far ends toward the plant.
+// The relative change in each branch's flow, for a shift at its start. It's worked out from the far
+// ends toward the plant.
 fn State.responses(self, network: Network, valves: [Valve], damping: F64) -> List<Response> {
   require @fits(network) and valves.size == network.outlets.size
 
-  claim result.size == network.branches.size + 1
+  claim result.size == network.branches.size
 
-  var responses = List.filled(network.branches.size + 1, Response {})
+  // The change in what's drawn at each node and beyond it, over the square root of the head there.
+  var drawn = List.filled(network.branches.size + 1, Response {})
   for i, outlet in network.outlets {
     passing = valves[i].adjustable * @openings[i]
-    responses[outlet.node].per_root_head += valves[i].fixed + passing
-    responses[outlet.node].add(opening_response(@imbalances[i], damping), passing)
+    drawn[outlet.node].per_root_head += valves[i].fixed + passing
+    drawn[outlet.node].add(opening_response(@imbalances[i], damping), passing)
   }
 
+  var responses = List.filled(network.branches.size, Response {})
   for i, branch in reverse network.branches {
-    flow = @flow_response(i, responses[i + 1])
-    responses[branch.from_node].add(flow, @split.conductances[i + 1] * @split.shares[i])
+    conductance = @split.conductances[i + 1]
+    if conductance < F64.smallest_normal() { continue }
+
+    // More flow leaves less head and warmer water at the branch's end, and what's drawn answers
+    // both.
+    (beyond, warming, friction) = (drawn[i + 1], @warmings[i], friction_ratio(@split.shares[i]))
+    scale =
+      1.0 / (conductance + beyond.per_root_head * friction - beyond.per_kelvin * warming.per_flow)
+    responses[i] = Response {
+      step: beyond.step * scale,
+      per_root_head: beyond.per_root_head * (1.0 + friction) * scale,
+      per_kelvin: beyond.per_kelvin * warming.per_kelvin * scale,
+    }
+
+    drawn[branch.from_node].add(responses[i], conductance * @split.shares[i])
   }
 
   responses
@@ -302,40 +353,22 @@ fn State.responses(self, network: Network, valves: [Valve], damping: F64) -> Lis
 
 // The shift at each node. It's worked out from the plant toward the far ends.
 fn State.shifts(self, network: Network, responses: [Response], at_plant: Shift) -> List<Shift> {
-  require @fits(network) and responses.size == network.branches.size + 1
+  require @fits(network) and responses.size == network.branches.size
 
-  claim result.size == responses.size
+  claim result.size == responses.size + 1
 
-  var shifts = List.filled(responses.size, at_plant)
+  var shifts = List.filled(responses.size + 1, at_plant)
   for i, branch in network.branches {
     start = shifts[branch.from_node]
-    flow = @flow_response(i, responses[i + 1]).to(start)
+    inflow = responses[i].to(start)
     shifts[i + 1] = Shift {
-      root_head: start.root_head + friction_ratio(@split.shares[i]) * (start.root_head - flow),
-      temperature_k: @warmings[i].per_kelvin * start.temperature_k + @warmings[i].per_flow * flow,
+      root_head: start.root_head + friction_ratio(@split.shares[i]) * (start.root_head - inflow),
+      temperature_k: @warmings[i].per_kelvin * start.temperature_k + @warmings[i].per_flow * inflow,
+      inflow,
     }
   }
 
   shifts
-}
-
-// The relative change in a branch's flow, for a shift at its start. More flow leaves less head at
-// its end and warmer water, and `beyond` says how the flow answers those.
-fn State.flow_response(self, branch: Size, beyond: Response) -> Response {
-  require branch < @warmings.size
-
-  conductance = @split.conductances[branch + 1]
-  if conductance < F64.smallest_normal() { return Response {} }
-
-  friction = friction_ratio(@split.shares[branch])
-  warming = @warmings[branch]
-  scale =
-    1.0 / (conductance + beyond.per_root_head * friction - beyond.per_kelvin * warming.per_flow)
-  Response {
-    step: beyond.step * scale,
-    per_root_head: beyond.per_root_head * (1.0 + friction) * scale,
-    per_kelvin: beyond.per_kelvin * warming.per_kelvin * scale,
-  }
 }
 
 // The head that a pipe loses, over the head that's left at its end.
@@ -343,16 +376,15 @@ fn friction_ratio(share: F64) -> F64 { 1.0 / (share * share) - 1.0 }
 
 // The relative change in a valve's opening.
 fn opening_response(imbalance: Imbalance, damping: F64) -> Response {
-  [per_opening, per_root_head, per_kelvin] = imbalance.d
-  scale = 1.0 / (damping - per_opening)
+  scale = 1.0 / (damping - imbalance.per_opening)
   Response {
-    step: imbalance.v * scale,
-    per_root_head: per_root_head * scale,
-    per_kelvin: per_kelvin * scale,
+    step: imbalance.value * scale,
+    per_root_head: imbalance.per_root_head * scale,
+    per_kelvin: imbalance.per_kelvin * scale,
   }
 }
 
-fn Response.to(self, shift: Shift) -> Sloped {
+fn Response.to(self, shift: Shift) -> F64 {
   @step + @per_root_head * shift.root_head + @per_kelvin * shift.temperature_k
 }
 
