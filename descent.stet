@@ -33,6 +33,11 @@ pub fn Draft.head_m(self, hour: Size, limits: Limits) -> F64 {
   @tunings[hour]?.head_m else limits.max_head_m
 }
 
+// What `tune` gave for each hour, at each supply that has been tried. About half of the search's
+// tries are repeats. They're only kept where valves throttle, since a small network with none is
+// tuned again faster than it's looked up.
+type Known = List<Map<Liquid, Tuning?>>
+
 pub fn descend(loads: [Load], limits: BoundedLimits) -> Draft {
   proved require limits.has_possible_pump()
 
@@ -70,10 +75,11 @@ pub fn descend(loads: [Load], limits: BoundedLimits) -> Draft {
     cost_rank: cost_rank(tunings),
   }
 
-  var step: Step = ramp.largest_step
+  var step: Step = ramp.largest_step, known: Known = List.filled(loads.size, Map())
   while step > 0 {
     decreases (step.units, draft.cost_rank)
     invariant draft.is_sound(loads, limits)  // So stopping at any step would be safe.
+    invariant known.size == loads.size and is_true_to(known, draft.excused.value, loads, limits)
     invariant every hour, tuned in draft.tunings {
       are_excused(draft.excused.value[hour], loads[hour], limits, hottest[hour])
         and if tuned is none {
@@ -90,7 +96,8 @@ pub fn descend(loads: [Load], limits: BoundedLimits) -> Draft {
     }
 
     // A large step can overshoot, so a smaller one may have to go back up.
-    next = stepped(draft, loads, limits, -step) else stepped(draft, loads, limits, step)
+    next = stepped(draft, loads, limits, -step, edit known)
+      else stepped(draft, loads, limits, step, edit known)
     if next is some(cheaper) { draft = cheaper } else { step = step.div(2, :down) }
   }
 
@@ -144,10 +151,19 @@ fn excused_from(load: Load, limits: BoundedLimits, hottest_c: Degrees) -> Excuse
 //
 // The slopes predict what each hour would gain. The hours that look best are then tried, and the
 // choice is made again with what was learned, until it's only of hours that have been tried.
-fn stepped(draft: Draft, loads: [Load], limits: BoundedLimits, step: Step) -> Draft? {
-  require draft.schedule.size == draft.tunings.size == loads.size
+fn stepped(
+  draft: Draft,
+  loads: [Load],
+  limits: BoundedLimits,
+  step: Step,
+  edit known: Known,
+) -> Draft? {
+  require draft.schedule.size == draft.tunings.size == loads.size == known.size
   proved require limits.has_possible_pump() and draft.is_sound(loads, limits)
+  proved require is_true_to(known, draft.excused.value, loads, limits)
 
+  claim known.size == loads.size
+  claim is_true_to(known, draft.excused.value, loads, limits)
   claim if result is some(next) { next.schedule.size == next.tunings.size == loads.size }
   claim if result is some(next) { next.cost_rank < draft.cost_rank }
   claim if result is some(next) { identical(next.excused, draft.excused) }
@@ -172,15 +188,17 @@ fn stepped(draft: Draft, loads: [Load], limits: BoundedLimits, step: Step) -> Dr
   while untried_count > 0 {
     decreases untried_count
     invariant ramp.can_move_together(moves, draft.schedule, step, limits.ramp_k_per_hour)
+    invariant known.size == loads.size and is_true_to(known, draft.excused.value, loads, limits)
 
     count_before = untried_count
     for hour in 0..loads.size {
+      invariant known.size == loads.size and is_true_to(known, draft.excused.value, loads, limits)
       invariant every other, tried in attempts {
         is_fair(tried, draft, loads[other], limits, other, step)
       }
 
       if not moves[hour] or attempts[hour] is not :untried { continue }
-      attempts[hour] = attempt(draft, loads[hour], limits, hour, step)
+      attempts[hour] = attempt(draft, loads[hour], limits, hour, step, edit known[hour])
       changes[hour] = match attempts[hour] {
         :allowed(tuning) => cost_kw(tuning) - cost_kw(draft.tunings[hour])
         else => F64.infinity()
@@ -199,20 +217,32 @@ fn stepped(draft: Draft, loads: [Load], limits: BoundedLimits, step: Step) -> Dr
 
 type Attempt = untried | breaks_limit | allowed(Tuning)
 
-fn attempt(draft: Draft, load: Load, limits: BoundedLimits, hour: Size, step: Step) -> Attempt {
+fn attempt(
+  draft: Draft,
+  load: Load,
+  limits: BoundedLimits,
+  hour: Size,
+  step: Step,
+  edit known: Map<Liquid, Tuning?>,
+) -> Attempt {
   require hour < draft.schedule.size == draft.tunings.size
   proved require limits.has_possible_pump()
+  proved require are_tunings_of(known, draft.excused.value[hour], load, limits)
 
   claim is_fair(result, draft, load, limits, hour, step)
+  claim are_tunings_of(known, draft.excused.value[hour], load, limits)
 
   supply_c = Liquid.of(draft.schedule[hour] + step) else return :breaks_limit
   if hour == 0 and not ramp.can_start_at(limits, supply_c) { return :breaks_limit }
   if draft.tunings[hour] is none { return :breaks_limit }
-  if tune(load, limits, supply_c, draft.excused.value[hour]) is some(tuning) {
-    :allowed(tuning)
+  excused = draft.excused.value[hour]
+  tuned = if load.throttles {
+    known.get_or_insert_by(supply_c, () => tune(load, limits, supply_c, excused))
   } else {
-    :breaks_limit
+    tune(load, limits, supply_c, excused)
   }
+
+  if tuned is some(tuning) { :allowed(tuning) } else { :breaks_limit }
 }
 
 // Returns none if an hour that moves would break a limit.
@@ -340,6 +370,24 @@ spec fn are_excused(excused: Excused, load: Load, limits: Limits, hottest_c: Deg
   arrivals = load.outcome(F64(hottest_c), limits.max_head_m).arrivals
   every i: Int {
     excused.has(i) == (load.is_standing(i) and not is_enough(arrivals[i], limits))
+  }
+}
+
+spec fn is_true_to(known: Known, excused: [Excused], loads: [Load], limits: Limits) -> Bool {
+  known.size == excused.size == loads.size
+    and every hour, tunings in known { are_tunings_of(tunings, excused[hour], loads[hour], limits) }
+}
+
+spec fn are_tunings_of(
+  tunings: Map<Liquid, Tuning?>,
+  excused: Excused,
+  load: Load,
+  limits: Limits,
+) -> Bool {
+  every supply_c, tuned in tunings {
+    if tuned is some(tuning) {
+      is_usable_without(excused, load, limits, supply_c, tuning.head_m)
+    }
   }
 }
 

@@ -1,5 +1,6 @@
 // Plans a day for a city of 5,000 pipes, a month for a village, and an hour for a very deep tree.
-// Then it plans the city and the village again, with hours that need a fallback.
+// Then it plans the city and the village again, with hours that need a fallback. Last, it plans
+// for valves that throttle.
 import random
 import supply_tuner { Limits, Network, Pipe, Substation }
 
@@ -15,13 +16,19 @@ const limits = Limits {
 }
 
 // Place i is fed from place i / fan_out, by a pipe that's sized for the substations beyond it.
-fn tree(pipe_count: Int, fan_out: Int, length_m: F64, bypass_kg_per_s: F64 = 0.02) -> Network {
+fn tree(
+  pipe_count: Int,
+  fan_out: Int,
+  length_m: F64,
+  bypass_kg_per_s: F64 = 0.02,
+  throttles: Bool = false,
+) -> Network {
   var pipes = List<Pipe>(), substations = List<Substation>(), rng = random.new(1)
   var beyond = List.filled(pipe_count + 1, 1.0)
   for i in reverse 1..=pipe_count {
     feeder = (i - 1) / fan_out
     beyond[feeder] += beyond[i]
-    substations.push(Substation { name: "{i}", bypass_kg_per_s })
+    substations.push(Substation { name: "{i}", bypass_kg_per_s, throttles })
     pipes.push(Pipe {
       name: "pipe {i}",
       from: "{feeder}",
@@ -41,7 +48,7 @@ fn demand_kw(substation: Str, hour: Size) -> F64 {
   season * (50.0 + 30.0 * (F64(hour + substation.size) / 3.82).sin())
 }
 
-fn check(title: Str, network: Network, hour_count: Size) {
+fn check(title: Str, network: Network, hour_count: Size, should_cool: Bool = true) {
   started = Clock.monotonic()
   made = supply_tuner.plan(network, limits, hour_count, demand_kw)
   Console.print("{title}: {Clock.monotonic() - started}, {made.heat_loss_kwh.to_fixed(0)} kWh lost")
@@ -51,9 +58,9 @@ fn check(title: Str, network: Network, hour_count: Size) {
     if planned.deliveries.any(each => each.temperature_c < 63.0) { panic("{title}: too cold") }
   }
 
-  if not made.hours.any(hour => hour is :planned(planned) and planned.supply_c < 90) {
-    panic("{title}: the supply was never lowered")
-  }
+  cooled = made.hours.any(hour => hour is :planned(planned) and planned.supply_c < 90)
+  if should_cool and not cooled { panic("{title}: the supply was never lowered") }
+  if cooled and not should_cool { panic("{title}: the supply was lowered at a loss") }
 }
 
 // The shops, whose names end in 7, shut at night. At 20:00 each day, one place needs far too much.
@@ -97,4 +104,17 @@ fn main() {
   check("a chain's hour", tree(100_000, 1, 0.001), 1)
   check_fallbacks("a city's day", tree(5_000, 3, 150.0, bypass_kg_per_s: 0.0), 24)
   check_fallbacks("a village's month", tree(30, 2, 150.0, bypass_kg_per_s: 0.0), 744)
+
+  check("a throttling town's day", tree(2_000, 3, 150.0, throttles: true), 24)
+  town = tree(2_000, 3, 150.0, bypass_kg_per_s: 0.0, throttles: true)
+  check_fallbacks("a throttling town's day", town, 24)
+
+  // Pumping costs these chains more than heat loss does, and hotter water lets their valves close.
+  check("a throttling street's day", tree(2_000, 1, 3.0, throttles: true), 24, should_cool: false)
+  check(
+    "a throttling chain's hour",
+    tree(100_000, 1, 0.001, throttles: true),
+    1,
+    should_cool: false,
+  )
 }
