@@ -33,7 +33,8 @@ pub type PlanError =
   | bad_limit(Text)  // Holds the name of a field of Limits.
   | bad_demand(BadDemand)
   | ground_too_warm(Text)  // Holds the name of a pipe.
-  | overflow(Int)          // Holds the first hour whose numbers, or the totals so far, overflow.
+  // Holds an hour whose numbers, or the totals so far, overflow or are too extreme to solve.
+  | overflow(Int)
 
 // The lookup gave a demand that's negative, infinite or NaN.
 pub data BadDemand { substation: Text, hour: Int }
@@ -138,6 +139,7 @@ pub fn plan<E>(
   checked = checked_limits(network, limits)
   loads = checked_loads(network, checked, hour_count, demand_kw)
   made = results.write_up(descent.descend(loads, checked), loads, checked)
+  check_costs(made.hours)
 
   // Each hour was planned for its own demands. Without this step the proof takes a long search.
   prove every hour, _ in made.hours {
@@ -176,10 +178,26 @@ fn checked_loads<E>(
   loads
 }
 
-// Any NaN in the model reaches this sum, which is largest at the highest setting.
+// Any NaN in the model reaches this sum. If no valve throttles, it's largest at the highest
+// setting.
 fn highest_cost_kw(load: Load, limits: BoundedLimits) -> F64 {
   highest = load.outcome(F64(limits.max_supply_c), limits.max_head_m)
   highest.heat_loss_kw.v + highest.lift_kw.v / limits.pump_efficiency
+}
+
+// Where valves throttle, a cooler supply draws more water than the highest setting does. So its
+// pumping may overflow, or its state be too extreme to find, though the highest setting's wasn't.
+fn check_costs(hours: [Hour]) fails PlanError {
+  var total_kwh = 0.0
+  for hour, verdict in hours {
+    total_kwh += match verdict {
+      :planned(planned) => planned.heat_loss_kwh + planned.pumping_kwh
+      :reported(_, some(fallback)) => fallback.heat_loss_kwh + fallback.pumping_kwh
+      :reported(_, none) => 0.0
+    }
+
+    if not total_kwh.is_finite() { fail :overflow(hour) }
+  }
 }
 
 fn demands_in<E>(

@@ -229,6 +229,7 @@ test "extreme numbers overflow or give a plan, but never a NaN" (seed: u32) {
     rated_head_m: sometimes_extreme(edit rng, 5.0),
     rated_cooling_k: sometimes_extreme(edit rng, 30.0),
     bypass_kg_per_s: sometimes_extreme(edit rng, 0.0),
+    throttles: each(false, true),
   }
 
   limits = Limits {

@@ -158,6 +158,36 @@ test "water that's only just hot enough doesn't stop the head from being lowered
   expect hour.deliveries[0].margin_k < 1e-7 and hour.head_m.to_fixed(1) == "6.0"
 }
 
+test "pumping that only overflows at a cooler supply, where the valve opens further, is refused" {
+  limits = Limits {
+    ..held_at(30.0),
+    max_supply_c: 374,
+    ramp_k_per_hour: 0,
+    pump_efficiency: 1e-308,
+  }
+
+  expect plan_alone(school, [120.0; 24], limits).pumping_kwh.is_finite()
+  expect plan_alone(school, [120.0; 24], Limits {
+    ..limits,
+    previous_supply_c: 80,
+  }) fails :overflow(8)
+}
+
+// At 80 °C the valve would cool its water by 1e-11 K, of which a float keeps only three digits.
+test "a state that's too extreme to find is refused, even if it's only a fallback's" {
+  touchy = Substation { ..school, return_c: 80.0 - 1e-11, rated_cooling_k: 1e-14 }
+  pipes = [Pipe { ..to_school(), length_m: 1e-20, insulation_w_per_m_k: 1e9 }]
+  network = Network.new("plant", pipes, [touchy])
+  limits = Limits { ..held_at(30.0), max_supply_c: 95, ramp_k_per_hour: 0 }
+  expect plan(network, limits, 1, (_, _) => 1e-12).hours.size == 1
+  expect plan(
+    network,
+    Limits { ..limits, previous_supply_c: 80 },
+    1,
+    (_, _) => 1e-12,
+  ) fails :overflow(0)
+}
+
 // A valve that's on the point of opening wide has another slope on each side, so either will do.
 test "the slopes allow for how the valves answer the setting" (seed: u32) {
   var rng = random.new(seed)
