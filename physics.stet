@@ -36,6 +36,7 @@ pub type Load {
     branch_flows.size == network.branches.size
   // A list has room for an item for each node, so proofs know that `outcome` returns.
   claim @network.branches.size < 1 << 48
+  claim @throttles == any outlet in @network.outlets { outlet.substation.throttles }
 
 // What one substation receives.
 pub data Arrival {
@@ -163,12 +164,11 @@ pub fn Load.outcome(self, supply_c: F64, head_m: F64) -> Outcome {
 
   // A substation only has a surplus if the water that it gets can carry its own demand.
   claim every i, arrival in result.arrivals {
-    (if arrival.surplus_k is some(surplus) { surplus.v >= 0.0 } else { true }) == carries(
-      arrival.temperature_c.v,
-      arrival.flow_kg_per_s.v,
-      @demands_kw[i],
-      @network.outlets[i].substation,
-    )
+    arrival.has_true_surplus(@demands_kw[i], @network.outlets[i].substation)
+  }
+
+  claim every i, arrival in result.arrivals {
+    arrival.has_no_excess(@demands_kw[i], @network.outlets[i].substation)
   }
 
   if @throttles { return @throttled_outcome(supply_c, head_m) }
@@ -246,6 +246,31 @@ pub spec fn carries(
 ) -> Bool {
   demand_kw == 0.0
     or temperature_c - substation.return_c - demand_kw / (4.19 * flow_kg_per_s) >= 0.0
+}
+
+// If the substation throttles, this is no more than its bypass's flow plus its needed flow, with a
+// part in a trillion to spare. Water that's no warmer than the return temperature has no such flow.
+pub spec fn is_no_more_than_needed(
+  temperature_c: F64,
+  flow_kg_per_s: F64,
+  head_m: F64,
+  demand_kw: F64,
+  substation: Substation,
+) -> Bool {
+  if not substation.throttles { return true }
+  bypass = substation.bypass_kg_per_s * (head_m / substation.rated_head_m).sqrt()
+  if demand_kw == 0.0 { return not (flow_kg_per_s > bypass) }
+  needed = demand_kw / (4.19 * (temperature_c - substation.return_c))
+  not (temperature_c > substation.return_c and flow_kg_per_s > bypass + needed * 1.000000000001)
+}
+
+spec fn Arrival.has_true_surplus(self, demand_kw: F64, substation: Substation) -> Bool {
+  (if @surplus_k is some(surplus) { surplus.v >= 0.0 } else { true })
+    == carries(@temperature_c.v, @flow_kg_per_s.v, demand_kw, substation)
+}
+
+pub spec fn Arrival.has_no_excess(self, demand_kw: F64, substation: Substation) -> Bool {
+  is_no_more_than_needed(@temperature_c.v, @flow_kg_per_s.v, @head_m.v, demand_kw, substation)
 }
 
 // No water is drawn at this substation or beyond it.

@@ -4,7 +4,7 @@ import ./descent { Draft }
 import ./head { is_allowed, is_hygienic, is_usable }
 import ./limits { BoundedLimits, Degrees, Limits, required_c }
 import ./network { Network, Substation }
-import ./physics { Arrival, Load, carries }
+import ./physics { Arrival, Load, carries, is_no_more_than_needed }
 import ./ramp
 
 // `hours` has an entry for every hour, in order. The totals are of the planned hours.
@@ -104,6 +104,8 @@ pub fn write_up(draft: Draft, loads: [Load], limits: BoundedLimits) -> Plan {
     }
   }
 
+  claim every i, hour in result.hours { floods_nobody(hour, loads[i].network, loads[i].demands_kw) }
+
   proof ramp.ramps_add_up(draft.schedule, limits)
 
   with_totals(List.filled_by(loads.size, hour => verdict(draft, hour, loads[hour], limits)))
@@ -125,6 +127,7 @@ fn verdict(draft: Draft, hour: Size, load: Load, limits: BoundedLimits) -> Hour 
 fn planned_hour(load: Load, limits: BoundedLimits, supply_c: Degrees, head_m: F64) -> PlannedHour {
   claim result.supply_c == supply_c and identical(result.head_m, head_m)
   claim is_as_modeled(result, load)
+  claim has_no_excess(result.deliveries, load.network, load.demands_kw)
   claim if is_usable(load, limits, supply_c, head_m) {
     carries_demands(result, load.network, load.demands_kw)
   }
@@ -143,6 +146,7 @@ fn planned_hour(load: Load, limits: BoundedLimits, supply_c: Degrees, head_m: F6
 fn fallback(load: Load, limits: BoundedLimits, supply_c: Degrees, head_m: F64) -> Fallback {
   claim result.supply_c == supply_c and identical(result.head_m, head_m)
   claim lists_everyone(result.deliveries, load, supply_c, head_m)
+  claim has_no_excess(result.deliveries, load.network, load.demands_kw)
 
   outcome = load.outcome(F64(supply_c), head_m)
   Fallback {
@@ -181,12 +185,17 @@ fn binding(network: Network, arrivals: [Arrival], limits: BoundedLimits) -> List
 // Explains an hour that the hottest schedule couldn't serve.
 fn report(load: Load, limits: BoundedLimits) -> Report {
   claim is_explained(result, load, limits)
+  claim if result is :too_cold(short) | :demand_unmet(short) {
+    has_no_excess(short, load.network, load.demands_kw)
+  }
 
   arrivals = load.outcome(F64(limits.max_supply_c), limits.max_head_m).arrivals
   var cold = List<Delivery>(), starved = List<Delivery>()
   for i, arrival in arrivals {
     invariant lists_those_short_of(:hygiene, cold, arrivals[..i], load.network, limits)
     invariant lists_those_short_of(:demand, starved, arrivals[..i], load.network, limits)
+    invariant has_no_excess(cold, load.network, load.demands_kw)
+    invariant has_no_excess(starved, load.network, load.demands_kw)
 
     substation = load.network.outlets[i].substation
     if not is_hygienic(arrival, limits) { cold.push(delivery(substation, arrival, limits)) }
@@ -256,6 +265,33 @@ pub spec fn carries_demands(hour: PlannedHour, network: Network, demands_kw: [F6
         network.outlets[i].substation,
       )
     }
+}
+
+// Wherever the hour lists a throttling substation, it has no more water than it needs.
+pub spec fn floods_nobody(hour: Hour, network: Network, demands_kw: [F64]) -> Bool {
+  opaque
+
+  match hour {
+    :planned(planned) => has_no_excess(planned.deliveries, network, demands_kw)
+    :reported(why, found) => (if why is :too_cold(short) | :demand_unmet(short) {
+      has_no_excess(short, network, demands_kw)
+    }) and if found is some(setting) { has_no_excess(setting.deliveries, network, demands_kw) }
+  }
+}
+
+spec fn has_no_excess(some_listed: [Delivery], network: Network, demands_kw: [F64]) -> Bool {
+  demands_kw.size == network.outlets.size and every listed in some_listed {
+    any i, outlet in network.outlets {
+      outlet.substation.name == listed.substation
+        and is_no_more_than_needed(
+          listed.temperature_c,
+          listed.flow_kg_per_s,
+          listed.head_m,
+          demands_kw[i],
+          outlet.substation,
+        )
+    }
+  }
 }
 
 // The report gives the first need that the plant's highest setting leaves unmet, and for whom.

@@ -88,6 +88,13 @@ pub fn plan<E>(
     }
   }
 
+  // No throttling substation is listed with more than its needed flow and its bypass's.
+  claim if succeeds {
+    every hour, verdict in result.hours {
+      results.floods_nobody(verdict, network, demands_in(hour, network, demand_kw))
+    }
+  }
+
   // An hour is only given up if the plant's best effort fails.
   claim if succeeds {
     every hour, verdict in result.hours {

@@ -68,6 +68,10 @@ type Flows { root_heads: List<Sloped>, in_branches: List<Sloped> }
 // If the numbers are too extreme to find the state, every figure is NaN.
 fn Load.throttled_outcome(self, supply_c: F64, head_m: F64) -> Outcome {
   claim result.arrivals.size == @network.outlets.size
+  claim every i, arrival in result.arrivals {
+    arrival.has_true_surplus(@demands_kw[i], @network.outlets[i].substation)
+      and arrival.has_no_excess(@demands_kw[i], @network.outlets[i].substation)
+  }
 
   [supply, head] = Dual.variables([supply_c, head_m])
   Flows { root_heads, in_branches } = @throttled_flows(supply_c, head_m)
@@ -98,6 +102,9 @@ fn throttled_arrival(
   temperature_c: Sloped,
   root_head: Sloped,
 ) -> Arrival {
+  claim result.has_true_surplus(demand_kw, substation)
+    and result.has_no_excess(demand_kw, substation)
+
   head = root_head * root_head
   open_flow = valve_conductance(substation, demand_kw) * root_head
   wide_open = arrival(substation, demand_kw, temperature_c, open_flow, head)
