@@ -21,7 +21,8 @@ None.
 - A substation only throttles if it's marked to. Its valve then passes the lesser of the needed flow and what it passes *wide open*, which is what a valve that doesn't throttle would at the same head. It's shut with no demand, and wide open if the water is no warmer than the return temperature. Its bypass never throttles.
 - A valve that passes just its needed flow meets its demand. It binds on demand only if it would have at most 0.05 K to spare wide open, at the temperature and head that it has.
 - Every delivery lists the head across its substation: the plant's, less the friction of the supply and return pipes on its way.
-- If the numbers are too extreme to find the network's state, planning fails as it does for an overflow. Small demands, too little head and long chains of pipes aren't extreme.
+- If the numbers are too extreme to find the network's state, planning fails as it does for an overflow. Small demands, too little head and long chains of pipes aren't extreme. A setting that the search only tries, and whose state it can't find, is passed over as if it didn't serve.
+- Where the ground is warmer than both the water and a throttling substation's return temperature, a setting can have several states. The figures are of one of them.
 - A substation is *standing* in an hour if it has no demand and no bypass, and neither has any substation beyond it. It still gets its hour reported, and the fallback looks after the others.
 - If the best effort serves every substation that isn't standing, the fallback is tuned like a planned hour, and its loss and pumping count in what the search lowers. Otherwise the fallback is the best effort itself.
 - If every substation is standing, the fallback has the minimum head, and any supply within the limits and the ramp.

@@ -63,15 +63,71 @@ demo/main.stet plans a whole day for a small town.
   | `rated_head_m`, `rated_cooling_k` | 5 m, 30 K | Each hour the valve is set so that this head drives enough water to meet the demand by cooling this much. |
   | `return_c` | 35 °C | The coldest that it can make the water, which limits the heat that a flow carries. |
   | `bypass_kg_per_s` | 0 | What else flows at the rated head. Without it, an idle substation's water can stand and go cold, as in the last hour above. |
+  | `throttles` | `false` | Whether the valve closes until it takes only what the demand needs. See below for which to choose. |
 
 - **Limits** have their temperatures as `Degrees`, an exact decimal with two places, from 0 to 374 °C. Convert a measurement with `Degrees.from_float(x, :half_even)`. `previous_supply_c` is what the first hour ramps from, and may be `none`.
 - **The lookup** gives a substation's demand in kW, for an hour that's counted from 0. It's asked once for each. It may read forecasts, but can't change anything, and its failure is passed on to you.
 
-`Network.new` fails with a `NetworkError`, which names the pipe or substation at fault. `plan` fails with a `PlanError` for an impossible limit or demand, ground that's as warm as the water has to be, or numbers that overflow.
+`Network.new` fails with a `NetworkError`, which names the pipe or substation at fault. `plan` fails with a `PlanError` for an impossible limit or demand, ground that's as warm as the water has to be, or numbers that overflow. Numbers that are too extreme to find a throttling network's state count as an overflow.
+
+### Which kind of substation to choose
+**Set `throttles: true` if a controller closes the valve when it has more water than it needs,** as at most real substations. Leave it off only if more head really does push more water through, as with a valve that's set by hand or by the clock. One network can have both kinds. The wrong kind gives a wrong plan: left unmarked, the school below is planned at 69.35 °C and 33.9 m for 30 kW, where its valve would leave it with 57.7 °C.
+
+```stet
+import heat/supply_tuner { Limits, Network, Pipe, Substation }
+
+fn main() {
+  street = Pipe {
+    name: "Mill Street",
+    from: "plant",
+    to: "school",
+    length_m: 900.0,
+    diameter_m: 0.065,
+    insulation_w_per_m_k: 0.3,
+    ground_c: 6.0,
+  }
+
+  limits = Limits {
+    hygiene_minimum_c: 60,
+    margin_k: 3,
+    min_supply_c: 65,
+    max_supply_c: 95,
+    ramp_k_per_hour: 2.5,
+    previous_supply_c: none,
+    min_head_m: 5.0,
+    max_head_m: 60.0,
+  }
+
+  for (demand_kw, bypass_kg_per_s) in [(30.0, 0.0), (10.0, 0.0), (10.0, 0.1)] {
+    school = Substation { name: "school", throttles: true, bypass_kg_per_s }
+    network = Network.new("plant", [street], [school])
+    match supply_tuner.plan(network, limits, 1, (_, _) => demand_kw).hours[0] {
+      :planned(planned) => {
+        Console.print("{planned.supply_c} °C at {planned.head_m.to_fixed(1)} m")
+        Console.print("  {planned.deliveries[0].head_m.to_fixed(1)} m is left at the school")
+      }
+      :reported(report, _) => Console.print("not planned: {report}")
+    }
+  }
+}
+```
+```text
+79.34 °C at 6.0 m
+  5.7 m is left at the school
+not planned: no setting gets hot enough water to school
+72.22 °C at 60.0 m
+  59.4 m is left at the school
+```
+A throttling substation's flow is its valve's plus its bypass's.
+- The valve passes the *needed flow*, which carries the demand by cooling from the temperature that arrives down to `return_c`. It's shut when there's no demand.
+- It passes no more than it does *wide open*, which is what a valve that doesn't throttle would at the same head. If the water is no warmer than `return_c`, it's wide open.
+- The bypass never throttles. Its flow grows with the square root of the head across it.
+
+**A demand can be too small to keep its own water hot,** like the 10 kW above, and more head doesn't help, since the valve just closes further. That hour is reported, and as the substation isn't standing, its fallback is the best effort: the full head and the hottest supply. **A bypass is the cure.**
 
 ## What you get
 A `Plan` has the planned hours' total `heat_loss_kwh` and `pumping_kwh`, and one of these for each hour:
-- **`:planned`** has `supply_c`, `head_m` and the hour's loss and pumping. `deliveries` has each substation's temperature, flow and `margin_k`, which is what it has to spare beyond the hygiene minimum *plus* your margin. `binding` has those within 0.05 K of a limit, and whether it's `:hygiene` or `:demand`.
+- **`:planned`** has `supply_c`, `head_m` and the hour's loss and pumping. `deliveries` has each substation's temperature, flow, `head_m` and `margin_k`. The head is what's left across it, after the friction of the supply and return pipes. The margin is what it has to spare beyond the hygiene minimum *plus* your margin. `binding` has those within 0.05 K of a limit, and whether it's `:hygiene` or `:demand`. A throttling substation binds on demand only if it would be that close with its valve wide open.
 - **`:reported`** has a report and a fallback. The report is `:too_cold` or `:demand_unmet`, with what the substations that fall short would get at the plant's highest setting, or else `:ramp_too_slow`.
 
 ### What to run in a reported hour
@@ -85,12 +141,14 @@ A substation is *standing* in an hour if it has no demand and no bypass, and nei
 ## The model
 Each hour is a steady state. Pipes and valves lose head with the square of their flow, and each pipe's friction is doubled for its return pipe. Water cools exponentially toward the ground's temperature. Only the supply pipes' heat loss is counted, and a kWh of pumping counts the same as a kWh of heat.
 
-Real water can be several kelvins colder than this predicts, if it's hours on its way or the valves throttle. **Your margin has to cover the travel time.** If the demo's water is followed along its pipes, the cottages get about 59 °C in hours 5 and 6, where its plan says 63 °C or more, so its margin of 3 K is too small for that. Before you run a plant on this, also read the open question on valves in NOTES.md.
+What a throttling valve takes changes the head and temperature that the others get, so the whole network's state is solved for at each setting. Hotter water lets such valves close, so where pumping costs more than heat loss, the cheapest supply can be a hot one.
 
-The search starts from the hottest schedule that the ramp allows. It follows the gradient down in ever smaller steps, to 0.01 K, with each hour at the least head that serves it. Tuned fallbacks count in what it lowers. It steps back from any move that would break a limit. A day for 20,000 pipes takes about five seconds.
+Real water can be several kelvins colder than this predicts, if it's hours on its way or a valve throttles that isn't marked to. **Your margin has to cover the travel time.** If the demo's water is followed along its pipes, the cottages get about 59 °C in hours 5 and 6, where its plan says 63 °C or more, so its margin of 3 K is too small for that.
+
+The search starts from the hottest schedule that the ramp allows. It follows the gradient down in ever smaller steps, to 0.01 K, with each hour at the least head that serves it. Tuned fallbacks count in what it lowers. It steps back from any move that would break a limit. A day for 20,000 pipes takes about five seconds. If valves throttle, a day for 2,000 pipes takes from one to six.
 
 ## What's proved
-All of this is about the model's predictions. The proofs take the model's flows and temperatures as given.
+All of this is about the model's predictions. The proofs cover both kinds of substation, but take the model's flows, heads and temperatures as given. So it isn't proved that a throttling network's state is found, or that it's right.
 
 Of a plan:
 - It has an entry for every hour. A planned hour lists every substation, and none is below the hygiene minimum plus the margin.
@@ -99,11 +157,12 @@ Of a plan:
 - Settings that are n hours apart, planned or fallback, differ by at most n ramps, and so does each from `previous_supply_c`.
 
 Of a plan whose lookup depends only on its arguments and the values that it captures. For a lookup that reads a port, such as a file of forecasts, the same code runs, but these are only tested:
-- A planned hour's temperatures and flows are the model's, for its setting and that hour's demands.
+- A planned hour's temperatures, flows and heads are the model's, for its setting and that hour's demands.
 - In a planned hour, each substation's listed water can carry its demand without being cooled below its `return_c`.
+- No throttling substation is listed with more than its needed flow plus its bypass's, beyond a part in a trillion, going by the temperature and head that are listed with it. That holds in planned hours, fallbacks and reports. With a demand, it says nothing of water that's no warmer than `return_c`.
 - An hour is planned exactly when the full head serves every substation, at the hottest supply that the limits and the ramp allow by then. That no lower setting could do better is only tested.
-- A report has the right reason for the plant's highest setting. It lists just the substations that fall short for that reason, in order, with the model's temperatures and flows.
-- A fallback lists every substation, with the model's temperature and flow for its setting and that hour's demands.
+- A report has the right reason for the plant's highest setting. It lists just the substations that fall short for that reason, in order, with the model's temperatures, flows and heads.
+- A fallback lists every substation, with the model's temperature, flow and head for its setting and that hour's demands.
 - A fallback gives hot enough water and its demand to every substation that the best effort would. If the best effort fails one that isn't standing, the fallback is the best effort itself. That it's tuned otherwise is only tested.
 
 Of the checks that `plan` makes:
@@ -119,14 +178,16 @@ Of every call:
 
 ## What's only tested
 - The physics, against a calculation by hand and a separately written plain model. It hasn't been compared with a real network.
+- That a throttling network's state is found, and that its figures obey the valves' rules and the pipes' physics together, to one part in a million. The tests include tiny demands, too little head, long chains and ground that's warmer than the water.
+- That a throttling valve gets all of its needed flow when it can, so that rounding doesn't get its hour reported.
 - That a hotter supply or more head never fails a substation that was served. "No setting would do" rests on this, and so does the search.
 - That the plan is cheap, with its tuned fallbacks counted. On small random networks, no schedule of whole degrees beats it.
-- That a tuned fallback has the least head that serves, which is the minimum if every substation is standing.
+- That a planned hour or a tuned fallback has the least head that serves, which is the minimum if every substation is standing.
 - That a full ramp toward the limits, in each hour with no fallback, ends within one ramp of the first setting.
 - The losses, pumping and margins that a planned hour or a fallback lists, the binding substations, and that the totals leave fallbacks out.
 - That `plan` fails when one of its checks does, and which limit it names.
-- That numbers that overflow are refused, and ordinary ones aren't.
+- That numbers that overflow, or whose state can't be found, are refused, and ordinary ones aren't.
 - That the pipe that a refusal blames can be taken out without cutting anything off from the plant.
 - Which name and field a refusal gives, for a repeated name or an impossible number.
 - That the lookup is asked each thing once, and that its failure is passed on.
-- That `stet add` warns of no guard or loop, that a program's release keeps none of the package's guards, and that the example above prints what it shows.
+- That `stet add` warns of no guard or loop, that a program's release keeps none of the package's guards, and that the examples above print what they show.

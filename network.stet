@@ -15,7 +15,7 @@ pub data Pipe {
 }
 
 // Each hour, a substation's valve is set so that `rated_head_m` across it drives enough water to
-// meet the demand by cooling `rated_cooling_k`.
+// meet the demand by cooling `rated_cooling_k`. If it throttles, that's as far as it opens.
 pub data Substation {
   name: Text,
   rated_head_m: F64 = 5.0,
