@@ -73,7 +73,7 @@ pub fn tune(load: Load, limits: BoundedLimits, supply_c: Degrees, excused: Excus
   Tuning { head_m: best.head_m, cost_kw: best.cost_kw.v, slope_kw_per_k }
 }
 
-fn try_head(
+inline fn try_head(
   load: Load,
   limits: BoundedLimits,
   supply_c: Degrees,
@@ -92,8 +92,8 @@ fn try_head(
       serves = false
     }
 
-    slack_k = slack_k.min(arrival.temperature_c - required_c(limits))
-    if arrival.surplus_k is some(surplus) { slack_k = slack_k.min(surplus) }
+    slack_k = tighter(slack_k, arrival.temperature_c - required_c(limits))
+    if arrival.surplus_k is some(surplus) { slack_k = tighter(slack_k, surplus) }
   }
 
   cost_kw = outcome.heat_loss_kw + outcome.lift_kw / limits.pump_efficiency
@@ -104,6 +104,11 @@ fn try_head(
 
   (tightest_k, guess_m) = tightest_by_head(outcome.arrivals, limits, head_m, excused)
   Trial { head_m, serves, cost_kw, slack_k: tightest_k, guess_m }
+}
+
+// This is `min`, with a shortcut for the usual case.
+inline fn tighter(so_far: Sloped, next: Sloped) -> Sloped {
+  if so_far.v <= next.v { so_far } else { so_far.min(next) }
 }
 
 // Where valves throttle, the least slack may not depend on the head at all. So the tightest

@@ -184,7 +184,7 @@ pub fn Load.outcome(self, supply_c: F64, head_m: F64) -> Outcome {
       @demands_kw[i],
       temperatures[outlet.node],
       @outlet_flows[i] * root_head,
-      @outlet_heads[i] * head,
+      Sloped { v: @outlet_heads[i] * head_m, d: [0.0, @outlet_heads[i]] },
     )
   })
 
@@ -211,7 +211,7 @@ inline fn cool(network: Network, supply: Sloped, flow_in_branch: fn(Size) -> Slo
 
 // Flowing water approaches the ground's temperature exponentially, and standing water has reached
 // it.
-fn temperature_drop(pipe: Pipe, inlet_c: Sloped, flow: Sloped) -> Sloped {
+inline fn temperature_drop(pipe: Pipe, inlet_c: Sloped, flow: Sloped) -> Sloped {
   above_ground = inlet_c - pipe.ground_c
   if flow.v == 0.0 { return above_ground }
 
@@ -220,7 +220,7 @@ fn temperature_drop(pipe: Pipe, inlet_c: Sloped, flow: Sloped) -> Sloped {
 
 fn leak_kw_per_k(pipe: Pipe) -> F64 { pipe.insulation_w_per_m_k * pipe.length_m / 1000.0 }
 
-fn arrival(
+inline fn arrival(
   substation: Substation,
   demand_kw: F64,
   temperature_c: Sloped,
