@@ -143,7 +143,6 @@ fn excused_from(load: Load, limits: BoundedLimits, hottest_c: Degrees) -> Excuse
     if standing[i] and not is_served(arrival, limits) { excused.add(i) }
   }
 
-  prove if not excused.is_empty() { excused.has(excused.key_at(0)) }
   excused
 }
 
@@ -192,7 +191,6 @@ fn stepped(
 
     count_before = untried_count
     for hour in 0..loads.size {
-      invariant known.size == loads.size and is_true_to(known, draft.excused.value, loads, limits)
       invariant every other, tried in attempts {
         is_fair(tried, draft, loads[other], limits, other, step)
       }

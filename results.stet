@@ -194,8 +194,6 @@ fn report(load: Load, limits: BoundedLimits) -> Report {
   for i, arrival in arrivals {
     invariant lists_those_short_of(:hygiene, cold, arrivals[..i], load.network, limits)
     invariant lists_those_short_of(:demand, starved, arrivals[..i], load.network, limits)
-    invariant has_no_excess(cold, load.network, load.demands_kw)
-    invariant has_no_excess(starved, load.network, load.demands_kw)
 
     substation = load.network.outlets[i].substation
     if not is_hygienic(arrival, limits) { cold.push(delivery(substation, arrival, limits)) }

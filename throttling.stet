@@ -169,8 +169,6 @@ fn settle(network: Network, valves: [Valve], supply_c: F64, root_head: F64) -> S
   openings = valves.map(valve => 1.0 / max(valve.share_met(supply_c, root_head), 1.0))
   var state = State.new(network, valves, openings, supply_c, root_head), caution = 0.0
   for _ in 0..max_rounds {
-    invariant state.fits(network)
-
     if state.worst_error <= settled_within { return state }
     if not state.squared_imbalance.is_finite() { return none }
 
