@@ -83,6 +83,15 @@ test "one network can have both kinds" {
   expect costs(hour) == "21.88 + 1.09 kWh" and hour.binding.is_empty()
 }
 
+test "a plan for the wrong kind of valve leaves the water too cold, as README.md warns" {
+  expect settings(plan_alone(Substation { name: "school" }, [30.0], free_limits))
+    == ["planned at 69.35 °C, 33.9 m"]
+
+  network = Network.new("plant", [to_school()], [school])
+  really = Load.new(network, [30.0]).outcome(69.35, 33.9).arrivals[0]
+  expect really.temperature_c.v.to_fixed(1) == "57.7"
+}
+
 test "a supply that only just keeps the water hot has the head that only just meets the demand" {
   made = plan_alone(school, [30.0, 30.0, 30.0], school_limits)
   expect settings(made) == [
