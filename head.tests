@@ -1,6 +1,6 @@
 import random
 import ./network { Network, Substation }
-import ./reference { cost_kw, is_near, least_cost_kw, serves }
+import ./reference { cost_kw, is_near, least_cost_kw, predict, serves }
 import ./samples { between, pipe, random_town, usual_limits }
 
 test "the head serves, and costs what a bisection's does" (seed: u32) {
@@ -27,11 +27,27 @@ test "a hotter supply or more head still serves, and costs more" (seed: u32) {
   if not serves(town, usual_limits, supply_c, head_m) { return }
 
   cost = cost_kw(town, usual_limits, supply_c, head_m)
+  loss_kw = predict(town, supply_c, head_m).heat_loss_kw
   extra = between(edit rng, 0.01, 20.0)
   for (hotter_c, higher_m) in [(supply_c + extra, head_m), (supply_c, head_m + extra)] {
     expect serves(town, usual_limits, hotter_c, higher_m)
+    expect predict(town, hotter_c, higher_m).heat_loss_kw >= loss_kw * (1.0 - 1e-12)
+
+    // Hotter water lets throttling valves close, which can save more pumping than it loses heat.
+    if hotter_c > supply_c and town.substations.any(each => each.throttles) { continue }
     expect cost_kw(town, usual_limits, hotter_c, higher_m) > cost
   }
+}
+
+test "a hotter supply can cost less, if it lets a valve close" {
+  pipes = [pipe("plant", "a", length_m: 10.0)]
+  network = Network.new("plant", pipes, [Substation { name: "a", throttles: true }])
+  load = Load.new(network, [400.0])
+  limits = Limits { ..usual_limits, min_head_m: 30.0 }
+  [cooler, hotter] = [Degrees(70), Degrees(80)].filter_map(
+    celsius => tune(load, limits, celsius, Set())
+  ) else panic("both can be served")
+  expect hotter.cost_kw < cooler.cost_kw and cooler.slope_kw_per_k < 0.0
 }
 
 // It's proved that a reported hour fails at the highest setting in reach. This covers the others.
