@@ -1,7 +1,8 @@
 # Notes
 
 ## Open questions
-None.
+- **May a plant whose ramp is smaller than its supply step take one step every few hours?** SPEC.md limits the change from one hour to the next, so for now it may not, and its supply is the same in every hour. If no multiple of the step is within one ramp of `previous_supply_c`, every hour is reported with no fallback.
+- **Is a step that has no multiple from `min_supply_c` to `max_supply_c` an impossible limit?** Any step is meant to do, but such a plant has no setting at all. For now it's refused by the step's name, as a maximum below its minimum is.
 
 ## Rules that must always hold
 1. In a planned hour, no substation gets water colder than the hygiene minimum plus the margin.
@@ -9,12 +10,14 @@ None.
 3. Every hour is either planned or reported, and it's only reported if no setting that the plant can reach would do. A fallback doesn't make an hour planned, and a caller can't take it for one.
 4. Every setting, planned or fallback, has its supply temperature and head within the plant's limits.
 5. Every setting's supply temperature is at most one ramp per hour from every earlier setting's, and from `previous_supply_c`. So the ramp runs through a reported hour, by way of its fallback.
-6. A reported hour has a fallback, unless the ramp can't yet bring the supply inside the plant's limits.
+6. A reported hour has a fallback, unless the ramp can't yet bring the supply inside the plant's limits. The supply step is one of those limits, here and in rules 3 and 7.
 7. A fallback serves every substation that the best effort would serve in that hour. The *best effort* is the full head, at the hottest supply that the limits and the ramp allow by then, counting from `previous_supply_c`.
 8. A network that isn't a tree from the plant to every substation is refused, and the refusal names the pipe at fault.
 9. A throttling substation is never listed with more water than its needed flow plus its bypass's, beyond one part in a million. The *needed flow* carries the hour's demand by cooling from the temperature that arrives down to the substation's return temperature.
 10. Every temperature, flow, head, loss and pumping figure that's listed for a setting comes from one state of the whole network, in which the valves' rules and the pipes' physics hold together, to one part in a million.
 11. Throttling costs a network that has none of it nothing, in its answers or in its speed.
+12. Every supply temperature that the plant is told to run is a whole multiple of the supply step, counted from 0 °C. That includes the moves that README.md asks for in hours with no fallback.
+13. The supply step costs a caller who gives none nothing, in its answers or in its speed.
 
 ## Other rules
 - Each hour is a steady state. The caller's margin has to cover the water's travel time.
@@ -34,3 +37,7 @@ None.
 - The cheapest plan may be hotter than an hour needs on its own, to ramp to or from a peak or a fallback, or because the pumping that it saves is worth more.
 - An hour that can be hygienic but can't meet demand is reported, with its own reason. If an hour is both too cold and short of heat at the plant's highest setting, it's reported as too cold.
 - A `previous_supply_c` outside the plant's limits is accepted, and hours are reported until the ramp brings the supply inside them.
+- The supply step is 0.01 K unless it's given, and one of zero or less is refused by its name. The head has no step.
+- The supply's minimum, its maximum and the ramp needn't be multiples of the step, and are never stretched to fit it. The plant's *highest setting*, which a report is for, is the full head at the highest multiple within its limits.
+- `previous_supply_c` needn't be a multiple of the step either, and isn't rounded. The first hour is at a multiple within one ramp of it. Each later hour moves by the whole steps that fit in one ramp, even if it has no fallback, so what's left of a ramp isn't saved up.
+- A substation binds within 0.05 K of a limit at the setting that's given, whatever the step. So an hour that only the step holds up may have none that binds.
