@@ -12,8 +12,8 @@ import ./ramp { Step }
 // An hour with substations that are excused is tuned for the others, which gives its fallback.
 //
 // An hour that can't be served even so has no tuning, and stays on the hottest schedule. That's its
-// best effort, or a full ramp toward the plant's limits. No step changes its cost, so it isn't
-// counted.
+// best effort, or as near to the plant's limits as the ramp can get. No step changes its cost, so
+// it isn't counted.
 pub data Draft {
   schedule: List<Liquid>,
   tunings: List<Tuning?>,
@@ -75,8 +75,8 @@ pub fn descend(loads: [Load], limits: BoundedLimits) -> Draft {
     cost_rank: cost_rank(tunings),
   }
 
-  var step: Step = ramp.largest_step, known: Known = List.filled(loads.size, Map())
-  while step > 0 {
+  var step: Step = ramp.largest_step(limits), known: Known = List.filled(loads.size, Map())
+  while step >= limits.supply_step_k {
     decreases (step.units, draft.cost_rank)
     invariant draft.is_sound(loads, limits)  // So stopping at any step would be safe.
     invariant known.size == loads.size and is_true_to(known, draft.excused.value, loads, limits)

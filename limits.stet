@@ -16,6 +16,8 @@ pub data Limits {
   min_head_m: F64,
   max_head_m: F64,
   pump_efficiency: F64 = 0.7,  // The share of the pump's energy that reaches the water.
+  // The plant only takes supply temperatures that are whole multiples of this, counted from 0 °C.
+  supply_step_k: Degrees = 0.01,
 }
 
 // Limits whose temperatures are in range, so that no arithmetic on them can overflow.
@@ -27,9 +29,11 @@ internal fn Limits.is_bounded(self) -> Bool {
     and 0 <= @min_supply_c <= @max_supply_c <= critical_point_c
     and @ramp_k_per_hour >= 0
     and 0 <= (@previous_supply_c else 0) <= critical_point_c
+    and @supply_step_k > 0
 }
 
-// Returns the name of a field whose value is impossible. A maximum that's below its minimum is.
+// Returns the name of a field whose value is impossible. A maximum that's below its minimum is,
+// and so is a step that has no multiple between them.
 internal fn Limits.bad_field(self) -> Text? {
   claim if result is none { @is_bounded() }
   claim (result is none) == (@is_bounded() and @has_possible_pump())
@@ -43,6 +47,7 @@ internal fn Limits.bad_field(self) -> Text? {
   if not (@min_head_m.is_finite() and @min_head_m >= 0.0) { return "min_head_m" }
   if not (@max_head_m.is_finite() and @max_head_m >= @min_head_m) { return "max_head_m" }
   if not (0.0 < @pump_efficiency <= 1.0) { return "pump_efficiency" }
+  if @supply_step_k <= 0 or highest_supply_c(self) < @min_supply_c { return "supply_step_k" }
   none
 }
 
@@ -57,8 +62,15 @@ fn is_liquid(celsius: Degrees) -> Bool { 0 <= celsius <= critical_point_c }
 // The coldest water that a substation may receive.
 pub fn required_c(limits: BoundedLimits) -> F64 { F64(limits.hygiene_minimum_c + limits.margin_k) }
 
+// The plant's maximum, rounded down to its step.
+pub fn highest_supply_c(limits: BoundedLimits) -> Liquid {
+  limits.max_supply_c - limits.max_supply_c % limits.supply_step_k
+}
+
 internal fn Limits.allows_supply(self, supply_c: Degrees) -> Bool {
-  @min_supply_c <= supply_c <= @max_supply_c
+  require @supply_step_k > 0
+
+  @min_supply_c <= supply_c <= @max_supply_c and supply_c % @supply_step_k == 0
 }
 
 internal spec fn Limits.has_possible_pump(self) -> Bool {

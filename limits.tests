@@ -16,6 +16,10 @@ test "an impossible limit is named" {
     ("max_head_m", Limits { ..usual_limits, max_head_m: F64.infinity() }),
     ("pump_efficiency", Limits { ..usual_limits, pump_efficiency: 0.0 }),
     ("pump_efficiency", Limits { ..usual_limits, pump_efficiency: 70.0 }),
+    ("supply_step_k", Limits { ..usual_limits, supply_step_k: 0 }),
+    ("supply_step_k", Limits { ..usual_limits, supply_step_k: -0.01 }),
+    ("supply_step_k", Limits { ..usual_limits, supply_step_k: 60 }),
+    ("supply_step_k", Limits { ..usual_limits, supply_step_k: Degrees.units(Int.max_value()) }),
   )
 
   expect changed.bad_field() == field
@@ -31,4 +35,9 @@ test "a plant may have just one setting, no ramp and no margin" {
   }
 
   expect fixed.bad_field() is none
+}
+
+test "a step will do if just one of its multiples is within the plant's limits" {
+  limits = Limits { ..usual_limits, supply_step_k: each(Degrees(55), Degrees(65), Degrees(110)) }
+  expect limits.bad_field() is none
 }

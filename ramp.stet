@@ -1,14 +1,25 @@
 // Schedules of supply temperatures, one for each hour, that keep to the ramp.
 
-import ./limits { BoundedLimits, Degrees, Limits, Liquid, critical_point_c }
+import ./limits { BoundedLimits, Degrees, Limits, Liquid, critical_point_c, highest_supply_c }
 
-// How far a supply temperature moves at once. Halving the largest ends at a hundredth of a kelvin.
-pub type Step = Degrees where -largest_step <= it <= largest_step
+// How far a supply temperature moves at once.
+pub type Step = Degrees where -critical_point_c <= it <= critical_point_c
 
-pub const largest_step: Degrees = 10.24
+// The search's first move. It's the plant's step, doubled until it's over 5.12 K, so halving it
+// gives multiples of that step, and ends at it. It's 0 if one step would leave the liquid range.
+pub fn largest_step(limits: BoundedLimits) -> Step {
+  var step = Step.of(limits.supply_step_k) else return 0
+  while step <= 5.12 {
+    decreases (critical_point_c - step).units
 
-// Heads for the plant's maximum as fast as the ramp allows, and stays there. Hotter water never
-// serves worse, so this one schedule serves every hour that any schedule could.
+    step *= 2
+  }
+
+  step
+}
+
+// Heads for the plant's highest supply as fast as the ramp allows, and stays there. Hotter water
+// never serves worse, so this one schedule serves every hour that any schedule could.
 pub fn hottest_schedule(limits: BoundedLimits, hour_count: Size) -> List<Liquid> {
   claim result.size == hour_count  // By itself, so that it removes the callers' guards.
   claim keeps_ramp(result, limits)
@@ -22,18 +33,32 @@ pub fn hottest_schedule(limits: BoundedLimits, hour_count: Size) -> List<Liquid>
     }
   }
 
-  ramp = limits.ramp_k_per_hour
   var schedule = List<Liquid>()
-  var supply_c: Liquid = limits.previous_supply_c else limits.max_supply_c
+  var supply_c: Liquid = limits.previous_supply_c else highest_supply_c(limits)
   for hour in 0..hour_count {
     invariant schedule.size == hour and is_nearest_to_maximum(supply_c, hour, limits)
 
-    gap = limits.max_supply_c - supply_c
-    supply_c += if gap >= 0 { min(gap, ramp) } else { -min(-gap, ramp) }
+    supply_c = toward_highest(supply_c, limits)
     schedule.push(supply_c)
   }
 
   schedule
+}
+
+// The multiple of the plant's step that's nearest to its highest supply, of those within one ramp.
+// If there's none, or it's only further above the plant's limits, the supply is stuck where it is.
+fn toward_highest(from_c: Liquid, limits: BoundedLimits) -> Liquid {
+  (ramp, step) = (limits.ramp_k_per_hour, limits.supply_step_k)
+  gap = highest_supply_c(limits) - from_c
+  if gap >= 0 {
+    furthest_c = from_c + min(gap, ramp)
+    next_c = furthest_c - furthest_c % step
+    if from_c - next_c <= ramp { next_c } else { from_c }
+  } else {
+    furthest_c = from_c - min(-gap, ramp)
+    back_k = (step - furthest_c % step) % step
+    if back_k <= from_c - furthest_c { furthest_c + back_k } else { from_c }
+  }
 }
 
 pub fn can_start_at(limits: BoundedLimits, supply_c: Liquid) -> Bool {

@@ -2,7 +2,7 @@
 
 import ./descent { Draft }
 import ./head { is_allowed, is_hygienic, is_usable }
-import ./limits { BoundedLimits, Degrees, Limits, required_c }
+import ./limits { BoundedLimits, Degrees, Limits, highest_supply_c, required_c }
 import ./network { Network, Substation }
 import ./physics { Arrival, Load, carries, is_no_more_than_needed }
 import ./ramp
@@ -45,13 +45,13 @@ pub data Delivery {
 }
 
 // A substation that's at a limit, and so stops the hour's setting from going lower. If an hour has
-// none, it's the ramp or the plant's own minimums that hold it up.
+// none, it's the ramp, or the plant's own minimums or supply step, that hold it up.
 pub data Binding { substation: Text, need: Need }
 
 pub type Need = hygiene | demand
 
-// A substation binds if it has no more than this to spare. It's a few of the supply's smallest
-// steps.
+// A substation binds if it has no more than this to spare. It's a few of the smallest supply
+// steps that a plant can have, and doesn't grow with a larger one.
 const binds_within_k = 0.05
 
 // Why an hour has no plan. The lists have the substations that fall short, with what they'd get at
@@ -189,7 +189,7 @@ fn report(load: Load, limits: BoundedLimits) -> Report {
     has_no_excess(short, load.network, load.demands_kw)
   }
 
-  arrivals = load.outcome(F64(limits.max_supply_c), limits.max_head_m).arrivals
+  arrivals = load.outcome(F64(highest_supply_c(limits)), limits.max_head_m).arrivals
   var cold = List<Delivery>(), starved = List<Delivery>()
   for i, arrival in arrivals {
     invariant lists_those_short_of(:hygiene, cold, arrivals[..i], load.network, limits)
@@ -296,7 +296,7 @@ spec fn has_no_excess(some_listed: [Delivery], network: Network, demands_kw: [F6
 pub spec fn is_explained(why: Report, load: Load, limits: BoundedLimits) -> Bool {
   opaque
 
-  arrivals = load.outcome(F64(limits.max_supply_c), limits.max_head_m).arrivals
+  arrivals = load.outcome(F64(highest_supply_c(limits)), limits.max_head_m).arrivals
   nobody_is_cold = every arrival in arrivals { not is_short_of(:hygiene, arrival, limits) }
   match why {
     :too_cold(short) =>

@@ -2,7 +2,7 @@
 import random
 import ./limits { Limits }
 import ./network { Network, Pipe, Substation }
-import ./results { Plan }
+import ./results { Delivery, Plan, PlannedHour }
 
 // An ordinary pipe, named for its ends.
 pub fn pipe(from: Str, to: Str, length_m: F64 = 500.0, diameter_m: F64 = 0.08) -> Pipe {
@@ -105,4 +105,26 @@ pub fn settings(made: Plan) -> List<Text> {
     :reported(_, some(found)) => "falls back to {found.supply_c} °C, {found.head_m.to_fixed(1)} m"
     :reported(_, none) => "no fallback"
   })
+}
+
+pub fn planned(made: Plan, hour: Int = 0) -> PlannedHour {
+  :planned(found) = made.hours[hour] else panic("the hour was reported")
+  found
+}
+
+pub fn figures(deliveries: [Delivery]) -> Text {
+  deliveries
+    .map(each => {
+      flow = each.flow_kg_per_s.to_fixed(3)
+      "{each.substation}: {each.temperature_c.to_fixed(2)} °C, {flow} kg/s, {each.head_m.to_fixed(2)} m"
+    })
+    .join("; ")
+}
+
+pub fn bindings(hour: PlannedHour) -> List<Text> {
+  hour.binding.map(each => "{each.substation}: {each.need.name}")
+}
+
+pub fn costs(hour: PlannedHour) -> Text {
+  "{hour.heat_loss_kwh.to_fixed(2)} + {hour.pumping_kwh.to_fixed(2)} kWh"
 }

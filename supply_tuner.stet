@@ -6,7 +6,7 @@ must not panic
 must terminate
 
 import ./descent
-import ./limits { BoundedLimits, required_c }
+import ./limits { BoundedLimits, highest_supply_c, required_c }
 import ./network
 import ./physics { Load }
 import ./ramp
@@ -188,7 +188,7 @@ fn checked_loads<E>(
 // Any NaN in the model reaches this sum. If no valve throttles, it's largest at the highest
 // setting.
 fn highest_cost_kw(load: Load, limits: BoundedLimits) -> F64 {
-  highest = load.outcome(F64(limits.max_supply_c), limits.max_head_m)
+  highest = load.outcome(F64(highest_supply_c(limits)), limits.max_head_m)
   highest.heat_loss_kw.v + highest.lift_kw.v / limits.pump_efficiency
 }
 

@@ -2,8 +2,11 @@
 import random
 import ./limits { Limits }
 import ./reference { bypass_flow, friction_m, is_near, needed_flow, predict, wide_open_flow }
-import ./results { Delivery, PlannedHour, Plan }
-import ./samples { Town, between, pipe, random_town, school_limits, settings, to_school, to_shop }
+import ./results { Plan }
+import ./samples {
+  Town, between, bindings, costs, figures, pipe, planned, random_town, school_limits, settings,
+  to_school, to_shop,
+}
 import ./supply_tuner { plan }
 
 const school = Substation { name: "school", throttles: true }
@@ -28,28 +31,6 @@ fn plan_alone(substation: Substation, demands_kw: [F64], limits: Limits) -> Plan
 fn plan_with(shop: Substation, school_kw: F64, shop_kw: F64, limits: Limits) -> Plan {
   network = Network.new("plant", [to_school(), to_shop()], [school, shop])
   plan(network, limits, 1, (name, _) => if name == "shop" { shop_kw } else { school_kw })
-}
-
-fn planned(made: Plan, hour: Int = 0) -> PlannedHour {
-  :planned(found) = made.hours[hour] else panic("the hour was reported")
-  found
-}
-
-fn figures(deliveries: [Delivery]) -> Text {
-  deliveries
-    .map(each => {
-      flow = each.flow_kg_per_s.to_fixed(3)
-      "{each.substation}: {each.temperature_c.to_fixed(2)} °C, {flow} kg/s, {each.head_m.to_fixed(2)} m"
-    })
-    .join("; ")
-}
-
-fn bindings(hour: PlannedHour) -> List<Text> {
-  hour.binding.map(each => "{each.substation}: {each.need.name}")
-}
-
-fn costs(hour: PlannedHour) -> Text {
-  "{hour.heat_loss_kwh.to_fixed(2)} + {hour.pumping_kwh.to_fixed(2)} kWh"
 }
 
 test "a valve takes only its needed flow, however much head it has" {

@@ -1,0 +1,94 @@
+// Plants that only take their supply in steps, at the school in README.md's example.
+import ./samples { bindings, costs, figures, planned, school_limits, settings, to_school, to_shop }
+import ./supply_tuner { Degrees, Limits, Network, Plan, Substation, plan }
+
+const in_halves = Limits { ..school_limits, supply_step_k: 0.5 }
+const free_in_halves = Limits { ..in_halves, previous_supply_c: none }
+
+fn plan_school(demands_kw: [F64], limits: Limits, throttles: Bool = false) -> Plan {
+  network = Network.new("plant", [to_school()], [Substation { name: "school", throttles }])
+  plan(network, limits, demands_kw.size, (_, hour) => demands_kw[hour])
+}
+
+const day_kw = [30.0, 120.0, 400.0, 650.0, 400.0, 60.0]
+
+test "every hour is planned in the plant's steps, at the least head for that supply" {
+  expect settings(plan_school(day_kw, in_halves)) == [
+    "planned at 69.50 °C, 32.4 m",
+    "planned at 69.00 °C, 8.1 m",
+    "planned at 71.50 °C, 28.6 m",
+    "planned at 74.00 °C, 59.1 m",  // It's 59.1497 m by hand, which the ticket gives as 59.2.
+    "planned at 71.50 °C, 28.6 m",
+    "planned at 69.00 °C, 10.5 m",
+  ]
+}
+
+test "the step is a hundredth of a kelvin unless it's given" {
+  made = plan_school(day_kw, school_limits)
+  expect planned(made, 3).supply_c == 73.72
+  expect made == plan_school(day_kw, Limits { ..school_limits, supply_step_k: 0.01 })
+}
+
+test "an hour goes to the step below if that's cheaper, and its figures are for that setting" {
+  limits = Limits { ..school_limits, previous_supply_c: none, ramp_k_per_hour: 3 }
+  expect planned(plan_school([30.0], limits)).supply_c == 69.35
+
+  made = plan_school([30.0], Limits { ..limits, supply_step_k: 1 })
+  expect settings(made) == ["planned at 69.00 °C, 37.8 m"]
+  expect figures(planned(made).deliveries).starts_with("school: 63.00 °C, 0.644 kg/s")
+  expect bindings(planned(made)) == ["school: hygiene"]
+  expect costs(planned(made)) == "16.19 + 0.34 kWh"
+}
+
+test "a substation that the step lifts clear of the hygiene minimum no longer binds on it" {
+  hour = planned(plan_school([30.0], free_in_halves, throttles: true))
+  expect hour.supply_c == 79.5 and hour.head_m.to_fixed(2) == "5.92"
+  expect figures(hour.deliveries).starts_with("school: 63.08 °C, 0.255 kg/s")
+  expect bindings(hour) == ["school: demand"]
+}
+
+test "a step may be several degrees" {
+  limits = Limits { ..free_in_halves, ramp_k_per_hour: 5, supply_step_k: 5 }
+  hour = planned(plan_school([30.0], limits, throttles: true))
+  expect hour.supply_c == 80 and hour.head_m.to_fixed(2) == "5.82"
+  expect hour.deliveries[0].temperature_c.to_fixed(2) == "63.34"
+}
+
+test "a step needn't divide a degree" {
+  limits = Limits {
+    ..free_in_halves,
+    min_supply_c: 66,
+    max_supply_c: 93,
+    ramp_k_per_hour: 2.4,
+    supply_step_k: 0.3,
+  }
+
+  hour = planned(plan_school([30.0], limits, throttles: true))
+  expect hour.supply_c == 79.5 and hour.head_m.to_fixed(2) == "5.92"
+}
+
+test "a tuned fallback is in steps too" {
+  substations = ["school", "shop"].map(name => Substation { name, throttles: true })
+  network = Network.new("plant", [to_school(), to_shop()], substations)
+  made = plan(network, free_in_halves, 1, (name, _) => if name == "shop" { 0.0 } else { 30.0 })
+  :reported(:too_cold([cold]), some(fallback)) = made.hours[0] else panic("just one is too cold")
+  expect cold.substation == "shop"
+  expect fallback.supply_c == 79.5 and fallback.head_m.to_fixed(2) == "5.92"
+}
+
+test "a plan that's already in steps doesn't change" {
+  made = plan_school([120.0, 2000.0, 120.0], in_halves)
+  expect made.hours[1] is :reported(:demand_unmet(_), _)
+  expect settings(made) == [
+    "planned at 74.50 °C, 6.1 m",
+    "falls back to 77.00 °C, 60.0 m",
+    "planned at 74.50 °C, 6.1 m",
+  ]
+
+  expect made == plan_school([120.0, 2000.0, 120.0], school_limits)
+}
+
+test "a step of zero or less is refused by its name" {
+  limits = Limits { ..school_limits, supply_step_k: each(Degrees(0), Degrees(-0.5)) }
+  expect plan_school([120.0], limits) fails :bad_limit("supply_step_k")
+}
