@@ -15,6 +15,26 @@ test "the hottest schedule stays put with no ramp, and jumps to the maximum with
     == [110, 110]
 }
 
+test "the hottest schedule keeps to the step, and doesn't save up what's left of a ramp" {
+  limits = Limits { ..usual_limits, max_supply_c: 110.9, ramp_k_per_hour: 2.5, supply_step_k: 1 }
+  expect hottest_schedule(limits, 2) == [110, 110]
+  expect hottest_schedule(Limits { ..limits, previous_supply_c: 102.5 }, 5)
+    == [105, 107, 109, 110, 110]
+  expect hottest_schedule(Limits { ..limits, previous_supply_c: 117.6 }, 4) == [116, 114, 112, 110]
+}
+
+test "the search starts with a doubling of the plant's step, unless there's no room for one" {
+  (supply_step_k, largest) = each(
+    (Degrees(0.01), Degrees(10.24)),
+    (Degrees(0.3), Degrees(9.6)),
+    (Degrees(5), Degrees(10)),
+    (Degrees(40), Degrees(40)),
+    (Degrees(374.01), Degrees(0)),
+  )
+
+  expect largest_step(Limits { ..usual_limits, min_supply_c: 0, supply_step_k }) == largest
+}
+
 test "a peak comes down if the valleys beside it gain enough together" {
   expect cheapest_moves([70, 73, 70], [-2.0, 3.0, -2.0], -1, 3) == [true, true, true]
   expect cheapest_moves([70, 73, 70], [-2.0, 5.0, -2.0], -1, 3) == [false, false, false]

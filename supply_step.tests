@@ -92,3 +92,108 @@ test "a step of zero or less is refused by its name" {
   limits = Limits { ..school_limits, supply_step_k: each(Degrees(0), Degrees(-0.5)) }
   expect plan_school([120.0], limits) fails :bad_limit("supply_step_k")
 }
+
+const in_degrees = Limits { ..school_limits, supply_step_k: 1 }
+
+// Each hour's setting, planned or fallback.
+fn supplies(made: Plan) -> List<Degrees?> {
+  made.hours.map(hour => match hour {
+    :planned(found) => some(found.supply_c)
+    :reported(_, found) => found?.supply_c
+  })
+}
+
+test "a ramp that isn't a multiple of the step is never stretched to one" {
+  throttles = each(false, true)
+  made = plan_school([120.0, 2000.0, 120.0], in_degrees, throttles)
+  expect supplies(made) == [74, 76, 74]
+}
+
+test "limits that aren't multiples of the step are never stretched to one" {
+  limits = Limits {
+    ..in_degrees,
+    min_supply_c: 80.01,
+    max_supply_c: 94.99,
+    ramp_k_per_hour: 30,
+    previous_supply_c: none,
+  }
+
+  expect supplies(plan_school([120.0, 2000.0], limits)) == [81, 94]
+}
+
+test "the first hour ramps from the previous supply as it's given, and not from a rounding of it" {
+  (previous_supply_c, lowest_c, highest_c) = each(
+    (Degrees(80.49), Degrees(78), Degrees(82)),
+    (Degrees(80.5), Degrees(78), Degrees(83)),
+    (Degrees(80.51), Degrees(79), Degrees(83)),
+  )
+
+  limits = Limits { ..in_degrees, previous_supply_c }
+  expect supplies(plan_school([120.0], limits)) == [lowest_c]
+  expect supplies(plan_school([2000.0], limits)) == [highest_c]
+}
+
+// The school needs 79.34 °C.
+test "an hour that only a supply between the steps would serve is reported for the highest step" {
+  limits = Limits { ..free_in_halves, max_supply_c: 79.49 }
+  made = plan_school([30.0], limits, throttles: true)
+  :reported(:too_cold(short), some(best)) = made.hours[0] else panic("the school is too cold")
+  expect best.supply_c == 79 and best.head_m == 60.0 and short == best.deliveries
+}
+
+test "a plant that's outside its limits comes inside them in whole steps" {
+  cold = plan_school([120.0; 4], Limits { ..in_degrees, previous_supply_c: 60 })
+  expect supplies(cold) == [none, none, 66, 66]
+
+  hot = plan_school([120.0; 4], Limits { ..in_degrees, previous_supply_c: 100 })
+  expect supplies(hot) == [none, none, 94, 92]
+}
+
+test "a ramp that's smaller than the step holds one supply all day" {
+  limits = Limits { ..school_limits, supply_step_k: 5 }
+  expect supplies(plan_school([120.0, 650.0], limits)) == [70, 70]
+
+  halfway = Limits { ..limits, previous_supply_c: 72.5 }
+  expect supplies(plan_school([120.0, 400.0], halfway)) == [70, 70]
+  expect supplies(plan_school([120.0, 650.0], halfway)) == [75, 75]
+
+  free = Limits { ..limits, previous_supply_c: none }
+  expect supplies(plan_school([120.0, 400.0], free)) == [65, 65]
+  expect supplies(plan_school([120.0, 650.0], free)) == [75, 75]
+}
+
+test "if no multiple of the step is within one ramp of the previous supply, no hour has a setting" {
+  limits = Limits {
+    ..school_limits,
+    ramp_k_per_hour: each(Degrees(0), Degrees(2.49)),
+    previous_supply_c: each(Degrees(72.5), Degrees(97.5)),
+    max_supply_c: 99,
+    supply_step_k: 5,
+  }
+
+  expect plan_school([120.0; 3], limits).hours.all(hour => hour is :reported(:ramp_too_slow, none))
+}
+
+test "a step with no multiple within the plant's limits is refused by its name" {
+  limits = Limits { ..in_degrees, min_supply_c: 70.01, max_supply_c: 70.99 }
+  expect plan_school([120.0], limits) fails :bad_limit("supply_step_k")
+}
+
+test "a step may be as large as the limits leave room for" {
+  limits = Limits {
+    ..school_limits,
+    min_supply_c: 0,
+    max_supply_c: 374,
+    ramp_k_per_hour: Degrees.units(Int.max_value()),
+    previous_supply_c: each(some(Degrees(374)), none),
+  }
+
+  (supply_step_k, supply_c) = each(
+    (Degrees(40), Degrees(80)),
+    (Degrees(374), Degrees(374)),
+    (Degrees(374.01), Degrees(0)),
+    (Degrees.units(Int.max_value()), Degrees(0)),
+  )
+
+  expect supplies(plan_school([120.0], Limits { ..limits, supply_step_k })) == [supply_c]
+}
