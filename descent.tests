@@ -1,6 +1,7 @@
 import random
 import ./reference {
-  best_effort_c, is_near, least_cost_kw, most_flow, predict, served, serves, without_the_standing,
+  best_effort_c, can_ramp_to, is_near, least_cost_kw, most_flow, multiples, predict, served, serves,
+  without_the_standing,
 }
 import ./samples { Town, between, random_town, usual_limits }
 import ./supply_tuner { Plan, plan }
@@ -31,6 +32,28 @@ fn random_limits(edit rng: random.Rng) -> Limits {
   }
 }
 
+const coarse_steps: List<Degrees> = [0.25, 0.3, 0.5, 0.7, 1, 2.5, 5]
+
+// Gives the plant a step. The other temperatures are nudged, so that they often don't fit it, and
+// the maximum is raised if need be to leave room for a multiple.
+fn with_a_step(edit rng: random.Rng, limits: Limits) -> Limits {
+  supply_step_k = coarse_steps[rng.below(coarse_steps.size)]
+  [lower, higher, faster, warmer] =
+    [0; 4].map(_ => Degrees.units(rng.below(2) * rng.below(100))) else panic("there are four")
+  Limits {
+    ..limits,
+    min_supply_c: limits.min_supply_c - lower,
+    max_supply_c: max(limits.max_supply_c, limits.min_supply_c + supply_step_k) + higher,
+    ramp_k_per_hour: limits.ramp_k_per_hour + faster,
+    previous_supply_c: limits.previous_supply_c.map(previous => previous + warmer),
+    supply_step_k,
+  }
+}
+
+fn with_and_without_a_step(edit rng: random.Rng, limits: Limits) -> Limits {
+  if each(false, true) { with_a_step(edit rng, limits) } else { limits }
+}
+
 fn plan_of(hours: [Town], limits: Limits) -> Plan {
   plan(hours[0].network(), limits, hours.size, (name, hour) => {
     i = hours[hour].substations.find_where(each => each.name == name) else panic("no such name")
@@ -41,7 +64,11 @@ fn plan_of(hours: [Town], limits: Limits) -> Plan {
 test "by the plain model, every planned hour keeps every limit and is as described" (seed: u32) {
   var rng = random.new(seed)
   hours = random_hours(edit rng, 1 + rng.below(24), throttles: each(false, true))
-  limits = Limits { ..random_limits(edit rng), ramp_k_per_hour: Degrees.units(rng.below(600)) }
+  limits = with_and_without_a_step(edit rng, Limits {
+    ..random_limits(edit rng),
+    ramp_k_per_hour: Degrees.units(rng.below(600)),
+  })
+
   made = plan_of(hours, limits)
   expect made.hours.size == hours.size
 
@@ -49,6 +76,7 @@ test "by the plain model, every planned hour keeps every limit and is as describ
   for hour, town in hours {
     :planned(planned) = made.hours[hour] else continue
     expect limits.min_supply_c <= planned.supply_c <= limits.max_supply_c
+    expect planned.supply_c % limits.supply_step_k == 0
     expect limits.min_head_m <= planned.head_m <= limits.max_head_m
     expect serves(town, limits, F64(planned.supply_c), planned.head_m, tolerance: 1e-9)
     if last_supply_c is some(last) {
@@ -74,7 +102,11 @@ test "by the plain model, every planned hour keeps every limit and is as describ
 test "by the plain model, a fallback is the best effort or serves all that it would" (seed: u32) {
   var rng = random.new(seed)
   hours = random_hours(edit rng, 1 + rng.below(24), throttles: each(false, true))
-  limits = Limits { ..random_limits(edit rng), ramp_k_per_hour: Degrees.units(rng.below(600)) }
+  limits = with_and_without_a_step(edit rng, Limits {
+    ..random_limits(edit rng),
+    ramp_k_per_hour: Degrees.units(rng.below(600)),
+  })
+
   for hour, verdict in plan_of(hours, limits).hours {
     :reported(_, found) = verdict else continue
     expect (found is none) == (best_effort_c(limits, hour) is none)
@@ -116,16 +148,28 @@ test "an operator who does as README.md says never breaks the ramp, or a limit o
 ) {
   var rng = random.new(seed)
   hours = random_hours(edit rng, 1 + rng.below(24), throttles: each(false, true))
-  ramp_k = Degrees.units(rng.below(600))
-  limits = Limits { ..random_limits(edit rng), ramp_k_per_hour: ramp_k }
+  limits = with_and_without_a_step(edit rng, Limits {
+    ..random_limits(edit rng),
+    ramp_k_per_hour: Degrees.units(rng.below(600)),
+  })
+
+  ramp_k = limits.ramp_k_per_hour
   var last_c = limits.previous_supply_c
-  for verdict in plan_of(hours, limits).hours {
+  made = plan_of(hours, limits)
+  for verdict in made.hours {
     (supply_c, head_m) = match verdict {
       :planned(planned) => (planned.supply_c, planned.head_m)
       :reported(_, some(fallback)) => (fallback.supply_c, fallback.head_m)
       :reported(_, none) => {
         last = last_c else panic("a plan that can start anywhere has every setting")
-        next_c = if last < limits.min_supply_c { last + ramp_k } else { last - ramp_k }
+        if ramp_k < limits.supply_step_k {
+          expect made.hours.all(hour => hour is :reported(_, none))
+          return
+        }
+
+        next_c = multiples(limits, last - ramp_k, last + ramp_k)
+            .min_by(celsius => max(limits.min_supply_c - celsius, celsius - limits.max_supply_c))
+          else panic("a ramp of a step or more reaches a multiple")
         expect max(last, next_c) < limits.min_supply_c or min(last, next_c) > limits.max_supply_c
         last_c = next_c
         continue
@@ -133,6 +177,7 @@ test "an operator who does as README.md says never breaks the ramp, or a limit o
     }
 
     expect limits.min_supply_c <= supply_c <= limits.max_supply_c
+    expect supply_c % limits.supply_step_k == 0
     expect limits.min_head_m <= head_m <= limits.max_head_m
     if last_c is some(last) { expect (supply_c - last).abs() <= ramp_k }
     last_c = supply_c
@@ -142,7 +187,8 @@ test "an operator who does as README.md says never breaks the ramp, or a limit o
 test "a substation binds just when slightly colder water would fail it" (seed: u32) {
   var rng = random.new(seed)
   town = random_town(edit rng, throttles: each(false, true))
-  :planned(planned) = plan_of([town], usual_limits).hours[0] else return
+  limits = with_and_without_a_step(edit rng, usual_limits)
+  :planned(planned) = plan_of([town], limits).hours[0] else return
   for i, received in predict(town, F64(planned.supply_c), planned.head_m).received {
     substation = town.substations[i]
     colder_c = received.temperature_c - 0.05
@@ -153,23 +199,28 @@ test "a substation binds just when slightly colder water would fail it" (seed: u
     expect needs.has(:demand) == (heat_kw < town.demands_kw[i])
   }
 
-  // With no ramp to hold it up, only a substation can have stopped the descent.
-  expect not planned.binding.is_empty()
+  // With no ramp or step to hold it up, only a substation can have stopped the descent.
+  if limits == usual_limits { expect not planned.binding.is_empty() }
+}
+
+// The multiples of the plant's step, or just the whole degrees if it was given no step.
+fn grid(limits: Limits, low_c: Degrees, high_c: Degrees) -> List<Degrees> {
+  multiples(limits, low_c, high_c)
+    .filter(celsius => limits.supply_step_k > 0.01 or celsius % 1 == 0)
 }
 
 test "no setting within reach would serve a reported hour" (seed: u32) {
   var rng = random.new(seed)
   hours = random_hours(edit rng, 4, throttles: each(false, true))
-  limits = random_limits(edit rng)
+  limits = with_and_without_a_step(edit rng, random_limits(edit rng))
   for hour, verdict in plan_of(hours, limits).hours {
     :reported(report, _) = verdict else continue
     var could_serve = false
-    for degrees in limits.min_supply_c.to_int(:down)..=limits.max_supply_c.to_int(:down) {
+    for supply_c in grid(limits, limits.min_supply_c, limits.max_supply_c) {
       heads = [limits.min_head_m, (limits.min_head_m + limits.max_head_m) / 2.0, limits.max_head_m]
-      if not heads.any(head_m => serves(hours[hour], limits, F64(degrees), head_m)) { continue }
+      if not heads.any(head_m => serves(hours[hour], limits, F64(supply_c), head_m)) { continue }
       could_serve = true
-      expect limits.previous_supply_c is some(previous)
-        and (Degrees(degrees) - previous).abs() > limits.ramp_k_per_hour * (hour + 1)
+      expect not can_ramp_to(limits, supply_c, hour)
     }
 
     expect could_serve == (report is :ramp_too_slow)
@@ -179,12 +230,14 @@ test "no setting within reach would serve a reported hour" (seed: u32) {
 test "a report lists those that the plain model leaves short at the highest setting" (seed: u32) {
   var rng = random.new(seed)
   hours = random_hours(edit rng, 12, throttles: each(false, true))
-  limits = random_limits(edit rng)
+  limits = with_and_without_a_step(edit rng, random_limits(edit rng))
+  highest_c = multiples(limits, limits.min_supply_c, limits.max_supply_c).last()
+    else panic("the plant has a setting")
   required_c = 60.0 + F64(limits.margin_k)
   for hour, verdict in plan_of(hours, limits).hours {
     :reported(report, _) = verdict else continue
     town = hours[hour]
-    received = predict(town, F64(limits.max_supply_c), limits.max_head_m).received
+    received = predict(town, F64(highest_c), limits.max_head_m).received
     everyone = List.filled_by(received.size, i => i)
     cold = everyone.filter(i => received[i].temperature_c < required_c)
     starved = everyone.filter(i => {
@@ -206,20 +259,21 @@ test "a report lists those that the plain model leaves short at the highest sett
   }
 }
 
-// Searches every schedule of whole degrees. Each hour serves all who aren't standing, or else makes
-// the best effort.
+// Searches every schedule on the grid. Each hour serves all who aren't standing, or else makes the
+// best effort.
 fn least_on_grid(hours: [Town], limits: Limits) -> F64 {
-  grid = List.filled_by(56, i => Degrees(55 + i))
-  var totals = grid.map(celsius => if (limits.previous_supply_c else celsius) == celsius {
-    0.0
+  choices = grid(limits, 55, 110)
+  var befores: List<Degrees> = if limits.previous_supply_c is some(previous) {
+    [previous]
   } else {
-    F64.infinity()
-  })
+    choices
+  }
 
+  var totals = befores.map(_ => 0.0)
   for hour, town in hours.map(without_the_standing) {
-    totals = grid.map(celsius => {
+    totals = choices.map(celsius => {
       var least = F64.infinity()
-      for i, before in grid {
+      for i, before in befores {
         if (celsius - before).abs() <= limits.ramp_k_per_hour { least = min(least, totals[i]) }
       }
 
@@ -233,9 +287,22 @@ fn least_on_grid(hours: [Town], limits: Limits) -> F64 {
       if not (limits.min_supply_c <= celsius <= limits.max_supply_c) { return F64.infinity() }
       least + (least_cost_kw(town, limits, F64(celsius)) else F64.infinity())
     })
+
+    befores = choices
   }
 
   totals.min_by(total => total) else panic("the grid isn't empty")
+}
+
+fn cost_with_fallbacks_kwh(made: Plan) -> F64 {
+  var total_kwh = made.heat_loss_kwh + made.pumping_kwh
+  for hour in made.hours {
+    if hour is :reported(_, some(fallback)) {
+      total_kwh += fallback.heat_loss_kwh + fallback.pumping_kwh
+    }
+  }
+
+  total_kwh
 }
 
 test "no schedule of whole degrees is cheaper" (seed: u32) {
@@ -246,14 +313,21 @@ test "no schedule of whole degrees is cheaper" (seed: u32) {
   made = plan_of(hours, limits)
   least = least_on_grid(hours, limits)
   expect least.is_finite()
-  var total_kwh = made.heat_loss_kwh + made.pumping_kwh
-  for hour in made.hours {
-    if hour is :reported(_, some(fallback)) {
-      total_kwh += fallback.heat_loss_kwh + fallback.pumping_kwh
-    }
-  }
+  expect cost_with_fallbacks_kwh(made) <= least * (1.0 + 1e-6)
+}
 
-  expect total_kwh <= least * (1.0 + 1e-6)
+test "a plan in steps costs what the cheapest schedule of such steps does" (seed: u32) {
+  set_time_limit(120s)
+  var rng = random.new(seed)
+  hours = random_hours(edit rng, 1 + rng.below(4), throttles: each(false, true))
+  limits = with_a_step(edit rng, random_limits(edit rng))
+  made = plan_of(hours, limits)
+  least = least_on_grid(hours, limits)
+  if least.is_finite() {
+    expect is_near(cost_with_fallbacks_kwh(made), least, 1e-6)
+  } else {
+    expect made.hours.all(hour => hour is :reported(_, none))
+  }
 }
 
 test "a single hour's supply is best to a hundredth of a degree" (seed: u32) {

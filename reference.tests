@@ -162,12 +162,31 @@ pub fn serves(
   not served(town, limits, supply_c, head_m, tolerance).has(false)
 }
 
+// Every multiple of the plant's step in a range, in order.
+pub fn multiples(limits: Limits, low_c: Degrees, high_c: Degrees) -> List<Degrees> {
+  step = limits.supply_step_k
+  first = low_c.units.ceil_div(step.units)
+  count = high_c.units.floor_div(step.units) - first + 1
+  List.filled_by(max(count, 0), i => step * (first + i))
+}
+
+// Whether the plant can be at this multiple of its step by this hour, by way of one in each hour.
+pub fn can_ramp_to(limits: Limits, supply_c: Degrees, hour: Int) -> Bool {
+  previous = limits.previous_supply_c else return true
+  (step, ramp) = (limits.supply_step_k.units, limits.ramp_k_per_hour.units)
+  var low = previous.units, high = previous.units
+  for _ in 0..=hour {
+    (low, high) = ((low - ramp).ceil_div(step) * step, (high + ramp).floor_div(step) * step)
+    if low > high { return false }
+  }
+
+  low <= supply_c.units <= high
+}
+
 // The hottest supply that the limits and the ramp allow by this hour, if they allow any.
 pub fn best_effort_c(limits: Limits, hour: Int) -> Degrees? {
-  previous = limits.previous_supply_c else return limits.max_supply_c
-  reach = limits.ramp_k_per_hour * (hour + 1)
-  hottest = min(limits.max_supply_c, previous + reach)
-  if hottest >= max(limits.min_supply_c, previous - reach) { hottest } else { none }
+  multiples(limits, limits.min_supply_c, limits.max_supply_c)
+    .last_where(supply_c => can_ramp_to(limits, supply_c, hour))
 }
 
 // They take no water, so the others get the same without them.
