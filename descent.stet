@@ -176,8 +176,11 @@ fn stepped(
     }
   }
 
+  // Over a step that the search can't halve, and that's more than a hundredth, a slope can point
+  // the wrong way. So each hour is then expected to save all that it costs, which gets it tried.
+  is_coarse = limits.supply_step_k > 0.01 and step.abs() == limits.supply_step_k
   var changes = draft.tunings.map(tuned => if tuned is some(tuning) {
-    tuning.slope_kw_per_k * F64(step)
+    if is_coarse { -tuning.cost_kw } else { tuning.slope_kw_per_k * F64(step) }
   } else {
     F64.infinity()
   })

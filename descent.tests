@@ -3,7 +3,8 @@ import ./reference {
   best_effort_c, can_ramp_to, is_near, least_cost_kw, most_flow, multiples, predict, served, serves,
   without_the_standing,
 }
-import ./samples { Town, between, random_town, usual_limits }
+import ./network { Pipe, Substation }
+import ./samples { Town, between, pipe, planned, random_town, usual_limits }
 import ./supply_tuner { Plan, plan }
 
 // The same town in each hour, with other demands.
@@ -339,4 +340,39 @@ test "a single hour's supply is best to a hundredth of a degree" (seed: u32) {
     other_kw = least_cost_kw(town, usual_limits, F64(other_c)) else continue
     expect planned.heat_loss_kwh + planned.pumping_kwh <= other_kw * (1.0 + 1e-6)
   }
+}
+
+// The cost dips at about 69.5 °C and again just above 70 °C, where its slope points away from 69.
+test "the next step is taken if it's cheaper, whatever the slope says" {
+  pipes = [
+    ("plant", "a", 717.0, 0.0777, 0.196, 2.1, 0.0368),
+    ("plant", "b", 696.0, 0.0583, 0.356, 5.0, 0.031),
+    ("a", "c", 897.0, 0.1458, 0.165, 0.1, 0.0272),
+    ("a", "d", 208.0, 0.05124, 0.414, 7.0, 0.0291),
+  ].map(((from, to, length_m, diameter_m, insulation_w_per_m_k, ground_c, friction_factor)) => {
+    Pipe { ..pipe(from, to, length_m, diameter_m), insulation_w_per_m_k, ground_c, friction_factor }
+  })
+
+  substations = [
+    ("a", 9.72, 22.2, 31.3, 0.15, true),
+    ("b", 7.84, 28.3, 28.7, 0.0, false),
+    ("c", 8.87, 26.0, 42.2, 0.235, false),
+    ("d", 9.61, 34.0, 25.5, 0.155, true),
+  ].map(((name, rated_head_m, rated_cooling_k, return_c, bypass_kg_per_s, throttles)) => {
+    Substation { name, rated_head_m, rated_cooling_k, return_c, bypass_kg_per_s, throttles }
+  })
+
+  town = Town { pipes, substations, demands_kw: [111.0, 246.0, 0.0, 317.0] }
+  limits = Limits {
+    ..usual_limits,
+    margin_k: 2,
+    min_supply_c: 69,
+    max_supply_c: 82,
+    pump_efficiency: 0.958,
+    supply_step_k: 1,
+  }
+
+  made = plan_of([town], limits)
+  expect planned(made).supply_c == 69
+  expect is_near(cost_with_fallbacks_kwh(made), least_on_grid([town], limits), 1e-6)
 }
