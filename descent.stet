@@ -58,8 +58,12 @@ pub fn descend(loads: [Load], limits: BoundedLimits) -> Draft {
   schedule = ramp.hottest_schedule(limits, loads.size)
   proof ramp.ramps_add_up(schedule, limits)
   excused = List.filled_by(loads.size, hour => excused_from(loads[hour], limits, schedule[hour]))
-  tunings =
-    List.filled_by(loads.size, hour => tune(loads[hour], limits, schedule[hour], excused[hour]))
+  tunings = List.filled_by(loads.size, hour => if limits.allows_supply(schedule[hour]) {
+    tune(loads[hour], limits, schedule[hour], excused[hour])
+  } else {
+    none
+  })
+
   prove every hour, supply_c in schedule {
     is_usable(loads[hour], limits, supply_c, limits.max_head_m)
       == can_be_served(loads[hour], hour, limits)
@@ -75,9 +79,9 @@ pub fn descend(loads: [Load], limits: BoundedLimits) -> Draft {
     cost_rank: cost_rank(tunings),
   }
 
-  var step: Step = ramp.largest_step(limits), known: Known = List.filled(loads.size, Map())
-  while step >= limits.supply_step_k {
-    decreases (step.units, draft.cost_rank)
+  var multiple = ramp.largest_multiple(limits), known: Known = List.filled(loads.size, Map())
+  while multiple > 0 {
+    decreases (multiple, draft.cost_rank)
     invariant draft.is_sound(loads, limits)  // So stopping at any step would be safe.
     invariant known.size == loads.size and is_true_to(known, draft.excused.value, loads, limits)
     invariant every hour, tuned in draft.tunings {
@@ -95,10 +99,12 @@ pub fn descend(loads: [Load], limits: BoundedLimits) -> Draft {
         }
     }
 
+    step: Step = limits.supply_step_k * multiple
+
     // A large step can overshoot, so a smaller one may have to go back up.
     next = stepped(draft, loads, limits, -step, edit known)
       else stepped(draft, loads, limits, step, edit known)
-    if next is some(cheaper) { draft = cheaper } else { step = step.div(2, :down) }
+    if next is some(cheaper) { draft = cheaper } else { multiple /= 2 }
   }
 
   prove every hour, supply_c in draft.schedule {
@@ -176,14 +182,19 @@ fn stepped(
     }
   }
 
-  // Over a step that the search can't halve, and that's more than a hundredth, a slope can point
-  // the wrong way. So each hour is then expected to save all that it costs, which gets it tried.
-  is_coarse = limits.supply_step_k > 0.01 and step.abs() == limits.supply_step_k
   var changes = draft.tunings.map(tuned => if tuned is some(tuning) {
-    if is_coarse { -tuning.cost_kw } else { tuning.slope_kw_per_k * F64(step) }
+    tuning.slope_kw_per_k * F64(step)
   } else {
     F64.infinity()
   })
+
+  // Over a step that the search can't halve, and that's more than a hundredth, a slope can point
+  // the wrong way. So each hour is then expected to save all that it costs, which gets it tried.
+  if limits.supply_step_k > 0.01 and step.abs() == limits.supply_step_k {
+    for hour, tuned in draft.tunings {
+      if tuned is some(tuning) { changes[hour] = -tuning.cost_kw }
+    }
+  }
 
   var attempts = List.filled(loads.size, Attempt.untried), untried_count = Int(loads.size)
   var moves = ramp.cheapest_moves(draft.schedule, changes, step, limits.ramp_k_per_hour)

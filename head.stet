@@ -34,6 +34,7 @@ pub fn is_served(arrival: Arrival, limits: BoundedLimits) -> Bool {
 // Returns none if the plant can't supply this temperature, or if its full head isn't enough.
 pub fn tune(load: Load, limits: BoundedLimits, supply_c: Degrees, excused: Excused) -> Tuning? {
   proved require limits.has_possible_pump()
+  proved require limits.is_on_step(supply_c)  // Testing it would slow the search by a division.
 
   claim (result is not none)
     == is_usable_without(excused, load, limits, supply_c, limits.max_head_m)
@@ -41,7 +42,7 @@ pub fn tune(load: Load, limits: BoundedLimits, supply_c: Degrees, excused: Excus
     is_usable_without(excused, load, limits, supply_c, tuning.head_m)
   }
 
-  if not limits.allows_supply(supply_c) { return none }
+  if not limits.is_in_supply_range(supply_c) { return none }
   var best = try_head(load, limits, supply_c, limits.max_head_m, excused)
   if not best.serves { return none }
 
@@ -175,6 +176,7 @@ pub spec fn is_usable_without(
 
 pub spec fn is_allowed(limits: Limits, supply_c: Degrees, head_m: F64) -> Bool {
   limits.min_supply_c <= supply_c <= limits.max_supply_c
+    and limits.is_on_step(supply_c)
     and limits.min_head_m <= head_m <= limits.max_head_m
 }
 

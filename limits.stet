@@ -70,7 +70,16 @@ pub fn highest_supply_c(limits: BoundedLimits) -> Liquid {
 internal fn Limits.allows_supply(self, supply_c: Degrees) -> Bool {
   require @supply_step_k > 0
 
-  @min_supply_c <= supply_c <= @max_supply_c and supply_c % @supply_step_k == 0
+  @is_in_supply_range(supply_c) and supply_c % @supply_step_k == 0
+}
+
+internal fn Limits.is_in_supply_range(self, supply_c: Degrees) -> Bool {
+  @min_supply_c <= supply_c <= @max_supply_c
+}
+
+// The temperature is a whole multiple of the plant's step.
+internal spec fn Limits.is_on_step(self, celsius: Degrees) -> Bool {
+  @supply_step_k > 0 and celsius.units % @supply_step_k.units == 0
 }
 
 internal spec fn Limits.has_possible_pump(self) -> Bool {

@@ -5,17 +5,20 @@ import ./limits { BoundedLimits, Degrees, Limits, Liquid, critical_point_c, high
 // How far a supply temperature moves at once.
 pub type Step = Degrees where -critical_point_c <= it <= critical_point_c
 
-// The search's first move. It's the plant's step, doubled until it's over 5.12 K, so halving it
-// gives multiples of that step, and ends at it. It's 0 if one step would leave the liquid range.
-pub fn largest_step(limits: BoundedLimits) -> Step {
-  var step = Step.of(limits.supply_step_k) else return 0
-  while step <= 5.12 {
-    decreases (critical_point_c - step).units
+// How many of the plant's steps the search starts by moving. It's the least power of two that makes
+// more than 5.12 K, or 0 if one step would leave the liquid range.
+pub fn largest_multiple(limits: BoundedLimits) -> Size {
+  claim limits.supply_step_k * result <= critical_point_c
 
-    step *= 2
+  if limits.supply_step_k > critical_point_c { return 0 }
+  var multiple = 1
+  while limits.supply_step_k * multiple <= 5.12 {
+    decreases 1024 - multiple
+
+    multiple *= 2
   }
 
-  step
+  multiple
 }
 
 // Heads for the plant's highest supply as fast as the ramp allows, and stays there. Hotter water

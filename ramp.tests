@@ -24,15 +24,9 @@ test "the hottest schedule keeps to the step, and doesn't save up what's left of
 }
 
 test "the search starts with a doubling of the plant's step, unless there's no room for one" {
-  (supply_step_k, largest) = each(
-    (Degrees(0.01), Degrees(10.24)),
-    (Degrees(0.3), Degrees(9.6)),
-    (Degrees(5), Degrees(10)),
-    (Degrees(40), Degrees(40)),
-    (Degrees(374.01), Degrees(0)),
-  )
-
-  expect largest_step(Limits { ..usual_limits, min_supply_c: 0, supply_step_k }) == largest
+  (hundredths, multiple) = each((1, 1024), (30, 32), (500, 2), (4000, 1), (37_401, 0))
+  limits = Limits { ..usual_limits, min_supply_c: 0, supply_step_k: Degrees.units(hundredths) }
+  expect largest_multiple(limits) == multiple
 }
 
 test "a peak comes down if the valleys beside it gain enough together" {
