@@ -56,7 +56,6 @@ pub fn descend(loads: [Load], limits: BoundedLimits) -> Draft {
   claim result.is_never_worse_than_best_effort(loads, limits)
 
   schedule = ramp.hottest_schedule(limits, loads.size)
-  proof ramp.ramps_add_up(schedule, limits)
   excused = List.filled_by(loads.size, hour => excused_from(loads[hour], limits, schedule[hour]))
   tunings = List.filled_by(loads.size, hour => if limits.allows_supply(schedule[hour]) {
     tune(loads[hour], limits, schedule[hour], excused[hour])
@@ -165,6 +164,7 @@ fn stepped(
 ) -> Draft? {
   require draft.schedule.size == draft.tunings.size == loads.size == known.size
   proved require limits.has_possible_pump() and draft.is_sound(loads, limits)
+  proved require limits.is_on_step(step)
   proved require is_true_to(known, draft.excused.value, loads, limits)
 
   claim known.size == loads.size
@@ -239,6 +239,8 @@ fn attempt(
 ) -> Attempt {
   require hour < draft.schedule.size == draft.tunings.size
   proved require limits.has_possible_pump()
+  proved require limits.is_on_step(step)
+  proved require draft.tunings[hour] is none or limits.is_on_step(draft.schedule[hour])
   proved require are_tunings_of(known, draft.excused.value[hour], load, limits)
 
   claim is_fair(result, draft, load, limits, hour, step)
@@ -362,15 +364,7 @@ proof fn excusing_costs_nobody(
 }
 
 proof fn hottest_decides(load: Load, hour: Int, limits: BoundedLimits, hottest_c: Degrees) {
-  require every other_c: Degrees {
-    if ramp.is_in_reach(other_c, hour, limits) {
-      other_c <= hottest_c and ramp.is_in_reach(hottest_c, hour, limits)
-    }
-  }
-
-  require if limits.previous_supply_c is some(previous) {
-    ramp.is_within_ramps(hottest_c, previous, hour + 1, limits)
-  }
+  require ramp.is_best_effort(hottest_c, hour, limits)
 
   claim is_usable(load, limits, hottest_c, limits.max_head_m) == can_be_served(load, hour, limits)
 }

@@ -36,7 +36,7 @@ internal fn Limits.is_bounded(self) -> Bool {
 // and so is a step that has no multiple between them.
 internal fn Limits.bad_field(self) -> Text? {
   claim if result is none { @is_bounded() }
-  claim (result is none) == (@is_bounded() and @has_possible_pump())
+  claim (result is none) == @is_possible()
 
   if not is_liquid(@hygiene_minimum_c) { return "hygiene_minimum_c" }
   if @margin_k < 0 or @margin_k > critical_point_c { return "margin_k" }
@@ -64,11 +64,18 @@ pub fn required_c(limits: BoundedLimits) -> F64 { F64(limits.hygiene_minimum_c +
 
 // The plant's maximum, rounded down to its step.
 pub fn highest_supply_c(limits: BoundedLimits) -> Liquid {
+  claim limits.is_on_step(result) and result <= limits.max_supply_c
+  claim every other_c: Degrees {
+    if limits.is_on_step(other_c) and other_c <= limits.max_supply_c { other_c <= result }
+  }
+
   limits.max_supply_c - limits.max_supply_c % limits.supply_step_k
 }
 
 internal fn Limits.allows_supply(self, supply_c: Degrees) -> Bool {
   require @supply_step_k > 0
+
+  claim result == (@min_supply_c <= supply_c <= @max_supply_c and @is_on_step(supply_c))
 
   @is_in_supply_range(supply_c) and supply_c % @supply_step_k == 0
 }
@@ -80,6 +87,13 @@ internal fn Limits.is_in_supply_range(self, supply_c: Degrees) -> Bool {
 // The temperature is a whole multiple of the plant's step.
 internal spec fn Limits.is_on_step(self, celsius: Degrees) -> Bool {
   @supply_step_k > 0 and celsius.units % @supply_step_k.units == 0
+}
+
+// Every field is in range, and the plant has a supply temperature that it can run.
+internal spec fn Limits.is_possible(self) -> Bool {
+  @is_bounded() and @has_possible_pump() and any supply_c: Degrees {
+    @min_supply_c <= supply_c <= @max_supply_c and @is_on_step(supply_c)
+  }
 }
 
 internal spec fn Limits.has_possible_pump(self) -> Bool {

@@ -28,20 +28,23 @@ pub fn hottest_schedule(limits: BoundedLimits, hour_count: Size) -> List<Liquid>
   claim keeps_ramp(result, limits)
 
   // If the plant can supply anything in an hour, it can supply this, and nothing hotter.
-  claim every hour, supply_c in result {
-    every other_c: Degrees {
-      if is_in_reach(other_c, hour, limits) {
-        other_c <= supply_c and is_in_reach(supply_c, hour, limits)
-      }
-    }
-  }
+  claim every hour, supply_c in result { is_best_effort(supply_c, hour, limits) }
 
   var schedule = List<Liquid>()
   var supply_c: Liquid = limits.previous_supply_c else highest_supply_c(limits)
+  spec start_c = supply_c
+  spec first_c = toward_highest(start_c, limits)
   for hour in 0..hour_count {
-    invariant schedule.size == hour and is_nearest_to_maximum(supply_c, hour, limits)
+    invariant schedule.size == hour
+    invariant if hour == 0 {
+      supply_c == start_c
+    } else {
+      is_nearest_to_highest(supply_c, first_c, hour - 1, limits)
+    }
 
     supply_c = toward_highest(supply_c, limits)
+    prove is_nearest_to_highest(supply_c, first_c, hour, limits)
+    proof nearest_is_best(supply_c, start_c, hour, limits)
     schedule.push(supply_c)
   }
 
@@ -51,6 +54,19 @@ pub fn hottest_schedule(limits: BoundedLimits, hour_count: Size) -> List<Liquid>
 // The multiple of the plant's step that's nearest to its highest supply, of those within one ramp.
 // If there's none, or it's only further above the plant's limits, the supply is stuck where it is.
 fn toward_highest(from_c: Liquid, limits: BoundedLimits) -> Liquid {
+  claim is_within(result, from_c, limits.ramp_k_per_hour)
+  claim limits.is_on_step(result) or result == from_c
+  claim if limits.is_on_step(from_c) { is_nearest_to_highest(result, from_c, 1, limits) }
+  claim every other_c: Degrees {
+    if limits.is_on_step(other_c) and is_within(other_c, from_c, limits.ramp_k_per_hour) {
+      if limits.is_on_step(result) {
+        min(other_c, highest_supply_c(limits)) <= result <= max(other_c, highest_supply_c(limits))
+      } else {
+        other_c > highest_supply_c(limits) and limits.ramp_k_per_hour < limits.supply_step_k
+      }
+    }
+  }
+
   (ramp, step) = (limits.ramp_k_per_hour, limits.supply_step_k)
   gap = highest_supply_c(limits) - from_c
   if gap >= 0 {
@@ -154,11 +170,19 @@ pub spec fn is_within_ramps(a: Degrees, b: Degrees, count: Int, limits: Limits) 
   (a.units - b.units).abs() <= count * limits.ramp_k_per_hour.units
 }
 
-// The temperature is within the plant's limits, and the ramp can get there by this hour.
+// The temperature is within the plant's limits, and the ramp can get there by this hour, by way of
+// a multiple of the step in each hour.
 pub spec fn is_in_reach(supply_c: Degrees, hour: Int, limits: Limits) -> Bool {
+  opaque
+
   limits.min_supply_c <= supply_c <= limits.max_supply_c
+    and limits.is_on_step(supply_c)
     and if limits.previous_supply_c is some(previous) {
-      is_within_ramps(supply_c, previous, hour + 1, limits)
+      any first_c: Degrees {
+        limits.is_on_step(first_c)
+          and is_within(first_c, previous, limits.ramp_k_per_hour)
+          and (supply_c.units - first_c.units).abs() <= reach(hour, limits)
+      }
     }
 }
 
@@ -169,17 +193,47 @@ pub spec fn can_reach_limits(hour: Int, limits: Limits) -> Bool {
   any supply_c: Degrees { is_in_reach(supply_c, hour, limits) }
 }
 
+// The temperature is in reach just if it's allowed. If anything is in reach, it's the hottest.
+pub spec fn is_best_effort(supply_c: Degrees, hour: Int, limits: BoundedLimits) -> Bool {
+  is_in_reach(supply_c, hour, limits) == limits.allows_supply(supply_c) and every other_c: Degrees {
+    if is_in_reach(other_c, hour, limits) {
+      other_c <= supply_c and is_in_reach(supply_c, hour, limits)
+    }
+  }
+}
+
 pub spec fn is_hottest_in_reach(supply_c: Degrees, hour: Int, limits: Limits) -> Bool {
   is_in_reach(supply_c, hour, limits) and every other_c: Degrees {
     if is_in_reach(other_c, hour, limits) { other_c <= supply_c }
   }
 }
 
-// This is as near to the plant's maximum as `count` ramps can get.
-spec fn is_nearest_to_maximum(supply_c: Degrees, count: Int, limits: Limits) -> Bool {
-  start = (limits.previous_supply_c else limits.max_supply_c).units
-  reach = count * limits.ramp_k_per_hour.units
-  supply_c.units == max(start - reach, min(limits.max_supply_c.units, start + reach))
+// How far the supply can get from one multiple of the step to another in some hours, in hundredths.
+spec fn reach(hour_count: Int, limits: Limits) -> Int {
+  if limits.supply_step_k <= 0 { return 0 }
+  ramp = limits.ramp_k_per_hour.units
+  hour_count * (ramp - ramp % limits.supply_step_k.units)
+}
+
+// This is as near to the plant's highest supply as `count` hours can get from `start_c`. If that
+// isn't a multiple of the step, the supply is stuck there.
+spec fn is_nearest_to_highest(
+  supply_c: Degrees,
+  start_c: Degrees,
+  count: Int,
+  limits: BoundedLimits,
+) -> Bool {
+  if not limits.is_on_step(start_c) { return supply_c == start_c }
+  (low, high) = (start_c.units - reach(count, limits), start_c.units + reach(count, limits))
+  limits.is_on_step(supply_c)
+    and supply_c.units == max(low, min(highest_supply_c(limits).units, high))
+}
+
+proof fn nearest_is_best(supply_c: Degrees, start_c: Liquid, hour: Size, limits: BoundedLimits) {
+  require start_c == (limits.previous_supply_c else highest_supply_c(limits))
+  require is_nearest_to_highest(supply_c, toward_highest(start_c, limits), hour, limits)
+
+  claim is_best_effort(supply_c, hour, limits)
 }
 
 pub proof fn ramps_add_up(schedule: [Degrees], limits: Limits) {
@@ -196,4 +250,32 @@ pub proof fn ramps_add_up(schedule: [Degrees], limits: Limits) {
   }
 
   if schedule.size > 0 { ramps_add_up(schedule[..schedule.size - 1], limits) }
+}
+
+// `is_in_reach` leaves out nothing that the plant could run, so it's no excuse for giving up an
+// hour.
+pub proof fn reach_covers_every_schedule(schedule: [Degrees], limits: BoundedLimits) {
+  require keeps_ramp(schedule, limits)
+    and every supply_c in schedule { limits.is_on_step(supply_c) }
+
+  claim every hour, supply_c in schedule {
+    (supply_c.units - schedule[0].units).abs() <= reach(hour, limits)
+  }
+
+  claim every hour, supply_c in schedule {
+    if limits.is_in_supply_range(supply_c) { is_in_reach(supply_c, hour, limits) }
+  }
+
+  if schedule.size > 1 {
+    last = schedule.size - 1
+    reach_covers_every_schedule(schedule[..last], limits)
+    moves_by_whole_steps(schedule[last], schedule[last - 1], limits)
+    prove reach(last, limits) == reach(last - 1, limits) + reach(1, limits)
+  }
+}
+
+proof fn moves_by_whole_steps(a: Degrees, b: Degrees, limits: BoundedLimits) {
+  require limits.is_on_step(a) and limits.is_on_step(b) and is_within(a, b, limits.ramp_k_per_hour)
+
+  claim (a.units - b.units).abs() <= reach(1, limits)
 }

@@ -225,11 +225,11 @@ fn demands_in<E>(
 fn checked_limits(network: Network, limits: Limits) -> BoundedLimits fails PlanError {
   // Water that has stood in a pipe is as warm as the ground, and mustn't pass for hygienic.
   claim succeeds
-    == (limits.is_bounded() and limits.has_possible_pump() and every branch in network.branches {
+    == (limits.is_possible() and every branch in network.branches {
       is_too_cold_for_hygiene(branch.pipe.ground_c, limits)
     })
 
-  claim if fails :bad_limit(_) { not (limits.is_bounded() and limits.has_possible_pump()) }
+  claim if fails :bad_limit(_) { not limits.is_possible() }
   claim if fails :ground_too_warm(name) {
     any branch in network.branches {
       branch.pipe.name == name and not is_too_cold_for_hygiene(branch.pipe.ground_c, limits)
@@ -278,6 +278,7 @@ spec fn is_possible_demand(kw: F64) -> Bool { 0.0 <= kw <= F64.max_value() }
 
 spec fn is_within_limits(supply_c: Degrees, head_m: F64, limits: Limits) -> Bool {
   limits.min_supply_c <= supply_c <= limits.max_supply_c
+    and limits.is_on_step(supply_c)
     and limits.min_head_m <= head_m <= limits.max_head_m
 }
 
