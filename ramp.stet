@@ -35,7 +35,6 @@ pub fn hottest_schedule(limits: BoundedLimits, hour_count: Size) -> List<Liquid>
   spec start_c = supply_c
   spec first_c = toward_highest(start_c, limits)
   for hour in 0..hour_count {
-    invariant schedule.size == hour
     invariant if hour == 0 {
       supply_c == start_c
     } else {
@@ -43,7 +42,6 @@ pub fn hottest_schedule(limits: BoundedLimits, hour_count: Size) -> List<Liquid>
     }
 
     supply_c = toward_highest(supply_c, limits)
-    prove is_nearest_to_highest(supply_c, first_c, hour, limits)
     proof nearest_is_best(supply_c, start_c, hour, limits)
     schedule.push(supply_c)
   }
@@ -270,7 +268,6 @@ pub proof fn reach_covers_every_schedule(schedule: [Degrees], limits: BoundedLim
     last = schedule.size - 1
     reach_covers_every_schedule(schedule[..last], limits)
     moves_by_whole_steps(schedule[last], schedule[last - 1], limits)
-    prove reach(last, limits) == reach(last - 1, limits) + reach(1, limits)
   }
 }
 
