@@ -40,7 +40,7 @@ fn main() {
       }
       :reported(report, none) => {
         Console.print("not planned: {report}")
-        Console.print("  move the supply a full ramp toward the plant's limits")
+        Console.print("  move toward the plant's limits, to the furthest step within one ramp")
       }
     }
   }
@@ -65,7 +65,7 @@ demo/main.stet plans a whole day for a small town.
   | `bypass_kg_per_s` | 0 | What else flows at the rated head. Without it, an idle substation's water can stand and go cold, as in the last hour above. |
   | `throttles` | `false` | Whether the valve closes until it takes only what the demand needs. See below for which to choose. |
 
-- **Limits** have their temperatures as `Degrees`, an exact decimal with two places, from 0 to 374 °C. Convert a measurement with `Degrees.from_float(x, :half_even)`. `previous_supply_c` is what the first hour ramps from, and may be `none`.
+- **Limits** have their temperatures as `Degrees`, an exact decimal with two places, from 0 to 374 °C. Convert a measurement with `Degrees.from_float(x, :half_even)`. `previous_supply_c` is what the first hour ramps from, and may be `none`. `supply_step_k` is 0.01 unless you set it. See below for a plant that takes larger steps.
 - **The lookup** gives a substation's demand in kW, for an hour that's counted from 0. It's asked once for each. It may read forecasts, but can't change anything, and its failure is passed on to you.
 
 `Network.new` fails with a `NetworkError`, which names the pipe or substation at fault. `plan` fails with a `PlanError` for an impossible limit or demand, ground that's as warm as the water has to be, or numbers that overflow. Numbers that are too extreme to find a throttling network's state count as an overflow.
@@ -125,6 +125,58 @@ A throttling substation's flow is its valve's plus its bypass's.
 
 **A demand can be too small to keep its own water hot,** like the 10 kW above, and more head doesn't help, since the valve just closes further. That hour is reported, and as the substation isn't standing, its fallback is the best effort: the full head and the hottest supply. **A bypass is the cure.**
 
+### A plant that takes its supply in steps
+**Set `supply_step_k` if the plant's controller only takes half degrees, whole degrees or some other step.** Don't round the plan by hand, since its heads and figures would then be for another setting.
+
+```stet
+import heat/supply_tuner { Degrees, Limits, Network, Pipe, Substation }
+
+fn main() {
+  street = Pipe {
+    name: "Mill Street",
+    from: "plant",
+    to: "school",
+    length_m: 900.0,
+    diameter_m: 0.065,
+    insulation_w_per_m_k: 0.3,
+    ground_c: 6.0,
+  }
+
+  network = Network.new("plant", [street], [Substation { name: "school" }])
+  for supply_step_k in [Degrees(0.01), Degrees(0.5), Degrees(1)] {
+    limits = Limits {
+      hygiene_minimum_c: 60,
+      margin_k: 3,
+      min_supply_c: 65,
+      max_supply_c: 95,
+      ramp_k_per_hour: 3,
+      previous_supply_c: none,
+      min_head_m: 5.0,
+      max_head_m: 60.0,
+      supply_step_k,
+    }
+
+    match supply_tuner.plan(network, limits, 1, (_, _) => 30.0).hours[0] {
+      :planned(planned) => {
+        Console.print("in steps of {supply_step_k} K: {planned.supply_c} °C at {planned.head_m.to_fixed(1)} m")
+      }
+      :reported(report, _) => Console.print("not planned: {report}")
+    }
+  }
+}
+```
+```text
+in steps of 0.01 K: 69.35 °C at 33.9 m
+in steps of 0.50 K: 69.50 °C at 32.4 m
+in steps of 1.00 K: 69.00 °C at 37.8 m
+```
+Every supply temperature, planned or fallback, is a whole multiple of the step, counted from 0 °C. The search chooses among those, so an hour can end up lower than it would with no step, as well as higher. The head has no step, and is the least that serves at that temperature. All that's listed, and what binds, is for that setting. It works alike for both kinds of substation.
+- **The other limits needn't be multiples, and are never stretched.** With a step of 1, a maximum of 94.5 °C allows 94 °C, and a ramp of 2.5 K allows 2 K from one hour to the next. The first hour is within the whole ramp of `previous_supply_c`, which needn't be a multiple either.
+- **A ramp that's smaller than the step holds one supply through the whole plan.** If no multiple is within both the plant's limits and one ramp of `previous_supply_c`, every hour is then reported with no fallback.
+- A step of zero or less is refused as `:bad_limit("supply_step_k")`. So is one with no multiple from `min_supply_c` to `max_supply_c`.
+
+Below, *the plant's limits* include its step, and its *highest setting* is the full head at the highest multiple within them. The ramp has to get to a temperature by way of a multiple in each hour.
+
 ## What you get
 A `Plan` has the planned hours' total `heat_loss_kwh` and `pumping_kwh`, and one of these for each hour:
 - **`:planned`** has `supply_c`, `head_m` and the hour's loss and pumping. `deliveries` has each substation's temperature, flow, `head_m` and `margin_k`. The head is what's left across it, after the friction of the supply and return pipes. The margin is what it has to spare beyond the hygiene minimum *plus* your margin. `binding` has those within 0.05 K of a limit, and whether it's `:hygiene` or `:demand`. A throttling substation binds on demand only if it would be that close with its valve wide open.
@@ -136,7 +188,7 @@ Run its `Fallback`, and don't just hold the last setting. The hours around it ra
 A substation is *standing* in an hour if it has no demand and no bypass, and neither has any beyond it, so that no setting moves its water. The *best effort* is the full head, at the hottest supply that the limits and the ramp allow by then, counting from `previous_supply_c`.
 - If the best effort serves every substation that isn't standing, the fallback serves them too, and is tuned like a planned hour. If they're all standing, it has the minimum head.
 - Otherwise the fallback is the best effort itself. It may leave more substations short than the report names, since the report gives one reason, at the plant's highest setting.
-- If the ramp can't yet bring `previous_supply_c` inside the plant's limits, the fallback is `none`. **Move the supply a full ramp toward the limits in such an hour.**
+- If the ramp can't yet bring `previous_supply_c` inside the plant's limits, the fallback is `none`. **In such an hour, move the supply toward the limits, to the furthest multiple of the step that's within one ramp.** With no step given, that's a full ramp. If the ramp is smaller than the step, no move gets there, and no hour has a setting until you change the limits.
 
 ## The model
 Each hour is a steady state. Pipes and valves lose head with the square of their flow, and each pipe's friction is doubled for its return pipe. Water cools exponentially toward the ground's temperature. Only the supply pipes' heat loss is counted, and a kWh of pumping counts the same as a kWh of heat.
@@ -145,7 +197,7 @@ What a throttling valve takes changes the head and temperature that the others g
 
 Real water can be several kelvins colder than this predicts, if it's hours on its way or a valve throttles that isn't marked to. **Your margin has to cover the travel time.** If the demo's water is followed along its pipes, the cottages get about 59 °C in hours 5 and 6, where its plan says 63 °C or more, so its margin of 3 K is too small for that.
 
-The search starts from the hottest schedule that the ramp allows. It follows the gradient down in ever smaller steps, to 0.01 K, with each hour at the least head that serves it. Tuned fallbacks count in what it lowers. It steps back from any move that would break a limit. A day for 20,000 pipes takes about five seconds. If valves throttle, a day for 2,000 pipes takes from one to six.
+The search starts from the hottest schedule that the ramp allows. It follows the gradient down in ever smaller moves, to one supply step, with each hour at the least head that serves it. Tuned fallbacks count in what it lowers. It steps back from any move that would break a limit. Where valves throttle, the cost can dip at more than one supply, and the search may stop in a dip that isn't the lowest. A day for 20,000 pipes takes about five seconds. If valves throttle, a day for 2,000 pipes takes from one to six.
 
 ## What's proved
 All of this is about the model's predictions. The proofs cover both kinds of substation, but take the model's flows, heads and temperatures as given. So it isn't proved that a throttling network's state is found, or that it's right.
@@ -154,6 +206,7 @@ Of a plan:
 - It has an entry for every hour. A planned hour lists every substation, and none is below the hygiene minimum plus the margin.
 - A reported hour has a fallback exactly when the ramp can bring the supply inside the plant's limits by then.
 - Every setting, planned or fallback, has its supply temperature and head within the plant's limits.
+- Every setting's supply temperature, planned or fallback, is a whole multiple of the step. The move that you make in an hour with no fallback isn't part of the plan, and is only tested.
 - Settings that are n hours apart, planned or fallback, differ by at most n ramps, and so does each from `previous_supply_c`.
 
 Of a plan whose lookup depends only on its arguments and the values that it captures. For a lookup that reads a port, such as a file of forecasts, the same code runs, but these are only tested:
@@ -166,7 +219,7 @@ Of a plan whose lookup depends only on its arguments and the values that it capt
 - A fallback gives hot enough water and its demand to every substation that the best effort would. If the best effort fails one that isn't standing, the fallback is the best effort itself. That it's tuned otherwise is only tested.
 
 Of the checks that `plan` makes:
-- They pass exactly when the limits are possible, every pipe's ground is colder than the water has to be, and every demand is finite and not negative. The pipe or substation that a refusal names is really at fault.
+- They pass exactly when the limits are possible (which takes a step above zero, with a multiple within them), every pipe's ground is colder than the water has to be, and every demand is finite and not negative. The pipe or substation that a refusal names is really at fault.
 
 Of a network:
 - One that's accepted is a tree, with exactly one path from the plant to each pipe and substation.
@@ -181,9 +234,10 @@ Of every call:
 - That a throttling network's state is found, and that its figures obey the valves' rules and the pipes' physics together, to one part in a million. The tests include tiny demands, too little head, long chains and ground that's warmer than the water.
 - That a throttling valve gets all of its needed flow when it can, so that rounding doesn't get its hour reported.
 - That a hotter supply or more head never fails a substation that was served. "No setting would do" rests on this, and so does the search.
-- That the plan is cheap, with its tuned fallbacks counted. On small random networks, no schedule of whole degrees beats it.
+- That the plan is cheap, with its tuned fallbacks counted. On small random networks, no schedule of whole degrees beats it, and with a step, no schedule of that step's multiples does. A much longer run, with steps, found two exceptions in about 55,000 plans, which cost up to 1.4% more. Both were cases of the wrong dip.
 - That a planned hour or a tuned fallback has the least head that serves, which is the minimum if every substation is standing.
-- That a full ramp toward the limits, in each hour with no fallback, ends within one ramp of the first setting.
+- That the moves toward the limits, in the hours with no fallback, can be made in whole steps, and end within one ramp of the first setting.
+- That a caller who gives no step gets the answers that the package gave before it had one.
 - The losses, pumping and margins that a planned hour or a fallback lists, the binding substations, and that the totals leave fallbacks out.
 - That `plan` fails when one of its checks does, and which limit it names.
 - That numbers that overflow, or whose state can't be found, are refused, and ordinary ones aren't.

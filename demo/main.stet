@@ -52,7 +52,8 @@ fn describe(hour: PlannedHour) -> Text {
 }
 
 fn advice(fallback: Fallback?) -> Text {
-  setting = fallback else return "move a full ramp toward the plant's limits"
+  setting =
+    fallback else return "move toward the plant's limits, to the furthest step within one ramp"
   "fall back to {setting.supply_c} °C, {setting.head_m.to_fixed(1)} m"
 }
 
