@@ -1,8 +1,8 @@
 // Plans a day for a city of 5,000 pipes, a month for a village, and an hour for a very deep tree.
 // Then it plans the city and the village again, with hours that need a fallback. Last, it plans
-// for valves that throttle.
+// for valves that throttle, and for a plant that takes its supply in steps.
 import random
-import supply_tuner { Limits, Network, Pipe, Substation }
+import supply_tuner { Degrees, Limits, Network, Pipe, Substation }
 
 const limits = Limits {
   hygiene_minimum_c: 60,
@@ -98,6 +98,32 @@ fn check_fallbacks(title: Str, network: Network, hour_count: Size) {
   }
 }
 
+// No limit is a multiple of this step, and nor is the ramp or the previous supply.
+fn check_steps(title: Str, network: Network, hour_count: Size) {
+  step: Degrees = 0.7
+  started = Clock.monotonic()
+  made = supply_tuner.plan(
+    network,
+    Limits { ..limits, supply_step_k: step },
+    hour_count,
+    troubled_demand_kw,
+  )
+  Console.print("{title}, in steps: {Clock.monotonic() - started}")
+
+  var last_c: Degrees = 90
+  for hour, verdict in made.hours {
+    supply_c = match verdict {
+      :planned(planned) => planned.supply_c
+      :reported(_, found) => found?.supply_c else panic("{title}: hour {hour} has no fallback")
+    }
+
+    if supply_c % step != 0 { panic("{title}: hour {hour} is between two steps") }
+    if (supply_c - last_c).abs() > 2 { panic("{title}: hour {hour} breaks the ramp") }
+    if hour % 24 == 20 and supply_c != 114.8 { panic("{title}: not the best effort") }
+    last_c = supply_c
+  }
+}
+
 fn main() {
   check("a city's day", tree(5_000, 3, 150.0), 24)
   check("a village's month", tree(30, 2, 150.0), 744)
@@ -117,4 +143,8 @@ fn main() {
     1,
     should_cool: false,
   )
+
+  check_steps("a city's day", tree(5_000, 3, 150.0, bypass_kg_per_s: 0.0), 24)
+  check_steps("a village's month", tree(30, 2, 150.0, bypass_kg_per_s: 0.0), 744)
+  check_steps("a throttling town's day", town, 24)
 }
