@@ -86,6 +86,9 @@ test "by the plain model, every planned hour keeps every limit and is as describ
 
     (last_supply_c, last_hour) = (planned.supply_c, hour)
 
+    // A valve that's on the point of opening wide may be left off by 1e-8, and friction magnifies
+    // that in the heads (seed 59491). They're promised to one part in a million.
+    head_tolerance = if town.substations.any(each => each.throttles) { 1e-6 } else { 1e-9 }
     expected = predict(town, F64(planned.supply_c), planned.head_m)
     expect is_near(planned.heat_loss_kwh, expected.heat_loss_kw)
     expect is_near(planned.pumping_kwh * limits.pump_efficiency, expected.lift_kw)
@@ -94,7 +97,7 @@ test "by the plain model, every planned hour keeps every limit and is as describ
     for i, delivery in planned.deliveries {
       expect is_near(delivery.temperature_c, expected.received[i].temperature_c)
       expect is_near(delivery.flow_kg_per_s, expected.received[i].flow_kg_per_s)
-      expect is_near(delivery.head_m, expected.received[i].head_m)
+      expect is_near(delivery.head_m, expected.received[i].head_m, head_tolerance)
       expect is_near(delivery.margin_k, delivery.temperature_c - 60.0 - F64(limits.margin_k))
     }
   }
