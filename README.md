@@ -200,42 +200,45 @@ Real water can be several kelvins colder than this predicts, if it's hours on it
 The search starts from the hottest schedule that the ramp allows. It follows the gradient down in ever smaller moves, to one supply step, with each hour at the least head that serves it. Tuned fallbacks count in what it lowers. It steps back from any move that would break a limit. Where valves throttle, the cost can dip at more than one supply, and the search may stop in a dip that isn't the lowest. A day for 20,000 pipes takes about five seconds. If valves throttle, a day for 2,000 pipes takes from one to six.
 
 ## What's proved
-All of this is about the model's predictions. The proofs cover both kinds of substation, but take the model's flows, heads and temperatures as given. So it isn't proved that a throttling network's state is found, or that it's right.
+The proofs cover both kinds of substation. Two gaps apply to all of them:
+- **They're about what the model predicts, and not about real water.** The model leaves out travel time, and that it works out its flows, heads and temperatures correctly is only tested.
+- **They don't promise that you get a plan.** `plan` can refuse numbers as too extreme. That it accepts ordinary ones is only tested.
 
 Of a plan:
-- It has an entry for every hour. A planned hour lists every substation, and none is below the hygiene minimum plus the margin.
+- It has an entry for every hour. A planned hour lists every substation, and none has water colder than the hygiene minimum plus the margin.
 - A reported hour has a fallback exactly when the ramp can bring the supply inside the plant's limits by then.
 - Every setting, planned or fallback, has its supply temperature and head within the plant's limits.
-- Every setting's supply temperature, planned or fallback, is a whole multiple of the step. The move that you make in an hour with no fallback isn't part of the plan, and is only tested.
-- Settings that are n hours apart, planned or fallback, differ by at most n ramps, and so does each from `previous_supply_c`.
+- Every supply temperature, planned or fallback, is a whole multiple of the step. The move that you make in an hour with no fallback isn't part of the plan, and is only tested.
+- The supply changes by at most one ramp per hour, between any two settings and from `previous_supply_c`.
 
-Of a plan whose lookup depends only on its arguments and the values that it captures. For a lookup that reads a port, such as a file of forecasts, the same code runs, but these are only tested:
+The next rules are proved if your lookup reads only values that are already in memory. If it reads a port, such as a file of forecasts, the same code runs, but they're only tested.
 - A planned hour's temperatures, flows and heads are the model's, for its setting and that hour's demands.
-- In a planned hour, each substation's listed water can carry its demand without being cooled below its `return_c`.
-- No throttling substation is listed with more than its needed flow plus its bypass's, beyond a part in a trillion, going by the temperature and head that are listed with it. That holds in planned hours, fallbacks and reports. With a demand, it says nothing of water that's no warmer than `return_c`.
+- In a planned hour, each substation's listed water can carry its demand without being cooled below its `return_c`. **That counts its bypass's water too,** so the valve's own flow may carry less than the demand.
+- No planned hour, fallback or report lists a throttling substation with more than its needed flow plus its bypass's, beyond a part in a trillion. This leaves out one that has a demand and water no warmer than its `return_c`, whose valve is wide open.
 - An hour is planned exactly when the full head serves every substation, at the hottest supply that the limits and the ramp allow by then. That no lower setting could do better is only tested.
 - A report has the right reason for the plant's highest setting. It lists just the substations that fall short for that reason, in order, with the model's temperatures, flows and heads.
 - A fallback lists every substation, with the model's temperature, flow and head for its setting and that hour's demands.
 - A fallback gives hot enough water and its demand to every substation that the best effort would. If the best effort fails one that isn't standing, the fallback is the best effort itself. That it's tuned otherwise is only tested.
 
-Of the checks that `plan` makes:
-- They pass exactly when the limits are possible (which takes a step above zero, with a multiple within them), every pipe's ground is colder than the water has to be, and every demand is finite and not negative. The pipe or substation that a refusal names is really at fault.
+Of the checks on `plan`'s input:
+- They pass exactly when the limits are possible, every pipe's ground is colder than the water has to be, and every demand is finite and not negative. Possible limits have a step above zero, with a multiple from the minimum supply to the maximum.
+- The pipe or substation that a check names is really at fault.
 
 Of a network:
 - One that's accepted is a tree, with exactly one path from the plant to each pipe and substation.
-- A refusal of its shape is true. The pipe that's named really leads into the plant, ends where the other one does, is on a loop, or starts where no pipe leads. The substation that's named really has no pipe. So a tree is never refused for its shape.
+- A tree is never refused for its shape. If a network is refused for its shape, the pipe that's named really leads into the plant, ends where the other one does, is on a loop, or starts where no pipe leads. The substation that's named really has no pipe.
 - One with a repeated name or an impossible number is refused, and no other is refused for those reasons.
 
 Of every call:
-- It ends, and doesn't panic, unless your lookup does otherwise or memory runs out. The package has no run-time guards. Nothing is proved about how long a call takes.
+- It ends, and doesn't panic, unless your lookup hangs or panics, or memory runs out. Nothing is proved about how long a call takes.
 
 ## What's only tested
 - The physics, against a calculation by hand and a separately written plain model. It hasn't been compared with a real network.
 - That a throttling network's state is found, and that its figures obey the valves' rules and the pipes' physics together, to one part in a million. The tests include tiny demands, too little head, long chains and ground that's warmer than the water.
 - That a throttling valve gets all of its needed flow when it can, so that rounding doesn't get its hour reported.
 - That a hotter supply or more head never fails a substation that was served. "No setting would do" rests on this, and so does the search.
-- That the plan is cheap, with its tuned fallbacks counted. On small random networks, no schedule of whole degrees beats it, and with a step, no schedule of that step's multiples does. A much longer run, with steps, found two exceptions in about 55,000 plans, which cost up to 1.4% more. Both were cases of the wrong dip.
-- That a planned hour or a tuned fallback has the least head that serves, which is the minimum if every substation is standing.
+- That the plan is cheap, with its tuned fallbacks counted. The tests compare it with every schedule of whole degrees, or of the step's multiples, on small random networks. Where valves throttle, it isn't always the cheapest, with or without a step. In a longer run, 12 of about 43,000 random plans cost up to 5.6% more, and a case that was made to be bad costs 13% more (see REVIEWS.md).
+- That a planned hour or a tuned fallback has the least head that serves, which is the minimum if every substation is standing. Give your pump's real `max_head_m`: with a minimum of 0 and valves that throttle, a stand-in such as 1e99 gets an absurd head.
 - That the moves toward the limits, in the hours with no fallback, can be made in whole steps, and end within one ramp of the first setting.
 - That a caller who gives no step gets the answers that the package gave before it had one.
 - The losses, pumping and margins that a planned hour or a fallback lists, the binding substations, and that the totals leave fallbacks out.
