@@ -179,7 +179,7 @@ Below, *the plant's limits* include its step, and its *highest setting* is the f
 
 ## What you get
 A `Plan` has the planned hours' total `heat_loss_kwh` and `pumping_kwh`, and one of these for each hour:
-- **`:planned`** has `supply_c`, `head_m` and the hour's loss and pumping. `deliveries` has each substation's temperature, flow, `head_m` and `margin_k`. The head is what's left across it, after the friction of the supply and return pipes. The margin is what it has to spare beyond the hygiene minimum *plus* your margin. `binding` has those within 0.05 K of a limit, and whether it's `:hygiene` or `:demand`. A throttling substation binds on demand only if it would be that close with its valve wide open.
+- **`:planned`** has `supply_c`, `head_m` and the hour's loss and pumping. `deliveries` has each substation's temperature, `flow_kg_per_s`, `valve_flow_kg_per_s`, `head_m` and `margin_k`. The flow is its valve's plus its bypass's. The head is what's left across it, after the friction of the supply and return pipes. The margin is what it has to spare beyond the hygiene minimum *plus* your margin. `binding` has those within 0.05 K of a limit, and whether it's `:hygiene` or `:demand`. A throttling substation binds on demand only if it would be that close with its valve wide open.
 - **`:reported`** has a report and a fallback. The report is `:too_cold` or `:demand_unmet`, with what the substations that fall short would get at the plant's highest setting, or else `:ramp_too_slow`.
 
 ### What to run in a reported hour
@@ -217,7 +217,7 @@ The next rules are proved if your lookup reads only values that are already in m
 - No planned hour, fallback or report lists a throttling substation with more than its needed flow plus its bypass's, beyond a part in a trillion. This leaves out one that has a demand and water no warmer than its `return_c`, whose valve is wide open.
 - An hour is planned exactly when the full head serves every substation, at the hottest supply that the limits and the ramp allow by then. That no lower setting could do better is only tested.
 - A report has the right reason for the plant's highest setting. It lists just the substations that fall short for that reason, in order, with the model's temperatures, flows and heads.
-- A fallback lists every substation, with the model's temperature, flow and head for its setting and that hour's demands.
+- A fallback lists every substation, with the model's temperature, flows and head for its setting and that hour's demands.
 - A fallback gives hot enough water and its demand to every substation that the best effort would. If the best effort fails one that isn't standing, the fallback is the best effort itself. That it's tuned otherwise is only tested.
 
 Of the checks on `plan`'s input:

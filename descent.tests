@@ -97,6 +97,7 @@ test "by the plain model, every planned hour keeps every limit and is as describ
     for i, delivery in planned.deliveries {
       expect is_near(delivery.temperature_c, expected.received[i].temperature_c)
       expect is_near(delivery.flow_kg_per_s, expected.received[i].flow_kg_per_s)
+      expect is_near(delivery.valve_flow_kg_per_s, expected.received[i].valve_flow_kg_per_s)
       expect is_near(delivery.head_m, expected.received[i].head_m, head_tolerance)
       expect is_near(delivery.margin_k, delivery.temperature_c - 60.0 - F64(limits.margin_k))
     }
@@ -141,6 +142,7 @@ test "by the plain model, a fallback is the best effort or serves all that it wo
     for i, delivery in fallback.deliveries {
       expect is_near(delivery.temperature_c, expected.received[i].temperature_c)
       expect is_near(delivery.flow_kg_per_s, expected.received[i].flow_kg_per_s)
+      expect is_near(delivery.valve_flow_kg_per_s, expected.received[i].valve_flow_kg_per_s)
       expect is_near(delivery.head_m, expected.received[i].head_m)
       expect is_near(delivery.margin_k, delivery.temperature_c - 60.0 - F64(limits.margin_k))
     }
@@ -257,6 +259,7 @@ test "a report lists those that the plain model leaves short at the highest sett
     for at, i in short {
       expect is_near(listed[at].temperature_c, received[i].temperature_c)
       expect is_near(listed[at].flow_kg_per_s, received[i].flow_kg_per_s)
+      expect is_near(listed[at].valve_flow_kg_per_s, received[i].valve_flow_kg_per_s)
       expect is_near(listed[at].head_m, received[i].head_m)
       expect is_near(listed[at].margin_k, received[i].temperature_c - required_c)
     }

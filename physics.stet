@@ -29,10 +29,12 @@ pub type Load {
   pub readonly throttles: Bool,  // Whether any substation does.
   branch_flows: List<F64>,
   outlet_flows: List<F64>,
+  valve_flows: List<F64>,
   outlet_heads: List<F64>,
   plant_flow: F64,
 }
   where demands_kw.size == outlet_flows.size == outlet_heads.size == network.outlets.size,
+    valve_flows.size == network.outlets.size,
     branch_flows.size == network.branches.size
   // A list has room for an item for each node, so proofs know that `outcome` returns.
   claim @network.branches.size < 1 << 48
@@ -41,7 +43,8 @@ pub type Load {
 // What one substation receives.
 pub data Arrival {
   temperature_c: Sloped,
-  flow_kg_per_s: Sloped,
+  flow_kg_per_s: F64,  // Its valve's and its bypass's together.
+  valve_flow_kg_per_s: F64,
   head_m: Sloped,  // The head across it.
   // How much warmer the water is than its flow needs to carry the demand, with its valve wide
   // open. None if there's no demand.
@@ -61,12 +64,17 @@ pub fn Load.new(network: read Network, take demands_kw: List<F64>) -> Load {
 
   claim identical(result.network, network) and identical(result.demands_kw, old demands_kw)
 
-  valves = List.filled_by(
+  outlets = List.filled_by(
     demands_kw.size,
-    i => valve_conductance(network.outlets[i].substation, demands_kw[i]),
+    i => outlet_conductance(network.outlets[i].substation, demands_kw[i]),
   )
 
-  Split { conductances, root_heads, .. } = split(network, valves)
+  Split { conductances, root_heads, .. } = split(network, outlets)
+  valve_flows = List.filled_by(outlets.size, i => {
+    outlet = network.outlets[i]
+    valve_conductance(outlet.substation, demands_kw[i]) * root_heads[outlet.node]
+  })
+
   Load {
     network,
     demands_kw,
@@ -75,7 +83,11 @@ pub fn Load.new(network: read Network, take demands_kw: List<F64>) -> Load {
       network.branches.size,
       i => conductances[i + 1] * root_heads[i + 1],
     ),
-    outlet_flows: List.filled_by(valves.size, i => valves[i] * root_heads[network.outlets[i].node]),
+    outlet_flows: List.filled_by(
+      outlets.size,
+      i => outlets[i] * root_heads[network.outlets[i].node],
+    ),
+    valve_flows,
     outlet_heads: network.outlets.map(outlet => root_heads[outlet.node] * root_heads[outlet.node]),
     plant_flow: conductances[0],
   }
@@ -89,14 +101,14 @@ type Split {
   root_heads: List<F64>,  // The square root of the head at each node.
 } where conductances.size == root_heads.size == shares.size + 1
 
-// `valves` has each substation's conductance.
-fn split(network: Network, valves: [F64]) -> Split {
-  require valves.size == network.outlets.size
+// `outlets` has each substation's conductance.
+fn split(network: Network, outlets: [F64]) -> Split {
+  require outlets.size == network.outlets.size
 
   claim result.shares.size == network.branches.size
 
   var conductances = List.filled(network.branches.size + 1, 0.0)
-  for i, outlet in network.outlets { conductances[outlet.node] += valves[i] }
+  for i, outlet in network.outlets { conductances[outlet.node] += outlets[i] }
 
   var shares = List.filled(network.branches.size, 0.0)
   for i, branch in reverse network.branches {
@@ -112,9 +124,19 @@ fn split(network: Network, valves: [F64]) -> Split {
   Split { conductances, shares, root_heads }
 }
 
+// That of a substation's wide open valve and its bypass together.
+fn outlet_conductance(substation: Substation, demand_kw: F64) -> F64 {
+  (rated_flow(substation, demand_kw) + substation.bypass_kg_per_s) / substation.rated_head_m.sqrt()
+}
+
+// That of its wide open valve alone.
 fn valve_conductance(substation: Substation, demand_kw: F64) -> F64 {
-  heating_flow = demand_kw / (specific_heat_kj_per_kg_k * substation.rated_cooling_k)
-  (heating_flow + substation.bypass_kg_per_s) / substation.rated_head_m.sqrt()
+  rated_flow(substation, demand_kw) / substation.rated_head_m.sqrt()
+}
+
+// What its wide open valve passes at the rated head.
+fn rated_flow(substation: Substation, demand_kw: F64) -> F64 {
+  demand_kw / (specific_heat_kj_per_kg_k * substation.rated_cooling_k)
 }
 
 // An overflow gives NaN, which reaches every total. A share of 0 would pass for a shut pipe.
@@ -184,6 +206,7 @@ pub fn Load.outcome(self, supply_c: F64, head_m: F64) -> Outcome {
       @demands_kw[i],
       temperatures[outlet.node],
       @outlet_flows[i] * root_head,
+      @valve_flows[i] * root_head,
       Sloped { v: @outlet_heads[i] * head_m, d: [0.0, @outlet_heads[i]] },
     )
   })
@@ -225,6 +248,7 @@ inline fn arrival(
   demand_kw: F64,
   temperature_c: Sloped,
   flow: Sloped,
+  valve_flow: Sloped,
   head_m: Sloped,
 ) -> Arrival {
   surplus_k: Sloped? = if demand_kw == 0.0 {
@@ -233,7 +257,13 @@ inline fn arrival(
     temperature_c - substation.return_c - demand_kw / (specific_heat_kj_per_kg_k * flow)
   }
 
-  Arrival { temperature_c, flow_kg_per_s: flow, head_m, surplus_k }
+  Arrival {
+    temperature_c,
+    flow_kg_per_s: flow.v,
+    valve_flow_kg_per_s: valve_flow.v,
+    head_m,
+    surplus_k,
+  }
 }
 
 // This water gives up the demand, at 4.19 kJ for each kg and kelvin, without getting colder than
@@ -266,11 +296,11 @@ pub spec fn is_no_more_than_needed(
 
 spec fn Arrival.has_true_surplus(self, demand_kw: F64, substation: Substation) -> Bool {
   (if @surplus_k is some(surplus) { surplus.v >= 0.0 } else { true })
-    == carries(@temperature_c.v, @flow_kg_per_s.v, demand_kw, substation)
+    == carries(@temperature_c.v, @flow_kg_per_s, demand_kw, substation)
 }
 
 pub spec fn Arrival.has_no_excess(self, demand_kw: F64, substation: Substation) -> Bool {
-  is_no_more_than_needed(@temperature_c.v, @flow_kg_per_s.v, @head_m.v, demand_kw, substation)
+  is_no_more_than_needed(@temperature_c.v, @flow_kg_per_s, @head_m.v, demand_kw, substation)
 }
 
 // No water is drawn at this substation or beyond it.

@@ -8,7 +8,7 @@ test "one pipe agrees with a calculation by hand" {
   network = Network.new("plant", [pipe("plant", "a")], [Substation { name: "a" }])
   outcome = Load.new(network, [251.4]).outcome(80.0, 7.6363)
   [received] = outcome.arrivals else panic("there's one substation")
-  expect is_near(received.flow_kg_per_s.v, 2.0, 1e-5)
+  expect is_near(received.flow_kg_per_s, 2.0, 1e-5)
   expect is_near(received.head_m.v, 5.0, 1e-5)
   expect is_near(received.temperature_c.v, 78.7227, 1e-5)
   expect received.surplus_k is some(surplus) and is_near(surplus.v, 13.7227, 1e-4)
@@ -59,7 +59,8 @@ test "any tree agrees with the plain model" (seed: u32) {
   expect is_near(outcome.lift_kw.v, expected.lift_kw)
   for i, received in expected.received {
     expect is_near(outcome.arrivals[i].temperature_c.v, received.temperature_c)
-    expect is_near(outcome.arrivals[i].flow_kg_per_s.v, received.flow_kg_per_s)
+    expect is_near(outcome.arrivals[i].flow_kg_per_s, received.flow_kg_per_s)
+    expect is_near(outcome.arrivals[i].valve_flow_kg_per_s, received.valve_flow_kg_per_s)
     expect is_near(outcome.arrivals[i].head_m.v, received.head_m)
   }
 }

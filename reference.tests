@@ -5,7 +5,7 @@ import ./limits { Degrees, Limits }
 import ./network { Pipe, Substation }
 import ./samples { Town }
 
-pub data Received { temperature_c: F64, flow_kg_per_s: F64, head_m: F64 }
+pub data Received { temperature_c: F64, flow_kg_per_s: F64, valve_flow_kg_per_s: F64, head_m: F64 }
 
 // `received` is in the order of the town's substations.
 pub data Prediction { received: List<Received>, heat_loss_kw: F64, lift_kw: F64 }
@@ -61,6 +61,7 @@ fn predict_wide_open(town: Town, supply_c: F64, head_m: F64) -> Prediction {
     received: town.substations.map(_ => Received {
       temperature_c: 0.0,
       flow_kg_per_s: 0.0,
+      valve_flow_kg_per_s: 0.0,
       head_m: 0.0,
     }),
     heat_loss_kw: 0.0,
@@ -77,6 +78,7 @@ fn follow(town: Town, place: Str, celsius: F64, head_m: F64, edit prediction: Pr
     prediction.received[i] = Received {
       temperature_c: celsius,
       flow_kg_per_s: most_flow(town, i, head_m),
+      valve_flow_kg_per_s: wide_open_flow(town, i, head_m),
       head_m,
     }
   }

@@ -40,7 +40,8 @@ pub data Delivery {
   substation: Text,
   temperature_c: F64,
   margin_k: F64,
-  flow_kg_per_s: F64,
+  flow_kg_per_s: F64,  // Through its valve and its bypass together.
+  valve_flow_kg_per_s: F64,
   head_m: F64,
 }
 
@@ -210,7 +211,8 @@ fn delivery(substation: Substation, arrival: Arrival, limits: BoundedLimits) -> 
     substation: substation.name,
     temperature_c: arrival.temperature_c.v,
     margin_k: arrival.temperature_c.v - required_c(limits),
-    flow_kg_per_s: arrival.flow_kg_per_s.v,
+    flow_kg_per_s: arrival.flow_kg_per_s,
+    valve_flow_kg_per_s: arrival.valve_flow_kg_per_s,
     head_m: arrival.head_m.v,
   }
 }
@@ -238,14 +240,15 @@ pub spec fn is_sound_fallback(found: Fallback, load: Load, hour: Int, limits: Li
     and descent.matches_best_effort(load, hour, limits, found.supply_c, found.head_m)
 }
 
-// The list has every substation, with the temperature, flow and head that the model gives for the
+// The list has every substation, with the temperature, flows and head that the model gives for the
 // setting.
 spec fn lists_everyone(all: [Delivery], load: Load, supply_c: Degrees, head_m: F64) -> Bool {
   arrivals = load.outcome(F64(supply_c), head_m).arrivals
   all.size == arrivals.size == load.network.outlets.size and every i, listed in all {
     listed.substation == load.network.outlets[i].substation.name
       and identical(listed.temperature_c, arrivals[i].temperature_c.v)
-      and identical(listed.flow_kg_per_s, arrivals[i].flow_kg_per_s.v)
+      and identical(listed.flow_kg_per_s, arrivals[i].flow_kg_per_s)
+      and identical(listed.valve_flow_kg_per_s, arrivals[i].valve_flow_kg_per_s)
       and identical(listed.head_m, arrivals[i].head_m.v)
   }
 }
@@ -331,7 +334,8 @@ spec fn lists_those_short_of(
   i < network.outlets.size
     and last.substation == network.outlets[i].substation.name
     and identical(last.temperature_c, arrivals[i].temperature_c.v)
-    and identical(last.flow_kg_per_s, arrivals[i].flow_kg_per_s.v)
+    and identical(last.flow_kg_per_s, arrivals[i].flow_kg_per_s)
+    and identical(last.valve_flow_kg_per_s, arrivals[i].valve_flow_kg_per_s)
     and identical(last.head_m, arrivals[i].head_m.v)
     and lists_those_short_of(need, listed[..listed.size - 1], arrivals[..i], network, limits)
 }

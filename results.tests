@@ -29,6 +29,7 @@ fn standing_shop(school: Delivery) -> Delivery {
     temperature_c: 6.0,
     margin_k: -57.0,
     flow_kg_per_s: 0.0,
+    valve_flow_kg_per_s: 0.0,
     head_m: school.head_m,
   }
 }

@@ -38,6 +38,7 @@ test "an hour with standing water is reported, and the totals leave it out" {
     temperature_c: 8.0,
     margin_k: -57.0,
     flow_kg_per_s: 0.0,
+    valve_flow_kg_per_s: 0.0,
     head_m: far.head_m,
   }
 
@@ -258,6 +259,7 @@ test "extreme numbers overflow or give a plan, but never a NaN" (seed: u32) {
     expect deliveries.all(
       each => each.temperature_c.is_finite()
         and each.flow_kg_per_s.is_finite()
+        and each.valve_flow_kg_per_s.is_finite()
         and each.head_m.is_finite()
     )
   }

@@ -106,19 +106,22 @@ fn throttled_arrival(
     and result.has_no_excess(demand_kw, substation)
 
   head = root_head * root_head
-  open_flow = valve_conductance(substation, demand_kw) * root_head
-  wide_open = arrival(substation, demand_kw, temperature_c, open_flow, head)
+  open_flow = outlet_conductance(substation, demand_kw) * root_head
+  open_valve_flow = valve_conductance(substation, demand_kw) * root_head
+  wide_open = arrival(substation, demand_kw, temperature_c, open_flow, open_valve_flow, head)
   if not substation.throttles { return wide_open }
 
   var flow = substation.bypass_kg_per_s * (head / substation.rated_head_m).sqrt()
+  var valve_flow: Sloped = 0.0
   if demand_kw != 0.0 {
     if not (temperature_c.v > substation.return_c) { return wide_open }
     needed = demand_kw / (specific_heat_kj_per_kg_k * (temperature_c - substation.return_c))
-    flow += needed * rounding_allowance
+    valve_flow = needed * rounding_allowance
+    flow += valve_flow
   }
 
   if not (open_flow.v > flow.v) { return wide_open }
-  throttled = arrival(substation, demand_kw, temperature_c, flow, head)
+  throttled = arrival(substation, demand_kw, temperature_c, flow, valve_flow, head)
   if not (throttled.meets_demand() and wide_open.meets_demand()) { return throttled }
   Arrival { ..throttled, surplus_k: wide_open.surplus_k }
 }
@@ -203,7 +206,7 @@ fn Valve.new(substation: Substation, demand_kw: F64) -> Valve {
   adjustable_kw = if substation.throttles { demand_kw } else { 0.0 }
   capacity = 1.0 / (substation.rated_cooling_k * substation.rated_head_m.sqrt())
   Valve {
-    fixed: valve_conductance(substation, demand_kw - adjustable_kw),
+    fixed: outlet_conductance(substation, demand_kw - adjustable_kw),
     adjustable: adjustable_kw / specific_heat_kj_per_kg_k * capacity,
     return_c: substation.return_c,
     capacity,

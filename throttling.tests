@@ -46,6 +46,8 @@ test "a valve takes only its needed flow, however much head it has" {
 test "a bypass doesn't throttle" {
   made = plan_alone(Substation { ..school, bypass_kg_per_s: 0.1 }, [120.0], held_at(30.0))
   expect figures(planned(made).deliveries) == "school: 75.13 °C, 0.946 kg/s, 27.00 m"
+  expect planned(made).deliveries[0].valve_flow_kg_per_s.to_fixed(3) == "0.714"
+  expect planned(made).binding.is_empty()
 }
 
 test "a valve is wide open if the water is no warmer than its return temperature" {
@@ -213,7 +215,7 @@ fn expect_one_state(town: Town, supply_c: F64, head_m: F64) {
   outcome = Load.new(network, town.demands_kw).outcome(supply_c, head_m)
   var flows = Map<Text, F64>()
   for i, substation in town.substations {
-    flows[substation.name] = outcome.arrivals[i].flow_kg_per_s.v
+    flows[substation.name] = outcome.arrivals[i].flow_kg_per_s
   }
 
   for pipe in town.pipes.reversed() {
@@ -245,7 +247,8 @@ fn expect_one_state(town: Town, supply_c: F64, head_m: F64) {
     flow = valve + bypass_flow(substation, got.head_m.v)
 
     // A head that's too small for a float can still drive a flow that isn't.
-    expect (got.flow_kg_per_s.v - flow).abs() <= 1e-9 * flow + 1e-150
+    expect (got.flow_kg_per_s - flow).abs() <= 1e-9 * flow + 1e-150
+    expect (got.valve_flow_kg_per_s - valve).abs() <= 1e-9 * valve + 1e-150
     if substation.throttles and needed < wide_open * (1.0 - 1e-9) { expect got.meets_demand() }
   }
 }
