@@ -3,6 +3,7 @@ import random
 import ./limits { Limits }
 import ./network { Network, Pipe, Substation }
 import ./results { Delivery, Plan, PlannedHour }
+import ./supply_tuner { plan }
 
 // An ordinary pipe, named for its ends.
 pub fn pipe(from: Str, to: Str, length_m: F64 = 500.0, diameter_m: F64 = 0.08) -> Pipe {
@@ -89,6 +90,23 @@ pub const school_limits = Limits {
   previous_supply_c: 72,
   min_head_m: 5.0,
   max_head_m: 60.0,
+}
+
+pub const free_limits = Limits { ..school_limits, previous_supply_c: none }
+
+pub fn held_at(head_m: F64) -> Limits {
+  Limits {
+    ..free_limits,
+    min_supply_c: 80,
+    max_supply_c: 80,
+    min_head_m: head_m,
+    max_head_m: head_m,
+  }
+}
+
+pub fn plan_alone(substation: Substation, demands_kw: [F64], limits: Limits) -> Plan {
+  network = Network.new("plant", [to_school()], [substation])
+  plan(network, limits, demands_kw.size, (_, hour) => demands_kw[hour])
 }
 
 pub fn to_school() -> Pipe {

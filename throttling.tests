@@ -4,29 +4,13 @@ import ./limits { Limits }
 import ./reference { bypass_flow, friction_m, is_near, needed_flow, predict, wide_open_flow }
 import ./results { Plan }
 import ./samples {
-  Town, between, bindings, costs, figures, pipe, planned, random_town, school_limits, settings,
-  to_school, to_shop,
+  Town, between, bindings, costs, figures, free_limits, held_at, pipe, plan_alone, planned,
+  random_town, school_limits, settings, to_school, to_shop,
 }
 import ./supply_tuner { plan }
 
 const school = Substation { name: "school", throttles: true }
 const throttling_shop = Substation { name: "shop", throttles: true }
-const free_limits = Limits { ..school_limits, previous_supply_c: none }
-
-fn held_at(head_m: F64) -> Limits {
-  Limits {
-    ..free_limits,
-    min_supply_c: 80,
-    max_supply_c: 80,
-    min_head_m: head_m,
-    max_head_m: head_m,
-  }
-}
-
-fn plan_alone(substation: Substation, demands_kw: [F64], limits: Limits) -> Plan {
-  network = Network.new("plant", [to_school()], [substation])
-  plan(network, limits, demands_kw.size, (_, hour) => demands_kw[hour])
-}
 
 fn plan_with(shop: Substation, school_kw: F64, shop_kw: F64, limits: Limits) -> Plan {
   network = Network.new("plant", [to_school(), to_shop()], [school, shop])

@@ -1,0 +1,57 @@
+// The heat that a substation gets, mostly at the school in README.md's example.
+import ./samples {
+  bindings, figures, free_limits, held_at, plan_alone, planned, settings, to_school,
+}
+import ./supply_tuner { Limits, Network, Pipe, Substation, plan }
+
+test "a bypass's water doesn't count toward the demand" {
+  school = Substation {
+    name: "school",
+    return_c: 45.0,
+    bypass_kg_per_s: 0.3,
+    throttles: each(false, true),
+  }
+
+  made = plan_alone(school, [120.0], free_limits)
+  expect settings(made) == ["planned at 65.00 °C, 27.9 m"]
+  hour = planned(made)
+  expect figures(hour.deliveries).starts_with("school: 63.19 °C, 2.069 kg/s")
+  expect hour.deliveries[0].valve_flow_kg_per_s.to_fixed(3) == "1.574"
+  expect bindings(hour) == ["school: demand"]
+}
+
+test "an hour is reported if it would take the bypass's water to carry the demand" {
+  (throttles, demand_kw, whole, valve) = each(
+    (true, 500.0, "school: 78.38 °C, 2.906 kg/s", "2.322"),
+    (false, 450.0, "school: 78.37 °C, 2.891 kg/s", "2.260"),
+  )
+
+  school = Substation { name: "school", bypass_kg_per_s: 1.0, throttles }
+  verdict = plan_alone(school, [demand_kw], held_at(30.0)).hours[0]
+  expect verdict is :reported(:demand_unmet(_), some(_))
+  :reported(:demand_unmet(short), some(fallback)) = verdict else return
+  expect short == fallback.deliveries and figures(short).starts_with(whole)
+  expect short[0].valve_flow_kg_per_s.to_fixed(3) == valve
+}
+
+test "a cool supply isn't chosen for a low head that would leave the valve short" {
+  street = Pipe { ..to_school(), length_m: 30.0, diameter_m: 0.05, insulation_w_per_m_k: 0.08 }
+  school = Substation {
+    name: "school",
+    rated_head_m: 40.0,
+    rated_cooling_k: 70.0,
+    return_c: 17.0,
+    bypass_kg_per_s: 0.8,
+    throttles: true,
+  }
+
+  network = Network.new("plant", [street], [school])
+  limits = Limits { ..free_limits, min_head_m: 24.0 }
+  cool = planned(plan(network, Limits { ..limits, max_supply_c: 80 }, 1, (_, _) => 280.0))
+  expect cool.supply_c == 80 and cool.head_m.to_fixed(1) == "51.0"
+  expect (cool.heat_loss_kwh + cool.pumping_kwh).to_fixed(3) == "1.571"
+
+  hot = planned(plan(network, Limits { ..limits, max_supply_c: 120 }, 1, (_, _) => 280.0))
+  expect F64(hot.supply_c).round() == 113.0 and hot.head_m.to_fixed(1) == "24.0"
+  expect (hot.heat_loss_kwh + hot.pumping_kwh).to_fixed(3) == "0.696"
+}
