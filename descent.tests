@@ -1,7 +1,7 @@
 import random
 import ./reference {
-  best_effort_c, can_ramp_to, is_near, least_cost_kw, most_flow, multiples, predict, served, serves,
-  without_the_standing,
+  best_effort_c, can_ramp_to, is_near, least_cost_kw, most_heat_kw, multiples, predict, served,
+  serves, without_the_standing,
 }
 import ./network { Pipe, Substation }
 import ./samples { Town, between, pipe, planned, random_town, usual_limits }
@@ -198,7 +198,7 @@ test "a substation binds just when slightly colder water would fail it" (seed: u
   for i, received in predict(town, F64(planned.supply_c), planned.head_m).received {
     substation = town.substations[i]
     colder_c = received.temperature_c - 0.05
-    heat_kw = most_flow(town, i, received.head_m) * 4.19 * (colder_c - substation.return_c)
+    heat_kw = most_heat_kw(town, i, colder_c, received.head_m)
     needs =
       planned.binding.filter(each => each.substation == substation.name).map(each => each.need)
     expect needs.has(:hygiene) == (colder_c < 65.0)
@@ -247,8 +247,7 @@ test "a report lists those that the plain model leaves short at the highest sett
     everyone = List.filled_by(received.size, i => i)
     cold = everyone.filter(i => received[i].temperature_c < required_c)
     starved = everyone.filter(i => {
-      cooling_k = max(received[i].temperature_c - town.substations[i].return_c, 0.0)
-      most_flow(town, i, received[i].head_m) * 4.19 * cooling_k < town.demands_kw[i]
+      most_heat_kw(town, i, received[i].temperature_c, received[i].head_m) < town.demands_kw[i]
     })
 
     expect (report is :too_cold(_)) == not cold.is_empty()

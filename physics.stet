@@ -184,7 +184,7 @@ pub fn Load.standing(self) -> List<Bool> {
 pub fn Load.outcome(self, supply_c: F64, head_m: F64) -> Outcome {
   claim result.arrivals.size == @network.outlets.size
 
-  // A substation only has a surplus if the water that it gets can carry its own demand.
+  // A substation only has a surplus if its valve's water can carry its own demand.
   claim every i, arrival in result.arrivals {
     arrival.has_true_surplus(@demands_kw[i], @network.outlets[i].substation)
   }
@@ -296,7 +296,7 @@ pub spec fn is_no_more_than_needed(
 
 spec fn Arrival.has_true_surplus(self, demand_kw: F64, substation: Substation) -> Bool {
   (if @surplus_k is some(surplus) { surplus.v >= 0.0 } else { true })
-    == carries(@temperature_c.v, @flow_kg_per_s, demand_kw, substation)
+    == carries(@temperature_c.v, @valve_flow_kg_per_s, demand_kw, substation)
 }
 
 pub spec fn Arrival.has_no_excess(self, demand_kw: F64, substation: Substation) -> Bool {

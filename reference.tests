@@ -48,6 +48,11 @@ pub fn wide_open_flow(town: Town, i: Int, head_m: F64) -> F64 {
   at_head(town.demands_kw[i] / 4.19 / substation.rated_cooling_k, substation, head_m)
 }
 
+// The heat that a wide open valve's water carries. A bypass's goes around the heat exchanger.
+pub fn most_heat_kw(town: Town, i: Int, celsius: F64, head_m: F64) -> F64 {
+  wide_open_flow(town, i, head_m) * 4.19 * max(celsius - town.substations[i].return_c, 0.0)
+}
+
 pub fn bypass_flow(substation: Substation, head_m: F64) -> F64 {
   at_head(substation.bypass_kg_per_s, substation, head_m)
 }
@@ -94,8 +99,8 @@ fn follow(town: Town, place: Str, celsius: F64, head_m: F64, edit prediction: Pr
   }
 }
 
-// What a substation takes with its valve wide open. It gets its heat just if this would carry it.
-pub fn most_flow(town: Town, i: Int, head_m: F64) -> F64 {
+// What a substation takes with its valve wide open.
+fn most_flow(town: Town, i: Int, head_m: F64) -> F64 {
   wide_open_flow(town, i, head_m) + bypass_flow(town.substations[i], head_m)
 }
 
@@ -147,10 +152,8 @@ pub fn served(
   received = predict(town, supply_c, head_m).received
   List.filled_by(received.size, i => {
     celsius = received[i].temperature_c + tolerance
-    cooling_k = max(celsius - town.substations[i].return_c, 0.0)
-    heat_kw = most_flow(town, i, received[i].head_m) * 4.19 * cooling_k
     celsius >= F64(limits.hygiene_minimum_c) + F64(limits.margin_k)
-      and heat_kw >= town.demands_kw[i]
+      and most_heat_kw(town, i, celsius, received[i].head_m) >= town.demands_kw[i]
   })
 }
 

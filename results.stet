@@ -253,7 +253,7 @@ spec fn lists_everyone(all: [Delivery], load: Load, supply_c: Degrees, head_m: F
   }
 }
 
-// Nobody is short of heat, going by the temperatures and flows that the hour lists.
+// Nobody is short of heat, going by the temperatures and valve flows that the hour lists.
 pub spec fn carries_demands(hour: PlannedHour, network: Network, demands_kw: [F64]) -> Bool {
   opaque
 
@@ -261,7 +261,7 @@ pub spec fn carries_demands(hour: PlannedHour, network: Network, demands_kw: [F6
     and every i, listed in hour.deliveries {
       carries(
         listed.temperature_c,
-        listed.flow_kg_per_s,
+        listed.valve_flow_kg_per_s,
         demands_kw[i],
         network.outlets[i].substation,
       )

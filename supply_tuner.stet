@@ -79,7 +79,8 @@ pub fn plan<E>(
     }
   }
 
-  // The water that it lists for each substation can carry the heat that the lookup asked for.
+  // The water that it lists for each substation's valve can carry the heat that the lookup asked
+  // for.
   claim if succeeds {
     every hour, verdict in result.hours {
       if verdict is :planned(planned) {
