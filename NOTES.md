@@ -6,7 +6,7 @@
 
 ## Rules that must always hold
 1. In a planned hour, no substation gets water colder than the hygiene minimum plus the margin.
-2. Meeting demand is a limit too. In a planned hour, every substation, of either kind, is listed with water that carries its demand. Neither this rule nor the first has any allowance for rounding.
+2. Meeting demand is a limit too. In a planned hour, every substation, of either kind, is listed with a valve flow that carries its demand. A bypass's water carries none of it, wherever the demand is judged. Neither this rule nor the first has any allowance for rounding.
 3. Every hour is either planned or reported, and it's only reported if no setting that the plant can reach would do. A fallback doesn't make an hour planned, and a caller can't take it for one.
 4. Every setting, planned or fallback, has its supply temperature and head within the plant's limits.
 5. Every setting's supply temperature is at most one ramp per hour from every earlier setting's, and from `previous_supply_c`. So the ramp runs through a reported hour, by way of its fallback.

@@ -61,8 +61,8 @@ demo/main.stet plans a whole day for a small town.
   | Field | Default | Meaning |
   |-|-|-|
   | `rated_head_m`, `rated_cooling_k` | 5 m, 30 K | Each hour the valve is set so that this head drives enough water to meet the demand by cooling this much. |
-  | `return_c` | 35 °C | The coldest that it can make the water, which limits the heat that a flow carries. |
-  | `bypass_kg_per_s` | 0 | What else flows at the rated head. Without it, an idle substation's water can stand and go cold, as in the last hour above. |
+  | `return_c` | 35 °C | The coldest that it can make the water, which limits the heat that its valve's flow carries. |
+  | `bypass_kg_per_s` | 0 | What else flows at the rated head. It goes around the heat exchanger, so it keeps the pipes hot but carries none of the demand. Without it, an idle substation's water can stand and go cold, as in the last hour above. |
   | `throttles` | `false` | Whether the valve closes until it takes only what the demand needs. See below for which to choose. |
 
 - **Limits** have their temperatures as `Degrees`, an exact decimal with two places, from 0 to 374 °C. Convert a measurement with `Degrees.from_float(x, :half_even)`. `previous_supply_c` is what the first hour ramps from, and may be `none`. `supply_step_k` is 0.01 unless you set it. See below for a plant that takes larger steps.
@@ -213,7 +213,7 @@ Of a plan:
 
 The next rules are proved if your lookup reads only values that are already in memory. If it reads a port, such as a file of forecasts, the same code runs, but they're only tested.
 - A planned hour's temperatures, flows and heads are the model's, for its setting and that hour's demands.
-- In a planned hour, each substation's listed water can carry its demand without being cooled below its `return_c`. **That counts its bypass's water too,** so the valve's own flow may carry less than the demand.
+- In a planned hour, each substation's listed valve flow can carry its demand without being cooled below its `return_c`. Its bypass's water doesn't count.
 - No planned hour, fallback or report lists a throttling substation with more than its needed flow plus its bypass's, beyond a part in a trillion. This leaves out one that has a demand and water no warmer than its `return_c`, whose valve is wide open.
 - An hour is planned exactly when the full head serves every substation, at the hottest supply that the limits and the ramp allow by then. That no lower setting could do better is only tested.
 - A report has the right reason for the plant's highest setting. It lists just the substations that fall short for that reason, in order, with the model's temperatures, flows and heads.

@@ -28,8 +28,7 @@ test "an hour is reported if it would take the bypass's water to carry the deman
 
   school = Substation { name: "school", bypass_kg_per_s: 1.0, throttles }
   verdict = plan_alone(school, [demand_kw], held_at(30.0)).hours[0]
-  expect verdict is :reported(:demand_unmet(_), some(_))
-  :reported(:demand_unmet(short), some(fallback)) = verdict else return
+  :reported(:demand_unmet(short), some(fallback)) = verdict else panic("the school is short")
   expect short == fallback.deliveries and figures(short).starts_with(whole)
   expect short[0].valve_flow_kg_per_s.to_fixed(3) == valve
 }
@@ -54,4 +53,13 @@ test "a cool supply isn't chosen for a low head that would leave the valve short
   hot = planned(plan(network, Limits { ..limits, max_supply_c: 120 }, 1, (_, _) => 280.0))
   expect F64(hot.supply_c).round() == 113.0 and hot.head_m.to_fixed(1) == "24.0"
   expect (hot.heat_loss_kwh + hot.pumping_kwh).to_fixed(3) == "0.696"
+}
+
+// A forecast that fades toward zero can end on any of these.
+test "rounding doesn't leave a trace of demand unmet, where a bypass keeps the water hot" {
+  school = Substation { name: "school", bypass_kg_per_s: 0.3, throttles: each(false, true) }
+  demand_kw = each(1e-9, 1e-15, 1e-30, 1e-160, 1e-300, 1e-308, 1e-310, 1e-320, 5e-324)
+  made = plan_alone(school, [demand_kw], free_limits)
+  expect settings(made) == ["planned at 68.67 °C, 27.2 m"]
+  expect planned(made).deliveries[0].valve_flow_kg_per_s <= demand_kw + 1e-300
 }

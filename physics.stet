@@ -46,8 +46,8 @@ pub data Arrival {
   flow_kg_per_s: F64,  // Its valve's and its bypass's together.
   valve_flow_kg_per_s: F64,
   head_m: Sloped,  // The head across it.
-  // How much warmer the water is than its flow needs to carry the demand, with its valve wide
-  // open. None if there's no demand.
+  // How much warmer the water is than its valve's flow needs to carry the demand, with the valve
+  // wide open. None if there's no demand. A bypass goes around the heat exchanger, so it's no help.
   surplus_k: Sloped?,
 }
 
@@ -205,7 +205,7 @@ pub fn Load.outcome(self, supply_c: F64, head_m: F64) -> Outcome {
       outlet.substation,
       @demands_kw[i],
       temperatures[outlet.node],
-      @outlet_flows[i] * root_head,
+      @outlet_flows[i] * root_head.v,
       @valve_flows[i] * root_head,
       Sloped { v: @outlet_heads[i] * head_m, d: [0.0, @outlet_heads[i]] },
     )
@@ -247,23 +247,22 @@ inline fn arrival(
   substation: Substation,
   demand_kw: F64,
   temperature_c: Sloped,
-  flow: Sloped,
+  flow: F64,
   valve_flow: Sloped,
   head_m: Sloped,
 ) -> Arrival {
-  surplus_k: Sloped? = if demand_kw == 0.0 {
-    none
-  } else {
-    temperature_c - substation.return_c - demand_kw / (specific_heat_kj_per_kg_k * flow)
+  var passed = valve_flow, surplus_k: Sloped? = none
+  if demand_kw != 0.0 {
+    // A float loses its digits below this, so a trace of demand beside a bypass is rounded up.
+    if passed.v < F64.smallest_normal() <= flow {
+      passed = Sloped { v: F64.smallest_normal(), d: [0.0, 0.0] }
+    }
+
+    surplus_k =
+      temperature_c - substation.return_c - demand_kw / (specific_heat_kj_per_kg_k * passed)
   }
 
-  Arrival {
-    temperature_c,
-    flow_kg_per_s: flow.v,
-    valve_flow_kg_per_s: valve_flow.v,
-    head_m,
-    surplus_k,
-  }
+  Arrival { temperature_c, flow_kg_per_s: flow, valve_flow_kg_per_s: passed.v, head_m, surplus_k }
 }
 
 // This water gives up the demand, at 4.19 kJ for each kg and kelvin, without getting colder than

@@ -106,21 +106,23 @@ fn throttled_arrival(
     and result.has_no_excess(demand_kw, substation)
 
   head = root_head * root_head
-  open_flow = outlet_conductance(substation, demand_kw) * root_head
+  open_flow = outlet_conductance(substation, demand_kw) * root_head.v
   open_valve_flow = valve_conductance(substation, demand_kw) * root_head
   wide_open = arrival(substation, demand_kw, temperature_c, open_flow, open_valve_flow, head)
   if not substation.throttles { return wide_open }
 
-  var flow = substation.bypass_kg_per_s * (head / substation.rated_head_m).sqrt()
+  var flow = substation.bypass_kg_per_s * (head.v / substation.rated_head_m).sqrt()
   var valve_flow: Sloped = 0.0
   if demand_kw != 0.0 {
     if not (temperature_c.v > substation.return_c) { return wide_open }
     needed = demand_kw / (specific_heat_kj_per_kg_k * (temperature_c - substation.return_c))
     valve_flow = needed * rounding_allowance
-    flow += valve_flow
+    flow += valve_flow.v
   }
 
-  if not (open_flow.v > flow.v) { return wide_open }
+  // Each is compared by itself, since a small valve's flow is lost in a sum with its bypass's.
+  if not (open_flow > flow) { flow = open_flow }
+  if not (open_valve_flow.v > valve_flow.v) { valve_flow = open_valve_flow }
   throttled = arrival(substation, demand_kw, temperature_c, flow, valve_flow, head)
   if not (throttled.meets_demand() and wide_open.meets_demand()) { return throttled }
   Arrival { ..throttled, surplus_k: wide_open.surplus_k }

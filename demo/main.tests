@@ -6,6 +6,6 @@ test "the demo plans every hour, and beats a fixed supply" {
   printed = stdout.out.utf8_lossy()
   expect code == 0 and printed.count("bound by") == 24
   expect printed.ends_with(
-    "Tuned: 1627 kWh lost, 188 kWh of pumping\nFixed: 1968 kWh lost, 79 kWh of pumping\n"
+    "Tuned: 1665 kWh lost, 187 kWh of pumping\nFixed: 1973 kWh lost, 92 kWh of pumping\n"
   )
 }
