@@ -179,7 +179,7 @@ Below, *the plant's limits* include its step, and its *highest setting* is the f
 
 ## What you get
 A `Plan` has the planned hours' total `heat_loss_kwh` and `pumping_kwh`, and one of these for each hour:
-- **`:planned`** has `supply_c`, `head_m` and the hour's loss and pumping. `deliveries` has each substation's temperature, `flow_kg_per_s`, `valve_flow_kg_per_s`, `head_m` and `margin_k`. The flow is its valve's plus its bypass's. The head is what's left across it, after the friction of the supply and return pipes. The margin is what it has to spare beyond the hygiene minimum *plus* your margin. `binding` has those within 0.05 K of a limit, and whether it's `:hygiene` or `:demand`. A throttling substation binds on demand only if it would be that close with its valve wide open.
+- **`:planned`** has `supply_c`, `head_m` and the hour's loss and pumping. `deliveries` has each substation's temperature, `flow_kg_per_s`, `valve_flow_kg_per_s`, `head_m`, `margin_k` and `unmet_heat_kw`. The flow is its valve's plus its bypass's. The head is what's left across it, after the friction of the supply and return pipes. The margin is what it has to spare beyond the hygiene minimum *plus* your margin. The unmet heat is the demand, less what the valve's flow carries by cooling to `return_c`, and is always 0 in a planned hour. `binding` has those within 0.05 K of a limit, and whether it's `:hygiene` or `:demand`. A throttling substation binds on demand only if it would be that close with its valve wide open.
 - **`:reported`** has a report and a fallback. The report is `:too_cold` or `:demand_unmet`, with what the substations that fall short would get at the plant's highest setting, or else `:ramp_too_slow`.
 
 ### What to run in a reported hour
@@ -189,6 +189,68 @@ A substation is *standing* in an hour if it has no demand and no bypass, and nei
 - If the best effort serves every substation that isn't standing, the fallback serves them too, and is tuned like a planned hour. If they're all standing, it has the minimum head.
 - Otherwise the fallback is the best effort itself. It may leave more substations short than the report names, since the report gives one reason, at the plant's highest setting.
 - If the ramp can't yet bring `previous_supply_c` inside the plant's limits, the fallback is `none`. **In such an hour, move the supply toward the limits, to the furthest multiple of the step that's within one ramp.** With no step given, that's a full ramp. If the ramp is smaller than the step, no move gets there, and no hour has a setting until you change the limits.
+
+### Who lacks heat in a fallback
+**Look at the fallback's `unmet_heat_kw`, and not only at the report.** It's exactly 0 for a substation whose demand is met. A report gives one reason and names only those who fall short for it, and `margin_k` is only about hygiene. Here a shop that needs nothing gets both hours the same report:
+
+```stet
+import heat/supply_tuner { Limits, Network, Pipe, Substation }
+
+fn main() {
+  street = Pipe {
+    name: "Mill Street",
+    from: "plant",
+    to: "school",
+    length_m: 900.0,
+    diameter_m: 0.065,
+    insulation_w_per_m_k: 0.3,
+    ground_c: 6.0,
+  }
+
+  lane = Pipe {
+    ..street,
+    name: "Shop Lane",
+    from: "school",
+    to: "shop",
+    length_m: 100.0,
+    diameter_m: 0.04,
+  }
+
+  substations = [Substation { name: "school" }, Substation { name: "shop" }]
+  network = Network.new("plant", [street, lane], substations)
+  limits = Limits {
+    hygiene_minimum_c: 60,
+    margin_k: 3,
+    min_supply_c: 65,
+    max_supply_c: 95,
+    ramp_k_per_hour: 2.5,
+    previous_supply_c: none,
+    min_head_m: 5.0,
+    max_head_m: 60.0,
+  }
+
+  school_kw = [120.0, 2000.0]
+  plan = supply_tuner.plan(network, limits, 2, (substation, hour) => {
+    if substation == "school" { school_kw[hour] } else { 0.0 }
+  })
+
+  for hour in plan.hours {
+    :reported(report, some(fallback)) = hour else continue
+    Console.print("not planned: {report}")
+    for delivery in fallback.deliveries {
+      if delivery.unmet_heat_kw > 0.0 {
+        Console.print("  {delivery.substation} lacks {delivery.unmet_heat_kw.to_fixed(1)} kW")
+      }
+    }
+  }
+}
+```
+```text
+not planned: no setting gets hot enough water to shop
+not planned: no setting gets hot enough water to shop
+  school lacks 963.1 kW
+```
+A report's own deliveries have their unmet heat too, but it's for the plant's highest setting, which the fallback may not be.
 
 ## The model
 Each hour is a steady state. Pipes and valves lose head with the square of their flow, and each pipe's friction is doubled for its return pipe. Water cools exponentially toward the ground's temperature. Only the supply pipes' heat loss is counted, and a kWh of pumping counts the same as a kWh of heat.
@@ -215,6 +277,7 @@ The next rules are proved if your lookup reads only values that are already in m
 - A planned hour's temperatures, flows and heads are the model's, for its setting and that hour's demands.
 - In a planned hour, each substation's listed valve flow can carry its demand without being cooled below its `return_c`. Its bypass's water doesn't count.
 - No planned hour, fallback or report lists a throttling substation with more than its needed flow plus its bypass's, beyond a part in a trillion. This leaves out one that has a demand and water no warmer than its `return_c`, whose valve is wide open.
+- Wherever a substation is listed, its unmet heat is never negative. It's 0 if its listed valve flow carries its demand, and otherwise is all of the demand if its water is no warmer than its `return_c`. In other cases the amount is only tested, and so is that it's above 0.
 - An hour is planned exactly when the full head serves every substation, at the hottest supply that the limits and the ramp allow by then. That no lower setting could do better is only tested.
 - A report has the right reason for the plant's highest setting. It lists just the substations that fall short for that reason, in order, with the model's temperatures, flows and heads.
 - A fallback lists every substation, with the model's temperature, flows and head for its setting and that hour's demands.

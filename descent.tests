@@ -1,7 +1,7 @@
 import random
 import ./reference {
   best_effort_c, can_ramp_to, is_near, least_cost_kw, most_heat_kw, multiples, predict, served,
-  serves, without_the_standing,
+  serves, unmet_heat_kw, without_the_standing,
 }
 import ./network { Pipe, Substation }
 import ./samples { Town, between, pipe, planned, random_town, usual_limits }
@@ -99,6 +99,7 @@ test "by the plain model, every planned hour keeps every limit and is as describ
       expect is_near(delivery.flow_kg_per_s, expected.received[i].flow_kg_per_s)
       expect is_near(delivery.valve_flow_kg_per_s, expected.received[i].valve_flow_kg_per_s)
       expect is_near(delivery.head_m, expected.received[i].head_m, head_tolerance)
+      expect delivery.unmet_heat_kw == 0.0
       expect is_near(delivery.margin_k, delivery.temperature_c - 60.0 - F64(limits.margin_k))
     }
   }
@@ -144,6 +145,7 @@ test "by the plain model, a fallback is the best effort or serves all that it wo
       expect is_near(delivery.flow_kg_per_s, expected.received[i].flow_kg_per_s)
       expect is_near(delivery.valve_flow_kg_per_s, expected.received[i].valve_flow_kg_per_s)
       expect is_near(delivery.head_m, expected.received[i].head_m)
+      expect is_near(delivery.unmet_heat_kw, unmet_heat_kw(town, i, expected.received[i]))
       expect is_near(delivery.margin_k, delivery.temperature_c - 60.0 - F64(limits.margin_k))
     }
   }
@@ -260,6 +262,7 @@ test "a report lists those that the plain model leaves short at the highest sett
       expect is_near(listed[at].flow_kg_per_s, received[i].flow_kg_per_s)
       expect is_near(listed[at].valve_flow_kg_per_s, received[i].valve_flow_kg_per_s)
       expect is_near(listed[at].head_m, received[i].head_m)
+      expect is_near(listed[at].unmet_heat_kw, unmet_heat_kw(town, i, received[i]))
       expect is_near(listed[at].margin_k, received[i].temperature_c - required_c)
     }
   }

@@ -1,6 +1,6 @@
 // The heat that a substation gets, mostly at the school in README.md's example.
 import ./samples {
-  bindings, figures, free_limits, held_at, plan_alone, planned, settings, to_school,
+  bindings, figures, free_limits, held_at, plan_alone, planned, settings, to_school, to_shop,
 }
 import ./supply_tuner { Limits, Network, Pipe, Substation, plan }
 
@@ -17,13 +17,14 @@ test "a bypass's water doesn't count toward the demand" {
   hour = planned(made)
   expect figures(hour.deliveries).starts_with("school: 63.19 °C, 2.069 kg/s")
   expect hour.deliveries[0].valve_flow_kg_per_s.to_fixed(3) == "1.574"
+  expect hour.deliveries[0].unmet_heat_kw == 0.0
   expect bindings(hour) == ["school: demand"]
 }
 
 test "an hour is reported if it would take the bypass's water to carry the demand" {
-  (throttles, demand_kw, whole, valve) = each(
-    (true, 500.0, "school: 78.38 °C, 2.906 kg/s", "2.322"),
-    (false, 450.0, "school: 78.37 °C, 2.891 kg/s", "2.260"),
+  (throttles, demand_kw, whole, valve, unmet) = each(
+    (true, 500.0, "school: 78.38 °C, 2.906 kg/s", "2.322", "77.9"),
+    (false, 450.0, "school: 78.37 °C, 2.891 kg/s", "2.260", "39.3"),
   )
 
   school = Substation { name: "school", bypass_kg_per_s: 1.0, throttles }
@@ -31,6 +32,7 @@ test "an hour is reported if it would take the bypass's water to carry the deman
   :reported(:demand_unmet(short), some(fallback)) = verdict else panic("the school is short")
   expect short == fallback.deliveries and figures(short).starts_with(whole)
   expect short[0].valve_flow_kg_per_s.to_fixed(3) == valve
+  expect short[0].unmet_heat_kw.to_fixed(1) == unmet
 }
 
 test "a cool supply isn't chosen for a low head that would leave the valve short" {
@@ -62,4 +64,54 @@ test "rounding doesn't leave a trace of demand unmet, where a bypass keeps the w
   made = plan_alone(school, [demand_kw], free_limits)
   expect settings(made) == ["planned at 68.67 °C, 27.2 m"]
   expect planned(made).deliveries[0].valve_flow_kg_per_s <= demand_kw + 1e-300
+}
+
+test "a fallback shows who lacks heat, where the report only names a standing shop" {
+  (school_kw, setting) = each((2000.0, "95.00 °C, 60.0 m"), (120.0, "66.49 °C, 10.4 m"))
+  substations = ["school", "shop"].map(name => Substation { name })
+  network = Network.new("plant", [to_school(), to_shop()], substations)
+  made = plan(network, free_limits, 1, (name, _) => if name == "shop" { 0.0 } else { school_kw })
+  :reported(:too_cold([cold]), some(fallback)) = made.hours[0] else panic("just one is too cold")
+  expect cold.substation == "shop" and settings(made) == ["falls back to {setting}"]
+
+  [school, shop] = fallback.deliveries else panic("there are two substations")
+  expect shop.valve_flow_kg_per_s == 0.0 and shop.unmet_heat_kw == 0.0
+  if school_kw == 120.0 {
+    expect school.unmet_heat_kw == 0.0
+  } else {
+    expect school.valve_flow_kg_per_s.to_fixed(3) == "4.219"
+    expect school.unmet_heat_kw.to_fixed(1) == "963.1"
+  }
+}
+
+test "with no head, all of the demand is unmet" {
+  school = Substation { name: "school", bypass_kg_per_s: 0.3, throttles: each(false, true) }
+  made = plan_alone(Substation { ..school, return_c: each(0.0, 35.0) }, [120.0], held_at(0.0))
+  :reported(:too_cold([cold]), _) = made.hours[0] else panic("the water stands")
+  expect cold.valve_flow_kg_per_s == 0.0 and cold.unmet_heat_kw == 120.0
+}
+
+// It closes in on the largest demand that's met, until the next float isn't.
+test "some heat is unmet in an hour that's reported for it, however little it's short by" {
+  school = Substation {
+    name: "school",
+    bypass_kg_per_s: each(0.0, 0.3),
+    throttles: each(false, true),
+  }
+
+  limits = held_at(each(20.0, 30.0, 45.0, 60.0))
+  var met_kw = 100.0, too_much_kw = 2000.0
+  while met_kw.nextafter(too_much_kw) < too_much_kw {
+    demand_kw = (met_kw + too_much_kw) / 2.0
+    match plan_alone(school, [demand_kw], limits).hours[0] {
+      :planned(hour) => {
+        expect hour.deliveries[0].unmet_heat_kw == 0.0
+        met_kw = demand_kw
+      }
+      :reported(why, _) => {
+        expect why is :demand_unmet([short]) and short.unmet_heat_kw > 0.0
+        too_much_kw = demand_kw
+      }
+    }
+  }
 }

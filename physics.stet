@@ -55,6 +55,20 @@ pub fn Arrival.meets_demand(self) -> Bool {
   if @surplus_k is some(surplus) { surplus.v >= 0.0 } else { true }
 }
 
+// The part of the demand that its valve's flow doesn't carry. It's worked out from the cooling that
+// the surplus is, so that rounding can't make the two disagree.
+pub fn Arrival.unmet_heat_kw(self, demand_kw: F64, substation: Substation) -> F64 {
+  claim if @has_true_surplus(demand_kw, substation) {
+    is_fair_unmet_heat(result, @temperature_c.v, @valve_flow_kg_per_s, demand_kw, substation)
+  }
+
+  if @meets_demand() { return 0.0 }
+  cooling_k = @temperature_c.v - substation.return_c
+  if cooling_k <= 0.0 { return demand_kw }
+  needed_k = demand_kw / (specific_heat_kj_per_kg_k * @valve_flow_kg_per_s)
+  demand_kw * (1.0 - cooling_k / needed_k)
+}
+
 // What a setting leads to. `lift_kw` is the power that the pump puts into the water.
 pub data Outcome { arrivals: List<Arrival>, heat_loss_kw: Sloped, lift_kw: Sloped }
 
@@ -275,6 +289,20 @@ pub spec fn carries(
 ) -> Bool {
   demand_kw == 0.0
     or temperature_c - substation.return_c - demand_kw / (4.19 * flow_kg_per_s) >= 0.0
+}
+
+// No heat is unmet if the valve's water carries the demand. Otherwise the figure isn't negative,
+// and is all of the demand if the water is no warmer than the return temperature.
+pub spec fn is_fair_unmet_heat(
+  unmet_kw: F64,
+  temperature_c: F64,
+  valve_flow_kg_per_s: F64,
+  demand_kw: F64,
+  substation: Substation,
+) -> Bool {
+  if carries(temperature_c, valve_flow_kg_per_s, demand_kw, substation) { return unmet_kw == 0.0 }
+  if temperature_c - substation.return_c <= 0.0 { return identical(unmet_kw, demand_kw) }
+  not (unmet_kw < 0.0 < demand_kw)
 }
 
 // If the substation throttles, this is no more than its bypass's flow plus its needed flow, with a

@@ -53,6 +53,11 @@ pub fn most_heat_kw(town: Town, i: Int, celsius: F64, head_m: F64) -> F64 {
   wide_open_flow(town, i, head_m) * 4.19 * max(celsius - town.substations[i].return_c, 0.0)
 }
 
+pub fn unmet_heat_kw(town: Town, i: Int, received: Received) -> F64 {
+  cooling_k = max(received.temperature_c - town.substations[i].return_c, 0.0)
+  max(town.demands_kw[i] - received.valve_flow_kg_per_s * 4.19 * cooling_k, 0.0)
+}
+
 pub fn bypass_flow(substation: Substation, head_m: F64) -> F64 {
   at_head(substation.bypass_kg_per_s, substation, head_m)
 }

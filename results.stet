@@ -4,7 +4,7 @@ import ./descent { Draft }
 import ./head { is_allowed, is_hygienic, is_usable }
 import ./limits { BoundedLimits, Degrees, Limits, highest_supply_c, required_c }
 import ./network { Network, Substation }
-import ./physics { Arrival, Load, carries, is_no_more_than_needed }
+import ./physics { Arrival, Load, carries, is_fair_unmet_heat, is_no_more_than_needed }
 import ./ramp
 
 // `hours` has an entry for every hour, in order. The totals are of the planned hours.
@@ -36,6 +36,8 @@ pub data Fallback {
 
 // `margin_k` is how far the water is above the hygiene minimum plus the caller's margin. `head_m`
 // is the head across the substation, which is what the pipes' friction leaves of the plant's.
+// `unmet_heat_kw` is the part of its demand that its valve's flow doesn't carry, and is exactly 0
+// if the demand is met.
 pub data Delivery {
   substation: Text,
   temperature_c: F64,
@@ -43,6 +45,7 @@ pub data Delivery {
   flow_kg_per_s: F64,  // Through its valve and its bypass together.
   valve_flow_kg_per_s: F64,
   head_m: F64,
+  unmet_heat_kw: F64,
 }
 
 // A substation that's at a limit, and so stops the hour's setting from going lower. If an hour has
@@ -105,7 +108,9 @@ pub fn write_up(draft: Draft, loads: [Load], limits: BoundedLimits) -> Plan {
     }
   }
 
-  claim every i, hour in result.hours { floods_nobody(hour, loads[i].network, loads[i].demands_kw) }
+  claim every i, hour in result.hours {
+    has_sound_deliveries(hour, loads[i].network, loads[i].demands_kw)
+  }
 
   proof ramp.ramps_add_up(draft.schedule, limits)
 
@@ -128,7 +133,7 @@ fn verdict(draft: Draft, hour: Size, load: Load, limits: BoundedLimits) -> Hour 
 fn planned_hour(load: Load, limits: BoundedLimits, supply_c: Degrees, head_m: F64) -> PlannedHour {
   claim result.supply_c == supply_c and identical(result.head_m, head_m)
   claim is_as_modeled(result, load)
-  claim has_no_excess(result.deliveries, load.network, load.demands_kw)
+  claim are_sound(result.deliveries, load.network, load.demands_kw)
   claim if is_usable(load, limits, supply_c, head_m) {
     carries_demands(result, load.network, load.demands_kw)
   }
@@ -139,7 +144,7 @@ fn planned_hour(load: Load, limits: BoundedLimits, supply_c: Degrees, head_m: F6
     head_m,
     heat_loss_kwh: outcome.heat_loss_kw.v,
     pumping_kwh: outcome.lift_kw.v / limits.pump_efficiency,
-    deliveries: deliveries(load.network, outcome.arrivals, limits),
+    deliveries: deliveries(load, outcome.arrivals, limits),
     binding: binding(load.network, outcome.arrivals, limits),
   }
 }
@@ -147,7 +152,7 @@ fn planned_hour(load: Load, limits: BoundedLimits, supply_c: Degrees, head_m: F6
 fn fallback(load: Load, limits: BoundedLimits, supply_c: Degrees, head_m: F64) -> Fallback {
   claim result.supply_c == supply_c and identical(result.head_m, head_m)
   claim lists_everyone(result.deliveries, load, supply_c, head_m)
-  claim has_no_excess(result.deliveries, load.network, load.demands_kw)
+  claim are_sound(result.deliveries, load.network, load.demands_kw)
 
   outcome = load.outcome(F64(supply_c), head_m)
   Fallback {
@@ -155,14 +160,14 @@ fn fallback(load: Load, limits: BoundedLimits, supply_c: Degrees, head_m: F64) -
     head_m,
     heat_loss_kwh: outcome.heat_loss_kw.v,
     pumping_kwh: outcome.lift_kw.v / limits.pump_efficiency,
-    deliveries: deliveries(load.network, outcome.arrivals, limits),
+    deliveries: deliveries(load, outcome.arrivals, limits),
   }
 }
 
-fn deliveries(network: Network, arrivals: [Arrival], limits: BoundedLimits) -> List<Delivery> {
-  require arrivals.size == network.outlets.size
+fn deliveries(load: Load, arrivals: [Arrival], limits: BoundedLimits) -> List<Delivery> {
+  require arrivals.size == load.network.outlets.size
 
-  List.filled_by(arrivals.size, i => delivery(network.outlets[i].substation, arrivals[i], limits))
+  List.filled_by(arrivals.size, i => delivery(load, i, arrivals[i], limits))
 }
 
 fn binding(network: Network, arrivals: [Arrival], limits: BoundedLimits) -> List<Binding> {
@@ -187,7 +192,7 @@ fn binding(network: Network, arrivals: [Arrival], limits: BoundedLimits) -> List
 fn report(load: Load, limits: BoundedLimits) -> Report {
   claim is_explained(result, load, limits)
   claim if result is :too_cold(short) | :demand_unmet(short) {
-    has_no_excess(short, load.network, load.demands_kw)
+    are_sound(short, load.network, load.demands_kw)
   }
 
   arrivals = load.outcome(F64(highest_supply_c(limits)), limits.max_head_m).arrivals
@@ -196,9 +201,8 @@ fn report(load: Load, limits: BoundedLimits) -> Report {
     invariant lists_those_short_of(:hygiene, cold, arrivals[..i], load.network, limits)
     invariant lists_those_short_of(:demand, starved, arrivals[..i], load.network, limits)
 
-    substation = load.network.outlets[i].substation
-    if not is_hygienic(arrival, limits) { cold.push(delivery(substation, arrival, limits)) }
-    if not arrival.meets_demand() { starved.push(delivery(substation, arrival, limits)) }
+    if not is_hygienic(arrival, limits) { cold.push(delivery(load, i, arrival, limits)) }
+    if not arrival.meets_demand() { starved.push(delivery(load, i, arrival, limits)) }
   }
 
   if not cold.is_empty() { return :too_cold(cold) }
@@ -206,7 +210,10 @@ fn report(load: Load, limits: BoundedLimits) -> Report {
   :ramp_too_slow
 }
 
-fn delivery(substation: Substation, arrival: Arrival, limits: BoundedLimits) -> Delivery {
+fn delivery(load: Load, i: Size, arrival: Arrival, limits: BoundedLimits) -> Delivery {
+  require i < load.network.outlets.size
+
+  substation = load.network.outlets[i].substation
   Delivery {
     substation: substation.name,
     temperature_c: arrival.temperature_c.v,
@@ -214,6 +221,7 @@ fn delivery(substation: Substation, arrival: Arrival, limits: BoundedLimits) -> 
     flow_kg_per_s: arrival.flow_kg_per_s,
     valve_flow_kg_per_s: arrival.valve_flow_kg_per_s,
     head_m: arrival.head_m.v,
+    unmet_heat_kw: arrival.unmet_heat_kw(load.demands_kw[i], substation),
   }
 }
 
@@ -253,34 +261,37 @@ spec fn lists_everyone(all: [Delivery], load: Load, supply_c: Degrees, head_m: F
   }
 }
 
-// Nobody is short of heat, going by the temperatures and valve flows that the hour lists.
+// Nobody is short of heat, going by the temperatures, valve flows and unmet heat that the hour
+// lists.
 pub spec fn carries_demands(hour: PlannedHour, network: Network, demands_kw: [F64]) -> Bool {
   opaque
 
   hour.deliveries.size == demands_kw.size == network.outlets.size
     and every i, listed in hour.deliveries {
-      carries(
-        listed.temperature_c,
-        listed.valve_flow_kg_per_s,
-        demands_kw[i],
-        network.outlets[i].substation,
-      )
+      listed.unmet_heat_kw == 0.0
+        and carries(
+          listed.temperature_c,
+          listed.valve_flow_kg_per_s,
+          demands_kw[i],
+          network.outlets[i].substation,
+        )
     }
 }
 
-// Wherever the hour lists a throttling substation, it has no more water than it needs.
-pub spec fn floods_nobody(hour: Hour, network: Network, demands_kw: [F64]) -> Bool {
+// Wherever the hour lists a substation, its unmet heat fits its other figures. If it throttles, it
+// has no more water than it needs.
+pub spec fn has_sound_deliveries(hour: Hour, network: Network, demands_kw: [F64]) -> Bool {
   opaque
 
   match hour {
-    :planned(planned) => has_no_excess(planned.deliveries, network, demands_kw)
+    :planned(planned) => are_sound(planned.deliveries, network, demands_kw)
     :reported(why, found) => (if why is :too_cold(short) | :demand_unmet(short) {
-      has_no_excess(short, network, demands_kw)
-    }) and if found is some(setting) { has_no_excess(setting.deliveries, network, demands_kw) }
+      are_sound(short, network, demands_kw)
+    }) and if found is some(setting) { are_sound(setting.deliveries, network, demands_kw) }
   }
 }
 
-spec fn has_no_excess(some_listed: [Delivery], network: Network, demands_kw: [F64]) -> Bool {
+spec fn are_sound(some_listed: [Delivery], network: Network, demands_kw: [F64]) -> Bool {
   demands_kw.size == network.outlets.size and every listed in some_listed {
     any i, outlet in network.outlets {
       outlet.substation.name == listed.substation
@@ -288,6 +299,13 @@ spec fn has_no_excess(some_listed: [Delivery], network: Network, demands_kw: [F6
           listed.temperature_c,
           listed.flow_kg_per_s,
           listed.head_m,
+          demands_kw[i],
+          outlet.substation,
+        )
+        and is_fair_unmet_heat(
+          listed.unmet_heat_kw,
+          listed.temperature_c,
+          listed.valve_flow_kg_per_s,
           demands_kw[i],
           outlet.substation,
         )

@@ -31,6 +31,7 @@ fn standing_shop(school: Delivery) -> Delivery {
     flow_kg_per_s: 0.0,
     valve_flow_kg_per_s: 0.0,
     head_m: school.head_m,
+    unmet_heat_kw: 0.0,
   }
 }
 

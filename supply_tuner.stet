@@ -89,10 +89,11 @@ pub fn plan<E>(
     }
   }
 
-  // No throttling substation is listed with more than its needed flow and its bypass's.
+  // No throttling substation is listed with more than its needed flow and its bypass's. Unmet heat
+  // is never negative, and is zero wherever the demand is met.
   claim if succeeds {
     every hour, verdict in result.hours {
-      results.floods_nobody(verdict, network, demands_in(hour, network, demand_kw))
+      results.has_sound_deliveries(verdict, network, demands_in(hour, network, demand_kw))
     }
   }
 

@@ -40,6 +40,7 @@ test "an hour with standing water is reported, and the totals leave it out" {
     flow_kg_per_s: 0.0,
     valve_flow_kg_per_s: 0.0,
     head_m: far.head_m,
+    unmet_heat_kw: 0.0,
   }
 
   expect far.head_m.to_fixed(2) == "44.99"  // Of 60 m, as at "near".
@@ -261,6 +262,7 @@ test "extreme numbers overflow or give a plan, but never a NaN" (seed: u32) {
         and each.flow_kg_per_s.is_finite()
         and each.valve_flow_kg_per_s.is_finite()
         and each.head_m.is_finite()
+        and 0.0 <= each.unmet_heat_kw <= F64.max_value()
     )
   }
 }

@@ -31,7 +31,7 @@ test "a bypass doesn't throttle" {
   made = plan_alone(Substation { ..school, bypass_kg_per_s: 0.1 }, [120.0], held_at(30.0))
   expect figures(planned(made).deliveries) == "school: 75.13 °C, 0.946 kg/s, 27.00 m"
   expect planned(made).deliveries[0].valve_flow_kg_per_s.to_fixed(3) == "0.714"
-  expect planned(made).binding.is_empty()
+  expect planned(made).deliveries[0].unmet_heat_kw == 0.0 and planned(made).binding.is_empty()
 }
 
 test "a valve is wide open if the water is no warmer than its return temperature" {
@@ -40,7 +40,10 @@ test "a valve is wide open if the water is no warmer than its return temperature
   unthrottled = planned(plan_alone(Substation { name: "school" }, [120.0], held_at(30.0)))
   for deliveries in [short, fallback.deliveries, unthrottled.deliveries] {
     expect figures(deliveries) == "school: 77.46 °C, 1.843 kg/s, 18.63 m"
+    expect deliveries[0].valve_flow_kg_per_s.to_fixed(3) == "1.843"
   }
+
+  expect short[0].unmet_heat_kw == 120.0 and fallback.deliveries[0].unmet_heat_kw == 120.0
 }
 
 test "one network can have both kinds" {

@@ -20,7 +20,7 @@ stet new . tool empty > new.log 2>&1
 stet add "$package" heat/supply_tuner > add.log 2>&1 || { cat add.log; exit 1; }
 if grep -E 'unproved guard|may not terminate' add.log; then exit 1; fi
 
-for example in 1 2 3; do
+for example in 1 2 3 4; do
   readme_block stet $example > src/main.stet
   stet run src/main.stet > printed.txt
   readme_block text $example | diff - printed.txt
