@@ -137,6 +137,22 @@ test "water that's only just hot enough doesn't stop the head from being lowered
   expect hour.deliveries[0].margin_k < 1e-7 and hour.head_m.to_fixed(1) == "6.0"
 }
 
+test "a huge maximum head doesn't change the plan" {
+  limits = Limits {
+    ..free_limits,
+    min_head_m: 0.0,
+    max_head_m: each(60.0, 1e34, 1e50, 1e99, 1e199),
+  }
+
+  expect settings(plan_alone(school, [100.0], limits)) == ["planned at 67.48 °C, 8.2 m"]
+}
+
+test "a maximum head that may overflow is refused, or doesn't change the plan" {
+  limits = Limits { ..free_limits, min_head_m: 0.0, max_head_m: each(1e250, 1.7e308) }
+  made = plan_alone(school, [100.0], limits) catch :overflow(_) { return }
+  expect settings(made) == ["planned at 67.48 °C, 8.2 m"]
+}
+
 test "pumping that only overflows at a cooler supply, where the valve opens further, is refused" {
   limits = Limits {
     ..held_at(30.0),
