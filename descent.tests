@@ -4,7 +4,7 @@ import ./reference {
   serves, unmet_heat_kw, without_the_standing,
 }
 import ./network { Pipe, Substation }
-import ./samples { Town, between, pipe, planned, random_town, usual_limits }
+import ./samples { Town, between, pipe, planned, random_town, spread, usual_limits }
 import ./supply_tuner { Plan, plan }
 
 // The same town in each hour, with other demands.
@@ -148,6 +148,32 @@ test "by the plain model, a fallback is the best effort or serves all that it wo
       expect is_near(delivery.unmet_heat_kw, unmet_heat_kw(town, i, expected.received[i]))
       expect is_near(delivery.margin_k, delivery.temperature_c - 60.0 - F64(limits.margin_k))
     }
+  }
+}
+
+// The package's own model is the judge, since the plain one can't settle its valves at such heads.
+test "no setting would serve with less head, however high the maximum" (seed: u32) {
+  var rng = random.new(seed)
+  hours = random_hours(edit rng, 1 + rng.below(4), throttles: each(false, true))
+  limits = with_and_without_a_step(edit rng, Limits {
+    ..random_limits(edit rng),
+    min_head_m: each(0.0, 5.0),
+    max_head_m: spread(edit rng, 15.0, 1e199),
+  })
+
+  for hour, verdict in plan_of(hours, limits).hours {
+    town = without_the_standing(hours[hour])
+    (supply_c, head_m) = match verdict {
+      :planned(planned) => (F64(planned.supply_c), planned.head_m)
+      :reported(_, some(fallback)) => (F64(fallback.supply_c), fallback.head_m)
+      :reported(_, none) => continue
+    }
+
+    if head_m == limits.min_head_m { continue }
+    network = town.network()
+    lower =
+      Load.new(network, town.demands_kw).outcome(supply_c, max(head_m * 0.9999, limits.min_head_m))
+    expect not lower.arrivals.all(arrival => is_served(arrival, limits))
   }
 }
 

@@ -1,7 +1,7 @@
 import random
 import ./network { Network, Substation }
 import ./reference { cost_kw, is_near, least_cost_kw, predict, serves }
-import ./samples { between, pipe, random_town, usual_limits }
+import ./samples { between, pipe, random_town, spread, usual_limits }
 
 test "the head serves, and costs what a bisection's does" (seed: u32) {
   var rng = random.new(seed)
@@ -17,6 +17,33 @@ test "the head serves, and costs what a bisection's does" (seed: u32) {
   expect limits.min_head_m <= tuning.head_m <= limits.max_head_m
   expect serves(town, limits, F64(supply_c), tuning.head_m, tolerance: 1e-9)
   expect expected is some(least) and is_near(tuning.cost_kw, least, 1e-6)
+}
+
+test "a higher maximum doesn't change the least head" (seed: u32) {
+  var rng = random.new(seed)
+  throttles = each(false, true)
+  for _ in 0..20 {
+    town = random_town(edit rng, throttles)
+    network = town.network()
+    load = Load.new(network, town.demands_kw)
+    limits = Limits { ..usual_limits, min_head_m: F64(rng.below(3)) * 3.0, max_head_m: 1000.0 }
+    supply_c = Degrees.units(6500 + rng.below(3000))
+    least = tune(load, limits, supply_c, Set()) else continue
+
+    unlimited = Limits { ..limits, max_head_m: spread(edit rng, 1000.0, 1e199) }
+    expect tune(load, unlimited, supply_c, Set()) is some(tuning)
+      and is_near(tuning.head_m, least.head_m, 1e-4)
+  }
+}
+
+// Only rounding lets this supply serve, from the head at which the water's cooling is lost in it.
+test "a head isn't taken for the least just because there's nothing to spare at it" {
+  substation = Substation { name: "a", bypass_kg_per_s: 0.1, throttles: each(false, true) }
+  network = Network.new("plant", [pipe("plant", "a")], [substation])
+  load = Load.new(network, [200.0])
+  limits = Limits { ..usual_limits, max_head_m: 1e99 }
+  tuning = tune(load, limits, 65, Set()) else panic("the full head serves")
+  expect tune(load, Limits { ..limits, max_head_m: tuning.head_m * 0.9999 }, 65, Set()) is none
 }
 
 // The search, and every report that an hour can't be served, rest on this.

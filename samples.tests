@@ -27,6 +27,11 @@ pub fn between(edit rng: random.Rng, low: F64, high: F64) -> F64 {
   low + (high - low) * rng.float()
 }
 
+// Any power of ten in the range is as likely as another.
+pub fn spread(edit rng: random.Rng, low: F64, high: F64) -> F64 {
+  low * (high / low).pow(rng.float())
+}
+
 // Makes a tree of a few pipes, which may have dead ends, idle substations and some partway along.
 // If it `throttles`, its first valve and most of the others do.
 pub fn random_town(edit rng: random.Rng, throttles: Bool = false) -> Town {

@@ -5,7 +5,7 @@ import ./reference { bypass_flow, friction_m, is_near, needed_flow, predict, wid
 import ./results { Plan }
 import ./samples {
   Town, between, bindings, costs, figures, free_limits, held_at, pipe, plan_alone, planned,
-  random_town, school_limits, settings, to_school, to_shop,
+  random_town, school_limits, settings, spread, to_school, to_shop,
 }
 import ./supply_tuner { plan }
 
@@ -255,9 +255,6 @@ fn expect_one_state(town: Town, supply_c: F64, head_m: F64) {
     if substation.throttles and needed < wide_open * (1.0 - 1e-9) { expect got.meets_demand() }
   }
 }
-
-// Any power of ten in the range is as likely as another.
-fn spread(edit rng: random.Rng, low: F64, high: F64) -> F64 { low * (high / low).pow(rng.float()) }
 
 // A chain or a tree whose pipes may be far too thin or too leaky. Its ground may be warmer than its
 // water, and its water colder than its return temperatures.
