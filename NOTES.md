@@ -19,6 +19,7 @@
 12. Every supply temperature that the plant is told to run is a whole multiple of the supply step, counted from 0 °C. That includes the moves that README.md asks for in hours with no fallback.
 13. The supply step costs a caller who gives none nothing, in its answers or in its speed.
 14. Every delivery, in a planned hour, a fallback or a report, lists its valve's flow and its *unmet heat*: the demand, less what that flow carries by cooling from the temperature that arrives to the return temperature. Water that's no warmer than the return carries nothing. It's never negative, and is exactly 0 wherever the demand is met.
+15. A planned hour or a tuned fallback has the least head that serves, however high the maximum. Numbers that really overflow may be refused.
 
 ## Other rules
 - Each hour is a steady state. The caller's margin has to cover the water's travel time.

@@ -301,7 +301,7 @@ Of every call:
 - That a throttling valve gets all of its needed flow when it can, so that rounding doesn't get its hour reported.
 - That a hotter supply or more head never fails a substation that was served. "No setting would do" rests on this, and so does the search.
 - That the plan is cheap, with its tuned fallbacks counted. The tests compare it with every schedule of whole degrees, or of the step's multiples, on small random networks. Where valves throttle, it isn't always the cheapest, with or without a step. In a longer run, 12 of about 43,000 random plans cost up to 5.6% more, and a case that was made to be bad costs 13% more (see REVIEWS.md).
-- That a planned hour or a tuned fallback has the least head that serves, which is the minimum if every substation is standing. Give your pump's real `max_head_m`: with a minimum of 0 and valves that throttle, a stand-in such as 1e99 gets an absurd head.
+- That a planned hour or a tuned fallback has the least head that serves, which is the minimum if every substation is standing. The tests draw maximum heads up to 1e199 m.
 - That the moves toward the limits, in the hours with no fallback, can be made in whole steps, and end within one ramp of the first setting.
 - That a caller who gives no step gets the answers that the package gave before it had one.
 - The losses, pumping and margins that a planned hour or a fallback lists, the binding substations, and that the totals leave fallbacks out.

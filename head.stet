@@ -6,11 +6,18 @@
 import ./limits { BoundedLimits, Degrees, Limits, required_c }
 import ./physics { Arrival, Load, Sloped, per_kelvin, per_meter }
 
-// The search ends once the tightest substation has no more than this to spare.
+// The search ends once the tightest substation has no more than this to spare, and this share of
+// the head is worth at least as much to it.
 const close_enough_k = 1e-7
+const close_enough_share = 1e-4
 
-// It usually takes about five tries. If they run out, the head still serves, but isn't the least.
-const max_tries = 60
+// It usually takes about five guesses. If they run out, each further try halves the floats that are
+// left, and a float has 64 bits. So the tries can't run out before the least head is found.
+const max_guesses = 60
+const max_tries = max_guesses + 64
+
+// From a head above this, it would take too many tries to get to a real one by halving it.
+const far_too_high_m = 1e6
 
 // An hour's best head, and its heat loss plus pumping. The slope is how that cost changes with the
 // supply temperature, if the head is kept at its best.
@@ -22,6 +29,10 @@ pub type Excused = Set<Int>
 // A head that has been tried. `slack_k` is what the tightest substation has to spare, and `guess_m`
 // is the head that would use that up.
 type Trial { head_m: F64, serves: Bool, cost_kw: Sloped, slack_k: Sloped, guess_m: F64 }
+
+fn Trial.is_close_enough(self) -> Bool {
+  @slack_k.v <= close_enough_k <= close_enough_share * @head_m * per_meter(@slack_k)
+}
 
 pub fn is_hygienic(arrival: Arrival, limits: BoundedLimits) -> Bool {
   arrival.temperature_c.v >= required_c(limits)
@@ -47,13 +58,14 @@ pub fn tune(load: Load, limits: BoundedLimits, supply_c: Degrees, excused: Excus
   if not best.serves { return none }
 
   var latest = best, too_low: F64? = none
-  for _ in 0..max_tries {
+  for tries in 0..max_tries {
     // Only a head that was tried is returned, so a poor guess can't break a limit.
     invariant is_usable_without(excused, load, limits, supply_c, best.head_m)
     invariant if too_low is some(low) { low >= limits.min_head_m }
 
-    if best.head_m == limits.min_head_m or best.slack_k.v <= close_enough_k { break }
-    head_m = next_head(latest.guess_m, too_low, best.head_m, limits.min_head_m) else break
+    if best.head_m == limits.min_head_m or best.is_close_enough() { break }
+    guess_m: F64? = if tries < max_guesses { latest.guess_m } else { none }
+    head_m = next_head(guess_m, too_low, best.head_m, limits.min_head_m) else break
     latest = try_head(load, limits, supply_c, head_m, excused)
     if latest.serves { best = latest } else { too_low = head_m }
   }
@@ -149,11 +161,16 @@ fn head_without_slack(head_m: F64, slack_k: F64, slope_k_per_m: F64) -> F64 {
 }
 
 // Chooses a head below `enough`, and above any that was too low. Returns none if there's none left.
-fn next_head(guess: F64, too_low: F64?, enough: F64, min_head_m: F64) -> F64? {
+fn next_head(guess: F64?, too_low: F64?, enough: F64, min_head_m: F64) -> F64? {
   low = too_low else min_head_m
-  if low < guess < enough { return guess }
+  if guess is some(head_m) and low < head_m < enough { return head_m }
   if too_low is none { return min_head_m }
-  middle = (low + enough) / 2.0
+  middle = if guess is none or enough > far_too_high_m {
+    F64.from_ordered_bits(low.ordered_bits() / 2 + enough.ordered_bits() / 2)
+  } else {
+    (low + enough) / 2.0
+  }
+
   if low < middle < enough { middle } else { none }
 }
 
