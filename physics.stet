@@ -145,7 +145,15 @@ fn outlet_conductance(substation: Substation, demand_kw: F64) -> F64 {
 
 // That of its wide open valve alone.
 fn valve_conductance(substation: Substation, demand_kw: F64) -> F64 {
-  rated_flow(substation, demand_kw) / substation.rated_head_m.sqrt()
+  rounded_up(rated_flow(substation, demand_kw), substation, demand_kw)
+    / substation.rated_head_m.sqrt()
+}
+
+// A float loses its digits below 2e-308, which could leave a trace of demand unmet. So such a valve
+// flow is rounded up, if there's a bypass whose flow leaves room for that in the whole.
+fn rounded_up(valve_flow: F64, substation: Substation, demand_kw: F64) -> F64 {
+  least = min(F64.smallest_normal(), substation.bypass_kg_per_s)
+  if demand_kw != 0.0 and valve_flow < least { least } else { valve_flow }
 }
 
 // What its wide open valve passes at the rated head.
@@ -265,18 +273,19 @@ inline fn arrival(
   valve_flow: Sloped,
   head_m: Sloped,
 ) -> Arrival {
-  var passed = valve_flow, surplus_k: Sloped? = none
-  if demand_kw != 0.0 {
-    // A float loses its digits below this, so a trace of demand beside a bypass is rounded up.
-    if passed.v < F64.smallest_normal() <= flow {
-      passed = Sloped { v: F64.smallest_normal(), d: [0.0, 0.0] }
-    }
-
-    surplus_k =
-      temperature_c - substation.return_c - demand_kw / (specific_heat_kj_per_kg_k * passed)
+  surplus_k: Sloped? = if demand_kw == 0.0 {
+    none
+  } else {
+    temperature_c - substation.return_c - demand_kw / (specific_heat_kj_per_kg_k * valve_flow)
   }
 
-  Arrival { temperature_c, flow_kg_per_s: flow, valve_flow_kg_per_s: passed.v, head_m, surplus_k }
+  Arrival {
+    temperature_c,
+    flow_kg_per_s: flow,
+    valve_flow_kg_per_s: valve_flow.v,
+    head_m,
+    surplus_k,
+  }
 }
 
 // This water gives up the demand, at 4.19 kJ for each kg and kelvin, without getting colder than

@@ -118,6 +118,7 @@ fn throttled_arrival(
     needed = demand_kw / (specific_heat_kj_per_kg_k * (temperature_c - substation.return_c))
     valve_flow = needed * rounding_allowance
     flow += valve_flow.v
+    valve_flow.v = rounded_up(valve_flow.v, substation, demand_kw)
   }
 
   // Each is compared by itself, since a small valve's flow is lost in a sum with its bypass's.
