@@ -1,11 +1,11 @@
 import random
 import ./reference {
-  best_effort_c, can_ramp_to, is_near, least_cost_kw, most_heat_kw, multiples, predict, served,
-  serves, unmet_heat_kw, without_the_standing,
+  Received, best_effort_c, can_ramp_to, is_near, least_cost_kw, most_heat_kw, multiples, predict,
+  served, serves, unmet_heat_kw, without_the_standing,
 }
 import ./network { Pipe, Substation }
 import ./samples { Town, between, pipe, planned, random_town, spread, usual_limits }
-import ./supply_tuner { Plan, plan }
+import ./supply_tuner { Delivery, Plan, plan }
 
 // The same town in each hour, with other demands.
 fn random_hours(edit rng: random.Rng, count: Size, throttles: Bool) -> List<Town> {
@@ -63,6 +63,15 @@ fn plan_of(hours: [Town], limits: Limits) -> Plan {
 }
 
 test "by the plain model, every planned hour keeps every limit and is as described" (seed: u32) {
+  expect_planned_hours_as_described(seed)
+}
+
+// Friction magnifies what's left unsettled in these towns' heads.
+test "a valve that's on the point of opening wide is settled as closely as any other" {
+  expect_planned_hours_as_described(each(693, 5927, 59491))
+}
+
+fn expect_planned_hours_as_described(seed: u32) {
   var rng = random.new(seed)
   hours = random_hours(edit rng, 1 + rng.below(24), throttles: each(false, true))
   limits = with_and_without_a_step(edit rng, Limits {
@@ -86,9 +95,6 @@ test "by the plain model, every planned hour keeps every limit and is as describ
 
     (last_supply_c, last_hour) = (planned.supply_c, hour)
 
-    // A valve that's on the point of opening wide may be left off by 1e-8, and friction magnifies
-    // that in the heads (seed 59491). They're promised to one part in a million.
-    head_tolerance = if town.substations.any(each => each.throttles) { 1e-6 } else { 1e-9 }
     expected = predict(town, F64(planned.supply_c), planned.head_m)
     expect is_near(planned.heat_loss_kwh, expected.heat_loss_kw)
     expect is_near(planned.pumping_kwh * limits.pump_efficiency, expected.lift_kw)
@@ -98,11 +104,16 @@ test "by the plain model, every planned hour keeps every limit and is as describ
       expect is_near(delivery.temperature_c, expected.received[i].temperature_c)
       expect is_near(delivery.flow_kg_per_s, expected.received[i].flow_kg_per_s)
       expect is_near(delivery.valve_flow_kg_per_s, expected.received[i].valve_flow_kg_per_s)
-      expect is_near(delivery.head_m, expected.received[i].head_m, head_tolerance)
+      expect is_near(delivery.head_m, expected.received[i].head_m)
       expect delivery.unmet_heat_kw == 0.0
       expect is_near(delivery.margin_k, delivery.temperature_c - 60.0 - F64(limits.margin_k))
     }
   }
+}
+
+// Unmet heat is a difference, so its error is a share of the demand, however little is left.
+fn has_unmet_heat_of(listed: Delivery, town: Town, i: Int, received: Received) -> Bool {
+  (listed.unmet_heat_kw - unmet_heat_kw(town, i, received)).abs() <= 1e-9 * town.demands_kw[i]
 }
 
 test "by the plain model, a fallback is the best effort or serves all that it would" (seed: u32) {
@@ -145,7 +156,7 @@ test "by the plain model, a fallback is the best effort or serves all that it wo
       expect is_near(delivery.flow_kg_per_s, expected.received[i].flow_kg_per_s)
       expect is_near(delivery.valve_flow_kg_per_s, expected.received[i].valve_flow_kg_per_s)
       expect is_near(delivery.head_m, expected.received[i].head_m)
-      expect is_near(delivery.unmet_heat_kw, unmet_heat_kw(town, i, expected.received[i]))
+      expect has_unmet_heat_of(delivery, town, i, expected.received[i])
       expect is_near(delivery.margin_k, delivery.temperature_c - 60.0 - F64(limits.margin_k))
     }
   }
@@ -288,7 +299,7 @@ test "a report lists those that the plain model leaves short at the highest sett
       expect is_near(listed[at].flow_kg_per_s, received[i].flow_kg_per_s)
       expect is_near(listed[at].valve_flow_kg_per_s, received[i].valve_flow_kg_per_s)
       expect is_near(listed[at].head_m, received[i].head_m)
-      expect is_near(listed[at].unmet_heat_kw, unmet_heat_kw(town, i, received[i]))
+      expect has_unmet_heat_of(listed[at], town, i, received[i])
       expect is_near(listed[at].margin_k, received[i].temperature_c - required_c)
     }
   }

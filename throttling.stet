@@ -16,6 +16,9 @@ const nearly_settled_within = 1e-8
 // It usually takes about five rounds, and a few hundred for the oddest networks that were tried.
 const max_rounds = 1000
 
+// How many more steps are tried before a state that's only nearly settled will do.
+const polishing_rounds = 6
+
 // A valve passes this much of its needed flow, so that rounding can't leave its demand unmet.
 const rounding_allowance = 1.000000000001
 
@@ -180,18 +183,50 @@ fn settle(network: Network, valves: [Valve], supply_c: F64, root_head: F64) -> S
 
     damping = caution * state.squared_imbalance.sqrt()
     steps = state.steps(network, valves, damping)
-    moved = List.filled_by(steps.size, i => opened_by(steps[i], state.openings[i]))
-    next = State.new(network, valves, moved, supply_c, root_head)
+    next = State.new(network, valves, state.openings_after(steps), supply_c, root_head)
     if next.squared_surprise(steps, damping) < state.squared_imbalance / 2.0 {
       state = next
       caution /= 4.0
     } else {
-      if state.worst_error <= nearly_settled_within { return state }
+      if state.worst_error <= nearly_settled_within {
+        return polished(state, network, valves, supply_c, root_head)
+      }
+
       caution = max(caution * 4.0, 0.25)
     }
   }
 
   none
+}
+
+// The least head leaves a valve on the point of opening wide, where its rule has a corner. Steps
+// don't turn out as predicted there, but a few more undamped ones still settle it.
+fn polished(
+  take start: State,
+  network: Network,
+  valves: [Valve],
+  supply_c: F64,
+  root_head: F64,
+) -> State {
+  require start.fits(network) and valves.size == network.outlets.size
+
+  claim result.fits(network)
+
+  var best = start, state = best
+  for _ in 0..polishing_rounds {
+    steps = state.steps(network, valves, 0.0)
+    state = State.new(network, valves, state.openings_after(steps), supply_c, root_head)
+    if state.worst_error <= settled_within { return state }
+    if state.worst_error < best.worst_error { best = state }
+  }
+
+  best
+}
+
+fn State.openings_after(self, steps: [Step]) -> List<F64> {
+  require steps.size == @openings.size
+
+  List.filled_by(steps.size, i => opened_by(steps[i], @openings[i]))
 }
 
 // The flow and the head change nearly linearly, and the opening doesn't, so it's worked out from
