@@ -257,7 +257,7 @@ Each hour is a steady state. Pipes and valves lose head with the square of their
 
 What a throttling valve takes changes the head and temperature that the others get, so the whole network's state is solved for at each setting. Hotter water lets such valves close, so where pumping costs more than heat loss, the cheapest supply can be a hot one.
 
-Real water can be several kelvins colder than this predicts, if it's hours on its way or a valve throttles that isn't marked to. **Your margin has to cover the travel time.** If the demo's water is followed along its pipes, the cottages get about 59 °C in hours 5 and 6, where its plan says 63 °C or more, so its margin of 3 K is too small for that.
+Real water can be several kelvins colder than this predicts, if it's hours on its way or a valve throttles that isn't marked to. **Your margin has to cover the travel time.** If the demo's water is followed along its pipes, the cottages get about 59 °C in hour 5, where its plan says 63 °C or more, so its margin of 3 K is too small for that.
 
 The search starts from the hottest schedule that the ramp allows. It follows the gradient down in ever smaller moves, to one supply step, with each hour at the least head that serves it. Tuned fallbacks count in what it lowers. It steps back from any move that would break a limit. Where valves throttle, the cost can dip at more than one supply, and the search may stop in a dip that isn't the lowest. A day for 20,000 pipes takes about five seconds. If valves throttle, a day for 2,000 pipes takes from one to six.
 
@@ -300,7 +300,7 @@ Of every call:
 - That a throttling network's state is found, and that its figures obey the valves' rules and the pipes' physics together, to one part in a million. The tests include tiny demands, too little head, long chains and ground that's warmer than the water.
 - That a throttling valve gets all of its needed flow when it can, so that rounding doesn't get its hour reported.
 - That a hotter supply or more head never fails a substation that was served. "No setting would do" rests on this, and so does the search.
-- That the plan is cheap, with its tuned fallbacks counted. The tests compare it with every schedule of whole degrees, or of the step's multiples, on small random networks. Where valves throttle, it isn't always the cheapest, with or without a step. In a longer run, 12 of about 43,000 random plans cost up to 5.6% more, and a case that was made to be bad costs 13% more (see REVIEWS.md).
+- That the plan is cheap, with its tuned fallbacks counted. The tests compare it with every schedule of whole degrees, or of the step's multiples, on small random networks. Where valves throttle, it isn't always the cheapest, with or without a step. In a longer run, none of 200,000 random plans with such valves cost more than those schedules. But a search for bad cases found one with two substations that costs 21% more (see descent.tests), and with one substation, none that costs 1% more.
 - That a planned hour or a tuned fallback has the least head that serves, which is the minimum if every substation is standing. The tests draw maximum heads up to 1e199 m.
 - That the moves toward the limits, in the hours with no fallback, can be made in whole steps, and end within one ramp of the first setting.
 - That a caller who gives no step gets the answers that the package gave before it had one.

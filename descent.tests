@@ -4,7 +4,7 @@ import ./reference {
   served, serves, unmet_heat_kw, without_the_standing,
 }
 import ./network { Pipe, Substation }
-import ./samples { Town, between, pipe, planned, random_town, spread, usual_limits }
+import ./samples { Town, between, free_limits, pipe, planned, random_town, spread, usual_limits }
 import ./supply_tuner { Delivery, Plan, plan }
 
 // The same town in each hour, with other demands.
@@ -387,37 +387,64 @@ test "a single hour's supply is best to a hundredth of a degree" (seed: u32) {
   }
 }
 
-// The cost dips at about 69.5 °C and again just above 70 °C, where its slope points away from 69.
-test "the next step is taken if it's cheaper, whatever the slope says" {
-  pipes = [
-    ("plant", "a", 717.0, 0.0777, 0.196, 2.1, 0.0368),
-    ("plant", "b", 696.0, 0.0583, 0.356, 5.0, 0.031),
-    ("a", "c", 897.0, 0.1458, 0.165, 0.1, 0.0272),
-    ("a", "d", 208.0, 0.05124, 0.414, 7.0, 0.0291),
-  ].map(((from, to, length_m, diameter_m, insulation_w_per_m_k, ground_c, friction_factor)) => {
-    Pipe { ..pipe(from, to, length_m, diameter_m), insulation_w_per_m_k, ground_c, friction_factor }
-  })
+// A throttling substation and one that doesn't throttle, each on a leaky pipe of its own. Each row
+// is a pipe's length, diameter and insulation, and its substation's demand, rated head, rated
+// cooling, return and bypass.
+fn two_dip_town(rows: [[F64; 8]]) -> Town {
+  var town = Town { pipes: [], substations: [], demands_kw: [] }
+  for i, row in rows {
+    [
+      length_m,
+      diameter_m,
+      insulation_w_per_m_k,
+      demand_kw,
+      rated_head_m,
+      rated_cooling_k,
+      return_c,
+      bypass_kg_per_s,
+    ] = row
+    town.pipes.push(Pipe {
+      ..pipe("plant", "{i}", length_m, diameter_m),
+      insulation_w_per_m_k,
+      ground_c: 6.0,
+    })
 
-  substations = [
-    ("a", 9.72, 22.2, 31.3, 0.15, true),
-    ("b", 7.84, 28.3, 28.7, 0.0, false),
-    ("c", 8.87, 26.0, 42.2, 0.235, false),
-    ("d", 9.61, 34.0, 25.5, 0.155, true),
-  ].map(((name, rated_head_m, rated_cooling_k, return_c, bypass_kg_per_s, throttles)) => {
-    Substation { name, rated_head_m, rated_cooling_k, return_c, bypass_kg_per_s, throttles }
-  })
+    town.substations.push(Substation {
+      name: "{i}",
+      rated_head_m,
+      rated_cooling_k,
+      return_c,
+      bypass_kg_per_s,
+      throttles: i == 0,
+    })
 
-  town = Town { pipes, substations, demands_kw: [111.0, 246.0, 0.0, 317.0] }
-  limits = Limits {
-    ..usual_limits,
-    margin_k: 2,
-    min_supply_c: 69,
-    max_supply_c: 82,
-    pump_efficiency: 0.958,
-    supply_step_k: 1,
+    town.demands_kw.push(demand_kw)
   }
 
+  town
+}
+
+// The cost dips at about 74 °C and again just above 85 °C, where its slope points away from 80.
+test "the next step is taken if it's cheaper, whatever the slope says" {
+  town = two_dip_town([
+    [677.0, 0.124, 0.441, 29.2, 2.0, 21.8, 23.2, 0.0608],
+    [533.0, 0.2, 0.383, 26.7, 3.48, 17.4, 15.0, 0.022],
+  ])
+
+  limits = Limits { ..free_limits, max_supply_c: 115, min_head_m: 1.01, supply_step_k: 5 }
   made = plan_of([town], limits)
-  expect planned(made).supply_c == 69
+  expect planned(made).supply_c == 75
   expect is_near(cost_with_fallbacks_kwh(made), least_on_grid([town], limits), 1e-6)
+}
+
+// This is the worst case that a search for one found.
+test "the wrong dip can cost 21% more, as README.md warns" {
+  town = two_dip_town([
+    [989.0, 0.0995, 0.43, 20.8, 2.43, 12.2, 17.9, 0.0565],
+    [702.0, 0.2, 0.598, 19.8, 2.91, 19.6, 15.1, 0.0459],
+  ])
+
+  limits = Limits { ..free_limits, max_supply_c: 120, min_head_m: 1.0 }
+  ratio = cost_with_fallbacks_kwh(plan_of([town], limits)) / least_on_grid([town], limits)
+  expect ratio.to_fixed(2) == "1.21"
 }
