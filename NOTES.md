@@ -22,6 +22,7 @@
 15. A planned hour or a tuned fallback has the least head that serves, however high the maximum. Numbers that really overflow may be refused.
 
 ## Other rules
+- A plan takes no account of the hours after its last. It's for the caller to plan past those that it will run, as README.md says.
 - Each hour is a steady state. The caller's margin has to cover the water's travel time.
 - A substation only throttles if it's marked to. Its valve then passes the lesser of the needed flow and what it passes *wide open*, which is what a valve that doesn't throttle would at the same head. It's shut with no demand, and wide open if the water is no warmer than the return temperature. Its bypass never throttles.
 - A valve that passes just its needed flow meets its demand. It binds on demand only if it would have at most 0.05 K to spare wide open, at the temperature and head that it has.

@@ -177,6 +177,11 @@ Every supply temperature, planned or fallback, is a whole multiple of the step, 
 
 Below, *the plant's limits* include its step, and its *highest setting* is the full head at the highest multiple within them. The ramp has to get to a temperature by way of a multiple in each hour.
 
+### Planning day after day
+**A plan knows nothing of the hours after it, and ends as cool as its own last hours allow.** With a slow ramp, tomorrow's peak can then be out of reach. Give the school a ramp of 1 K, and 120 kW all day except for 750 kW in hours 6 to 9. Planned one day at a time, it's up to 99.5 kW short on every morning after the first.
+
+**So plan far enough past the hours that you'll run for the ramp to cross the plant's range, and start the next plan from the last hour that you ran.** The school's range is 65 to 95 °C, which takes 30 hours. To run 24 hours, plan at least 54, and give hour 23's supply as the next plan's `previous_supply_c`. If the plant has a step, count only the whole steps in a ramp.
+
 ## What you get
 A `Plan` has the planned hours' total `heat_loss_kwh` and `pumping_kwh`, and one of these for each hour:
 - **`:planned`** has `supply_c`, `head_m` and the hour's loss and pumping. `deliveries` has each substation's temperature, `flow_kg_per_s`, `valve_flow_kg_per_s`, `head_m`, `margin_k` and `unmet_heat_kw`. The flow is its valve's plus its bypass's. The head is what's left across it, after the friction of the supply and return pipes. The margin is what it has to spare beyond the hygiene minimum *plus* your margin. The unmet heat is the demand, less what the valve's flow carries by cooling to `return_c`, and is always 0 in a planned hour. `binding` has those within 0.05 K of a limit, and whether it's `:hygiene` or `:demand`. A throttling substation binds on demand only if it would be that close with its valve wide open.
@@ -303,6 +308,7 @@ Of every call:
 - That the plan is cheap, with its tuned fallbacks counted. The tests compare it with every schedule of whole degrees, or of the step's multiples, on small random networks. Where valves throttle, it isn't always the cheapest, with or without a step. In a longer run, none of 200,000 random plans with such valves cost more than those schedules. But a search for bad cases found one with two substations that costs 21% more (see descent.tests), and with one substation, none that costs 1% more.
 - That a planned hour or a tuned fallback has the least head that serves, which is the minimum if every substation is standing. The tests draw maximum heads up to 1e199 m.
 - That the moves toward the limits, in the hours with no fallback, can be made in whole steps, and end within one ramp of the first setting.
+- That planning ahead as above loses no hour that one long plan would serve.
 - That a caller who gives no step gets the answers that the package gave before it had one.
 - The losses, pumping and margins that a planned hour or a fallback lists, the binding substations, and that the totals leave fallbacks out.
 - That `plan` fails when one of its checks does, and which limit it names.

@@ -229,6 +229,30 @@ test "an operator who does as README.md says never breaks the ramp, or a limit o
   }
 }
 
+test "planning ahead as README.md says loses no hour that one long plan serves" (seed: u32) {
+  var rng = random.new(seed)
+  hours = random_hours(edit rng, 24, throttles: each(false, true))
+  var limits = with_and_without_a_step(edit rng, Limits {
+    ..random_limits(edit rng),
+    ramp_k_per_hour: Degrees(5 + rng.below(5)),
+  })
+
+  whole = plan_of(hours, limits).hours
+  ramp_k = limits.ramp_k_per_hour - limits.ramp_k_per_hour % limits.supply_step_k
+  ahead = (limits.max_supply_c - limits.min_supply_c).units.ceil_div(ramp_k.units)
+  for start in 0..24 by 8 {
+    made = plan_of(hours[start..min(start + 8 + ahead, 24)], limits)
+    for i, verdict in made.hours[..8] {
+      expect (verdict is :planned(_)) == (whole[start + i] is :planned(_))
+    }
+
+    limits.previous_supply_c = match made.hours[7] {
+      :planned(last) => last.supply_c
+      :reported(_, found) => found?.supply_c else panic("eight ramps reach the plant's limits")
+    }
+  }
+}
+
 test "a substation binds just when slightly colder water would fail it" (seed: u32) {
   var rng = random.new(seed)
   town = random_town(edit rng, throttles: each(false, true))
