@@ -1,9 +1,5 @@
 # Notes
 
-## Open questions
-- **May a plant whose ramp is smaller than its supply step take one step every few hours?** SPEC.md limits the change from one hour to the next, so for now it may not, and its supply is the same in every hour. If no multiple of the step is within one ramp of `previous_supply_c`, every hour is reported with no fallback.
-- **Is a step that has no multiple from `min_supply_c` to `max_supply_c` an impossible limit?** Any step is meant to do, but such a plant has no setting at all. For now it's refused by the step's name, as a maximum below its minimum is.
-
 ## Rules that must always hold
 1. In a planned hour, no substation gets water colder than the hygiene minimum plus the margin.
 2. Meeting demand is a limit too. In a planned hour, every substation, of either kind, is listed with a valve flow that carries its demand. A bypass's water carries none of it, wherever the demand is judged. Neither this rule nor the first has any allowance for rounding.
@@ -40,7 +36,8 @@
 - The cheapest plan may be hotter than an hour needs on its own, to ramp to or from a peak or a fallback, or because the pumping that it saves is worth more.
 - An hour that can be hygienic but can't meet demand is reported, with its own reason. If an hour is both too cold and short of heat at the plant's highest setting, it's reported as too cold.
 - A `previous_supply_c` outside the plant's limits is accepted, and hours are reported until the ramp brings the supply inside them.
-- The supply step is 0.01 K unless it's given, and one of zero or less is refused by its name. The head has no step.
+- The supply step is 0.01 K unless it's given, and one of zero or less is refused by its name. So is one with no multiple from `min_supply_c` to `max_supply_c`, since such a plant has no setting at all. The head has no step.
+- A plant whose ramp is smaller than its supply step can't take one step every few hours, so its supply is the same in every hour. If no multiple of the step is within one ramp of `previous_supply_c`, every hour is reported with no fallback.
 - The supply's minimum, its maximum and the ramp needn't be multiples of the step, and are never stretched to fit it. The plant's *highest setting*, which a report is for, is the full head at the highest multiple within its limits.
 - `previous_supply_c` needn't be a multiple of the step either, and isn't rounded. The first hour is at a multiple within one ramp of it. Each later hour moves by the whole steps that fit in one ramp, even if it has no fallback, so what's left of a ramp isn't saved up.
 - A substation binds within 0.05 K of a limit at the setting that's given, whatever the step. So an hour that only the step holds up may have none that binds.
