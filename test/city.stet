@@ -1,6 +1,7 @@
 // Plans a day for a city of 5,000 pipes, a month for a village, and an hour for a very deep tree.
 // Then it plans the city and the village again, with hours that need a fallback. Last, it plans
-// for valves that throttle, and for a plant that takes its supply in steps.
+// for valves that throttle, for a plant that takes its supply in steps, and with a huge maximum
+// head.
 import random
 import supply_tuner { Degrees, Limits, Network, Pipe, Substation }
 
@@ -53,9 +54,13 @@ fn check(title: Str, network: Network, hour_count: Size, should_cool: Bool = tru
   made = supply_tuner.plan(network, limits, hour_count, demand_kw)
   Console.print("{title}: {Clock.monotonic() - started}, {made.heat_loss_kwh.to_fixed(0)} kWh lost")
 
-  for hour in made.hours {
+  for at, hour in made.hours {
     :planned(planned) = hour else panic("{title}: an hour was reported")
     if planned.deliveries.any(each => each.temperature_c < 63.0) { panic("{title}: too cold") }
+    for each in planned.deliveries {
+      heat_kw = each.valve_flow_kg_per_s * 4.19 * (each.temperature_c - 35.0)
+      if heat_kw < demand_kw(each.substation, at) { panic("{title}: a valve is short of heat") }
+    }
   }
 
   cooled = made.hours.any(hour => hour is :planned(planned) and planned.supply_c < 90)
@@ -85,6 +90,10 @@ fn check_fallbacks(title: Str, network: Network, hour_count: Size) {
     if hour % 24 == 20 {
       if fallback.supply_c != 115 or fallback.head_m != 120.0 {
         panic("{title}: not the best effort")
+      }
+
+      if not fallback.deliveries.any(each => each.substation == "30" and each.unmet_heat_kw > 4e6) {
+        panic("{title}: the unmet heat isn't listed")
       }
     } else {
       if fallback.deliveries.any(
@@ -124,6 +133,17 @@ fn check_steps(title: Str, network: Network, hour_count: Size) {
   }
 }
 
+fn check_huge_maximum(title: Str, network: Network, hour_count: Size) {
+  started = Clock.monotonic()
+  unlimited = Limits { ..limits, min_head_m: 0.0, max_head_m: 1e99 }
+  made = supply_tuner.plan(network, unlimited, hour_count, demand_kw)
+  Console.print("{title}, with a huge maximum: {Clock.monotonic() - started}")
+
+  if not made.hours.all(hour => hour is :planned(planned) and planned.head_m < limits.max_head_m) {
+    panic("{title}: an hour has no plan, or an absurd head")
+  }
+}
+
 fn main() {
   check("a city's day", tree(5_000, 3, 150.0), 24)
   check("a village's month", tree(30, 2, 150.0), 744)
@@ -147,4 +167,6 @@ fn main() {
   check_steps("a city's day", tree(5_000, 3, 150.0, bypass_kg_per_s: 0.0), 24)
   check_steps("a village's month", tree(30, 2, 150.0, bypass_kg_per_s: 0.0), 744)
   check_steps("a throttling town's day", town, 24)
+
+  check_huge_maximum("a throttling town's day", tree(2_000, 3, 150.0, throttles: true), 24)
 }
