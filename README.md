@@ -260,6 +260,8 @@ A report's own deliveries have their unmet heat too, but it's for the plant's hi
 ## The model
 Each hour is a steady state. Pipes and valves lose head with the square of their flow, and each pipe's friction is doubled for its return pipe. Water cools exponentially toward the ground's temperature. Only the supply pipes' heat loss is counted, and a kWh of pumping counts the same as a kWh of heat.
 
+**Only the water that goes through a substation's valve carries its demand,** whether or not it throttles. A bypass's water keeps the pipes hot, loses head and is pumped, but heats nothing.
+
 What a throttling valve takes changes the head and temperature that the others get, so the whole network's state is solved for at each setting. Hotter water lets such valves close, so where pumping costs more than heat loss, the cheapest supply can be a hot one.
 
 Real water can be several kelvins colder than this predicts, if it's hours on its way or a valve throttles that isn't marked to. **Your margin has to cover the travel time.** If the demo's water is followed along its pipes, the cottages get about 59 °C in hour 5, where its plan says 63 °C or more, so its margin of 3 K is too small for that.
