@@ -226,6 +226,8 @@ fn polished(
 fn State.openings_after(self, steps: [Step]) -> List<F64> {
   require steps.size == @openings.size
 
+  claim result.size == steps.size
+
   List.filled_by(steps.size, i => opened_by(steps[i], @openings[i]))
 }
 
