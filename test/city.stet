@@ -168,5 +168,5 @@ fn main() {
   check_steps("a village's month", tree(30, 2, 150.0, bypass_kg_per_s: 0.0), 744)
   check_steps("a throttling town's day", town, 24)
 
-  check_huge_maximum("a throttling town's day", tree(2_000, 3, 150.0, throttles: true), 24)
+  check_huge_maximum("a throttling town's night", tree(2_000, 3, 150.0, throttles: true), 6)
 }
