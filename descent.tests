@@ -4,7 +4,9 @@ import ./reference {
   served, serves, unmet_heat_kw, without_the_standing,
 }
 import ./network { Pipe, Substation }
-import ./samples { Town, between, free_limits, pipe, planned, random_town, spread, usual_limits }
+import ./mill_street { free_limits }
+import ./readings { planned }
+import ./samples { Town, between, pipe, random_town, spread, usual_limits }
 import ./supply_tuner { Delivery, Plan, plan }
 
 // The same town in each hour, with other demands.

@@ -1,7 +1,6 @@
 // The heat that a substation gets, mostly at the school in README.md's example.
-import ./samples {
-  bindings, figures, free_limits, held_at, plan_alone, planned, settings, to_school, to_shop,
-}
+import ./mill_street { free_limits, held_at, plan_school, plan_with_shop, to_school }
+import ./readings { bindings, figures, planned, settings }
 import ./supply_tuner { Degrees, Limits, Network, Pipe, Plan, Substation, plan }
 
 test "a bypass's water doesn't count toward the demand" {
@@ -12,7 +11,7 @@ test "a bypass's water doesn't count toward the demand" {
     throttles: each(false, true),
   }
 
-  made = plan_alone(school, [120.0], free_limits)
+  made = plan_school([120.0], free_limits, school)
   expect settings(made) == ["planned at 65.00 °C, 27.9 m"]
   hour = planned(made)
   expect figures(hour.deliveries).starts_with("school: 63.19 °C, 2.069 kg/s")
@@ -28,7 +27,7 @@ test "an hour is reported if it would take the bypass's water to carry the deman
   )
 
   school = Substation { name: "school", bypass_kg_per_s: 1.0, throttles }
-  verdict = plan_alone(school, [demand_kw], held_at(30.0)).hours[0]
+  verdict = plan_school([demand_kw], held_at(30.0), school).hours[0]
   :reported(:demand_unmet(short), some(fallback)) = verdict else panic("the school is short")
   expect short == fallback.deliveries and figures(short).starts_with(whole)
   expect short[0].valve_flow_kg_per_s.to_fixed(3) == valve
@@ -61,16 +60,14 @@ test "a cool supply isn't chosen for a low head that would leave the valve short
 test "rounding doesn't leave a trace of demand unmet, where a bypass keeps the water hot" {
   school = Substation { name: "school", bypass_kg_per_s: 0.3, throttles: each(false, true) }
   demand_kw = each(1e-9, 1e-15, 1e-30, 1e-160, 1e-300, 1e-308, 1e-310, 1e-320, 5e-324)
-  made = plan_alone(school, [demand_kw], free_limits)
+  made = plan_school([demand_kw], free_limits, school)
   expect settings(made) == ["planned at 68.67 °C, 27.2 m"]
   expect planned(made).deliveries[0].valve_flow_kg_per_s <= demand_kw + 1e-300
 }
 
 test "a fallback shows who lacks heat, where the report only names a standing shop" {
   (school_kw, setting) = each((2000.0, "95.00 °C, 60.0 m"), (120.0, "66.49 °C, 10.4 m"))
-  substations = ["school", "shop"].map(name => Substation { name })
-  network = Network.new("plant", [to_school(), to_shop()], substations)
-  made = plan(network, free_limits, 1, (name, _) => if name == "shop" { 0.0 } else { school_kw })
+  made = plan_with_shop([school_kw], [0.0], free_limits)
   :reported(:too_cold([cold]), some(fallback)) = made.hours[0] else panic("just one is too cold")
   expect cold.substation == "shop" and settings(made) == ["falls back to {setting}"]
 
@@ -86,7 +83,7 @@ test "a fallback shows who lacks heat, where the report only names a standing sh
 
 test "with no head, all of the demand is unmet" {
   school = Substation { name: "school", bypass_kg_per_s: 0.3, throttles: each(false, true) }
-  made = plan_alone(Substation { ..school, return_c: each(0.0, 35.0) }, [120.0], held_at(0.0))
+  made = plan_school([120.0], held_at(0.0), Substation { ..school, return_c: each(0.0, 35.0) })
   :reported(:too_cold([cold]), _) = made.hours[0] else panic("the water stands")
   expect cold.valve_flow_kg_per_s == 0.0 and cold.unmet_heat_kw == 120.0
 }
@@ -103,7 +100,7 @@ test "some heat is unmet in an hour that's reported for it, however little it's 
   var met_kw = 100.0, too_much_kw = 2000.0
   while met_kw.nextafter(too_much_kw) < too_much_kw {
     demand_kw = (met_kw + too_much_kw) / 2.0
-    match plan_alone(school, [demand_kw], limits).hours[0] {
+    match plan_school([demand_kw], limits, school).hours[0] {
       :planned(hour) => {
         expect hour.deliveries[0].unmet_heat_kw == 0.0
         met_kw = demand_kw
@@ -120,7 +117,7 @@ test "some heat is unmet in an hour that's reported for it, however little it's 
 fn plan_days(hour_count: Size, previous_supply_c: Degrees) -> Plan {
   demands_kw = List.filled_by(hour_count, hour => if 6 <= hour % 24 <= 9 { 750.0 } else { 120.0 })
   limits = Limits { ..free_limits, ramp_k_per_hour: 1, previous_supply_c }
-  plan_alone(Substation { name: "school" }, demands_kw, limits)
+  plan_school(demands_kw, limits)
 }
 
 test "planning one day at a time leaves the next morning short" {

@@ -1,26 +1,9 @@
 // Fallbacks, for the school and the limits in README.md's example.
+import ./mill_street { free_limits, plan_school, plan_with_shop, school_limits, to_school }
 import ./network { Pipe }
-import ./samples { pipe, school_limits, settings, to_school, to_shop }
+import ./readings { setting_of, settings, supplies }
+import ./samples { pipe }
 import ./supply_tuner { plan }
-
-fn plan_school(school_kw: [F64], limits: Limits = school_limits) -> Plan {
-  network = Network.new("plant", [to_school()], [Substation { name: "school" }])
-  plan(network, limits, school_kw.size, (_, hour) => school_kw[hour])
-}
-
-fn plan_with_shop(school_kw: [F64], shop_kw: [F64]) -> Plan {
-  network = Network.new(
-    "plant",
-    [to_school(), to_shop()],
-    [Substation { name: "school" }, Substation { name: "shop" }],
-  )
-
-  plan(network, school_limits, school_kw.size, (name, hour) => if name == "shop" {
-    shop_kw[hour]
-  } else {
-    school_kw[hour]
-  })
-}
 
 // Its pipe carries nothing, so it has the head that the school has.
 fn standing_shop(school: Delivery) -> Delivery {
@@ -36,16 +19,14 @@ fn standing_shop(school: Delivery) -> Delivery {
 }
 
 fn school_at_highest_setting(demand_kw: F64) -> Delivery {
-  limits = Limits { ..school_limits, min_supply_c: 95, previous_supply_c: none, min_head_m: 60.0 }
-  match plan_school([demand_kw], limits).hours[0] {
-    :planned(planned) => planned.deliveries[0]
-    :reported(_, found) => (found else panic("the plant can start anywhere")).deliveries[0]
-  }
+  limits = Limits { ..free_limits, min_supply_c: 95, min_head_m: 60.0 }
+  hour = plan_school([demand_kw], limits).hours[0]
+  (setting_of(hour) else panic("the plant can start anywhere")).deliveries[0]
 }
 
 test "with a standing shop, the school's fallbacks are what's planned without the shop" {
   school_kw = [120.0, 400.0, 650.0]
-  made = plan_with_shop(school_kw, [0.0, 0.0, 0.0])
+  made = plan_with_shop(school_kw, [0.0, 0.0, 0.0], school_limits)
   expect settings(made) == [
     "falls back to 69.50 °C, 7.9 m",
     "falls back to 71.22 °C, 29.1 m",
@@ -53,7 +34,7 @@ test "with a standing shop, the school's fallbacks are what's planned without th
   ]
 
   expect made.heat_loss_kwh == 0.0 and made.pumping_kwh == 0.0
-  for hour, alone in plan_school(school_kw).hours {
+  for hour, alone in plan_school(school_kw, school_limits).hours {
     :planned(planned) = alone else panic("the school alone can be served")
     shop = standing_shop(school_at_highest_setting(school_kw[hour]))
     expect made.hours[hour] == :reported(:too_cold([shop]), Fallback {
@@ -67,7 +48,7 @@ test "with a standing shop, the school's fallbacks are what's planned without th
 }
 
 test "planned hours ramp to and from a tuned fallback" {
-  made = plan_with_shop([120.0, 650.0, 120.0], [40.0, 0.0, 40.0])
+  made = plan_with_shop([120.0, 650.0, 120.0], [40.0, 0.0, 40.0], school_limits)
   expect made.hours[1] is :reported(:too_cold(_), _)
   expect settings(made) == [
     "planned at 71.22 °C, 10.2 m",
@@ -77,7 +58,7 @@ test "planned hours ramp to and from a tuned fallback" {
 }
 
 test "if every substation stands, the fallback has the least head and costs nothing" {
-  made = plan_school([120.0, 400.0, 0.0])
+  made = plan_school([120.0, 400.0, 0.0], school_limits)
   expect settings(made)[..2] == ["planned at 69.50 °C, 7.9 m", "planned at 67.00 °C, 37.1 m"]
   :reported(:too_cold(_), some(idle)) = made.hours[2] else panic("the last hour has a fallback")
   expect idle.head_m == 5.0 and idle.heat_loss_kwh == 0.0 and idle.pumping_kwh == 0.0
@@ -90,17 +71,15 @@ test "the fallbacks of idle hours carry the ramp to the peak after them" {
     min_head_m: each(5.0, 0.0),
   })
 
-  supplies = made.hours.map(hour => match hour {
-    :planned(planned) => planned.supply_c
-    :reported(_, found) => found?.supply_c else panic("every idle hour has a fallback")
-  })
-
-  expect supplies[0] == 69.5 and supplies[4] == 73.72
-  for hour in 1..5 { expect (supplies[hour] - supplies[hour - 1]).abs() <= 2.5 }
+  supplies_c = supplies(made).map(found => found else panic("every idle hour has a fallback"))
+  expect supplies_c[0] == 69.5 and supplies_c[4] == 73.72
+  for hour in 1..5 {
+    expect (supplies_c[hour] - supplies_c[hour - 1]).abs() <= 2.5
+  }
 }
 
 test "an hour that can't be served falls back to the best effort, and its neighbors ramp to it" {
-  made = plan_school([120.0, 2000.0, 120.0])
+  made = plan_school([120.0, 2000.0, 120.0], school_limits)
   expect settings(made) == [
     "planned at 74.50 °C, 6.1 m",
     "falls back to 77.00 °C, 60.0 m",
@@ -117,7 +96,7 @@ test "an hour that can't be served falls back to the best effort, and its neighb
 }
 
 test "with no hour to ramp from, the best effort is the plant's highest setting" {
-  made = plan_school([120.0, 2000.0, 120.0], Limits { ..school_limits, previous_supply_c: none })
+  made = plan_school([120.0, 2000.0, 120.0], free_limits)
   expect settings(made) == [
     "planned at 92.50 °C, 5.0 m",
     "falls back to 95.00 °C, 60.0 m",
@@ -126,7 +105,7 @@ test "with no hour to ramp from, the best effort is the plant's highest setting"
 }
 
 test "a standing shop doesn't spare the plant its best effort for the school" {
-  made = plan_with_shop([2000.0], [0.0])
+  made = plan_with_shop([2000.0], [0.0], school_limits)
   shop = standing_shop(school_at_highest_setting(2000.0))
   expect made.hours[0] is :reported(why, _) and why == :too_cold([shop])
   expect settings(made) == ["falls back to 74.50 °C, 60.0 m"]

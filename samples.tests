@@ -2,8 +2,6 @@
 import random
 import ./limits { Limits }
 import ./network { Network, Pipe, Substation }
-import ./results { Delivery, Plan, PlannedHour }
-import ./supply_tuner { plan }
 
 // An ordinary pipe, named for its ends.
 pub fn pipe(from: Str, to: Str, length_m: F64 = 500.0, diameter_m: F64 = 0.08) -> Pipe {
@@ -83,71 +81,4 @@ pub const usual_limits = Limits {
   previous_supply_c: none,
   min_head_m: 2.0,
   max_head_m: 60.0,
-}
-
-// The limits and the pipe in README.md's example.
-pub const school_limits = Limits {
-  hygiene_minimum_c: 60,
-  margin_k: 3,
-  min_supply_c: 65,
-  max_supply_c: 95,
-  ramp_k_per_hour: 2.5,
-  previous_supply_c: 72,
-  min_head_m: 5.0,
-  max_head_m: 60.0,
-}
-
-pub const free_limits = Limits { ..school_limits, previous_supply_c: none }
-
-pub fn held_at(head_m: F64) -> Limits {
-  Limits {
-    ..free_limits,
-    min_supply_c: 80,
-    max_supply_c: 80,
-    min_head_m: head_m,
-    max_head_m: head_m,
-  }
-}
-
-pub fn plan_alone(substation: Substation, demands_kw: [F64], limits: Limits) -> Plan {
-  network = Network.new("plant", [to_school()], [substation])
-  plan(network, limits, demands_kw.size, (_, hour) => demands_kw[hour])
-}
-
-pub fn to_school() -> Pipe {
-  Pipe { ..pipe("plant", "school", 900.0, 0.065), ground_c: 6.0 }
-}
-
-pub fn to_shop() -> Pipe {
-  Pipe { ..pipe("school", "shop", 100.0, 0.04), ground_c: 6.0 }
-}
-
-pub fn settings(made: Plan) -> List<Text> {
-  made.hours.map(hour => match hour {
-    :planned(planned) => "planned at {planned.supply_c} °C, {planned.head_m.to_fixed(1)} m"
-    :reported(_, some(found)) => "falls back to {found.supply_c} °C, {found.head_m.to_fixed(1)} m"
-    :reported(_, none) => "no fallback"
-  })
-}
-
-pub fn planned(made: Plan, hour: Int = 0) -> PlannedHour {
-  :planned(found) = made.hours[hour] else panic("the hour was reported")
-  found
-}
-
-pub fn figures(deliveries: [Delivery]) -> Text {
-  deliveries
-    .map(each => {
-      flow = each.flow_kg_per_s.to_fixed(3)
-      "{each.substation}: {each.temperature_c.to_fixed(2)} °C, {flow} kg/s, {each.head_m.to_fixed(2)} m"
-    })
-    .join("; ")
-}
-
-pub fn bindings(hour: PlannedHour) -> List<Text> {
-  hour.binding.map(each => "{each.substation}: {each.need.name}")
-}
-
-pub fn costs(hour: PlannedHour) -> Text {
-  "{hour.heat_loss_kwh.to_fixed(2)} + {hour.pumping_kwh.to_fixed(2)} kWh"
 }

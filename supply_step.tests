@@ -1,14 +1,12 @@
 // Plants that only take their supply in steps, at the school in README.md's example.
-import ./samples { bindings, costs, figures, planned, school_limits, settings, to_school, to_shop }
-import ./supply_tuner { Degrees, Limits, Network, Plan, Substation, plan }
+import ./mill_street {
+  plain_school, plan_school, plan_with_shop, school_limits, throttling_school, throttling_shop,
+}
+import ./readings { bindings, costs, figures, planned, settings, supplies }
+import ./supply_tuner { Degrees, Limits }
 
 const in_halves = Limits { ..school_limits, supply_step_k: 0.5 }
 const free_in_halves = Limits { ..in_halves, previous_supply_c: none }
-
-fn plan_school(demands_kw: [F64], limits: Limits, throttles: Bool = false) -> Plan {
-  network = Network.new("plant", [to_school()], [Substation { name: "school", throttles }])
-  plan(network, limits, demands_kw.size, (_, hour) => demands_kw[hour])
-}
 
 const day_kw = [30.0, 120.0, 400.0, 650.0, 400.0, 60.0]
 
@@ -17,7 +15,7 @@ test "every hour is planned in the plant's steps, at the least head for that sup
     "planned at 69.50 °C, 32.4 m",
     "planned at 69.00 °C, 8.1 m",
     "planned at 71.50 °C, 28.6 m",
-    "planned at 74.00 °C, 59.1 m",  // It's 59.1497 m by hand, which the ticket gives as 59.2.
+    "planned at 74.00 °C, 59.1 m",  // It's 59.1497 m by hand.
     "planned at 71.50 °C, 28.6 m",
     "planned at 69.00 °C, 10.5 m",
   ]
@@ -41,7 +39,7 @@ test "an hour goes to the step below if that's cheaper, and its figures are for 
 }
 
 test "a substation that the step lifts clear of the hygiene minimum no longer binds on it" {
-  hour = planned(plan_school([30.0], free_in_halves, throttles: true))
+  hour = planned(plan_school([30.0], free_in_halves, throttling_school))
   expect hour.supply_c == 79.5 and hour.head_m.to_fixed(2) == "5.92"
   expect figures(hour.deliveries).starts_with("school: 63.08 °C, 0.255 kg/s")
   expect bindings(hour) == ["school: demand"]
@@ -49,7 +47,7 @@ test "a substation that the step lifts clear of the hygiene minimum no longer bi
 
 test "a step may be several degrees" {
   limits = Limits { ..free_in_halves, ramp_k_per_hour: 5, supply_step_k: 5 }
-  hour = planned(plan_school([30.0], limits, throttles: true))
+  hour = planned(plan_school([30.0], limits, throttling_school))
   expect hour.supply_c == 80 and hour.head_m.to_fixed(2) == "5.82"
   expect hour.deliveries[0].temperature_c.to_fixed(2) == "63.34"
 }
@@ -63,14 +61,12 @@ test "a step needn't divide a degree" {
     supply_step_k: 0.3,
   }
 
-  hour = planned(plan_school([30.0], limits, throttles: true))
+  hour = planned(plan_school([30.0], limits, throttling_school))
   expect hour.supply_c == 79.5 and hour.head_m.to_fixed(2) == "5.92"
 }
 
 test "a tuned fallback is in steps too" {
-  substations = ["school", "shop"].map(name => Substation { name, throttles: true })
-  network = Network.new("plant", [to_school(), to_shop()], substations)
-  made = plan(network, free_in_halves, 1, (name, _) => if name == "shop" { 0.0 } else { 30.0 })
+  made = plan_with_shop([30.0], [0.0], free_in_halves, throttling_school, throttling_shop)
   :reported(:too_cold([cold]), some(fallback)) = made.hours[0] else panic("just one is too cold")
   expect cold.substation == "shop"
   expect fallback.supply_c == 79.5 and fallback.head_m.to_fixed(2) == "5.92"
@@ -95,17 +91,8 @@ test "a step of zero or less is refused by its name" {
 
 const in_degrees = Limits { ..school_limits, supply_step_k: 1 }
 
-// Each hour's setting, planned or fallback.
-fn supplies(made: Plan) -> List<Degrees?> {
-  made.hours.map(hour => match hour {
-    :planned(found) => some(found.supply_c)
-    :reported(_, found) => found?.supply_c
-  })
-}
-
 test "a ramp that isn't a multiple of the step is never stretched to one" {
-  throttles = each(false, true)
-  made = plan_school([120.0, 2000.0, 120.0], in_degrees, throttles)
+  made = plan_school([120.0, 2000.0, 120.0], in_degrees, each(plain_school, throttling_school))
   expect supplies(made) == [74, 76, 74]
 }
 
@@ -136,7 +123,7 @@ test "the first hour ramps from the previous supply as it's given, and not from 
 // The school needs 79.34 °C.
 test "an hour that only a supply between the steps would serve is reported for the highest step" {
   limits = Limits { ..free_in_halves, max_supply_c: 79.49 }
-  made = plan_school([30.0], limits, throttles: true)
+  made = plan_school([30.0], limits, throttling_school)
   :reported(:too_cold(short), some(best)) = made.hours[0] else panic("the school is too cold")
   expect best.supply_c == 79 and best.head_m == 60.0 and short == best.deliveries
 }

@@ -1,4 +1,5 @@
 import random
+import ./readings { planned, supplies }
 import ./samples { pipe, usual_limits }
 
 fn two_streets() -> Network {
@@ -16,11 +17,6 @@ fn plan_streets(far_kw: [F64], limits: Limits = usual_limits) -> Plan {
   } else {
     200.0
   })
-}
-
-fn planned(hour: Hour) -> PlannedHour {
-  :planned(found) = hour else panic("the hour was reported")
-  found
 }
 
 fn verdicts(made: Plan) -> List<Text> {
@@ -45,7 +41,7 @@ test "an hour with standing water is reported, and the totals leave it out" {
 
   expect far.head_m.to_fixed(2) == "44.99"  // Of 60 m, as at "near".
 
-  (first, last) = (planned(made.hours[0]), planned(made.hours[2]))
+  (first, last) = (planned(made, 0), planned(made, 2))
   expect made.heat_loss_kwh == first.heat_loss_kwh + last.heat_loss_kwh
   expect made.pumping_kwh == first.pumping_kwh + last.pumping_kwh
 }
@@ -175,15 +171,15 @@ test "the lookup can read a port, is asked each thing once, and can fail"
 
 test "the supply warms up ahead of a peak, and cools down after it" {
   made = plan_streets([100.0, 100.0, 100.0, 280.0, 100.0, 100.0])
-  supplies = made.hours.map(hour => planned(hour).supply_c)
-  peak = supplies[3]
-  expect supplies == [peak - 9, peak - 6, peak - 3, peak, peak - 3, peak - 6]
-  expect planned(plan_streets([100.0]).hours[0]).supply_c < peak - 9
+  expect made.hours.all(hour => hour is :planned(_))
+  peak = planned(made, 3).supply_c
+  expect supplies(made) == [peak - 9, peak - 6, peak - 3, peak, peak - 3, peak - 6]
+  expect planned(plan_streets([100.0])).supply_c < peak - 9
 }
 
 test "the ramp runs on through a reported hour, and from the hour before the plan" {
   made = plan_streets([100.0, 0.0, 100.0], Limits { ..usual_limits, previous_supply_c: 100 })
-  expect planned(made.hours[0]).supply_c == 97 and planned(made.hours[2]).supply_c == 91
+  expect planned(made, 0).supply_c == 97 and planned(made, 2).supply_c == 91
 }
 
 test "a reported hour doesn't hold the supply back from the bottom of the liquid range" {
@@ -199,17 +195,15 @@ test "a reported hour doesn't hold the supply back from the bottom of the liquid
   }
 
   made = plan(network, limits, 3, (_, hour) => if hour == 1 { 0.0 } else { 100.0 })
-  expect planned(made.hours[0]).supply_c == 0.01 and planned(made.hours[2]).supply_c == 0.01
+  expect planned(made, 0).supply_c == 0.01 and planned(made, 2).supply_c == 0.01
 }
 
 test "hygiene binds in a quiet hour, demand in a busy one, and nothing when the ramp does" {
-  expect planned(plan_streets([30.0]).hours[0]).binding
-    == [Binding { substation: "far", need: :hygiene }]
-  expect planned(plan_streets([280.0]).hours[0]).binding
-    == [Binding { substation: "far", need: :demand }]
+  expect planned(plan_streets([30.0])).binding == [Binding { substation: "far", need: :hygiene }]
+  expect planned(plan_streets([280.0])).binding == [Binding { substation: "far", need: :demand }]
 
   still_hot = Limits { ..usual_limits, previous_supply_c: 110, min_head_m: 30.0 }
-  expect planned(plan_streets([100.0], still_hot).hours[0]).binding.is_empty()
+  expect planned(plan_streets([100.0], still_hot)).binding.is_empty()
 }
 
 fn sometimes_extreme(edit rng: random.Rng, usual: F64) -> F64 {

@@ -1,43 +1,38 @@
 // Valves that throttle, mostly at the school in README.md's example.
 import random
 import ./limits { Limits }
-import ./reference { bypass_flow, friction_m, is_near, needed_flow, predict, wide_open_flow }
-import ./results { Plan }
-import ./samples {
-  Town, between, bindings, costs, figures, free_limits, held_at, pipe, plan_alone, planned,
-  random_town, school_limits, settings, spread, to_school, to_shop,
+import ./mill_street {
+  free_limits, held_at, plan_school, plan_with_shop, school_limits, throttling_school,
+  throttling_shop, to_school,
 }
+import ./readings { bindings, costs, figures, planned, settings }
+import ./reference { bypass_flow, friction_m, is_near, needed_flow, predict, wide_open_flow }
+import ./samples { Town, between, pipe, random_town, spread }
 import ./supply_tuner { plan }
 
-const school = Substation { name: "school", throttles: true }
-const throttling_shop = Substation { name: "shop", throttles: true }
-
-fn plan_with(shop: Substation, school_kw: F64, shop_kw: F64, limits: Limits) -> Plan {
-  network = Network.new("plant", [to_school(), to_shop()], [school, shop])
-  plan(network, limits, 1, (name, _) => if name == "shop" { shop_kw } else { school_kw })
-}
+const bypassed_school = Substation { ..throttling_school, bypass_kg_per_s: 0.1 }
 
 test "a valve takes only its needed flow, however much head it has" {
-  low = planned(plan_alone(school, [120.0], held_at(30.0)))
+  low = planned(plan_school([120.0], held_at(30.0), throttling_school))
   expect figures(low.deliveries) == "school: 73.81 °C, 0.738 kg/s, 28.18 m"
   expect costs(low) == "19.13 + 0.31 kWh" and low.binding.is_empty()
 
-  high = planned(plan_alone(school, [120.0], held_at(60.0)))
+  high = planned(plan_school([120.0], held_at(60.0), throttling_school))
   expect figures(high.deliveries) == "school: 73.81 °C, 0.738 kg/s, 58.18 m"
   expect costs(high) == "19.13 + 0.62 kWh"
 }
 
 test "a bypass doesn't throttle" {
-  made = plan_alone(Substation { ..school, bypass_kg_per_s: 0.1 }, [120.0], held_at(30.0))
+  made = plan_school([120.0], held_at(30.0), bypassed_school)
   expect figures(planned(made).deliveries) == "school: 75.13 °C, 0.946 kg/s, 27.00 m"
   expect planned(made).deliveries[0].valve_flow_kg_per_s.to_fixed(3) == "0.714"
   expect planned(made).deliveries[0].unmet_heat_kw == 0.0 and planned(made).binding.is_empty()
 }
 
 test "a valve is wide open if the water is no warmer than its return temperature" {
-  made = plan_alone(Substation { ..school, return_c: 85.0 }, [120.0], held_at(30.0))
+  made = plan_school([120.0], held_at(30.0), Substation { ..throttling_school, return_c: 85.0 })
   :reported(:demand_unmet(short), some(fallback)) = made.hours[0] else panic("the school is short")
-  unthrottled = planned(plan_alone(Substation { name: "school" }, [120.0], held_at(30.0)))
+  unthrottled = planned(plan_school([120.0], held_at(30.0)))
   for deliveries in [short, fallback.deliveries, unthrottled.deliveries] {
     expect figures(deliveries) == "school: 77.46 °C, 1.843 kg/s, 18.63 m"
     expect deliveries[0].valve_flow_kg_per_s.to_fixed(3) == "1.843"
@@ -47,23 +42,22 @@ test "a valve is wide open if the water is no warmer than its return temperature
 }
 
 test "one network can have both kinds" {
-  hour = planned(plan_with(Substation { name: "shop" }, 400.0, 40.0, held_at(30.0)))
+  hour = planned(plan_with_shop([400.0], [40.0], held_at(30.0), throttling_school))
   expect figures(hour.deliveries)
     == "school: 78.18 °C, 2.211 kg/s, 7.58 m; shop: 76.82 °C, 0.376 kg/s, 6.98 m"
   expect costs(hour) == "21.88 + 1.09 kWh" and hour.binding.is_empty()
 }
 
 test "a plan for the wrong kind of valve leaves the water too cold, as README.md warns" {
-  expect settings(plan_alone(Substation { name: "school" }, [30.0], free_limits))
-    == ["planned at 69.35 °C, 33.9 m"]
+  expect settings(plan_school([30.0], free_limits)) == ["planned at 69.35 °C, 33.9 m"]
 
-  network = Network.new("plant", [to_school()], [school])
+  network = Network.new("plant", [to_school()], [throttling_school])
   really = Load.new(network, [30.0]).outcome(69.35, 33.9).arrivals[0]
   expect really.temperature_c.v.to_fixed(1) == "57.7"
 }
 
 test "a supply that only just keeps the water hot has the head that only just meets the demand" {
-  made = plan_alone(school, [30.0, 30.0, 30.0], school_limits)
+  made = plan_school([30.0, 30.0, 30.0], school_limits, throttling_school)
   expect settings(made) == [
     "falls back to 74.50 °C, 60.0 m",
     "falls back to 77.00 °C, 60.0 m",
@@ -80,23 +74,20 @@ test "a supply that only just keeps the water hot has the head that only just me
 }
 
 test "a demand that's too small to keep its water hot gets the best effort, and a bypass cures it" {
-  made = plan_alone(school, [10.0], free_limits)
+  made = plan_school([10.0], free_limits, throttling_school)
   :reported(:too_cold([cold]), _) = made.hours[0] else panic("the school is too cold")
   expect cold.temperature_c.to_fixed(1) == "56.2" and cold.flow_kg_per_s.to_fixed(3) == "0.113"
   expect settings(made) == ["falls back to 95.00 °C, 60.0 m"]
 
-  cured = plan_alone(Substation { ..school, bypass_kg_per_s: 0.1 }, [10.0], free_limits)
+  cured = plan_school([10.0], free_limits, bypassed_school)
   expect settings(cured) == ["planned at 72.22 °C, 60.0 m"]
   expect planned(cured).deliveries[0].flow_kg_per_s.to_fixed(2) == "0.43"
   expect bindings(planned(cured)) == ["school: hygiene"]
 }
 
 test "a valve that can't get enough is the same as one that doesn't throttle" {
-  made = plan_alone(
-    Substation { ..school, throttles: each(true, false) },
-    [120.0, 2000.0, 120.0],
-    school_limits,
-  )
+  school = Substation { name: "school", throttles: each(true, false) }
+  made = plan_school([120.0, 2000.0, 120.0], school_limits, school)
   expect settings(made) == [
     "planned at 74.50 °C, 6.1 m",
     "falls back to 77.00 °C, 60.0 m",
@@ -108,7 +99,7 @@ test "a valve that can't get enough is the same as one that doesn't throttle" {
 }
 
 test "a valve that could open further doesn't bind on demand" {
-  made = plan_with(throttling_shop, 400.0, 10.0, free_limits)
+  made = plan_with_shop([400.0], [10.0], free_limits, throttling_school, throttling_shop)
   expect settings(made) == ["planned at 69.36 °C, 35.5 m"]
   [at_school, at_shop] = planned(made).deliveries else panic("there are two substations")
   expect at_school.temperature_c.to_fixed(1) == "68.0"
@@ -120,7 +111,7 @@ test "a valve that could open further doesn't bind on demand" {
 }
 
 test "a valve with no demand is shut, and its water stands" {
-  made = plan_with(throttling_shop, 30.0, 0.0, free_limits)
+  made = plan_with_shop([30.0], [0.0], free_limits, throttling_school, throttling_shop)
   :reported(:too_cold([cold]), some(fallback)) = made.hours[0] else panic("just one is too cold")
   expect cold.substation == "shop" and settings(made) == ["falls back to 79.34 °C, 6.0 m"]
   expect figures(fallback.deliveries[1..]) == "shop: 6.00 °C, 0.000 kg/s, 5.74 m"
@@ -131,7 +122,7 @@ test "a valve with no demand is shut, and its water stands" {
 test "water that's only just hot enough doesn't stop the head from being lowered" {
   kept = (-0.27 * 28.0 / 30.0).exp()  // The pipe leaks 0.27 kW/K, and 30 kW cool the water by 28 K.
   ground_c = (63.0 + each(1e-8, 9e-8) - 80.0 * kept) / (1.0 - kept)
-  network = Network.new("plant", [Pipe { ..to_school(), ground_c }], [school])
+  network = Network.new("plant", [Pipe { ..to_school(), ground_c }], [throttling_school])
   limits = Limits { ..held_at(60.0), min_head_m: 5.0 }
   hour = planned(plan(network, limits, 1, (_, _) => 30.0))
   expect hour.deliveries[0].margin_k < 1e-7 and hour.head_m.to_fixed(1) == "6.0"
@@ -144,12 +135,12 @@ test "a huge maximum head doesn't change the plan" {
     max_head_m: each(60.0, 1e34, 1e50, 1e99, 1e199),
   }
 
-  expect settings(plan_alone(school, [100.0], limits)) == ["planned at 67.48 °C, 8.2 m"]
+  expect settings(plan_school([100.0], limits, throttling_school)) == ["planned at 67.48 °C, 8.2 m"]
 }
 
 test "a maximum head that may overflow is refused, or doesn't change the plan" {
   limits = Limits { ..free_limits, min_head_m: 0.0, max_head_m: each(1e250, 1.7e308) }
-  made = plan_alone(school, [100.0], limits) catch :overflow(_) { return }
+  made = plan_school([100.0], limits, throttling_school) catch :overflow(_) { return }
   expect settings(made) == ["planned at 67.48 °C, 8.2 m"]
 }
 
@@ -161,16 +152,14 @@ test "pumping that only overflows at a cooler supply, where the valve opens furt
     pump_efficiency: 1e-308,
   }
 
-  expect plan_alone(school, [120.0; 24], limits).pumping_kwh.is_finite()
-  expect plan_alone(school, [120.0; 24], Limits {
-    ..limits,
-    previous_supply_c: 80,
-  }) fails :overflow(8)
+  expect plan_school([120.0; 24], limits, throttling_school).pumping_kwh.is_finite()
+  cooler = Limits { ..limits, previous_supply_c: 80 }
+  expect plan_school([120.0; 24], cooler, throttling_school) fails :overflow(8)
 }
 
 // At 80 °C the valve would cool its water by 1e-11 K, of which a float keeps only three digits.
 test "a state that's too extreme to find is refused, even if it's only a fallback's" {
-  touchy = Substation { ..school, return_c: 80.0 - 1e-11, rated_cooling_k: 1e-14 }
+  touchy = Substation { ..throttling_school, return_c: 80.0 - 1e-11, rated_cooling_k: 1e-14 }
   pipes = [Pipe { ..to_school(), length_m: 1e-20, insulation_w_per_m_k: 1e9 }]
   network = Network.new("plant", pipes, [touchy])
   limits = Limits { ..held_at(30.0), max_supply_c: 95, ramp_k_per_hour: 0 }
