@@ -5,13 +5,13 @@ import ./reference {
 }
 import ./network { Pipe, Substation }
 import ./mill_street { free_limits }
-import ./readings { planned }
+import ./readings { Setting, planned, setting_of }
 import ./samples { Town, between, pipe, random_town, spread, usual_limits }
 import ./supply_tuner { Delivery, Plan, plan }
 
-// The same town in each hour, with other demands.
-fn random_hours(edit rng: random.Rng, count: Size, throttles: Bool) -> List<Town> {
-  town = random_town(edit rng, throttles)
+// The same town in each hour, with other demands. The test runs with and without throttling valves.
+fn random_hours(edit rng: random.Rng, count: Size) -> List<Town> {
+  town = random_town(edit rng, throttles: each(false, true))
   List.filled_by(count, _ => {
     level = [0.0, 0.1, 0.3, 0.5, 1.0, 1.0, 2.0, 6.0][rng.below(8)]
     demands_kw = town.demands_kw.map(kw => kw * level * between(edit rng, 0.8, 1.2))
@@ -57,11 +57,48 @@ fn with_and_without_a_step(edit rng: random.Rng, limits: Limits) -> Limits {
   if each(false, true) { with_a_step(edit rng, limits) } else { limits }
 }
 
+// Up to 24 hours and their limits, with and without throttling valves and a supply step.
+fn random_day(seed: u32) -> (List<Town>, Limits) {
+  var rng = random.new(seed)
+  hours = random_hours(edit rng, 1 + rng.below(24))
+  limits = Limits { ..random_limits(edit rng), ramp_k_per_hour: Degrees.units(rng.below(600)) }
+  (hours, with_and_without_a_step(edit rng, limits))
+}
+
 fn plan_of(hours: [Town], limits: Limits) -> Plan {
   plan(hours[0].network(), limits, hours.size, (name, hour) => {
     i = hours[hour].substations.find_where(each => each.name == name) else panic("no such name")
     hours[hour].demands_kw[i]
   })
+}
+
+fn expect_figures_as_predicted(setting: Setting, town: Town, limits: Limits) {
+  expected = predict(town, F64(setting.supply_c), setting.head_m)
+  expect is_near(setting.heat_loss_kwh, expected.heat_loss_kw)
+  expect is_near(setting.pumping_kwh * limits.pump_efficiency, expected.lift_kw)
+  expect setting.deliveries.map(each => each.substation) == town.substations.map(each => each.name)
+  for i, listed in setting.deliveries {
+    expect_delivery_as_predicted(listed, expected.received[i], town, i, limits)
+  }
+}
+
+// `i` is the substation's position in the town.
+fn expect_delivery_as_predicted(
+  listed: Delivery,
+  expected: Received,
+  town: Town,
+  i: Int,
+  limits: Limits,
+) {
+  expect is_near(listed.temperature_c, expected.temperature_c)
+  expect is_near(listed.flow_kg_per_s, expected.flow_kg_per_s)
+  expect is_near(listed.valve_flow_kg_per_s, expected.valve_flow_kg_per_s)
+  expect is_near(listed.head_m, expected.head_m)
+  expect is_near(listed.margin_k, listed.temperature_c - 60.0 - F64(limits.margin_k))
+
+  // Unmet heat is a difference, so its error is a share of the demand, however little is left.
+  expect (listed.unmet_heat_kw - unmet_heat_kw(town, i, expected)).abs()
+    <= 1e-9 * town.demands_kw[i]
 }
 
 test "by the plain model, every planned hour keeps every limit and is as described" (seed: u32) {
@@ -74,60 +111,33 @@ test "a valve that's on the point of opening wide is settled as closely as any o
 }
 
 fn expect_planned_hours_as_described(seed: u32) {
-  var rng = random.new(seed)
-  hours = random_hours(edit rng, 1 + rng.below(24), throttles: each(false, true))
-  limits = with_and_without_a_step(edit rng, Limits {
-    ..random_limits(edit rng),
-    ramp_k_per_hour: Degrees.units(rng.below(600)),
-  })
-
+  (hours, limits) = random_day(seed)
   made = plan_of(hours, limits)
   expect made.hours.size == hours.size
 
   var last_supply_c = limits.previous_supply_c, last_hour = -1
   for hour, town in hours {
-    :planned(planned) = made.hours[hour] else continue
-    expect limits.min_supply_c <= planned.supply_c <= limits.max_supply_c
-    expect planned.supply_c % limits.supply_step_k == 0
-    expect limits.min_head_m <= planned.head_m <= limits.max_head_m
-    expect serves(town, limits, F64(planned.supply_c), planned.head_m, tolerance: 1e-9)
+    if made.hours[hour] is not :planned(_) { continue }
+    setting = setting_of(made.hours[hour]) else panic("a planned hour has one")
+    expect limits.min_supply_c <= setting.supply_c <= limits.max_supply_c
+    expect setting.supply_c % limits.supply_step_k == 0
+    expect limits.min_head_m <= setting.head_m <= limits.max_head_m
+    expect serves(town, limits, F64(setting.supply_c), setting.head_m, tolerance: 1e-9)
     if last_supply_c is some(last) {
-      expect (planned.supply_c - last).abs() <= limits.ramp_k_per_hour * (hour - last_hour)
+      expect (setting.supply_c - last).abs() <= limits.ramp_k_per_hour * (hour - last_hour)
     }
 
-    (last_supply_c, last_hour) = (planned.supply_c, hour)
-
-    expected = predict(town, F64(planned.supply_c), planned.head_m)
-    expect is_near(planned.heat_loss_kwh, expected.heat_loss_kw)
-    expect is_near(planned.pumping_kwh * limits.pump_efficiency, expected.lift_kw)
-    expect planned.deliveries.map(each => each.substation)
-      == town.substations.map(each => each.name)
-    for i, delivery in planned.deliveries {
-      expect is_near(delivery.temperature_c, expected.received[i].temperature_c)
-      expect is_near(delivery.flow_kg_per_s, expected.received[i].flow_kg_per_s)
-      expect is_near(delivery.valve_flow_kg_per_s, expected.received[i].valve_flow_kg_per_s)
-      expect is_near(delivery.head_m, expected.received[i].head_m)
-      expect delivery.unmet_heat_kw == 0.0
-      expect is_near(delivery.margin_k, delivery.temperature_c - 60.0 - F64(limits.margin_k))
-    }
+    (last_supply_c, last_hour) = (setting.supply_c, hour)
+    expect setting.deliveries.all(each => each.unmet_heat_kw == 0.0)
+    expect_figures_as_predicted(setting, town, limits)
   }
 }
 
-// Unmet heat is a difference, so its error is a share of the demand, however little is left.
-fn has_unmet_heat_of(listed: Delivery, town: Town, i: Int, received: Received) -> Bool {
-  (listed.unmet_heat_kw - unmet_heat_kw(town, i, received)).abs() <= 1e-9 * town.demands_kw[i]
-}
-
 test "by the plain model, a fallback is the best effort or serves all that it would" (seed: u32) {
-  var rng = random.new(seed)
-  hours = random_hours(edit rng, 1 + rng.below(24), throttles: each(false, true))
-  limits = with_and_without_a_step(edit rng, Limits {
-    ..random_limits(edit rng),
-    ramp_k_per_hour: Degrees.units(rng.below(600)),
-  })
-
+  (hours, limits) = random_day(seed)
   for hour, verdict in plan_of(hours, limits).hours {
-    :reported(_, found) = verdict else continue
+    if verdict is :planned(_) { continue }
+    found = setting_of(verdict)
     expect (found is none) == (best_effort_c(limits, hour) is none)
     (fallback, best_c) = (found else continue, best_effort_c(limits, hour) else continue)
     town = hours[hour]
@@ -148,26 +158,14 @@ test "by the plain model, a fallback is the best effort or serves all that it wo
       expect least_cost_kw(rest, limits, supply_c) is some(least) and is_near(cost, least, 1e-6)
     }
 
-    expected = predict(town, supply_c, fallback.head_m)
-    expect is_near(fallback.heat_loss_kwh, expected.heat_loss_kw)
-    expect is_near(fallback.pumping_kwh * limits.pump_efficiency, expected.lift_kw)
-    expect fallback.deliveries.map(each => each.substation)
-      == town.substations.map(each => each.name)
-    for i, delivery in fallback.deliveries {
-      expect is_near(delivery.temperature_c, expected.received[i].temperature_c)
-      expect is_near(delivery.flow_kg_per_s, expected.received[i].flow_kg_per_s)
-      expect is_near(delivery.valve_flow_kg_per_s, expected.received[i].valve_flow_kg_per_s)
-      expect is_near(delivery.head_m, expected.received[i].head_m)
-      expect has_unmet_heat_of(delivery, town, i, expected.received[i])
-      expect is_near(delivery.margin_k, delivery.temperature_c - 60.0 - F64(limits.margin_k))
-    }
+    expect_figures_as_predicted(fallback, town, limits)
   }
 }
 
 // The package's own model is the judge, since the plain one can't settle its valves at such heads.
 test "no setting would serve with less head, however high the maximum" (seed: u32) {
   var rng = random.new(seed)
-  hours = random_hours(edit rng, 1 + rng.below(4), throttles: each(false, true))
+  hours = random_hours(edit rng, 1 + rng.below(4))
   limits = with_and_without_a_step(edit rng, Limits {
     ..random_limits(edit rng),
     min_head_m: each(0.0, 5.0),
@@ -176,16 +174,11 @@ test "no setting would serve with less head, however high the maximum" (seed: u3
 
   for hour, verdict in plan_of(hours, limits).hours {
     town = without_the_standing(hours[hour])
-    (supply_c, head_m) = match verdict {
-      :planned(planned) => (F64(planned.supply_c), planned.head_m)
-      :reported(_, some(fallback)) => (F64(fallback.supply_c), fallback.head_m)
-      :reported(_, none) => continue
-    }
-
+    Setting { supply_c, head_m, .. } = setting_of(verdict) else continue
     if head_m == limits.min_head_m { continue }
     network = town.network()
-    lower =
-      Load.new(network, town.demands_kw).outcome(supply_c, max(head_m * 0.9999, limits.min_head_m))
+    lower = Load.new(network, town.demands_kw)
+      .outcome(F64(supply_c), max(head_m * 0.9999, limits.min_head_m))
     expect not lower.arrivals.all(arrival => is_served(arrival, limits))
   }
 }
@@ -193,34 +186,24 @@ test "no setting would serve with less head, however high the maximum" (seed: u3
 test "an operator who does as README.md says never breaks the ramp, or a limit once inside" (
   seed: u32,
 ) {
-  var rng = random.new(seed)
-  hours = random_hours(edit rng, 1 + rng.below(24), throttles: each(false, true))
-  limits = with_and_without_a_step(edit rng, Limits {
-    ..random_limits(edit rng),
-    ramp_k_per_hour: Degrees.units(rng.below(600)),
-  })
-
+  (hours, limits) = random_day(seed)
   ramp_k = limits.ramp_k_per_hour
   var last_c = limits.previous_supply_c
   made = plan_of(hours, limits)
   for verdict in made.hours {
-    (supply_c, head_m) = match verdict {
-      :planned(planned) => (planned.supply_c, planned.head_m)
-      :reported(_, some(fallback)) => (fallback.supply_c, fallback.head_m)
-      :reported(_, none) => {
-        last = last_c else panic("a plan that can start anywhere has every setting")
-        if ramp_k < limits.supply_step_k {
-          expect made.hours.all(hour => hour is :reported(_, none))
-          return
-        }
-
-        next_c = multiples(limits, last - ramp_k, last + ramp_k)
-            .min_by(celsius => max(limits.min_supply_c - celsius, celsius - limits.max_supply_c))
-          else panic("a ramp of a step or more reaches a multiple")
-        expect max(last, next_c) < limits.min_supply_c or min(last, next_c) > limits.max_supply_c
-        last_c = next_c
-        continue
+    Setting { supply_c, head_m, .. } = setting_of(verdict) else {
+      last = last_c else panic("a plan that can start anywhere has every setting")
+      if ramp_k < limits.supply_step_k {
+        expect made.hours.all(hour => hour is :reported(_, none))
+        return
       }
+
+      next_c = multiples(limits, last - ramp_k, last + ramp_k)
+          .min_by(celsius => max(limits.min_supply_c - celsius, celsius - limits.max_supply_c))
+        else panic("a ramp of a step or more reaches a multiple")
+      expect max(last, next_c) < limits.min_supply_c or min(last, next_c) > limits.max_supply_c
+      last_c = next_c
+      continue
     }
 
     expect limits.min_supply_c <= supply_c <= limits.max_supply_c
@@ -233,7 +216,7 @@ test "an operator who does as README.md says never breaks the ramp, or a limit o
 
 test "planning ahead as README.md says loses no hour that one long plan serves" (seed: u32) {
   var rng = random.new(seed)
-  hours = random_hours(edit rng, 24, throttles: each(false, true))
+  hours = random_hours(edit rng, 24)
   var limits = with_and_without_a_step(edit rng, Limits {
     ..random_limits(edit rng),
     ramp_k_per_hour: Degrees(5 + rng.below(5)),
@@ -248,10 +231,8 @@ test "planning ahead as README.md says loses no hour that one long plan serves" 
       expect (verdict is :planned(_)) == (whole[start + i] is :planned(_))
     }
 
-    limits.previous_supply_c = match made.hours[7] {
-      :planned(last) => last.supply_c
-      :reported(_, found) => found?.supply_c else panic("eight ramps reach the plant's limits")
-    }
+    last = setting_of(made.hours[7]) else panic("eight ramps reach the plant's limits")
+    limits.previous_supply_c = last.supply_c
   }
 }
 
@@ -282,7 +263,7 @@ fn grid(limits: Limits, low_c: Degrees, high_c: Degrees) -> List<Degrees> {
 
 test "no setting within reach would serve a reported hour" (seed: u32) {
   var rng = random.new(seed)
-  hours = random_hours(edit rng, 4, throttles: each(false, true))
+  hours = random_hours(edit rng, 4)
   limits = with_and_without_a_step(edit rng, random_limits(edit rng))
   for hour, verdict in plan_of(hours, limits).hours {
     :reported(report, _) = verdict else continue
@@ -300,7 +281,7 @@ test "no setting within reach would serve a reported hour" (seed: u32) {
 
 test "a report lists those that the plain model leaves short at the highest setting" (seed: u32) {
   var rng = random.new(seed)
-  hours = random_hours(edit rng, 12, throttles: each(false, true))
+  hours = random_hours(edit rng, 12)
   limits = with_and_without_a_step(edit rng, random_limits(edit rng))
   highest_c = multiples(limits, limits.min_supply_c, limits.max_supply_c).last()
     else panic("the plant has a setting")
@@ -321,11 +302,7 @@ test "a report lists those that the plain model leaves short at the highest sett
     short = if cold.is_empty() { starved } else { cold }
     expect listed.map(each => each.substation) == short.map(i => town.substations[i].name)
     for at, i in short {
-      expect is_near(listed[at].temperature_c, received[i].temperature_c)
-      expect is_near(listed[at].flow_kg_per_s, received[i].flow_kg_per_s)
-      expect is_near(listed[at].valve_flow_kg_per_s, received[i].valve_flow_kg_per_s)
-      expect is_near(listed[at].head_m, received[i].head_m)
-      expect has_unmet_heat_of(listed[at], town, i, received[i])
+      expect_delivery_as_predicted(listed[at], received[i], town, i, limits)
       expect is_near(listed[at].margin_k, received[i].temperature_c - required_c)
     }
   }
@@ -380,7 +357,7 @@ fn cost_with_fallbacks_kwh(made: Plan) -> F64 {
 test "no schedule of whole degrees is cheaper" (seed: u32) {
   set_time_limit(120s)
   var rng = random.new(seed)
-  hours = random_hours(edit rng, 1 + rng.below(5), throttles: each(false, true))
+  hours = random_hours(edit rng, 1 + rng.below(5))
   limits = random_limits(edit rng)
   made = plan_of(hours, limits)
   least = least_on_grid(hours, limits)
@@ -391,7 +368,7 @@ test "no schedule of whole degrees is cheaper" (seed: u32) {
 test "a plan in steps costs what the cheapest schedule of such steps does" (seed: u32) {
   set_time_limit(120s)
   var rng = random.new(seed)
-  hours = random_hours(edit rng, 1 + rng.below(4), throttles: each(false, true))
+  hours = random_hours(edit rng, 1 + rng.below(4))
   limits = with_a_step(edit rng, random_limits(edit rng))
   made = plan_of(hours, limits)
   least = least_on_grid(hours, limits)
@@ -413,50 +390,59 @@ test "a single hour's supply is best to a hundredth of a degree" (seed: u32) {
   }
 }
 
-// A throttling substation and one that doesn't throttle, each on a leaky pipe of its own. Each row
-// is a pipe's length, diameter and insulation, and its substation's demand, rated head, rated
-// cooling, return and bypass.
-fn two_dip_town(rows: [[F64; 8]]) -> Town {
-  var town = Town { pipes: [], substations: [], demands_kw: [] }
-  for i, row in rows {
-    [
-      length_m,
-      diameter_m,
-      insulation_w_per_m_k,
-      demand_kw,
-      rated_head_m,
-      rated_cooling_k,
-      return_c,
-      bypass_kg_per_s,
-    ] = row
-    town.pipes.push(Pipe {
-      ..pipe("plant", "{i}", length_m, diameter_m),
-      insulation_w_per_m_k,
+// A substation and its demand, on a leaky pipe of its own from the plant.
+data Spur {
+  length_m: F64,
+  diameter_m: F64,
+  insulation_w_per_m_k: F64,
+  demand_kw: F64,
+  substation: Substation,
+}
+
+fn town_of(spurs: [Spur]) -> Town {
+  Town {
+    pipes: spurs.map(spur => Pipe {
+      ..pipe("plant", spur.substation.name, spur.length_m, spur.diameter_m),
+      insulation_w_per_m_k: spur.insulation_w_per_m_k,
       ground_c: 6.0,
-    })
-
-    town.substations.push(Substation {
-      name: "{i}",
-      rated_head_m,
-      rated_cooling_k,
-      return_c,
-      bypass_kg_per_s,
-      throttles: i == 0,
-    })
-
-    town.demands_kw.push(demand_kw)
+    }),
+    substations: spurs.map(spur => spur.substation),
+    demands_kw: spurs.map(spur => spur.demand_kw),
   }
-
-  town
 }
 
 // The cost dips at about 74 °C and again just above 85 °C, where its slope points away from 80.
 test "the next step is taken if it's cheaper, whatever the slope says" {
-  town = two_dip_town([
-    [677.0, 0.124, 0.441, 29.2, 2.0, 21.8, 23.2, 0.0608],
-    [533.0, 0.2, 0.383, 26.7, 3.48, 17.4, 15.0, 0.022],
-  ])
+  throttling = Spur {
+    length_m: 677.0,
+    diameter_m: 0.124,
+    insulation_w_per_m_k: 0.441,
+    demand_kw: 29.2,
+    substation: Substation {
+      name: "throttling",
+      rated_head_m: 2.0,
+      rated_cooling_k: 21.8,
+      return_c: 23.2,
+      bypass_kg_per_s: 0.0608,
+      throttles: true,
+    },
+  }
 
+  plain = Spur {
+    length_m: 533.0,
+    diameter_m: 0.2,
+    insulation_w_per_m_k: 0.383,
+    demand_kw: 26.7,
+    substation: Substation {
+      name: "plain",
+      rated_head_m: 3.48,
+      rated_cooling_k: 17.4,
+      return_c: 15.0,
+      bypass_kg_per_s: 0.022,
+    },
+  }
+
+  town = town_of([throttling, plain])
   limits = Limits { ..free_limits, max_supply_c: 115, min_head_m: 1.01, supply_step_k: 5 }
   made = plan_of([town], limits)
   expect planned(made).supply_c == 75
@@ -465,11 +451,36 @@ test "the next step is taken if it's cheaper, whatever the slope says" {
 
 // This is the worst case that a search for one found.
 test "the wrong dip can cost 21% more, as README.md warns" {
-  town = two_dip_town([
-    [989.0, 0.0995, 0.43, 20.8, 2.43, 12.2, 17.9, 0.0565],
-    [702.0, 0.2, 0.598, 19.8, 2.91, 19.6, 15.1, 0.0459],
-  ])
+  throttling = Spur {
+    length_m: 989.0,
+    diameter_m: 0.0995,
+    insulation_w_per_m_k: 0.43,
+    demand_kw: 20.8,
+    substation: Substation {
+      name: "throttling",
+      rated_head_m: 2.43,
+      rated_cooling_k: 12.2,
+      return_c: 17.9,
+      bypass_kg_per_s: 0.0565,
+      throttles: true,
+    },
+  }
 
+  plain = Spur {
+    length_m: 702.0,
+    diameter_m: 0.2,
+    insulation_w_per_m_k: 0.598,
+    demand_kw: 19.8,
+    substation: Substation {
+      name: "plain",
+      rated_head_m: 2.91,
+      rated_cooling_k: 19.6,
+      return_c: 15.1,
+      bypass_kg_per_s: 0.0459,
+    },
+  }
+
+  town = town_of([throttling, plain])
   limits = Limits { ..free_limits, max_supply_c: 120, min_head_m: 1.0 }
   ratio = cost_with_fallbacks_kwh(plan_of([town], limits)) / least_on_grid([town], limits)
   expect ratio.to_fixed(2) == "1.21"
