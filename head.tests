@@ -1,7 +1,11 @@
 import random
 import ./network { Network, Substation }
-import ./reference { cost_kw, is_near, least_cost_kw, predict, serves }
-import ./samples { between, pipe, random_town, spread, usual_limits }
+import ./readings { Setting, setting_of }
+import ./reference { cost_kw, is_near, least_cost_kw, predict, serves, without_the_standing }
+import ./samples {
+  between, pipe, plan_of, random_hours, random_limits, random_town, spread, usual_limits,
+  with_and_without_a_step,
+}
 
 test "the head serves, and costs what a bisection's does" (seed: u32) {
   var rng = random.new(seed)
@@ -33,6 +37,27 @@ test "a higher maximum doesn't change the least head" (seed: u32) {
     unlimited = Limits { ..limits, max_head_m: spread(edit rng, 1000.0, 1e199) }
     expect tune(load, unlimited, supply_c, Set()) is some(tuning)
       and is_near(tuning.head_m, least.head_m, 1e-4)
+  }
+}
+
+// The package's own model is the judge, since the plain one can't settle its valves at such heads.
+test "no setting would serve with less head, however high the maximum" (seed: u32) {
+  var rng = random.new(seed)
+  hours = random_hours(edit rng, 1 + rng.below(4))
+  limits = with_and_without_a_step(edit rng, Limits {
+    ..random_limits(edit rng),
+    min_head_m: each(0.0, 5.0),
+    max_head_m: spread(edit rng, 15.0, 1e199),
+  })
+
+  for hour, verdict in plan_of(hours, limits).hours {
+    town = without_the_standing(hours[hour])
+    Setting { supply_c, head_m, .. } = setting_of(verdict) else continue
+    if head_m == limits.min_head_m { continue }
+    network = town.network()
+    lower = Load.new(network, town.demands_kw)
+      .outcome(F64(supply_c), max(head_m * 0.9999, limits.min_head_m))
+    expect not lower.arrivals.all(arrival => is_served(arrival, limits))
   }
 }
 

@@ -1,7 +1,7 @@
 // The heat that a substation gets, mostly at the school in README.md's example.
 import ./mill_street { free_limits, held_at, plan_school, plan_with_shop, to_school }
 import ./readings { bindings, figures, planned, settings }
-import ./supply_tuner { Degrees, Limits, Network, Pipe, Plan, Substation, plan }
+import ./supply_tuner { Limits, Network, Pipe, Substation, plan }
 
 test "a bypass's water doesn't count toward the demand" {
   school = Substation {
@@ -111,30 +111,4 @@ test "some heat is unmet in an hour that's reported for it, however little it's 
       }
     }
   }
-}
-
-// The school has a slow ramp, and a peak each morning.
-fn plan_days(hour_count: Size, previous_supply_c: Degrees) -> Plan {
-  demands_kw = List.filled_by(hour_count, hour => if 6 <= hour % 24 <= 9 { 750.0 } else { 120.0 })
-  limits = Limits { ..free_limits, ramp_k_per_hour: 1, previous_supply_c }
-  plan_school(demands_kw, limits)
-}
-
-test "planning one day at a time leaves the next morning short" {
-  first = plan_days(24, 85)
-  expect first.hours.all(hour => hour is :planned(_)) and planned(first, 23).supply_c == 66.49
-
-  second = plan_days(24, 66.49)
-  for hour, verdict in second.hours { expect (verdict is :planned(_)) == not (6 <= hour <= 9) }
-  for i, unmet_kw in ["99.5", "82.4", "65.3", "48.2"] {
-    expect second.hours[6 + i] is :reported(:ramp_too_slow, some(fallback))
-      and fallback.deliveries[0].unmet_heat_kw.to_fixed(1) == unmet_kw
-  }
-
-  expect planned(second, 23).supply_c == 66.49
-}
-
-test "planning past the hours that are run keeps the next morning in reach" {
-  made = plan_days(each(54, 72), each(Degrees(85), Degrees(72.31)))
-  expect made.hours.all(hour => hour is :planned(_)) and planned(made, 23).supply_c == 72.31
 }

@@ -180,6 +180,12 @@ pub fn multiples(limits: Limits, low_c: Degrees, high_c: Degrees) -> List<Degree
   List.filled_by(max(count, 0), i => step * (first + i))
 }
 
+// The multiples of the plant's step, or just the whole degrees if it was given no step.
+pub fn grid(limits: Limits, low_c: Degrees, high_c: Degrees) -> List<Degrees> {
+  multiples(limits, low_c, high_c)
+    .filter(celsius => limits.supply_step_k > 0.01 or celsius % 1 == 0)
+}
+
 // Whether the plant can be at this multiple of its step by this hour, by way of one in each hour.
 pub fn can_ramp_to(limits: Limits, supply_c: Degrees, hour: Int) -> Bool {
   previous = limits.previous_supply_c else return true

@@ -1,7 +1,8 @@
-// Networks that several modules' tests share.
+// Random towns, hours and limits, for other tests to plan.
 import random
-import ./limits { Limits }
+import ./limits { Degrees, Limits }
 import ./network { Network, Pipe, Substation }
+import ./supply_tuner { Plan, plan }
 
 // An ordinary pipe, named for its ends.
 pub fn pipe(from: Str, to: Str, length_m: F64 = 500.0, diameter_m: F64 = 0.08) -> Pipe {
@@ -81,4 +82,67 @@ pub const usual_limits = Limits {
   previous_supply_c: none,
   min_head_m: 2.0,
   max_head_m: 60.0,
+}
+
+// The same town in each hour, with other demands. The test runs with and without throttling valves.
+pub fn random_hours(edit rng: random.Rng, count: Size) -> List<Town> {
+  town = random_town(edit rng, throttles: each(false, true))
+  List.filled_by(count, _ => {
+    level = [0.0, 0.1, 0.3, 0.5, 1.0, 1.0, 2.0, 6.0][rng.below(8)]
+    demands_kw = town.demands_kw.map(kw => kw * level * between(edit rng, 0.8, 1.2))
+    busy = Town { ..town, demands_kw }
+    if rng.below(3) == 0 { busy.partly_shut(edit rng) } else { busy }
+  })
+}
+
+// The temperatures are whole degrees.
+pub fn random_limits(edit rng: random.Rng) -> Limits {
+  Limits {
+    ..usual_limits,
+    margin_k: Degrees(rng.below(6)),
+    min_supply_c: Degrees(60 + rng.below(15)),
+    max_supply_c: Degrees(74 + rng.below(30)),
+    ramp_k_per_hour: Degrees(rng.below(6)),
+    previous_supply_c: if rng.below(2) == 0 { Degrees(55 + rng.below(55)) } else { none },
+    min_head_m: F64(rng.below(4)) * 5.0,
+    max_head_m: between(edit rng, 15.0, 90.0),
+    pump_efficiency: between(edit rng, 0.2, 1.0),
+  }
+}
+
+const coarse_steps: List<Degrees> = [0.25, 0.3, 0.5, 0.7, 1, 2.5, 5]
+
+// Gives the plant a step. The other temperatures are nudged, so that they often don't fit it, and
+// the maximum is raised if need be to leave room for a multiple.
+pub fn with_a_step(edit rng: random.Rng, limits: Limits) -> Limits {
+  supply_step_k = coarse_steps[rng.below(coarse_steps.size)]
+  [lower, higher, faster, warmer] =
+    [0; 4].map(_ => Degrees.units(rng.below(2) * rng.below(100))) else panic("there are four")
+  Limits {
+    ..limits,
+    min_supply_c: limits.min_supply_c - lower,
+    max_supply_c: max(limits.max_supply_c, limits.min_supply_c + supply_step_k) + higher,
+    ramp_k_per_hour: limits.ramp_k_per_hour + faster,
+    previous_supply_c: limits.previous_supply_c.map(previous => previous + warmer),
+    supply_step_k,
+  }
+}
+
+pub fn with_and_without_a_step(edit rng: random.Rng, limits: Limits) -> Limits {
+  if each(false, true) { with_a_step(edit rng, limits) } else { limits }
+}
+
+// Up to 24 hours and their limits, with and without throttling valves and a supply step.
+pub fn random_day(seed: u32) -> (List<Town>, Limits) {
+  var rng = random.new(seed)
+  hours = random_hours(edit rng, 1 + rng.below(24))
+  limits = Limits { ..random_limits(edit rng), ramp_k_per_hour: Degrees.units(rng.below(600)) }
+  (hours, with_and_without_a_step(edit rng, limits))
+}
+
+pub fn plan_of(hours: [Town], limits: Limits) -> Plan {
+  plan(hours[0].network(), limits, hours.size, (name, hour) => {
+    i = hours[hour].substations.find_where(each => each.name == name) else panic("no such name")
+    hours[hour].demands_kw[i]
+  })
 }

@@ -1,9 +1,8 @@
 // Fallbacks, for the school and the limits in README.md's example.
 import ./mill_street { free_limits, plan_school, plan_with_shop, school_limits, to_school }
-import ./network { Pipe }
 import ./readings { setting_of, settings, supplies }
 import ./samples { pipe }
-import ./supply_tuner { plan }
+import ./supply_tuner { Degrees, Delivery, Fallback, Limits, Network, Pipe, Substation, plan }
 
 // Its pipe carries nothing, so it has the head that the school has.
 fn standing_shop(school: Delivery) -> Delivery {
