@@ -1,8 +1,8 @@
 // How cheap the schedules are that the search ends on.
 import random
-import ./mill_street { free_limits }
+import ./mill_street { free_limits, plan_school }
 import ./network { Pipe, Substation }
-import ./readings { planned }
+import ./readings { bindings, planned, settings }
 import ./reference { best_effort_c, grid, is_near, least_cost_kw, serves, without_the_standing }
 import ./samples {
   Town, pipe, plan_of, random_hours, random_limits, random_town, usual_limits, with_a_step,
@@ -89,6 +89,18 @@ test "a single hour's supply is best to a hundredth of a degree" (seed: u32) {
     other_kw = least_cost_kw(town, usual_limits, F64(other_c)) else continue
     expect planned.heat_loss_kwh + planned.pumping_kwh <= other_kw * (1.0 + 1e-6)
   }
+}
+
+test "a wasteful pump makes a hotter supply and less head the cheapest" {
+  usual = plan_school([120.0], free_limits)
+  expect settings(usual) == ["planned at 66.49 °C, 10.4 m"]
+  expect planned(usual).pumping_kwh.to_fixed(3) == "0.158"
+  expect bindings(planned(usual)) == ["school: hygiene"]
+
+  wasteful = plan_school([120.0], Limits { ..free_limits, pump_efficiency: 0.2 })
+  expect settings(wasteful) == ["planned at 66.71 °C, 9.2 m"]
+  expect planned(wasteful).pumping_kwh.to_fixed(3) == "0.464"
+  expect bindings(planned(wasteful)) == ["school: hygiene", "school: demand"]
 }
 
 // A substation and its demand, on a leaky pipe of its own from the plant.

@@ -94,6 +94,14 @@ test "an hour that can't be served falls back to the best effort, and its neighb
   expect school.head_m.to_fixed(2) == "0.35"
 }
 
+test "a report's unmet heat is for the highest setting, and a fallback's is for its own" {
+  verdict = plan_school([120.0, 2000.0, 120.0], school_limits).hours[1]
+  :reported(:demand_unmet([short]), some(best)) = verdict else panic("the school is short")
+  expect short.substation == "school" and short.unmet_heat_kw.to_fixed(1) == "963.1"
+  expect best.supply_c == 77 and best.head_m == 60.0
+  expect best.deliveries[0].unmet_heat_kw.to_fixed(1) == "1276.5"
+}
+
 test "with no hour to ramp from, the best effort is the plant's highest setting" {
   made = plan_school([120.0, 2000.0, 120.0], free_limits)
   expect settings(made) == [

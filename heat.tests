@@ -1,5 +1,7 @@
 // The heat that a substation gets, mostly at the school in README.md's example.
-import ./mill_street { free_limits, held_at, plan_school, plan_with_shop, to_school }
+import ./mill_street {
+  free_limits, held_at, plain_school, plan_school, plan_with_shop, throttling_shop, to_school,
+}
 import ./readings { bindings, figures, planned, settings }
 import ./supply_tuner { Limits, Network, Pipe, Substation, plan }
 
@@ -18,6 +20,20 @@ test "a bypass's water doesn't count toward the demand" {
   expect hour.deliveries[0].valve_flow_kg_per_s.to_fixed(3) == "1.574"
   expect hour.deliveries[0].unmet_heat_kw == 0.0
   expect bindings(hour) == ["school: demand"]
+}
+
+test "a bypass keeps an idle shop's water hot, with nothing through its valve" {
+  (throttles, setting, flow) =
+    each((false, "70.29 °C, 24.9 m", "0.086"), (true, "70.11 °C, 36.6 m", "0.128"))
+  school = Substation { name: "school", throttles }
+  shop = Substation { name: "shop", bypass_kg_per_s: 0.05, throttles }
+  made = plan_with_shop([120.0], [0.0], free_limits, school, shop)
+  expect settings(made) == ["planned at {setting}"]
+  expect bindings(planned(made)) == ["shop: hygiene"]
+
+  at_shop = planned(made).deliveries[1]
+  expect at_shop.flow_kg_per_s.to_fixed(3) == flow
+  expect at_shop.valve_flow_kg_per_s == 0.0 and at_shop.unmet_heat_kw == 0.0
 }
 
 test "an hour is reported if it would take the bypass's water to carry the demand" {
@@ -79,6 +95,26 @@ test "a fallback shows who lacks heat, where the report only names a standing sh
     expect school.valve_flow_kg_per_s.to_fixed(3) == "4.219"
     expect school.unmet_heat_kw.to_fixed(1) == "963.1"
   }
+}
+
+test "a rough pipe takes the full head to carry the demand" {
+  network = Network.new("plant", [Pipe { ..to_school(), friction_factor: 0.04 }], [plain_school])
+  made = plan(network, free_limits, 1, (_, _) => 400.0)
+  expect settings(made) == ["planned at 66.02 °C, 60.0 m"]
+  expect figures(planned(made).deliveries) == "school: 64.82 °C, 3.201 kg/s, 5.06 m"
+  expect bindings(planned(made)) == ["school: demand"]
+}
+
+test "a school that needs too much leaves the shop beyond it short of head, and so of heat" {
+  made = plan_with_shop([2000.0], [40.0], free_limits, shop: throttling_shop)
+  expect settings(made) == ["falls back to 95.00 °C, 60.0 m"]
+  :reported(:demand_unmet(short), some(fallback)) = made.hours[0] else panic("heat is unmet")
+  expect short == fallback.deliveries
+
+  [school, shop] = short else panic("both are short")
+  expect school.substation == "school" and school.unmet_heat_kw.to_fixed(1) == "982.5"
+  expect shop.substation == "shop" and shop.unmet_heat_kw.to_fixed(1) == "23.0"
+  expect shop.temperature_c.to_fixed(2) == "86.10" and shop.head_m.to_fixed(2) == "0.31"
 }
 
 test "with no head, all of the demand is unmet" {

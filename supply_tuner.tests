@@ -1,4 +1,5 @@
 import random
+import ./mill_street { free_limits, plain_school, plan_school, to_school }
 import ./readings { planned, supplies }
 import ./samples { pipe, usual_limits }
 
@@ -104,6 +105,20 @@ test "an impossible demand or limit is refused" {
 
   expect plan_streets([100.0], Limits { ..usual_limits, margin_k: -1 }) fails :bad_limit("margin_k")
   expect plan_streets([100.0], Limits { ..usual_limits, max_head_m: 1e300 }) fails :overflow(0)
+}
+
+test "of several faults, a limit is named first, then the ground, and then a demand" {
+  school_kw = [120.0, -1.0]
+  in_kelvins = Network.new("plant", [Pipe { ..to_school(), ground_c: 281.0 }], [plain_school])
+  bad_margin = Limits { ..free_limits, margin_k: -1 }
+  expect plan(in_kelvins, bad_margin, 2, (_, hour) => school_kw[hour]) fails :bad_limit("margin_k")
+  expect plan(in_kelvins, free_limits, 2, (_, hour) => school_kw[hour]) fails :ground_too_warm(
+    "plant-school"
+  )
+  expect plan_school(school_kw, free_limits) fails :bad_demand(BadDemand {
+    substation: "school",
+    hour: 1,
+  })
 }
 
 test "a demand that overflows in a pipe is refused, and not taken for standing water" {

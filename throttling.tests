@@ -29,6 +29,23 @@ test "a bypass doesn't throttle" {
   expect planned(made).deliveries[0].unmet_heat_kw == 0.0 and planned(made).binding.is_empty()
 }
 
+test "a joint in the pipe, and a dead end from it, change nothing" {
+  half = Pipe { ..to_school(), length_m: 450.0 }
+  jointed: List<Pipe> = [
+    Pipe { ..half, name: "far half", from: "joint" },
+    Pipe { ..half, name: "near half", to: "joint" },
+    pipe("joint", "dead end"),
+  ]
+
+  network = Network.new("plant", each(jointed, [to_school()]), [bypassed_school])
+  made = plan(network, free_limits, 1, (_, _) => 120.0)
+  expect settings(made) == ["planned at 66.35 °C, 10.0 m"]
+  expect made.heat_loss_kwh.to_fixed(2) == "15.84"
+  [school] = planned(made).deliveries else panic("there's one substation")
+  expect school.flow_kg_per_s.to_fixed(3) == "1.130"
+  expect school.valve_flow_kg_per_s.to_fixed(3) == "1.023"
+}
+
 test "a valve is wide open if the water is no warmer than its return temperature" {
   made = plan_school([120.0], held_at(30.0), Substation { ..throttling_school, return_c: 85.0 })
   :reported(:demand_unmet(short), some(fallback)) = made.hours[0] else panic("the school is short")
@@ -136,6 +153,23 @@ test "a huge maximum head doesn't change the plan" {
   }
 
   expect settings(plan_school([100.0], limits, throttling_school)) == ["planned at 67.48 °C, 8.2 m"]
+}
+
+test "a huge maximum head doesn't change a tuned fallback" {
+  limits = Limits {
+    ..free_limits,
+    min_head_m: 0.0,
+    max_head_m: each(60.0, 1e99),
+    supply_step_k: 0.5,
+  }
+
+  made = plan_with_shop([120.0], [0.0], limits, bypassed_school)
+  :reported(:too_cold([cold]), some(fallback)) = made.hours[0] else panic("just one is too cold")
+  expect cold.substation == "shop" and settings(made) == ["falls back to 66.50 °C, 9.9 m"]
+
+  school = fallback.deliveries[0]
+  expect school.temperature_c.to_fixed(2) == "63.13"
+  expect school.valve_flow_kg_per_s.to_fixed(3) == "1.018" and school.unmet_heat_kw == 0.0
 }
 
 test "a maximum head that may overflow is refused, or doesn't change the plan" {
