@@ -21,7 +21,9 @@ pub data Substation {
   rated_head_m: F64 = 5.0,
   rated_cooling_k: F64 = 30.0,
   return_c: F64 = 35.0,  // The coldest that it can make the water.
-  bypass_kg_per_s: F64 = 0.0,  // What else flows at the rated head, even with no demand.
+  // What else flows at the rated head, even with no demand. It goes around the heat exchanger, so
+  // it keeps the pipes hot, but heats nothing and carries none of the demand.
+  bypass_kg_per_s: F64 = 0.0,
   throttles: Bool = false,  // Whether the valve closes until it passes only what the demand needs.
 }
 

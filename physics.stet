@@ -4,7 +4,7 @@
 // root of the pump head, and their proportions only have to be worked out once for each hour.
 // That isn't so if a valve throttles, which throttling.stet deals with.
 
-part throttling
+part throttling, valve
 
 import math { pi }
 import extra/dual { Dual }
@@ -28,13 +28,11 @@ pub type Load {
   pub readonly demands_kw: List<F64>,
   pub readonly throttles: Bool,  // Whether any substation does.
   branch_flows: List<F64>,
-  outlet_flows: List<F64>,
-  valve_flows: List<F64>,
+  outlet_flows: List<WideOpen>,
   outlet_heads: List<F64>,
   plant_flow: F64,
 }
   where demands_kw.size == outlet_flows.size == outlet_heads.size == network.outlets.size,
-    valve_flows.size == network.outlets.size,
     branch_flows.size == network.branches.size
   // A list has room for an item for each node, so proofs know that `outcome` returns.
   claim @network.branches.size < 1 << 48
@@ -51,8 +49,25 @@ pub data Arrival {
   surplus_k: Sloped?,
 }
 
-pub fn Arrival.meets_demand(self) -> Bool {
-  if @surplus_k is some(surplus) { surplus.v >= 0.0 } else { true }
+inline fn Arrival.new(
+  temperature_c: Sloped,
+  head_m: Sloped,
+  intake: Intake,
+  surplus_k: Sloped?,
+) -> Arrival {
+  Arrival {
+    temperature_c,
+    flow_kg_per_s: intake.whole,
+    valve_flow_kg_per_s: intake.valve.v,
+    head_m,
+    surplus_k,
+  }
+}
+
+pub fn Arrival.meets_demand(self) -> Bool { is_demand_met(@surplus_k) }
+
+fn is_demand_met(surplus_k: Sloped?) -> Bool {
+  if surplus_k is some(surplus) { surplus.v >= 0.0 } else { true }
 }
 
 // The part of the demand that its valve's flow doesn't carry. It's worked out from the cooling that
@@ -78,17 +93,10 @@ pub fn Load.new(network: read Network, take demands_kw: List<F64>) -> Load {
 
   claim identical(result.network, network) and identical(result.demands_kw, old demands_kw)
 
-  outlets = List.filled_by(
-    demands_kw.size,
-    i => outlet_conductance(network.outlets[i].substation, demands_kw[i]),
-  )
+  outlets =
+    List.filled_by(demands_kw.size, i => WideOpen.new(network.outlets[i].substation, demands_kw[i]))
 
-  Split { conductances, root_heads, .. } = split(network, outlets)
-  valve_flows = List.filled_by(outlets.size, i => {
-    outlet = network.outlets[i]
-    valve_conductance(outlet.substation, demands_kw[i]) * root_heads[outlet.node]
-  })
-
+  Split { conductances, root_heads, .. } = split(network, outlets.map(outlet => outlet.whole))
   Load {
     network,
     demands_kw,
@@ -99,9 +107,8 @@ pub fn Load.new(network: read Network, take demands_kw: List<F64>) -> Load {
     ),
     outlet_flows: List.filled_by(
       outlets.size,
-      i => outlets[i] * root_heads[network.outlets[i].node],
+      i => outlets[i].scaled(root_heads[network.outlets[i].node]),
     ),
-    valve_flows,
     outlet_heads: network.outlets.map(outlet => root_heads[outlet.node] * root_heads[outlet.node]),
     plant_flow: conductances[0],
   }
@@ -136,29 +143,6 @@ fn split(network: Network, outlets: [F64]) -> Split {
   for i, branch in network.branches { root_heads.push(root_heads[branch.from_node] * shares[i]) }
 
   Split { conductances, shares, root_heads }
-}
-
-// That of a substation's wide open valve and its bypass together.
-fn outlet_conductance(substation: Substation, demand_kw: F64) -> F64 {
-  (rated_flow(substation, demand_kw) + substation.bypass_kg_per_s) / substation.rated_head_m.sqrt()
-}
-
-// That of its wide open valve alone.
-fn valve_conductance(substation: Substation, demand_kw: F64) -> F64 {
-  rounded_up(rated_flow(substation, demand_kw), substation, demand_kw)
-    / substation.rated_head_m.sqrt()
-}
-
-// A float loses its digits below 2e-308, which could leave a trace of demand unmet. So such a valve
-// flow is rounded up, if there's a bypass whose flow leaves room for that in the whole.
-fn rounded_up(valve_flow: F64, substation: Substation, demand_kw: F64) -> F64 {
-  least = min(F64.smallest_normal(), substation.bypass_kg_per_s)
-  if demand_kw != 0.0 and valve_flow < least { least } else { valve_flow }
-}
-
-// What its wide open valve passes at the rated head.
-fn rated_flow(substation: Substation, demand_kw: F64) -> F64 {
-  demand_kw / (specific_heat_kj_per_kg_k * substation.rated_cooling_k)
 }
 
 // An overflow gives NaN, which reaches every total. A share of 0 would pass for a shut pipe.
@@ -223,14 +207,11 @@ pub fn Load.outcome(self, supply_c: F64, head_m: F64) -> Outcome {
   Cooling { temperatures, heat_loss_kw } = cool(@network, supply, i => @branch_flows[i] * root_head)
   arrivals = List.filled_by(@network.outlets.size, i => {
     outlet = @network.outlets[i]
-    arrival(
-      outlet.substation,
-      @demands_kw[i],
-      temperatures[outlet.node],
-      @outlet_flows[i] * root_head.v,
-      @valve_flows[i] * root_head,
-      Sloped { v: @outlet_heads[i] * head_m, d: [0.0, @outlet_heads[i]] },
-    )
+    temperature_c = temperatures[outlet.node]
+    across_m = Sloped { v: @outlet_heads[i] * head_m, d: [0.0, @outlet_heads[i]] }
+    intake = @outlet_flows[i].intake(root_head)
+    surplus_k = intake.surplus_k(outlet.substation, @demands_kw[i], temperature_c)
+    Arrival.new(temperature_c, across_m, intake, surplus_k)
   })
 
   lift_kw = gravity_m_per_s2 / 1000.0 * @plant_flow * root_head * head
@@ -265,39 +246,16 @@ inline fn temperature_drop(pipe: Pipe, inlet_c: Sloped, flow: Sloped) -> Sloped 
 
 fn leak_kw_per_k(pipe: Pipe) -> F64 { pipe.insulation_w_per_m_k * pipe.length_m / 1000.0 }
 
-inline fn arrival(
-  substation: Substation,
-  demand_kw: F64,
-  temperature_c: Sloped,
-  flow: F64,
-  valve_flow: Sloped,
-  head_m: Sloped,
-) -> Arrival {
-  surplus_k: Sloped? = if demand_kw == 0.0 {
-    none
-  } else {
-    temperature_c - substation.return_c - demand_kw / (specific_heat_kj_per_kg_k * valve_flow)
-  }
-
-  Arrival {
-    temperature_c,
-    flow_kg_per_s: flow,
-    valve_flow_kg_per_s: valve_flow.v,
-    head_m,
-    surplus_k,
-  }
-}
-
-// This water gives up the demand, at 4.19 kJ for each kg and kelvin, without getting colder than
-// the substation can make it.
+// The valve's water gives up the demand, at 4.19 kJ for each kg and kelvin, without getting colder
+// than the substation can make it.
 pub spec fn carries(
   temperature_c: F64,
-  flow_kg_per_s: F64,
+  valve_flow_kg_per_s: F64,
   demand_kw: F64,
   substation: Substation,
 ) -> Bool {
   demand_kw == 0.0
-    or temperature_c - substation.return_c - demand_kw / (4.19 * flow_kg_per_s) >= 0.0
+    or temperature_c - substation.return_c - demand_kw / (4.19 * valve_flow_kg_per_s) >= 0.0
 }
 
 // No heat is unmet if the valve's water carries the demand. Otherwise the figure isn't negative,

@@ -19,22 +19,9 @@ const max_rounds = 1000
 // How many more steps are tried before a state that's only nearly settled will do.
 const polishing_rounds = 6
 
-// A valve passes this much of its needed flow, so that rounding can't leave its demand unmet.
-const rounding_allowance = 1.000000000001
-
 // Water that's this far below a return temperature, or further, only tells its valve to open. Any
 // value leads to the same state, but one that's near a real cooling gets there soonest.
 const far_too_cold_k = 60.0
-
-// A substation under one hour's demand.
-type Valve {
-  fixed: F64,       // The conductance that never throttles.
-  adjustable: F64,  // What else it has when it's wide open.
-  return_c: F64,
-  // The share of its demand that it meets wide open, for each kelvin of cooling at one meter of
-  // head.
-  capacity: F64,
-}
 
 // `value` is zero when a valve obeys its rule, and above zero if it should open. The slopes are
 // over relative changes in the opening and in the head's square root, and over the temperature.
@@ -108,28 +95,27 @@ fn throttled_arrival(
   claim result.has_true_surplus(demand_kw, substation)
     and result.has_no_excess(demand_kw, substation)
 
-  head = root_head * root_head
-  open_flow = outlet_conductance(substation, demand_kw) * root_head.v
-  open_valve_flow = valve_conductance(substation, demand_kw) * root_head
-  wide_open = arrival(substation, demand_kw, temperature_c, open_flow, open_valve_flow, head)
-  if not substation.throttles { return wide_open }
-
-  var flow = substation.bypass_kg_per_s * (head.v / substation.rated_head_m).sqrt()
-  var valve_flow: Sloped = 0.0
-  if demand_kw != 0.0 {
-    if not (temperature_c.v > substation.return_c) { return wide_open }
-    needed = demand_kw / (specific_heat_kj_per_kg_k * (temperature_c - substation.return_c))
-    valve_flow = needed * rounding_allowance
-    flow += valve_flow.v
-    valve_flow.v = rounded_up(valve_flow.v, substation, demand_kw)
+  head_m = root_head * root_head
+  wide_open = WideOpen.new(substation, demand_kw).intake(root_head)
+  intake = if substation.throttles {
+    throttled_intake(substation, demand_kw, temperature_c, head_m.v, wide_open)
+  } else {
+    wide_open
   }
 
-  // Each is compared by itself, since a small valve's flow is lost in a sum with its bypass's.
-  if not (open_flow > flow) { flow = open_flow }
-  if not (open_valve_flow.v > valve_flow.v) { valve_flow = open_valve_flow }
-  throttled = arrival(substation, demand_kw, temperature_c, flow, valve_flow, head)
-  if not (throttled.meets_demand() and wide_open.meets_demand()) { return throttled }
-  Arrival { ..throttled, surplus_k: wide_open.surplus_k }
+  surplus_k = surplus_in_reserve(
+    intake.surplus_k(substation, demand_kw, temperature_c),
+    wide_open.surplus_k(substation, demand_kw, temperature_c),
+  )
+
+  Arrival.new(temperature_c, head_m, intake, surplus_k)
+}
+
+// A valve that throttles has next to no surplus, however much further it could open. So it's
+// credited with what it would have wide open, which tells the search how far the head can fall. But
+// only the water that it really passes decides whether its demand is met.
+inline fn surplus_in_reserve(as_set_k: Sloped?, wide_open_k: Sloped?) -> Sloped? {
+  if is_demand_met(as_set_k) and is_demand_met(wide_open_k) { wide_open_k } else { as_set_k }
 }
 
 fn Load.throttled_flows(self, supply_c: F64, head_m: F64) -> Flows {
@@ -240,22 +226,6 @@ fn opened_by(step: Step, opening: F64) -> F64 {
     opening * (1.0 + max(more_flow, 0.0)) / ((1.0 - min(more_flow, 0.0)) * head_factor.sqrt()),
     1.0,
   )
-}
-
-fn Valve.new(substation: Substation, demand_kw: F64) -> Valve {
-  adjustable_kw = if substation.throttles { demand_kw } else { 0.0 }
-  capacity = 1.0 / (substation.rated_cooling_k * substation.rated_head_m.sqrt())
-  Valve {
-    fixed: outlet_conductance(substation, demand_kw - adjustable_kw),
-    adjustable: adjustable_kw / specific_heat_kj_per_kg_k * capacity,
-    return_c: substation.return_c,
-    capacity,
-  }
-}
-
-// The share of its demand that the valve would meet wide open.
-fn Valve.share_met(self, temperature_c: F64, root_head: F64) -> F64 {
-  @capacity * root_head * (temperature_c - @return_c)
 }
 
 // By its rule, a valve has no room left to open or no shortfall, and neither is negative. Fischer

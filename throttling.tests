@@ -6,7 +6,7 @@ import ./mill_street {
   throttling_shop, to_school,
 }
 import ./readings { bindings, costs, figures, planned, settings }
-import ./reference { bypass_flow, friction_m, is_near, needed_flow, predict, wide_open_flow }
+import ./reference { bypass_flow, friction_m, is_near, predict, wide_open_flow }
 import ./samples { Town, between, pipe, random_town, spread }
 import ./supply_tuner { plan }
 
@@ -268,7 +268,7 @@ fn expect_one_state(town: Town, supply_c: F64, head_m: F64) {
     expect (got.head_m.v - heads[substation.name]).abs() <= 1e-7 * head_m
 
     wide_open = wide_open_flow(town, i, got.head_m.v)
-    needed = needed_flow(town, i, got.temperature_c.v)
+    needed = reference.needed_flow(town, i, got.temperature_c.v)
     valve = if substation.throttles { min(needed, wide_open) } else { wide_open }
     flow = valve + bypass_flow(substation, got.head_m.v)
 
