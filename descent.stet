@@ -1,23 +1,23 @@
-// Lowers a schedule's heat loss plus pumping, step by step.
+// Lowers a schedule's heat loss plus pumping, in ever smaller moves.
 //
-// It starts from the hottest schedule, and only takes steps that keep every limit, so it always
-// holds a usable plan. A step moves any set of hours at once. Moving them one at a time would get
-// stuck wherever the ramp ties an hour to its neighbors.
+// It starts from the hottest schedule, and only makes moves that keep every limit, so it always
+// holds a usable plan. A move shifts any set of hours by the same number of the plant's steps.
+// Moving them one at a time would get stuck wherever the ramp ties an hour to its neighbors.
 
 import ./head { Excused, Tuning, is_enough, is_served, is_usable, is_usable_without, tune }
-import ./limits { BoundedLimits, Degrees, Limits, Liquid }
+import ./limits { BoundedLimits, Degrees, Difference, Limits, Liquid }
 import ./physics { Load }
-import ./ramp { Step }
+import ./ramp
 
 // An hour with substations that are excused is tuned for the others, which gives its fallback.
 //
 // An hour that can't be served even so has no tuning, and stays on the hottest schedule. That's its
-// best effort, or as near to the plant's limits as the ramp can get. No step changes its cost, so
+// best effort, or as near to the plant's limits as the ramp can get. No move changes its cost, so
 // it isn't counted.
 pub data Draft {
   schedule: List<Liquid>,
   tunings: List<Tuning?>,
-  excused: Frozen<List<Excused>>,  // No step changes it, so the drafts share it.
+  excused: Frozen<List<Excused>>,  // No move changes it, so the drafts share it.
   cost_rank: u64,
 } where schedule.size == tunings.size == excused.value.size
 
@@ -81,7 +81,7 @@ pub fn descend(loads: [Load], limits: BoundedLimits) -> Draft {
   var multiple = ramp.largest_multiple(limits), known: Known = List.filled(loads.size, Map())
   while multiple > 0 {
     decreases (multiple, draft.cost_rank)
-    invariant draft.is_sound(loads, limits)  // So stopping at any step would be safe.
+    invariant draft.is_sound(loads, limits)  // So stopping at any move would be safe.
     invariant known.size == loads.size and is_true_to(known, draft.excused.value, loads, limits)
     invariant every hour, tuned in draft.tunings {
       are_excused(draft.excused.value[hour], loads[hour], limits, hottest[hour])
@@ -98,11 +98,11 @@ pub fn descend(loads: [Load], limits: BoundedLimits) -> Draft {
         }
     }
 
-    step: Step = limits.supply_step_k * multiple
+    move_k: Difference = limits.supply_step_k * multiple
 
-    // A large step can overshoot, so a smaller one may have to go back up.
-    next = stepped(draft, loads, limits, -step, edit known)
-      else stepped(draft, loads, limits, step, edit known)
+    // A large move can overshoot, so a smaller one may have to go back up.
+    next = cheaper_draft(draft, loads, limits, -move_k, edit known)
+      else cheaper_draft(draft, loads, limits, move_k, edit known)
     if next is some(cheaper) { draft = cheaper } else { multiple /= 2 }
   }
 
@@ -151,20 +151,20 @@ fn excused_from(load: Load, limits: BoundedLimits, hottest_c: Degrees) -> Excuse
   excused
 }
 
-// Moves the hours that gain most by `step`, or returns none if nothing is gained.
+// Moves the hours that gain most by `move_k`, or returns none if nothing is gained.
 //
 // The slopes predict what each hour would gain. The hours that look best are then tried, and the
 // choice is made again with what was learned, until it's only of hours that have been tried.
-fn stepped(
+fn cheaper_draft(
   draft: Draft,
   loads: [Load],
   limits: BoundedLimits,
-  step: Step,
+  move_k: Difference,
   edit known: Known,
 ) -> Draft? {
   require draft.schedule.size == draft.tunings.size == loads.size == known.size
   proved require limits.has_possible_pump() and draft.is_sound(loads, limits)
-  proved require limits.is_on_step(step)
+  proved require limits.is_on_step(move_k)
   proved require is_true_to(known, draft.excused.value, loads, limits)
 
   claim known.size == loads.size
@@ -183,34 +183,34 @@ fn stepped(
   }
 
   var changes = draft.tunings.map(tuned => if tuned is some(tuning) {
-    tuning.slope_kw_per_k * F64(step)
+    tuning.slope_kw_per_k * F64(move_k)
   } else {
     F64.infinity()
   })
 
-  // Over a step that the search can't halve, and that's more than a hundredth, a slope can point
+  // Over a move that the search can't halve, and that's more than a hundredth, a slope can point
   // the wrong way. So each hour is then expected to save all that it costs, which gets it tried.
-  if limits.supply_step_k > 0.01 and step.abs() == limits.supply_step_k {
+  if limits.supply_step_k > 0.01 and move_k.abs() == limits.supply_step_k {
     for hour, tuned in draft.tunings {
       if tuned is some(tuning) { changes[hour] = -tuning.cost_kw }
     }
   }
 
   var attempts = List.filled(loads.size, Attempt.untried), untried_count = Int(loads.size)
-  var moves = ramp.cheapest_moves(draft.schedule, changes, step, limits.ramp_k_per_hour)
+  var moves = ramp.cheapest_moves(draft.schedule, changes, move_k, limits.ramp_k_per_hour)
   while untried_count > 0 {
     decreases untried_count
-    invariant ramp.can_move_together(moves, draft.schedule, step, limits.ramp_k_per_hour)
+    invariant ramp.can_move_together(moves, draft.schedule, move_k, limits.ramp_k_per_hour)
     invariant known.size == loads.size and is_true_to(known, draft.excused.value, loads, limits)
 
     count_before = untried_count
     for hour in 0..loads.size {
       invariant every other, tried in attempts {
-        is_fair(tried, draft, loads[other], limits, other, step)
+        is_fair(tried, draft, loads[other], limits, other, move_k)
       }
 
       if not moves[hour] or attempts[hour] is not :untried { continue }
-      attempts[hour] = attempt(draft, loads[hour], limits, hour, step, edit known[hour])
+      attempts[hour] = attempt(draft, loads[hour], limits, hour, move_k, edit known[hour])
       changes[hour] = match attempts[hour] {
         :allowed(tuning) => cost_kw(tuning) - cost_kw(draft.tunings[hour])
         else => F64.infinity()
@@ -220,10 +220,10 @@ fn stepped(
     }
 
     if untried_count == count_before { break }
-    moves = ramp.cheapest_moves(draft.schedule, changes, step, limits.ramp_k_per_hour)
+    moves = ramp.cheapest_moves(draft.schedule, changes, move_k, limits.ramp_k_per_hour)
   }
 
-  next = try moved(draft, moves, attempts, step)
+  next = try moved(draft, moves, attempts, move_k)
   if next.cost_rank < draft.cost_rank { next } else { none }
 }
 
@@ -234,19 +234,19 @@ fn attempt(
   load: Load,
   limits: BoundedLimits,
   hour: Size,
-  step: Step,
+  move_k: Difference,
   edit known: Map<Liquid, Tuning?>,
 ) -> Attempt {
   require hour < draft.schedule.size == draft.tunings.size
   proved require limits.has_possible_pump()
-  proved require limits.is_on_step(step)
+  proved require limits.is_on_step(move_k)
   proved require draft.tunings[hour] is none or limits.is_on_step(draft.schedule[hour])
   proved require are_tunings_of(known, draft.excused.value[hour], load, limits)
 
-  claim is_fair(result, draft, load, limits, hour, step)
+  claim is_fair(result, draft, load, limits, hour, move_k)
   claim are_tunings_of(known, draft.excused.value[hour], load, limits)
 
-  supply_c = Liquid.of(draft.schedule[hour] + step) else return :breaks_limit
+  supply_c = Liquid.of(draft.schedule[hour] + move_k) else return :breaks_limit
   if hour == 0 and not ramp.can_start_at(limits, supply_c) { return :breaks_limit }
   if draft.tunings[hour] is none { return :breaks_limit }
   excused = draft.excused.value[hour]
@@ -260,19 +260,19 @@ fn attempt(
 }
 
 // Returns none if an hour that moves would break a limit.
-fn moved(draft: Draft, moves: [Bool], attempts: [Attempt], step: Step) -> Draft? {
+fn moved(draft: Draft, moves: [Bool], attempts: [Attempt], move_k: Difference) -> Draft? {
   require moves.size == attempts.size == draft.schedule.size == draft.tunings.size
 
   claim if result is some(next) { next.schedule.size == next.tunings.size == moves.size }
   claim if result is some(next) { next.cost_rank == cost_rank(next.tunings) }
   claim if result is some(next) { identical(next.excused, draft.excused) }
-  claim if result is some(next) { has_moved(next, draft, moves, attempts, step) }
+  claim if result is some(next) { has_moved(next, draft, moves, attempts, move_k) }
 
   var next = copy draft
   for hour, attempt in attempts {
     if not moves[hour] { continue }
     :allowed(tuning) = attempt else return none
-    next.schedule[hour] = try Liquid.of(draft.schedule[hour] + step)
+    next.schedule[hour] = try Liquid.of(draft.schedule[hour] + move_k)
     next.tunings[hour] = tuning
   }
 
@@ -401,18 +401,18 @@ spec fn serve_the_same_hours(a: [Tuning?], b: [Tuning?]) -> Bool {
   a.size == b.size and every hour in 0..a.size { (a[hour] is none) == (b[hour] is none) }
 }
 
-// If the attempt was allowed, the hour can take the step, as far as its own limits go.
+// If the attempt was allowed, the hour can make the move, as far as its own limits go.
 spec fn is_fair(
   tried: Attempt,
   draft: Draft,
   load: Load,
   limits: Limits,
   hour: Int,
-  step: Degrees,
+  move_k: Degrees,
 ) -> Bool {
   :allowed(tuning) = tried else return true
   if not (0 <= hour < draft.schedule.size) { return false }
-  supply_c = draft.schedule[hour] + step
+  supply_c = draft.schedule[hour] + move_k
   draft.tunings[hour] is not none
     and is_usable_without(draft.excused.value[hour], load, limits, supply_c, tuning.head_m)
     and if hour == 0 and limits.previous_supply_c is some(previous) {
@@ -420,13 +420,13 @@ spec fn is_fair(
     }
 }
 
-// The chosen hours have taken the step, and the others are as they were.
+// The chosen hours have made the move, and the others are as they were.
 spec fn has_moved(
   next: Draft,
   draft: Draft,
   moves: [Bool],
   attempts: [Attempt],
-  step: Degrees,
+  move_k: Degrees,
 ) -> Bool {
   moves.size
       == attempts.size
@@ -436,7 +436,7 @@ spec fn has_moved(
       == next.tunings.size
     and every hour, is_chosen in moves {
       if is_chosen {
-        next.schedule[hour] == draft.schedule[hour] + step
+        next.schedule[hour] == draft.schedule[hour] + move_k
           and attempts[hour] is :allowed(tuning)
           and next.tunings[hour] is some(kept)
           and identical(kept, tuning)

@@ -152,8 +152,8 @@ fn tightest_by_head(
   tightest
 }
 
-// This is Newton's step in 1 / sqrt(head), in which the slack is nearly linear. It aims just above
-// zero, so that it doesn't approach the limit from the wrong side forever.
+// This is Newton's method in 1 / sqrt(head), in which the slack is nearly linear. It aims just
+// above zero, so that it doesn't approach the limit from the wrong side forever.
 fn head_without_slack(head_m: F64, slack_k: F64, slope_k_per_m: F64) -> F64 {
   excess_k = slack_k - close_enough_k / 2.0
   ratio = 1.0 + excess_k / (2.0 * head_m * slope_k_per_m)

@@ -57,6 +57,9 @@ pub const critical_point_c: Degrees = 374
 // A temperature at which water can be liquid.
 pub type Liquid = Degrees where 0 <= it <= critical_point_c
 
+// How far one liquid temperature is above another.
+pub type Difference = Degrees where -critical_point_c <= it <= critical_point_c
+
 fn is_liquid(celsius: Degrees) -> Bool { 0 <= celsius <= critical_point_c }
 
 // The coldest water that a substation may receive.

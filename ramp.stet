@@ -1,18 +1,21 @@
 // Schedules of supply temperatures, one for each hour, that keep to the ramp.
 
-import ./limits { BoundedLimits, Degrees, Limits, Liquid, critical_point_c, highest_supply_c }
+import ./limits {
+  BoundedLimits, Degrees, Difference, Limits, Liquid, critical_point_c, highest_supply_c,
+}
 
-// How far a supply temperature moves at once.
-pub type Step = Degrees where -critical_point_c <= it <= critical_point_c
+// The search starts with a move that's larger than this, so that a few cross a plant's range. The
+// exact size isn't critical. It's 512 hundredths, so the default step doubles to a move of 10.24 K.
+const first_move_above_k: Degrees = 5.12
 
-// How many of the plant's steps the search starts by moving. It's the least power of two that makes
-// more than 5.12 K, or 0 if one step would leave the liquid range.
+// How many of the plant's steps make the search's first move, or 0 if one would leave the liquid
+// range. It's a power of two, so that halving it gives whole steps, and ends at one.
 pub fn largest_multiple(limits: BoundedLimits) -> Size {
   claim limits.supply_step_k * result <= critical_point_c
 
   if limits.supply_step_k > critical_point_c { return 0 }
   var multiple = 1
-  while limits.supply_step_k * multiple <= 5.12 {
+  while limits.supply_step_k * multiple <= first_move_above_k {
     decreases 1024 - multiple
 
     multiple *= 2
@@ -83,13 +86,19 @@ pub fn can_start_at(limits: BoundedLimits, supply_c: Liquid) -> Bool {
   max(supply_c - previous, previous - supply_c) <= limits.ramp_k_per_hour
 }
 
-// Chooses the hours whose supply should move by `step`, so that the schedule keeps to the ramp and
-// the sum of their `changes` in cost is least. An hour may move at a loss, to make way for others.
-pub fn cheapest_moves(schedule: [Liquid], changes: [F64], step: Step, ramp: Degrees) -> List<Bool> {
+// Chooses the hours whose supply should move by `move_k`, so that the schedule keeps to the ramp
+// and the sum of their `changes` in cost is least. An hour may move at a loss, to make way for
+// others.
+pub fn cheapest_moves(
+  schedule: [Liquid],
+  changes: [F64],
+  move_k: Difference,
+  ramp: Degrees,
+) -> List<Bool> {
   require changes.size == schedule.size
 
   claim result.size == schedule.size
-  claim can_move_together(result, schedule, step, ramp)
+  claim can_move_together(result, schedule, move_k, ramp)
 
   // For each hour, the least sum up to it, if it stays and if it moves.
   var sums = List<Sums>()
@@ -100,8 +109,8 @@ pub fn cheapest_moves(schedule: [Liquid], changes: [F64], step: Step, ramp: Degr
       rise = schedule[hour] - schedule[hour - 1]
       before = sums[hour - 1]
       sums.push(Sums {
-        staying: before.of(before.should_move(false, rise, step, ramp)),
-        moving: before.of(before.should_move(true, rise, step, ramp)) + change,
+        staying: before.of(before.should_move(false, rise, move_k, ramp)),
+        moving: before.of(before.should_move(true, rise, move_k, ramp)) + change,
       })
     }
   }
@@ -111,14 +120,12 @@ pub fn cheapest_moves(schedule: [Liquid], changes: [F64], step: Step, ramp: Degr
     moves[hour] = if hour == schedule.size - 1 {
       sums[hour].moving < sums[hour].staying
     } else {
-      sums[hour].should_move(moves[hour + 1], schedule[hour + 1] - schedule[hour], step, ramp)
+      sums[hour].should_move(moves[hour + 1], schedule[hour + 1] - schedule[hour], move_k, ramp)
     }
   }
 
   moves
 }
-
-type Rise = Degrees where -critical_point_c <= it <= critical_point_c
 
 type Sums { staying: F64, moving: F64 }
 
@@ -128,8 +135,14 @@ fn Sums.of(self, moves: Bool) -> F64 {
 
 // Whether an hour should move, given whether the next one does and the rise between them. Doing as
 // the next one does always keeps to the ramp.
-fn Sums.should_move(self, next_moves: Bool, rise: Rise, step: Step, ramp: Degrees) -> Bool {
-  rise_if_apart = if next_moves { rise + step } else { rise - step }
+fn Sums.should_move(
+  self,
+  next_moves: Bool,
+  rise: Difference,
+  move_k: Difference,
+  ramp: Degrees,
+) -> Bool {
+  rise_if_apart = if next_moves { rise + move_k } else { rise - move_k }
   if max(rise_if_apart, -rise_if_apart) <= ramp { @moving < @staying } else { next_moves }
 }
 
@@ -147,13 +160,13 @@ pub spec fn keeps_ramp(schedule: [Degrees], limits: Limits) -> Bool {
 pub spec fn can_move_together(
   moves: [Bool],
   schedule: [Degrees],
-  step: Degrees,
+  move_k: Degrees,
   ramp: Degrees,
 ) -> Bool {
   moves.size == schedule.size and every hour in 1..schedule.size {
     moves[hour] == moves[hour - 1]
       or is_within(
-        schedule[hour] + (if moves[hour] { step } else { -step }),
+        schedule[hour] + (if moves[hour] { move_k } else { -move_k }),
         schedule[hour - 1],
         ramp,
       )

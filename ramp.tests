@@ -36,8 +36,9 @@ test "a peak comes down if the valleys beside it gain enough together" {
 }
 
 // The sum of the chosen changes, or none if moving those hours would break a ramp of 2.
-fn sum_if_allowed(schedule: [Degrees], changes: [F64], step: Degrees, moves: [Bool]) -> F64? {
-  moved = List.filled_by(schedule.size, hour => schedule[hour] + if moves[hour] { step } else { 0 })
+fn sum_if_allowed(schedule: [Degrees], changes: [F64], move_k: Degrees, moves: [Bool]) -> F64? {
+  moved =
+    List.filled_by(schedule.size, hour => schedule[hour] + if moves[hour] { move_k } else { 0 })
   var sum = 0.0
   for hour, change in changes {
     if hour > 0 and (moved[hour] - moved[hour - 1]).abs() > 2 { return none }
@@ -54,14 +55,14 @@ test "no other choice of hours is cheaper" (seed: u32) {
     changes.push(if rng.below(6) == 0 { F64.infinity() } else { F64(rng.below(11) - 6) })
   }
 
-  step = Degrees(rng.below(7) - 3)
+  move_k = Degrees(rng.below(7) - 3)
   choices = List.filled_by(
     1 << schedule.size,
     bits => List.filled_by(schedule.size, hour => ((bits >> hour) & 1) == 1),
   )
 
   least =
-    choices.filter_map(moves => sum_if_allowed(schedule, changes, step, moves)).min_by(sum => sum)
-  expect sum_if_allowed(schedule, changes, step, cheapest_moves(schedule, changes, step, 2))
+    choices.filter_map(moves => sum_if_allowed(schedule, changes, move_k, moves)).min_by(sum => sum)
+  expect sum_if_allowed(schedule, changes, move_k, cheapest_moves(schedule, changes, move_k, 2))
     == least
 }

@@ -16,7 +16,7 @@ const nearly_settled_within = 1e-8
 // It usually takes about five rounds, and a few hundred for the oddest networks that were tried.
 const max_rounds = 1000
 
-// How many more steps are tried before a state that's only nearly settled will do.
+// How many more corrections are tried before a state that's only nearly settled will do.
 const polishing_rounds = 6
 
 // Water that's this far below a return temperature, or further, only tells its valve to open. Any
@@ -44,12 +44,12 @@ type Warming { per_kelvin: F64, per_flow: F64 }
 // A small change at a node. Those in the head's square root and in the flow into it are relative.
 type Shift { root_head: F64 = 0.0, temperature_k: F64 = 0.0, inflow: F64 = 0.0 }
 
-// How something changes when the valves take their next step, and with a shift at its node.
-type Response { step: F64 = 0.0, per_root_head: F64 = 0.0, per_kelvin: F64 = 0.0 }
+// How something changes with the valves' next correction alone, and with a shift at its node.
+type Response { by_correction: F64 = 0.0, per_root_head: F64 = 0.0, per_kelvin: F64 = 0.0 }
 
-// The relative changes that a step is expected to make in a valve's opening, and in the square root
-// of its head.
-type Step { opening: F64, root_head: F64 }
+// The relative changes that a round of Newton's method is expected to make in a valve's opening,
+// and in the square root of its head.
+type Correction { opening: F64, root_head: F64 }
 
 // The square root of the head at each node, and the flow in each branch.
 type Flows { root_heads: List<Sloped>, in_branches: List<Sloped> }
@@ -135,7 +135,7 @@ fn Load.throttled_flows(self, supply_c: F64, head_m: F64) -> Flows {
 
   // The slopes allow for how the valves would answer another setting.
   var responses = state.responses(@network, valves, 0.0)
-  for edit response in responses { response.step = 0.0 }
+  for edit response in responses { response.by_correction = 0.0 }
   hotter = state.shifts(@network, responses, Shift { temperature_k: 1.0 })
   higher = state.shifts(@network, responses, Shift { root_head: 0.5 / head_m })
   Flows {
@@ -152,10 +152,10 @@ fn Load.throttled_flows(self, supply_c: F64, head_m: F64) -> Flows {
 
 // Returns none if the numbers are too extreme.
 //
-// Newton's steps alone can go round in circles, as valves flip between shut and wide open. So a
-// step that doesn't turn out as predicted is tried again with more damping, which moves the valves
-// more nearly as slow, real ones would. That also gets past a valve whose water gets colder as it
-// opens, in ground that's warmer than the water, where halving the step doesn't.
+// Newton's corrections alone can go round in circles, as valves flip between shut and wide open. So
+// a correction that doesn't turn out as predicted is tried again with more damping, which moves the
+// valves more nearly as slow, real ones would. That also gets past a valve whose water gets colder
+// as it opens, in ground that's warmer than the water, where halving the correction doesn't.
 fn settle(network: Network, valves: [Valve], supply_c: F64, root_head: F64) -> State? {
   require valves.size == network.outlets.size
 
@@ -168,9 +168,9 @@ fn settle(network: Network, valves: [Valve], supply_c: F64, root_head: F64) -> S
     if not state.squared_imbalance.is_finite() { return none }
 
     damping = caution * state.squared_imbalance.sqrt()
-    steps = state.steps(network, valves, damping)
-    next = State.new(network, valves, state.openings_after(steps), supply_c, root_head)
-    if next.squared_surprise(steps, damping) < state.squared_imbalance / 2.0 {
+    corrections = state.corrections(network, valves, damping)
+    next = State.new(network, valves, state.openings_after(corrections), supply_c, root_head)
+    if next.squared_surprise(corrections, damping) < state.squared_imbalance / 2.0 {
       state = next
       caution /= 4.0
     } else {
@@ -185,8 +185,8 @@ fn settle(network: Network, valves: [Valve], supply_c: F64, root_head: F64) -> S
   none
 }
 
-// The least head leaves a valve on the point of opening wide, where its rule has a corner. Steps
-// don't turn out as predicted there, but a few more undamped ones still settle it.
+// The least head leaves a valve on the point of opening wide, where its rule has a corner.
+// Corrections don't turn out as predicted there, but a few more undamped ones still settle it.
 fn polished(
   take start: State,
   network: Network,
@@ -200,8 +200,8 @@ fn polished(
 
   var best = start, state = best
   for _ in 0..polishing_rounds {
-    steps = state.steps(network, valves, 0.0)
-    state = State.new(network, valves, state.openings_after(steps), supply_c, root_head)
+    corrections = state.corrections(network, valves, 0.0)
+    state = State.new(network, valves, state.openings_after(corrections), supply_c, root_head)
     if state.worst_error <= settled_within { return state }
     if state.worst_error < best.worst_error { best = state }
   }
@@ -209,19 +209,19 @@ fn polished(
   best
 }
 
-fn State.openings_after(self, steps: [Step]) -> List<F64> {
-  require steps.size == @openings.size
+fn State.openings_after(self, corrections: [Correction]) -> List<F64> {
+  require corrections.size == @openings.size
 
-  claim result.size == steps.size
+  claim result.size == corrections.size
 
-  List.filled_by(steps.size, i => opened_by(steps[i], @openings[i]))
+  List.filled_by(corrections.size, i => opened_by(corrections[i], @openings[i]))
 }
 
 // The flow and the head change nearly linearly, and the opening doesn't, so it's worked out from
-// them. However large the step is, the valve stays between shut and wide open.
-fn opened_by(step: Step, opening: F64) -> F64 {
-  more_flow = step.opening + step.root_head
-  head_factor = max(1.0 + 2.0 * step.root_head, 0.01)
+// them. However large the correction is, the valve stays between shut and wide open.
+fn opened_by(correction: Correction, opening: F64) -> F64 {
+  more_flow = correction.opening + correction.root_head
+  head_factor = max(1.0 + 2.0 * correction.root_head, 0.01)
   min(
     opening * (1.0 + max(more_flow, 0.0)) / ((1.0 - min(more_flow, 0.0)) * head_factor.sqrt()),
     1.0,
@@ -303,9 +303,9 @@ fn State.fits(self, network: Network) -> Bool {
   @openings.size == network.outlets.size and @warmings.size == network.branches.size
 }
 
-// The steps that would leave each imbalance at `damping` times its change of opening, if everything
-// were linear.
-fn State.steps(self, network: Network, valves: [Valve], damping: F64) -> List<Step> {
+// The corrections that would leave each imbalance at `damping` times its change of opening, if
+// everything were linear.
+fn State.corrections(self, network: Network, valves: [Valve], damping: F64) -> List<Correction> {
   require @fits(network) and valves.size == network.outlets.size
 
   claim result.size == valves.size
@@ -313,20 +313,20 @@ fn State.steps(self, network: Network, valves: [Valve], damping: F64) -> List<St
   shifts = @shifts(network, @responses(network, valves, damping), Shift {})
   List.filled_by(valves.size, i => {
     shift = shifts[network.outlets[i].node]
-    Step {
+    Correction {
       opening: opening_response(@imbalances[i], damping).to(shift),
       root_head: shift.root_head,
     }
   })
 }
 
-// How far the imbalances are from what the steps that led here predicted.
-fn State.squared_surprise(self, steps: [Step], damping: F64) -> F64 {
-  require steps.size == @imbalances.size
+// How far the imbalances are from what the corrections that led here predicted.
+fn State.squared_surprise(self, corrections: [Correction], damping: F64) -> F64 {
+  require corrections.size == @imbalances.size
 
   var total = 0.0
-  for i, step in steps {
-    total += (@imbalances[i].value - damping * step.opening).powi(2)
+  for i, correction in corrections {
+    total += (@imbalances[i].value - damping * correction.opening).powi(2)
   }
 
   total
@@ -358,7 +358,7 @@ fn State.responses(self, network: Network, valves: [Valve], damping: F64) -> Lis
     scale =
       1.0 / (conductance + beyond.per_root_head * friction - beyond.per_kelvin * warming.per_flow)
     responses[i] = Response {
-      step: beyond.step * scale,
+      by_correction: beyond.by_correction * scale,
       per_root_head: beyond.per_root_head * (1.0 + friction) * scale,
       per_kelvin: beyond.per_kelvin * warming.per_kelvin * scale,
     }
@@ -396,18 +396,18 @@ fn friction_ratio(share: F64) -> F64 { 1.0 / (share * share) - 1.0 }
 fn opening_response(imbalance: Imbalance, damping: F64) -> Response {
   scale = 1.0 / (damping - imbalance.per_opening)
   Response {
-    step: imbalance.value * scale,
+    by_correction: imbalance.value * scale,
     per_root_head: imbalance.per_root_head * scale,
     per_kelvin: imbalance.per_kelvin * scale,
   }
 }
 
 fn Response.to(self, shift: Shift) -> F64 {
-  @step + @per_root_head * shift.root_head + @per_kelvin * shift.temperature_k
+  @by_correction + @per_root_head * shift.root_head + @per_kelvin * shift.temperature_k
 }
 
 fn Response.add(edit self, other: Response, weight: F64) {
-  @step += weight * other.step
+  @by_correction += weight * other.by_correction
   @per_root_head += weight * other.per_root_head
   @per_kelvin += weight * other.per_kelvin
 }
