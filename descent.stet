@@ -5,7 +5,7 @@
 // Moving them one at a time would get stuck wherever the ramp ties an hour to its neighbors.
 
 import ./head { Excused, Tuning, is_enough, is_served, is_usable, is_usable_without, tune }
-import ./limits { BoundedLimits, Degrees, Difference, Limits, Liquid }
+import ./limits { BoundedLimits, Degrees, Difference, Limits, Liquid, finest_step_k }
 import ./physics { Load }
 import ./ramp
 
@@ -36,7 +36,7 @@ pub fn Draft.head_m(self, hour: Size, limits: Limits) -> F64 {
 // What `tune` gave for each hour, at each supply that has been tried. About half of the search's
 // tries are repeats. They're only kept where valves throttle, since a small network with none is
 // tuned again faster than it's looked up.
-type Known = List<Map<Liquid, Tuning?>>
+type TuningCache = List<Map<Liquid, Tuning?>>
 
 pub fn descend(loads: [Load], limits: BoundedLimits) -> Draft {
   proved require limits.has_possible_pump()
@@ -78,11 +78,12 @@ pub fn descend(loads: [Load], limits: BoundedLimits) -> Draft {
     cost_rank: cost_rank(tunings),
   }
 
-  var multiple = ramp.largest_multiple(limits), known: Known = List.filled(loads.size, Map())
+  var multiple = ramp.largest_multiple(limits), cache: TuningCache = List.filled(loads.size, Map())
   while multiple > 0 {
     decreases (multiple, draft.cost_rank)
     invariant draft.is_sound(loads, limits)  // So stopping at any move would be safe.
-    invariant known.size == loads.size and is_true_to(known, draft.excused.value, loads, limits)
+    invariant cache.size == loads.size
+      and holds_usable_tunings(cache, draft.excused.value, loads, limits)
     invariant every hour, tuned in draft.tunings {
       are_excused(draft.excused.value[hour], loads[hour], limits, hottest[hour])
         and if tuned is none {
@@ -101,8 +102,8 @@ pub fn descend(loads: [Load], limits: BoundedLimits) -> Draft {
     move_k: Difference = limits.supply_step_k * multiple
 
     // A large move can overshoot, so a smaller one may have to go back up.
-    next = cheaper_draft(draft, loads, limits, -move_k, edit known)
-      else cheaper_draft(draft, loads, limits, move_k, edit known)
+    next = cheaper_draft(draft, loads, limits, -move_k, edit cache)
+      else cheaper_draft(draft, loads, limits, move_k, edit cache)
     if next is some(cheaper) { draft = cheaper } else { multiple /= 2 }
   }
 
@@ -152,23 +153,20 @@ fn excused_from(load: Load, limits: BoundedLimits, hottest_c: Degrees) -> Excuse
 }
 
 // Moves the hours that gain most by `move_k`, or returns none if nothing is gained.
-//
-// The slopes predict what each hour would gain. The hours that look best are then tried, and the
-// choice is made again with what was learned, until it's only of hours that have been tried.
 fn cheaper_draft(
   draft: Draft,
   loads: [Load],
   limits: BoundedLimits,
   move_k: Difference,
-  edit known: Known,
+  edit cache: TuningCache,
 ) -> Draft? {
-  require draft.schedule.size == draft.tunings.size == loads.size == known.size
+  require draft.schedule.size == draft.tunings.size == loads.size == cache.size
   proved require limits.has_possible_pump() and draft.is_sound(loads, limits)
   proved require limits.is_on_step(move_k)
-  proved require is_true_to(known, draft.excused.value, loads, limits)
+  proved require holds_usable_tunings(cache, draft.excused.value, loads, limits)
 
-  claim known.size == loads.size
-  claim is_true_to(known, draft.excused.value, loads, limits)
+  claim cache.size == loads.size
+  claim holds_usable_tunings(cache, draft.excused.value, loads, limits)
   claim if result is some(next) { next.schedule.size == next.tunings.size == loads.size }
   claim if result is some(next) { next.cost_rank < draft.cost_rank }
   claim if result is some(next) { identical(next.excused, draft.excused) }
@@ -182,35 +180,52 @@ fn cheaper_draft(
     }
   }
 
-  var changes = draft.tunings.map(tuned => if tuned is some(tuning) {
-    tuning.slope_kw_per_k * F64(move_k)
-  } else {
-    F64.infinity()
-  })
+  choice = choose_hours(draft, loads, limits, move_k, edit cache)
+  next = try moved(draft, choice.moves, choice.attempts, move_k)
+  if next.cost_rank < draft.cost_rank { next } else { none }
+}
 
-  // Over a move that the search can't halve, and that's more than a hundredth, a slope can point
-  // the wrong way. So each hour is then expected to save all that it costs, which gets it tried.
-  if limits.supply_step_k > 0.01 and move_k.abs() == limits.supply_step_k {
-    for hour, tuned in draft.tunings {
-      if tuned is some(tuning) { changes[hour] = -tuning.cost_kw }
-    }
+// Whether each hour should move, and what came of trying it.
+type Choice { moves: List<Bool>, attempts: List<Attempt> }
+
+// The hours that are predicted to gain most are tried, and the choice is made again with what was
+// learned, until it's only of hours that have been tried.
+fn choose_hours(
+  draft: Draft,
+  loads: [Load],
+  limits: BoundedLimits,
+  move_k: Difference,
+  edit cache: TuningCache,
+) -> Choice {
+  require draft.schedule.size == draft.tunings.size == loads.size == cache.size
+  proved require limits.has_possible_pump() and draft.is_sound(loads, limits)
+  proved require limits.is_on_step(move_k)
+  proved require holds_usable_tunings(cache, draft.excused.value, loads, limits)
+
+  claim result.moves.size == result.attempts.size == cache.size == loads.size
+  claim holds_usable_tunings(cache, draft.excused.value, loads, limits)
+  claim ramp.can_move_together(result.moves, draft.schedule, move_k, limits.ramp_k_per_hour)
+  claim every hour, tried in result.attempts {
+    is_usable_if_allowed(tried, draft, loads[hour], limits, hour, move_k)
   }
 
+  var changes = predicted_changes(draft.tunings, move_k, limits)
   var attempts = List.filled(loads.size, Attempt.untried), untried_count = Int(loads.size)
   var moves = ramp.cheapest_moves(draft.schedule, changes, move_k, limits.ramp_k_per_hour)
   while untried_count > 0 {
     decreases untried_count
     invariant ramp.can_move_together(moves, draft.schedule, move_k, limits.ramp_k_per_hour)
-    invariant known.size == loads.size and is_true_to(known, draft.excused.value, loads, limits)
+    invariant cache.size == loads.size
+      and holds_usable_tunings(cache, draft.excused.value, loads, limits)
 
     count_before = untried_count
     for hour in 0..loads.size {
       invariant every other, tried in attempts {
-        is_fair(tried, draft, loads[other], limits, other, move_k)
+        is_usable_if_allowed(tried, draft, loads[other], limits, other, move_k)
       }
 
       if not moves[hour] or attempts[hour] is not :untried { continue }
-      attempts[hour] = attempt(draft, loads[hour], limits, hour, move_k, edit known[hour])
+      attempts[hour] = attempt(draft, loads[hour], limits, hour, move_k, edit cache[hour])
       changes[hour] = match attempts[hour] {
         :allowed(tuning) => cost_kw(tuning) - cost_kw(draft.tunings[hour])
         else => F64.infinity()
@@ -223,8 +238,26 @@ fn cheaper_draft(
     moves = ramp.cheapest_moves(draft.schedule, changes, move_k, limits.ramp_k_per_hour)
   }
 
-  next = try moved(draft, moves, attempts, move_k)
-  if next.cost_rank < draft.cost_rank { next } else { none }
+  Choice { moves, attempts }
+}
+
+// How each hour's cost is expected to change if it moves. It's infinite for an hour that can't.
+fn predicted_changes(tunings: [Tuning?], move_k: Difference, limits: Limits) -> List<F64> {
+  claim result.size == tunings.size
+
+  if is_one_coarse_step(move_k, limits) {
+    // Each hour is expected to save all that it costs, which gets it tried.
+    tunings.map(tuned => tuned.map(tuning => -tuning.cost_kw) else F64.infinity())
+  } else {
+    tunings.map(
+      tuned => tuned.map(tuning => tuning.slope_kw_per_k * F64(move_k)) else F64.infinity()
+    )
+  }
+}
+
+// Over such a move a slope can point the wrong way, and no smaller move follows to make up for it.
+fn is_one_coarse_step(move_k: Difference, limits: Limits) -> Bool {
+  limits.supply_step_k > finest_step_k and move_k.abs() == limits.supply_step_k
 }
 
 type Attempt = untried | breaks_limit | allowed(Tuning)
@@ -235,23 +268,23 @@ fn attempt(
   limits: BoundedLimits,
   hour: Size,
   move_k: Difference,
-  edit known: Map<Liquid, Tuning?>,
+  edit cache: Map<Liquid, Tuning?>,
 ) -> Attempt {
   require hour < draft.schedule.size == draft.tunings.size
   proved require limits.has_possible_pump()
   proved require limits.is_on_step(move_k)
   proved require draft.tunings[hour] is none or limits.is_on_step(draft.schedule[hour])
-  proved require are_tunings_of(known, draft.excused.value[hour], load, limits)
+  proved require are_usable_tunings(cache, draft.excused.value[hour], load, limits)
 
-  claim is_fair(result, draft, load, limits, hour, move_k)
-  claim are_tunings_of(known, draft.excused.value[hour], load, limits)
+  claim is_usable_if_allowed(result, draft, load, limits, hour, move_k)
+  claim are_usable_tunings(cache, draft.excused.value[hour], load, limits)
 
   supply_c = Liquid.of(draft.schedule[hour] + move_k) else return :breaks_limit
   if hour == 0 and not ramp.can_start_at(limits, supply_c) { return :breaks_limit }
   if draft.tunings[hour] is none { return :breaks_limit }
   excused = draft.excused.value[hour]
   tuned = if load.throttles {
-    known.get_or_insert_by(supply_c, () => tune(load, limits, supply_c, excused))
+    cache.get_or_insert_by(supply_c, () => tune(load, limits, supply_c, excused))
   } else {
     tune(load, limits, supply_c, excused)
   }
@@ -379,12 +412,18 @@ spec fn are_excused(excused: Excused, load: Load, limits: Limits, hottest_c: Deg
   }
 }
 
-spec fn is_true_to(known: Known, excused: [Excused], loads: [Load], limits: Limits) -> Bool {
-  known.size == excused.size == loads.size
-    and every hour, tunings in known { are_tunings_of(tunings, excused[hour], loads[hour], limits) }
+spec fn holds_usable_tunings(
+  cache: TuningCache,
+  excused: [Excused],
+  loads: [Load],
+  limits: Limits,
+) -> Bool {
+  cache.size == excused.size == loads.size and every hour, tunings in cache {
+    are_usable_tunings(tunings, excused[hour], loads[hour], limits)
+  }
 }
 
-spec fn are_tunings_of(
+spec fn are_usable_tunings(
   tunings: Map<Liquid, Tuning?>,
   excused: Excused,
   load: Load,
@@ -402,7 +441,7 @@ spec fn serve_the_same_hours(a: [Tuning?], b: [Tuning?]) -> Bool {
 }
 
 // If the attempt was allowed, the hour can make the move, as far as its own limits go.
-spec fn is_fair(
+spec fn is_usable_if_allowed(
   tried: Attempt,
   draft: Draft,
   load: Load,

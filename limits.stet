@@ -4,6 +4,9 @@
 // rounding can't take a plan past a limit or a ramp.
 pub type Degrees = Decimal(2)
 
+// The least by which two temperatures can differ, and so the smallest step that a plant can have.
+pub const finest_step_k: Degrees = 0.01
+
 pub data Limits {
   hygiene_minimum_c: Degrees,
   margin_k: Degrees,  // Every substation gets water at least this far above the hygiene minimum.
