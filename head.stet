@@ -3,21 +3,15 @@
 // More head costs more pumping, and keeps the water hotter along the pipes, which loses more heat.
 // So the best head is the least one that serves every substation.
 
+import ./bracket { Bracket, max_tries }
 import ./limits { BoundedLimits, Degrees, Limits, required_c }
 import ./physics { Arrival, Load, Sloped, per_kelvin, per_meter }
 
-// The search ends once the tightest substation has no more than this to spare, and this share of
-// the head is worth at least as much to it.
+// A slack that's no more than this counts as nothing to spare.
 const close_enough_k = 1e-7
+
+// A head counts as the least if lowering it by this share would use up such a slack.
 const close_enough_share = 1e-4
-
-// It usually takes about five guesses. If they run out, each further try halves the floats that are
-// left, and a float has 64 bits. So the tries can't run out before the least head is found.
-const max_guesses = 60
-const max_tries = max_guesses + 64
-
-// From a head above this, it would take too many tries to get to a real one by halving it.
-const far_too_high_m = 1e6
 
 // An hour's best head, and its heat loss plus pumping. The slope is how that cost changes with the
 // supply temperature, if the head is kept at its best.
@@ -29,10 +23,6 @@ pub type Excused = Set<Int>
 // A head that has been tried. `slack_k` is what the tightest substation has to spare, and `guess_m`
 // is the head that would use that up.
 type Trial { head_m: F64, serves: Bool, cost_kw: Sloped, slack_k: Sloped, guess_m: F64 }
-
-fn Trial.is_close_enough(self) -> Bool {
-  @slack_k.v <= close_enough_k <= close_enough_share * @head_m * per_meter(@slack_k)
-}
 
 pub fn is_hygienic(arrival: Arrival, limits: BoundedLimits) -> Bool {
   arrival.temperature_c.v >= required_c(limits)
@@ -54,36 +44,70 @@ pub fn tune(load: Load, limits: BoundedLimits, supply_c: Degrees, excused: Excus
   }
 
   if not limits.is_in_supply_range(supply_c) { return none }
+  least = try least_head(load, limits, supply_c, excused)
+  Tuning {
+    head_m: least.head_m,
+    cost_kw: least.cost_kw.v,
+    slope_kw_per_k: least.slope_kw_per_k(limits.min_head_m),
+  }
+}
+
+// Returns none if the full head doesn't serve.
+inline fn least_head(
+  load: Load,
+  limits: BoundedLimits,
+  supply_c: Degrees,
+  excused: Excused,
+) -> Trial? {
+  proved require limits.has_possible_pump()
+
+  claim (result is not none) == serves_all_but(excused, load, limits, supply_c, limits.max_head_m)
+  claim if result is some(least) {
+    limits.min_head_m <= least.head_m <= limits.max_head_m
+      and serves_all_but(excused, load, limits, supply_c, least.head_m)
+  }
+
   var best = try_head(load, limits, supply_c, limits.max_head_m, excused)
   if not best.serves { return none }
 
-  var latest = best, too_low: F64? = none
+  var guess_m = best.guess_m, too_low_m: F64? = none
   for tries in 0..max_tries {
     // Only a head that was tried is returned, so a poor guess can't break a limit.
-    invariant is_usable_without(excused, load, limits, supply_c, best.head_m)
-    invariant if too_low is some(low) { low >= limits.min_head_m }
+    invariant limits.min_head_m <= best.head_m <= limits.max_head_m
+    invariant serves_all_but(excused, load, limits, supply_c, best.head_m)
+    invariant if too_low_m is some(low_m) { low_m >= limits.min_head_m }
 
-    if best.head_m == limits.min_head_m or best.is_close_enough() { break }
-    guess_m: F64? = if tries < max_guesses { latest.guess_m } else { none }
-    head_m = next_head(guess_m, too_low, best.head_m, limits.min_head_m) else break
-    latest = try_head(load, limits, supply_c, head_m, excused)
-    if latest.serves { best = latest } else { too_low = head_m }
+    if best.head_m == limits.min_head_m or best.only_just_serves() { break }
+    bounds = Bracket { too_low_m, enough_m: best.head_m }
+    head_m = bounds.next_head(guess_m, tries, limits.min_head_m) else break
+    trial = try_head(load, limits, supply_c, head_m, excused)
+    guess_m = trial.guess_m
+    if trial.serves { best = trial } else { too_low_m = head_m }
   }
 
+  best
+}
+
+// Having nothing to spare isn't enough. At a huge head the water hardly cools on its way, so a
+// supply that's just hot enough has the same tiny slack at far lower heads too.
+fn Trial.only_just_serves(self) -> Bool {
+  lost_with_less_head_k = close_enough_share * @head_m * per_meter(@slack_k)
+  @slack_k.v <= close_enough_k and lost_with_less_head_k >= close_enough_k
+}
+
+// How the cost changes with the supply temperature, if this is the least head and it's kept so.
+fn Trial.slope_kw_per_k(self, min_head_m: F64) -> F64 {
   // With no head nothing flows, whatever the supply. The slopes of its square root aren't numbers.
-  if best.head_m == 0.0 {
-    return Tuning { head_m: best.head_m, cost_kw: best.cost_kw.v, slope_kw_per_k: 0.0 }
-  }
+  if @head_m == 0.0 { return 0.0 }
 
   // Above its minimum, the head moves with the temperature so as to leave the slack unchanged.
-  meters_per_kelvin = if best.head_m == limits.min_head_m {
+  meters_per_kelvin = if @head_m == min_head_m {
     0.0
   } else {
-    -per_kelvin(best.slack_k) / per_meter(best.slack_k)
+    -per_kelvin(@slack_k) / per_meter(@slack_k)
   }
 
-  slope_kw_per_k = per_kelvin(best.cost_kw) + per_meter(best.cost_kw) * meters_per_kelvin
-  Tuning { head_m: best.head_m, cost_kw: best.cost_kw.v, slope_kw_per_k }
+  per_kelvin(@cost_kw) + per_meter(@cost_kw) * meters_per_kelvin
 }
 
 inline fn try_head(
@@ -97,7 +121,7 @@ inline fn try_head(
   claim result.serves == serves_all_but(excused, load, limits, supply_c, head_m)
 
   outcome = load.outcome(F64(supply_c), head_m)
-  var serves = true, slack_k = Sloped { v: F64.infinity(), d: [0.0, 0.0] }
+  var serves = true, tightest = Tightest { throttles: load.throttles }
   for i, arrival in outcome.arrivals {
     // This loop is hot, so only those who fall short are looked up.
     if not is_served(arrival, limits) {
@@ -105,51 +129,53 @@ inline fn try_head(
       serves = false
     }
 
-    slack_k = tighter(slack_k, arrival.temperature_c - required_c(limits))
-    if arrival.surplus_k is some(surplus) { slack_k = tighter(slack_k, surplus) }
+    tightest.consider(arrival.temperature_c - required_c(limits), arrival.head_m)
+    if arrival.surplus_k is some(surplus) { tightest.consider(surplus, arrival.head_m) }
   }
 
   cost_kw = outcome.heat_loss_kw + outcome.lift_kw / limits.pump_efficiency
-  if not load.throttles {
-    guess_m = head_without_slack(head_m, slack_k.v, per_meter(slack_k))
-    return Trial { head_m, serves, cost_kw, slack_k, guess_m }
-  }
-
-  (tightest_k, guess_m) = tightest_by_head(outcome.arrivals, limits, head_m, excused)
-  Trial { head_m, serves, cost_kw, slack_k: tightest_k, guess_m }
+  Trial { head_m, serves, cost_kw, slack_k: tightest.slack_k, guess_m: tightest.guess_m(head_m) }
 }
 
-// This is `min`, with a shortcut for the usual case.
-inline fn tighter(so_far: Sloped, next: Sloped) -> Sloped {
-  if so_far.v <= next.v { so_far } else { so_far.min(next) }
+// The slack that would run out first if the head were lowered, of those considered so far.
+//
+// If no valve throttles, that's the least one. Otherwise the least may not depend on the head at
+// all, so it's the one whose substation needs the largest share of the head that's across it.
+type Tightest {
+  throttles: Bool,
+  slack_k: Sloped = Sloped { v: F64.infinity(), d: [0.0, 0.0] },
+  // Where valves throttle, these are that share, and the change in the plant's head that would
+  // leave just that much.
+  needed_share: F64 = 0.0,
+  head_change_m: F64 = 0.0,
 }
 
-// Where valves throttle, the least slack may not depend on the head at all. So the tightest
-// substation is the one that needs the largest share of the head that's across it. This returns its
-// slack, and the plant's head that would use that up.
-fn tightest_by_head(
-  arrivals: [Arrival],
-  limits: BoundedLimits,
-  head_m: F64,
-  excused: Excused,
-) -> (Sloped, F64) {
-  var tightest = (Sloped { v: F64.infinity(), d: [0.0, 0.0] }, 0.0), largest_share = 0.0
-  for i, arrival in arrivals {
-    if not is_served(arrival, limits) and excused.has(i) { continue }
-    (across_m, gain) = (arrival.head_m.v, per_meter(arrival.head_m))
-    hygiene_k = arrival.temperature_c - required_c(limits)
-    for slack_k in [hygiene_k, arrival.surplus_k else hygiene_k] {
-      needed_m = head_without_slack(across_m, slack_k.v, per_meter(slack_k) / gain)
-      if needed_m > largest_share * across_m {
-        largest_share = needed_m / across_m
-
-        // The friction hardly changes, so the head across it is nearly linear in the plant's.
-        tightest = (slack_k, head_m + (needed_m - across_m) / gain)
-      }
-    }
+// `across_m` is the head across the substation that has this slack.
+inline fn Tightest.consider(edit self, slack_k: Sloped, across_m: Sloped) {
+  if not @throttles {
+    if @slack_k.v <= slack_k.v { return }  // This is usual, and faster than `min`.
+    @slack_k = @slack_k.min(slack_k)
+    return
   }
 
-  tightest
+  gain = per_meter(across_m)
+  needed_m = head_without_slack(across_m.v, slack_k.v, per_meter(slack_k) / gain)
+  if needed_m > @needed_share * across_m.v {
+    @slack_k = slack_k
+    @needed_share = needed_m / across_m.v
+
+    // The friction hardly changes, so the head across it is nearly linear in the plant's.
+    @head_change_m = (needed_m - across_m.v) / gain
+  }
+}
+
+// The plant's head that would use up the slack, given the one that it has.
+inline fn Tightest.guess_m(self, head_m: F64) -> F64 {
+  if @throttles {
+    head_m + @head_change_m
+  } else {
+    head_without_slack(head_m, @slack_k.v, per_meter(@slack_k))
+  }
 }
 
 // This is Newton's method in 1 / sqrt(head), in which the slack is nearly linear. It aims just
@@ -158,20 +184,6 @@ fn head_without_slack(head_m: F64, slack_k: F64, slope_k_per_m: F64) -> F64 {
   excess_k = slack_k - close_enough_k / 2.0
   ratio = 1.0 + excess_k / (2.0 * head_m * slope_k_per_m)
   head_m / (ratio * ratio)
-}
-
-// Chooses a head below `enough`, and above any that was too low. Returns none if there's none left.
-fn next_head(guess: F64?, too_low: F64?, enough: F64, min_head_m: F64) -> F64? {
-  low = too_low else min_head_m
-  if guess is some(head_m) and low < head_m < enough { return head_m }
-  if too_low is none { return min_head_m }
-  middle = if guess is none or enough > far_too_high_m {
-    F64.from_ordered_bits(low.ordered_bits() / 2 + enough.ordered_bits() / 2)
-  } else {
-    (low + enough) / 2.0
-  }
-
-  if low < middle < enough { middle } else { none }
 }
 
 // The setting is within the plant's limits, and serves every substation.
