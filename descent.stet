@@ -42,7 +42,7 @@ pub fn descend(loads: [Load], limits: BoundedLimits) -> Draft {
   proved require limits.has_possible_pump()
 
   claim result.schedule.size == result.tunings.size == loads.size
-  claim result.is_sound(loads, limits)
+  claim result.keeps_limits(loads, limits)
 
   // No hour that the hottest schedule serves is given up.
   claim every hour, supply_c in ramp.hottest_schedule(limits, loads.size) {
@@ -81,7 +81,7 @@ pub fn descend(loads: [Load], limits: BoundedLimits) -> Draft {
   var multiple = ramp.largest_multiple(limits), cache: TuningCache = List.filled(loads.size, Map())
   while multiple > 0 {
     decreases (multiple, draft.cost_rank)
-    invariant draft.is_sound(loads, limits)  // So stopping at any move would be safe.
+    invariant draft.keeps_limits(loads, limits)  // So stopping at any move would be safe.
     invariant cache.size == loads.size
       and holds_usable_tunings(cache, draft.excused.value, loads, limits)
     invariant every hour, tuned in draft.tunings {
@@ -161,7 +161,7 @@ fn cheaper_draft(
   edit cache: TuningCache,
 ) -> Draft? {
   require draft.schedule.size == draft.tunings.size == loads.size == cache.size
-  proved require limits.has_possible_pump() and draft.is_sound(loads, limits)
+  proved require limits.has_possible_pump() and draft.keeps_limits(loads, limits)
   proved require limits.is_on_step(move_k)
   proved require holds_usable_tunings(cache, draft.excused.value, loads, limits)
 
@@ -171,7 +171,7 @@ fn cheaper_draft(
   claim if result is some(next) { next.cost_rank < draft.cost_rank }
   claim if result is some(next) { identical(next.excused, draft.excused) }
   claim if result is some(next) {
-    next.is_sound(loads, limits) and serve_the_same_hours(next.tunings, draft.tunings)
+    next.keeps_limits(loads, limits) and serve_the_same_hours(next.tunings, draft.tunings)
   }
 
   claim if result is some(next) {
@@ -198,7 +198,7 @@ fn choose_hours(
   edit cache: TuningCache,
 ) -> Choice {
   require draft.schedule.size == draft.tunings.size == loads.size == cache.size
-  proved require limits.has_possible_pump() and draft.is_sound(loads, limits)
+  proved require limits.has_possible_pump() and draft.keeps_limits(loads, limits)
   proved require limits.is_on_step(move_k)
   proved require holds_usable_tunings(cache, draft.excused.value, loads, limits)
 
@@ -320,7 +320,7 @@ fn cost_rank(tunings: [Tuning?]) -> u64 { tunings.sum(cost_kw).ordered_bits() }
 fn cost_kw(tuning: Tuning?) -> F64 { tuning?.cost_kw else 0.0 }
 
 // The schedule keeps to the ramp, and each hour that has a tuning has a usable setting.
-pub spec fn Draft.is_sound(self, loads: [Load], limits: Limits) -> Bool {
+pub spec fn Draft.keeps_limits(self, loads: [Load], limits: Limits) -> Bool {
   @schedule.size == loads.size
     and @tunings.size == loads.size
     and @cost_rank == cost_rank(@tunings)

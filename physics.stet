@@ -74,7 +74,7 @@ fn is_demand_met(surplus_k: Sloped?) -> Bool {
 // the surplus is, so that rounding can't make the two disagree.
 pub fn Arrival.unmet_heat_kw(self, demand_kw: F64, substation: Substation) -> F64 {
   claim if @has_true_surplus(demand_kw, substation) {
-    is_fair_unmet_heat(result, @temperature_c.v, @valve_flow_kg_per_s, demand_kw, substation)
+    is_consistent_unmet_heat(result, @temperature_c.v, @valve_flow_kg_per_s, demand_kw, substation)
   }
 
   if @meets_demand() { return 0.0 }
@@ -260,7 +260,7 @@ pub spec fn carries(
 
 // No heat is unmet if the valve's water carries the demand. Otherwise the figure isn't negative,
 // and is all of the demand if the water is no warmer than the return temperature.
-pub spec fn is_fair_unmet_heat(
+pub spec fn is_consistent_unmet_heat(
   unmet_kw: F64,
   temperature_c: F64,
   valve_flow_kg_per_s: F64,

@@ -4,7 +4,9 @@ import ./descent { Draft }
 import ./head { is_allowed, is_hygienic, is_usable }
 import ./limits { BoundedLimits, Degrees, Limits, highest_supply_c, required_c }
 import ./network { Network, Substation }
-import ./physics { Arrival, Load, carries, is_fair_unmet_heat, is_no_more_than_needed }
+import ./physics {
+  Arrival, Load, Outcome, carries, is_consistent_unmet_heat, is_no_more_than_needed,
+}
 import ./ramp
 
 // `hours` has an entry for every hour, in order. The totals are of the planned hours.
@@ -79,7 +81,7 @@ fn names(short: [Delivery]) -> Text { short.map(each => each.substation).join(",
 
 pub fn write_up(draft: Draft, loads: [Load], limits: BoundedLimits) -> Plan {
   require draft.schedule.size == draft.tunings.size == loads.size
-  proved require limits.has_possible_pump() and draft.is_sound(loads, limits)
+  proved require limits.has_possible_pump() and draft.keeps_limits(loads, limits)
   proved require draft.is_never_worse_than_best_effort(loads, limits)
 
   claim result.hours.size == loads.size and keeps_ramp(result.hours, limits)
@@ -89,7 +91,7 @@ pub fn write_up(draft: Draft, loads: [Load], limits: BoundedLimits) -> Plan {
         planned.supply_c == draft.schedule[i]
           and is_usable(loads[i], limits, planned.supply_c, planned.head_m)
           and is_as_modeled(planned, loads[i])
-          and carries_demands(planned, loads[i].network, loads[i].demands_kw)
+          and carries_demands(planned.deliveries, loads[i].network, loads[i].demands_kw)
       }
   }
 
@@ -103,13 +105,18 @@ pub fn write_up(draft: Draft, loads: [Load], limits: BoundedLimits) -> Plan {
         and if found is some(setting) {
           setting.supply_c == draft.schedule[i]
             and is_allowed(limits, setting.supply_c, setting.head_m)
-            and is_sound_fallback(setting, loads[i], i, limits)
+            and is_fallback_as_modeled(setting, loads[i])
+            and is_as_good_as_best_effort(setting, loads[i], i, limits)
         }
     }
   }
 
   claim every i, hour in result.hours {
-    has_sound_deliveries(hour, loads[i].network, loads[i].demands_kw)
+    lists_no_more_water_than_needed(hour, loads[i].network, loads[i].demands_kw)
+  }
+
+  claim every i, hour in result.hours {
+    lists_consistent_unmet_heat(hour, loads[i].network, loads[i].demands_kw)
   }
 
   proof ramp.ramps_add_up(draft.schedule, limits)
@@ -121,56 +128,47 @@ fn verdict(draft: Draft, hour: Size, load: Load, limits: BoundedLimits) -> Hour 
   require hour < draft.schedule.size
 
   supply_c = draft.schedule[hour]
-  head_m = draft.head_m(hour, limits)
-  if draft.is_planned(hour) {
-    return :planned(planned_hour(load, limits, supply_c, head_m))
-  }
-
   if not limits.allows_supply(supply_c) { return :reported(report(load, limits), none) }
-  :reported(report(load, limits), fallback(load, limits, supply_c, head_m))
-}
 
-fn planned_hour(load: Load, limits: BoundedLimits, supply_c: Degrees, head_m: F64) -> PlannedHour {
-  claim result.supply_c == supply_c and identical(result.head_m, head_m)
-  claim is_as_modeled(result, load)
-  claim are_sound(result.deliveries, load.network, load.demands_kw)
-  claim if is_usable(load, limits, supply_c, head_m) {
-    carries_demands(result, load.network, load.demands_kw)
-  }
-
-  outcome = load.outcome(F64(supply_c), head_m)
-  PlannedHour {
-    supply_c,
-    head_m,
-    heat_loss_kwh: outcome.heat_loss_kw.v,
-    pumping_kwh: outcome.lift_kw.v / limits.pump_efficiency,
-    deliveries: deliveries(load, outcome.arrivals, limits),
-    binding: binding(load.network, outcome.arrivals, limits),
+  head_m = draft.head_m(hour, limits)
+  Figures { heat_loss_kwh, pumping_kwh, deliveries, arrivals } =
+    figures_at(load, limits, supply_c, head_m)
+  if draft.is_planned(hour) {
+    binding = those_binding(load.network, arrivals, limits)
+    :planned(PlannedHour { supply_c, head_m, heat_loss_kwh, pumping_kwh, deliveries, binding })
+  } else {
+    fallback = Fallback { supply_c, head_m, heat_loss_kwh, pumping_kwh, deliveries }
+    :reported(report(load, limits), fallback)
   }
 }
 
-fn fallback(load: Load, limits: BoundedLimits, supply_c: Degrees, head_m: F64) -> Fallback {
-  claim result.supply_c == supply_c and identical(result.head_m, head_m)
+// What an hour at one setting comes to, whether it's planned or a fallback.
+type Figures {
+  heat_loss_kwh: F64,
+  pumping_kwh: F64,
+  deliveries: List<Delivery>,
+  arrivals: List<Arrival>,
+}
+
+fn figures_at(load: Load, limits: BoundedLimits, supply_c: Degrees, head_m: F64) -> Figures {
+  claim result.arrivals.size == load.network.outlets.size
   claim lists_everyone(result.deliveries, load, supply_c, head_m)
-  claim are_sound(result.deliveries, load.network, load.demands_kw)
+  claim have_no_more_water_than_needed(result.deliveries, load.network, load.demands_kw)
+  claim have_consistent_unmet_heat(result.deliveries, load.network, load.demands_kw)
+  claim if is_usable(load, limits, supply_c, head_m) {
+    carries_demands(result.deliveries, load.network, load.demands_kw)
+  }
 
-  outcome = load.outcome(F64(supply_c), head_m)
-  Fallback {
-    supply_c,
-    head_m,
-    heat_loss_kwh: outcome.heat_loss_kw.v,
-    pumping_kwh: outcome.lift_kw.v / limits.pump_efficiency,
-    deliveries: deliveries(load, outcome.arrivals, limits),
+  Outcome { arrivals, heat_loss_kw, lift_kw } = load.outcome(F64(supply_c), head_m)
+  Figures {
+    heat_loss_kwh: heat_loss_kw.v,
+    pumping_kwh: lift_kw.v / limits.pump_efficiency,
+    deliveries: List.filled_by(arrivals.size, i => delivery(load, i, arrivals[i], limits)),
+    arrivals,
   }
 }
 
-fn deliveries(load: Load, arrivals: [Arrival], limits: BoundedLimits) -> List<Delivery> {
-  require arrivals.size == load.network.outlets.size
-
-  List.filled_by(arrivals.size, i => delivery(load, i, arrivals[i], limits))
-}
-
-fn binding(network: Network, arrivals: [Arrival], limits: BoundedLimits) -> List<Binding> {
+fn those_binding(network: Network, arrivals: [Arrival], limits: BoundedLimits) -> List<Binding> {
   require arrivals.size == network.outlets.size
 
   var found = List<Binding>()
@@ -192,7 +190,8 @@ fn binding(network: Network, arrivals: [Arrival], limits: BoundedLimits) -> List
 fn report(load: Load, limits: BoundedLimits) -> Report {
   claim is_explained(result, load, limits)
   claim if result is :too_cold(short) | :demand_unmet(short) {
-    are_sound(short, load.network, load.demands_kw)
+    have_no_more_water_than_needed(short, load.network, load.demands_kw)
+      and have_consistent_unmet_heat(short, load.network, load.demands_kw)
   }
 
   arrivals = load.outcome(F64(highest_supply_c(limits)), limits.max_head_m).arrivals
@@ -240,12 +239,21 @@ pub spec fn is_as_modeled(hour: PlannedHour, load: Load) -> Bool {
   lists_everyone(hour.deliveries, load, hour.supply_c, hour.head_m)
 }
 
-// The fallback lists what the model gives, and does what the best effort would.
-pub spec fn is_sound_fallback(found: Fallback, load: Load, hour: Int, limits: Limits) -> Bool {
+pub spec fn is_fallback_as_modeled(found: Fallback, load: Load) -> Bool {
   opaque
 
   lists_everyone(found.deliveries, load, found.supply_c, found.head_m)
-    and descent.matches_best_effort(load, hour, limits, found.supply_c, found.head_m)
+}
+
+pub spec fn is_as_good_as_best_effort(
+  found: Fallback,
+  load: Load,
+  hour: Int,
+  limits: Limits,
+) -> Bool {
+  opaque
+
+  descent.matches_best_effort(load, hour, limits, found.supply_c, found.head_m)
 }
 
 // The list has every substation, with the temperature, flows and head that the model gives for the
@@ -261,38 +269,39 @@ spec fn lists_everyone(all: [Delivery], load: Load, supply_c: Degrees, head_m: F
   }
 }
 
-// Nobody is short of heat, going by the temperatures, valve flows and unmet heat that the hour
-// lists.
-pub spec fn carries_demands(hour: PlannedHour, network: Network, demands_kw: [F64]) -> Bool {
+// Nobody is short of heat, going by the temperatures, valve flows and unmet heat that are listed.
+pub spec fn carries_demands(all: [Delivery], network: Network, demands_kw: [F64]) -> Bool {
   opaque
 
-  hour.deliveries.size == demands_kw.size == network.outlets.size
-    and every i, listed in hour.deliveries {
-      listed.unmet_heat_kw == 0.0
-        and carries(
-          listed.temperature_c,
-          listed.valve_flow_kg_per_s,
-          demands_kw[i],
-          network.outlets[i].substation,
-        )
-    }
-}
-
-// Wherever the hour lists a substation, its unmet heat fits its other figures. If it throttles, it
-// has no more water than it needs.
-pub spec fn has_sound_deliveries(hour: Hour, network: Network, demands_kw: [F64]) -> Bool {
-  opaque
-
-  match hour {
-    :planned(planned) => are_sound(planned.deliveries, network, demands_kw)
-    :reported(why, found) => (if why is :too_cold(short) | :demand_unmet(short) {
-      are_sound(short, network, demands_kw)
-    }) and if found is some(setting) { are_sound(setting.deliveries, network, demands_kw) }
+  all.size == demands_kw.size == network.outlets.size and every i, listed in all {
+    listed.unmet_heat_kw == 0.0
+      and carries(
+        listed.temperature_c,
+        listed.valve_flow_kg_per_s,
+        demands_kw[i],
+        network.outlets[i].substation,
+      )
   }
 }
 
-spec fn are_sound(some_listed: [Delivery], network: Network, demands_kw: [F64]) -> Bool {
-  demands_kw.size == network.outlets.size and every listed in some_listed {
+// Wherever the hour lists a throttling substation, it has at most its needed flow and its bypass's.
+pub spec fn lists_no_more_water_than_needed(
+  hour: Hour,
+  network: Network,
+  demands_kw: [F64],
+) -> Bool {
+  opaque
+
+  have_no_more_water_than_needed(deliveries_of_setting(hour), network, demands_kw)
+    and have_no_more_water_than_needed(deliveries_of_report(hour), network, demands_kw)
+}
+
+spec fn have_no_more_water_than_needed(
+  deliveries: [Delivery],
+  network: Network,
+  demands_kw: [F64],
+) -> Bool {
+  demands_kw.size == network.outlets.size and every listed in deliveries {
     any i, outlet in network.outlets {
       outlet.substation.name == listed.substation
         and is_no_more_than_needed(
@@ -302,7 +311,27 @@ spec fn are_sound(some_listed: [Delivery], network: Network, demands_kw: [F64]) 
           demands_kw[i],
           outlet.substation,
         )
-        and is_fair_unmet_heat(
+    }
+  }
+}
+
+// Wherever the hour lists a substation, its unmet heat fits its other figures.
+pub spec fn lists_consistent_unmet_heat(hour: Hour, network: Network, demands_kw: [F64]) -> Bool {
+  opaque
+
+  have_consistent_unmet_heat(deliveries_of_setting(hour), network, demands_kw)
+    and have_consistent_unmet_heat(deliveries_of_report(hour), network, demands_kw)
+}
+
+spec fn have_consistent_unmet_heat(
+  deliveries: [Delivery],
+  network: Network,
+  demands_kw: [F64],
+) -> Bool {
+  demands_kw.size == network.outlets.size and every listed in deliveries {
+    any i, outlet in network.outlets {
+      outlet.substation.name == listed.substation
+        and is_consistent_unmet_heat(
           listed.unmet_heat_kw,
           listed.temperature_c,
           listed.valve_flow_kg_per_s,
@@ -311,6 +340,18 @@ spec fn are_sound(some_listed: [Delivery], network: Network, demands_kw: [F64]) 
         )
     }
   }
+}
+
+spec fn deliveries_of_setting(hour: Hour) -> [Delivery] {
+  match hour {
+    :planned(planned) => planned.deliveries
+    :reported(_, some(fallback)) => fallback.deliveries
+    :reported(_, none) => []
+  }
+}
+
+spec fn deliveries_of_report(hour: Hour) -> [Delivery] {
+  if hour is :reported(:too_cold(short) | :demand_unmet(short), _) { short } else { [] }
 }
 
 // The report gives the first need that the plant's highest setting leaves unmet, and for whom.

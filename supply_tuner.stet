@@ -84,16 +84,26 @@ pub fn plan<E>(
   claim if succeeds {
     every hour, verdict in result.hours {
       if verdict is :planned(planned) {
-        results.carries_demands(planned, network, demands_in(hour, network, demand_kw))
+        results.carries_demands(planned.deliveries, network, demands_in(hour, network, demand_kw))
       }
     }
   }
 
-  // No throttling substation is listed with more than its needed flow and its bypass's. Unmet heat
-  // is never negative, and is zero wherever the demand is met.
+  // No throttling substation is listed with more than its needed flow and its bypass's.
   claim if succeeds {
     every hour, verdict in result.hours {
-      results.has_sound_deliveries(verdict, network, demands_in(hour, network, demand_kw))
+      results.lists_no_more_water_than_needed(
+        verdict,
+        network,
+        demands_in(hour, network, demand_kw),
+      )
+    }
+  }
+
+  // Unmet heat is never negative, and is zero wherever the demand is met.
+  claim if succeeds {
+    every hour, verdict in result.hours {
+      results.lists_consistent_unmet_heat(verdict, network, demands_in(hour, network, demand_kw))
     }
   }
 
@@ -130,12 +140,23 @@ pub fn plan<E>(
     }
   }
 
-  // A fallback lists what the model gives, and leaves nobody short whom the plant could have
-  // served.
+  // A fallback lists what the model gives for that hour's demands.
   claim if succeeds {
     every hour, verdict in result.hours {
       if verdict is :reported(_, some(fallback)) {
-        results.is_sound_fallback(
+        results.is_fallback_as_modeled(
+          fallback,
+          Load.new(network, demands_in(hour, network, demand_kw)),
+        )
+      }
+    }
+  }
+
+  // It leaves nobody short whom the plant could have served.
+  claim if succeeds {
+    every hour, verdict in result.hours {
+      if verdict is :reported(_, some(fallback)) {
+        results.is_as_good_as_best_effort(
           fallback,
           Load.new(network, demands_in(hour, network, demand_kw)),
           hour,
