@@ -61,7 +61,7 @@ test "if every substation stands, the fallback has the least head and costs noth
   expect settings(made)[..2] == ["planned at 69.50 °C, 7.9 m", "planned at 67.00 °C, 37.1 m"]
   :reported(:too_cold(_), some(idle)) = made.hours[2] else panic("the last hour has a fallback")
   expect idle.head_m == 5.0 and idle.heat_loss_kwh == 0.0 and idle.pumping_kwh == 0.0
-  expect 65 <= idle.supply_c <= 69.5
+  expect idle.supply_c == 69.5
 }
 
 test "the fallbacks of idle hours carry the ramp to the peak after them" {

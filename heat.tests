@@ -97,6 +97,17 @@ test "a fallback shows who lacks heat, where the report only names a standing sh
   }
 }
 
+test "two hours can have the same report, though heat is unmet in just one" {
+  made = plan_with_shop([120.0, 2000.0], [0.0, 0.0], free_limits)
+  for hour, expected in ["", "school: 963.1"] {
+    :reported(report, some(fallback)) = made.hours[hour] else panic("the shop stands")
+    expect "{report}" == "no setting gets hot enough water to shop"
+    short = fallback.deliveries.filter(each => each.unmet_heat_kw > 0.0)
+    expect short.map(each => "{each.substation}: {each.unmet_heat_kw.to_fixed(1)}").join(", ")
+      == expected
+  }
+}
+
 test "a rough pipe takes the full head to carry the demand" {
   network = Network.new("plant", [Pipe { ..to_school(), friction_factor: 0.04 }], [plain_school])
   made = plan(network, free_limits, 1, (_, _) => 400.0)

@@ -29,7 +29,9 @@ test "the step is a hundredth of a kelvin unless it's given" {
 
 test "an hour goes to the step below if that's cheaper, and its figures are for that setting" {
   limits = Limits { ..school_limits, previous_supply_c: none, ramp_k_per_hour: 3 }
-  expect planned(plan_school([30.0], limits)).supply_c == 69.35
+  expect settings(plan_school([30.0], limits)) == ["planned at 69.35 °C, 33.9 m"]
+  expect settings(plan_school([30.0], Limits { ..limits, supply_step_k: 0.5 }))
+    == ["planned at 69.50 °C, 32.4 m"]
 
   made = plan_school([30.0], Limits { ..limits, supply_step_k: 1 })
   expect settings(made) == ["planned at 69.00 °C, 37.8 m"]

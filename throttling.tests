@@ -71,6 +71,10 @@ test "a plan for the wrong kind of valve leaves the water too cold, as README.md
   network = Network.new("plant", [to_school()], [throttling_school])
   really = Load.new(network, [30.0]).outcome(69.35, 33.9).arrivals[0]
   expect really.temperature_c.v.to_fixed(1) == "57.7"
+
+  right = plan_school([30.0], free_limits, throttling_school)
+  expect settings(right) == ["planned at 79.34 °C, 6.0 m"]
+  expect planned(right).deliveries[0].head_m.to_fixed(1) == "5.7"
 }
 
 test "a supply that only just keeps the water hot has the head that only just meets the demand" {
@@ -99,6 +103,7 @@ test "a demand that's too small to keep its water hot gets the best effort, and 
   cured = plan_school([10.0], free_limits, bypassed_school)
   expect settings(cured) == ["planned at 72.22 °C, 60.0 m"]
   expect planned(cured).deliveries[0].flow_kg_per_s.to_fixed(2) == "0.43"
+  expect planned(cured).deliveries[0].head_m.to_fixed(1) == "59.4"
   expect bindings(planned(cured)) == ["school: hygiene"]
 }
 

@@ -1,6 +1,6 @@
 #!/bin/sh
 # Adds the package to a new program, which mustn't be warned of any guard or loop, and runs the
-# README's examples there. `must not panic` alone would allow a guard that only a claim rules out,
+# README's example there. `must not panic` alone would allow a guard that only a claim rules out,
 # and users are still warned of those.
 set -eu
 
@@ -9,10 +9,10 @@ program=$(mktemp -d)
 trap 'rm -rf "$program"' EXIT
 cd "$program"
 
-# Prints the block in language $1 that's number $2.
+# Prints the block in language $1.
 readme_block() {
-  awk -v fence="\`\`\`$1" -v wanted="$2" '
-    /^```/ { inside = $0 == fence && ++seen == wanted; next }
+  awk -v fence="\`\`\`$1" '
+    /^```/ { inside = $0 == fence; next }
     inside' "$package/README.md"
 }
 
@@ -20,11 +20,9 @@ stet new . tool empty > new.log 2>&1
 stet add "$package" heat/supply_tuner > add.log 2>&1 || { cat add.log; exit 1; }
 if grep -E 'unproved guard|may not terminate' add.log; then exit 1; fi
 
-for example in 1 2 3 4; do
-  readme_block stet $example > src/main.stet
-  stet run src/main.stet > printed.txt
-  readme_block text $example | diff - printed.txt
-done
+readme_block stet > src/main.stet
+stet run src/main.stet > printed.txt
+readme_block text | diff - printed.txt
 
 # A release can keep a guard that `stet add` doesn't mention.
 stet release -v > release.log 2>&1 || { cat release.log; exit 1; }
