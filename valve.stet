@@ -79,8 +79,8 @@ inline fn needed_flow(substation: Substation, demand_kw: F64, temperature_c: Slo
 
 // Each flow is compared by itself, since a small valve's is lost in a sum with its bypass's.
 //
-// If the network's state wasn't found, the limit is NaN, which has to reach the result. No
-// comparison with NaN holds, so the limit goes in the `else`.
+// This isn't `min`. If extreme numbers make either side NaN, the comparison fails and the limit is
+// taken, so the substation gets what one that doesn't throttle would.
 inline fn Intake.at_most(self, limit: Intake) -> Intake {
   Intake {
     valve: if @valve.v < limit.valve.v { @valve } else { limit.valve },
