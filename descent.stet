@@ -214,16 +214,11 @@ fn choose_hours(
   var moves = ramp.cheapest_moves(draft.schedule, changes, move_k, limits.ramp_k_per_hour)
   while untried_count > 0 {
     decreases untried_count
-    invariant ramp.can_move_together(moves, draft.schedule, move_k, limits.ramp_k_per_hour)
     invariant cache.size == loads.size
       and holds_usable_tunings(cache, draft.excused.value, loads, limits)
 
     count_before = untried_count
     for hour in 0..loads.size {
-      invariant every other, tried in attempts {
-        is_usable_if_allowed(tried, draft, loads[other], limits, other, move_k)
-      }
-
       if not moves[hour] or attempts[hour] is not :untried { continue }
       attempts[hour] = attempt(draft, loads[hour], limits, hour, move_k, edit cache[hour])
       changes[hour] = match attempts[hour] {

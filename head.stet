@@ -73,8 +73,8 @@ inline fn least_head(
   var guess_m = best.guess_m, too_low_m: F64? = none
   for tries in 0..max_tries {
     // Only a head that was tried is returned, so a poor guess can't break a limit.
-    invariant limits.min_head_m <= best.head_m <= limits.max_head_m
     invariant serves_all_but(excused, load, limits, supply_c, best.head_m)
+    invariant limits.min_head_m <= best.head_m <= limits.max_head_m
     invariant if too_low_m is some(low_m) { low_m >= limits.min_head_m }
 
     if best.head_m == limits.min_head_m or best.only_just_serves() { break }

@@ -197,6 +197,7 @@ fn report(load: Load, limits: BoundedLimits) -> Report {
   arrivals = load.outcome(F64(highest_supply_c(limits)), limits.max_head_m).arrivals
   var cold = List<Delivery>(), starved = List<Delivery>()
   for i, arrival in arrivals {
+    // Each list has just those who fall short so far.
     invariant lists_those_short_of(:hygiene, cold, arrivals[..i], load.network, limits)
     invariant lists_those_short_of(:demand, starved, arrivals[..i], load.network, limits)
 
